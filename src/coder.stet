@@ -1,0 +1,207 @@
+// A byte-oriented LZ77 coder for one cluster. The packed form is a series of steps, each of which
+// gives some literal bytes and then repeats a match from the earlier output:
+//
+//   1 byte        the count of literals in its high four bits, and the match's size less 4 in the low
+//   0, 1 or 3     the rest of the count of literals, if its four bits were 15
+//   the literals
+//   2 bytes       how far back the match starts. It may overlap its own output
+//   0, 1 or 3     the rest of the match's size, if its four bits were 15
+//
+// The rest of a count is one byte below 255, or else 255 and then two bytes. Numbers are
+// little-endian. There's no end marker: the reader knows how many bytes it wants, and stops as soon
+// as it has them, even in the middle of a step.
+
+must not panic
+
+// Distances and counts have to fit in 16 bits.
+pub const max_input_size = 1 << 16
+
+const min_match = 4
+const long_count = 15
+const wide_count = 255
+const hash_bits = 13
+
+// The search lengthens its stride for each 64 bytes without a match, so it passes over noise
+// quickly.
+const bytes_per_stride = 64
+
+// Packs the input into the start of `out`, and returns its packed size, or none if it doesn't fit.
+// The rest of `out` may be overwritten too.
+pub fn pack(input: [u8], edit out: [u8]) -> Size? {
+  require input.size <= max_input_size
+
+  claim if result is some(size) { size <= out.size }
+
+  var last_seen = [u16(0); 1 << hash_bits]
+  var written: Size = 0, done: Size = 0, at: Size = 1
+  while at + 8 <= input.size {
+    invariant done <= at and done <= input.size and written <= out.size
+
+    word = input.load_le64(at)
+    var earlier = Int(replace(edit last_seen[hash(word)], u16(at)))
+    if earlier >= at or input.load_le32(earlier) != u32.wrap(word) {
+      at += 1 + (at - done) / bytes_per_stride
+      continue
+    }
+
+    end = match_end(input, earlier + min_match, at + min_match)
+    distance = at - earlier
+    while at > done and at > distance and input[at - 1] == input[at - 1 - distance] { at -= 1 }
+    written = try put_literals(input[done..], at - done, end - at - min_match, edit out, written)
+    written = try put_match(u16(distance), end - at - min_match, edit out, written)
+    done = end
+    at = end
+    if end + 6 <= input.size { last_seen[hash(input.load_le64(end - 2))] = u16(end - 2) }
+  }
+
+  if done == input.size { return written }
+  put_literals(input[done..], input.size - done, 0, edit out, written)
+}
+
+// Hashes a word's low five bytes, which finds longer matches than four would.
+fn hash(word: u64) -> Size {
+  Int(((word <<% 24) *% 0x9e37_79b9_7f4a_7c15) >> (64 - hash_bits))
+}
+
+// Returns where the bytes from `start` on stop repeating those from `earlier` on.
+inline fn match_end(input: [u8], earlier: Size, start: Size) -> Size {
+  require earlier < start <= input.size
+
+  claim start <= result <= input.size
+
+  distance = start - earlier
+  var at = start
+  while at + 8 <= input.size {
+    difference = input.load_le64(at) ^ input.load_le64(at - distance)
+    if difference != 0 { return at + difference.trailing_zeros() / 8 }
+    at += 8
+  }
+
+  while at < input.size and input[at] == input[at - distance] { at += 1 }
+  at
+}
+
+// Writes a step's first byte, and the first `count` bytes of `source` as its literals. Like the two
+// functions below, it returns where it stopped, or none if `out` is too short.
+inline fn put_literals(
+  source: [u8],
+  count: Size,
+  match_count: Size,
+  edit out: [u8],
+  start: Size,
+) -> Size? {
+  require count <= source.size <= max_input_size
+
+  claim if result is some(end) { end <= out.size }
+
+  if start >= out.size { return none }
+  out[start] = u8(min(count, long_count) * 16 + min(match_count, long_count))
+  at = try put_count(count, edit out, start + 1)
+  if count <= 16 and source.size >= 16 and at + 16 <= out.size {
+    // A copy of a fixed size is much quicker, and the next step overwrites the excess.
+    out[at..at + 16].copy_from(source[..16])
+  } else {
+    if at + count > out.size { return none }
+    out[at..at + count].copy_from(source[..count])
+  }
+
+  at + count
+}
+
+inline fn put_match(distance: u16, count: Size, edit out: [u8], at: Size) -> Size? {
+  require count <= max_input_size
+
+  claim if result is some(end) { end <= out.size }
+
+  if at + 2 > out.size { return none }
+  out.store_le16(at, distance)
+  put_count(count, edit out, at + 2)
+}
+
+// Writes whatever part of a count didn't fit in its four bits.
+inline fn put_count(count: Size, edit out: [u8], at: Size) -> Size? {
+  require count <= max_input_size, at <= out.size
+
+  claim if result is some(end) { end <= out.size }
+
+  if count < long_count { return at }
+  rest = count - long_count
+  if rest < wide_count {
+    if at + 1 > out.size { return none }
+    out[at] = u8(rest)
+    return at + 1
+  }
+
+  if at + 3 > out.size { return none }
+  out[at] = wide_count
+  out.store_le16(at + 1, u16(rest))
+  at + 3
+}
+
+// The packed bytes ran out, or a match pointed outside the output.
+pub data Damaged {}
+
+// Fills `out` with the first `out.size` bytes that were packed. Anything after them is ignored.
+pub fn unpack(packed: [u8], edit out: [u8]) fails Damaged {
+  claim terminates
+
+  var at: Size = 0, done: Size = 0
+  while done < out.size {
+    decreases out.size - done
+
+    counts = Int(packed.get(at) else fail Damaged {})
+    at += 1
+    if counts / 16 < long_count and at + 16 <= packed.size and done + 16 <= out.size {
+      out[done..done + 16].copy_from(packed[at..at + 16])
+      at += counts / 16
+      done += counts / 16
+    } else {
+      count = min(read_count(counts / 16, packed, edit at), out.size - done)
+      if at + count > packed.size { fail Damaged {} }
+      out[done..done + count].copy_from(packed[at..at + count])
+      at += count
+      done += count
+      if done == out.size { return }
+    }
+
+    distance = Int(packed.le16(at) else fail Damaged {})
+    at += 2
+    if distance == 0 or distance > done { fail Damaged {} }
+    if counts % 16 < long_count and distance >= 16 and done + 32 <= out.size {
+      out.copy16(done - distance, done)
+      if counts % 16 + min_match > 16 { out.copy16(done - distance + 16, done + 16) }
+      done += counts % 16 + min_match
+    } else {
+      count = min(read_count(counts % 16, packed, edit at) + min_match, out.size - done)
+      repeat_start(edit out[done - distance..done + count], distance)
+      done += count
+    }
+  }
+}
+
+// Returns the count that begins with these four bits, and moves `at` past the rest of it.
+inline fn read_count(bits: Size, packed: [u8], edit at: Size) -> Size fails Damaged {
+  require bits <= long_count
+
+  claim if succeeds { result <= long_count + 0xffff }
+
+  if bits < long_count { return bits }
+  narrow = packed.get(at) else fail Damaged {}
+  at += 1
+  if narrow < wide_count { return long_count + Int(narrow) }
+  wide = packed.le16(at) else fail Damaged {}
+  at += 2
+  long_count + Int(wide)
+}
+
+// Fills the bytes with repeats of the first `period` of them, doubling the pattern with each copy.
+inline fn repeat_start(edit bytes: [u8], period: Size) {
+  require period > 0
+
+  var filled = period
+  while filled < bytes.size {
+    count = min(filled, bytes.size - filled)
+    bytes.copy_items(0, filled, count)
+    filled += count
+  }
+}
