@@ -1,0 +1,62 @@
+fn Space.placed(edit self, count: Size) -> List<Run> {
+  var runs = List<Run>()
+  @resize(edit runs, count)
+  runs
+}
+
+test "a cluster shrinks and grows where it is, until a neighbor forces it to move" {
+  var space = Space.new(12, 4)
+  var first = space.placed(3)
+  expect space.placed(2) == [Run { start: 3, count: 2 }]
+
+  space.resize(edit first, 1)
+  expect first == [Run { start: 0, count: 1 }]
+  space.resize(edit first, 3)
+  expect first == [Run { start: 0, count: 3 }]
+  space.resize(edit first, 4)
+  expect first == [Run { start: 5, count: 4 }]
+}
+
+test "a cluster goes in the shortest gap that holds it" {
+  var space = Space.new(12, 4)
+  var first = space.placed(2)
+  _ = space.placed(1)
+  space.resize(edit first, 0)
+  expect space.placed(1) == [Run { start: 0, count: 1 }]
+}
+
+test "a cluster is split if no gap holds it, and is joined again once one does" {
+  var space = Space.new(5, 4)
+  var first = space.placed(1), second = space.placed(2)
+  space.resize(edit first, 3)
+  expect first == [Run { start: 3, count: 2 }, Run { start: 0, count: 1 }]
+  expect space.free_count == 0
+
+  space.resize(edit second, 0)
+  space.resize(edit first, 3)
+  expect first == [Run { start: 0, count: 3 }]
+}
+
+type Owner = Int where 0 <= it < 8
+type Count = Int where 0 <= it <= 4
+
+test "every block is in just one cluster or one gap" (steps: List<(Owner, Count)>) {
+  var space = Space.new(14, 4), clusters = List.filled(8, List<Run>())
+  for (owner, count) in steps {
+    if count > space.free_count + clusters[owner].sum(run => run.count) { continue }
+    space.resize(edit clusters[owner], count)
+
+    var uses = [0; 14]
+    for run in clusters.flatten() {
+      for block in run.start..run.end() { uses[block] += 1 }
+    }
+
+    expect space.free_count == uses.count(n => n == 0)
+    for start, end in space.end_by_start {
+      expect not space.end_by_start.has(end)
+      for block in start..end { uses[block] += 1 }
+    }
+
+    expect uses.all(n => n == 1)
+  }
+}
