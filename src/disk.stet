@@ -1,0 +1,106 @@
+// The simulated blocks, and the clusters that are stored in them.
+import ./coder
+import ./space { Run, Space }
+
+// A size or a position within one cluster, in bytes or in blocks.
+pub type Small = Int where 0 <= it <= coder.max_input_size
+type Unit = Int where 1 <= it <= coder.max_input_size
+
+// The size of a block in bytes, and of a cluster in blocks. A cluster can have up to 64 KiB, which
+// is the most that the coder's format can address.
+pub data Geometry { block_size: Unit = 4096, cluster_blocks: Unit = 16 }
+  where block_size * cluster_blocks <= coder.max_input_size
+
+pub fn Geometry.cluster_size(self) -> Unit { @block_size * @cluster_blocks }
+
+pub fn Geometry.blocks_for(self, size: Small) -> Small { size.ceil_div(@block_size) }
+
+// How a cluster is stored. Its size counts the file's bytes, and not the packed ones.
+pub data Shape { size: Small = 0, block_count: Small = 0, is_packed: Bool = false }
+
+pub type Cluster {
+  pub readonly shape: Shape = Shape {},
+  pub readonly runs: List<Run> = [],
+
+  // Every store gets a new stamp, so a cache that's keyed by it can't go stale.
+  pub readonly stamp: Size = 0,
+}
+  claim @runs.sum(run => run.count) == @shape.block_count
+
+pub fn Cluster.empty() -> Cluster { Cluster {} }
+
+pub type Disk {
+  pub readonly geometry: Geometry,
+  bytes: List<u8>,
+  space: Space,
+  last_stamp: Size = 0,
+}
+
+pub fn Disk.new(block_count: Size, geometry: Geometry) -> Disk {
+  bytes = List.filled(block_count * geometry.block_size, u8(0))
+  Disk { geometry, bytes, space: Space.new(block_count, geometry.cluster_blocks) }
+}
+
+pub fn Disk.free_blocks(self) -> Size { @space.free_count }
+
+// Gives a cluster a shape, and puts the payload `offset` bytes into its blocks. If the number of
+// blocks changes, the cluster may move, and its other bytes are lost.
+pub fn Disk.store(
+  edit self,
+  edit cluster: Cluster,
+  shape: Shape,
+  payload: [u8],
+  offset: Small = 0,
+) {
+  require shape.block_count <= @free_blocks() + cluster.shape.block_count
+  require offset + payload.size <= shape.block_count * @geometry.block_size
+
+  claim cluster.shape == shape
+  claim @free_blocks() + shape.block_count
+    == (old self).free_blocks() + old cluster.shape.block_count
+
+  if shape.block_count != cluster.shape.block_count {
+    @space.resize(edit cluster.runs, shape.block_count)
+  }
+
+  @last_stamp += 1
+  cluster.shape = shape
+  cluster.stamp = @last_stamp
+  each_span(cluster.runs, @geometry.block_size, offset, payload.size, (address, done, size) => {
+    @bytes[address..address + size].copy_from(payload[done..done + size])
+  })
+}
+
+// Frees a cluster's blocks.
+pub fn Disk.discard(edit self, take cluster: Cluster) { @store(edit cluster, Shape {}, []) }
+
+// Fills `out` with what's stored `offset` bytes into a cluster's blocks.
+pub fn Disk.load(self, cluster: Cluster, offset: Small, edit out: [u8]) {
+  require offset + out.size <= cluster.shape.block_count * @geometry.block_size
+
+  each_span(cluster.runs, @geometry.block_size, offset, out.size, (address, done, size) => {
+    out[done..done + size].copy_from(@bytes[address..address + size])
+  })
+}
+
+// Borrows all of a cluster's blocks, if they lie next to each other.
+pub fn Disk.borrow_blocks(self, cluster: Cluster) -> [u8]? {
+  [run] = cluster.runs else return none
+  @bytes[run.start * @geometry.block_size..run.end() * @geometry.block_size]
+}
+
+// Finds `size` bytes that start `offset` bytes into the runs. For the part in each run, `visit`
+// gets its address on the disk, how many of the bytes came before it, and its size.
+fn each_span(runs: [Run], block_size: Size, offset: Size, size: Size, visit: fn(Size, Size, Size)) {
+  var run_offset = 0
+  for run in runs {
+    run_end = run_offset + run.count * block_size
+    from = max(offset, run_offset)
+    to = min(offset + size, run_end)
+    if from < to {
+      visit(run.start * block_size + from - run_offset, from - offset, to - from)
+    }
+
+    run_offset = run_end
+  }
+}

@@ -1,0 +1,42 @@
+// Decides whether a cluster's bytes are stored raw or packed.
+import ./coder
+import ./disk { Geometry, Shape, Small }
+
+pub type Packer { output: List<u8>, pub readonly attempt_count: Size = 0 }
+
+pub fn Packer.new(geometry: Geometry) -> Packer {
+  Packer { output: List.filled(geometry.cluster_size(), u8(0)) }
+}
+
+// Returns the shape and the payload of a packed cluster, or none if it wouldn't save a whole block.
+pub fn Packer.pack(edit self, geometry: Geometry, bytes: [u8]) -> (Shape, List<u8>)? {
+  require bytes.size <= geometry.cluster_size()
+
+  claim if result is some((shape, _)) {
+    shape.is_packed and shape.size == bytes.size and is_thrifty(shape, geometry.block_size)
+  }
+
+  if bytes.size <= geometry.block_size { return none }
+  @attempt_count += 1
+  room = (geometry.blocks_for(bytes.size) - 1) * geometry.block_size
+  size = try coder.pack(bytes, edit @output[..room])
+  shape = Shape { size: bytes.size, block_count: geometry.blocks_for(size), is_packed: true }
+  (shape, @output[..size].list())
+}
+
+pub fn raw_shape(geometry: Geometry, size: Small) -> Shape {
+  claim is_thrifty(result, geometry.block_size)
+
+  Shape { size, block_count: geometry.blocks_for(size), is_packed: false }
+}
+
+// A packed cluster's blocks are too few for its raw bytes, so it saves at least one. A raw cluster
+// has just the blocks that it needs.
+pub spec fn is_thrifty(shape: Shape, block_size: Int) -> Bool {
+  capacity = shape.block_count * block_size
+  if shape.is_packed {
+    capacity < shape.size
+  } else {
+    capacity - block_size < shape.size <= capacity
+  }
+}

@@ -1,0 +1,52 @@
+// Reads a cluster's bytes, whether it's raw or packed. It keeps the last cluster that it unpacked a
+// part of, so that a series of small reads doesn't unpack it again for each one.
+import ./coder
+import ./disk { Cluster, Disk, Geometry, Small }
+
+pub type Reader {
+  // The first `cached_size` bytes of the cluster that has `cached_stamp`.
+  cache: List<u8>,
+  cached_size: Small = 0,
+  cached_stamp: Size? = none,
+
+  // Where a split cluster's blocks are joined up for the coder.
+  joined: List<u8>,
+  pub readonly unpack_count: Size = 0,
+}
+
+pub fn Reader.new(geometry: Geometry) -> Reader {
+  buffer = List.filled(geometry.cluster_size(), u8(0))
+  Reader { cache: buffer, joined: buffer }
+}
+
+// Fills `out` with the cluster's bytes from `offset` on.
+pub fn Reader.read(edit self, disk: Disk, cluster: Cluster, offset: Small, edit out: [u8]) {
+  require offset + out.size <= cluster.shape.size
+
+  claim @unpack_count <= old @unpack_count + Int(cluster.shape.is_packed)
+
+  if not cluster.shape.is_packed { return disk.load(cluster, offset, edit out) }
+  end = offset + out.size
+  is_repeat = @cached_stamp == cluster.stamp
+  if not is_repeat or end > @cached_size {
+    @unpack_count += 1
+    if out.size == cluster.shape.size { return unpack(disk, cluster, edit @joined, edit out) }
+
+    // A lone read stops as soon as it has its bytes. A second one suggests that more will follow.
+    @cached_size = if is_repeat { cluster.shape.size } else { end }
+    @cached_stamp = cluster.stamp
+    unpack(disk, cluster, edit @joined, edit @cache[..@cached_size])
+  }
+
+  out.copy_from(@cache[offset..end])
+}
+
+fn unpack(disk: Disk, cluster: Cluster, edit joined: [u8], edit out: [u8]) {
+  packed = disk.borrow_blocks(cluster) else {
+    size = cluster.shape.block_count * disk.geometry.block_size
+    disk.load(cluster, 0, edit joined[..size])
+    joined[..size]
+  }
+
+  coder.unpack(packed, edit out) catch _ { panic("a packed cluster holds what the coder wrote") }
+}
