@@ -13,8 +13,6 @@ pub data Geometry { block_size: Unit = 4096, cluster_blocks: Unit = 16 }
 
 pub fn Geometry.cluster_size(self) -> Unit { @block_size * @cluster_blocks }
 
-pub fn Geometry.blocks_for(self, size: Small) -> Small { size.ceil_div(@block_size) }
-
 // How a cluster is stored. Its size counts the file's bytes, and not the packed ones.
 pub data Shape { size: Small = 0, block_count: Small = 0, is_packed: Bool = false }
 

@@ -18,17 +18,19 @@ pub fn Packer.pack(edit self, geometry: Geometry, bytes: [u8]) -> (Shape, List<u
 
   if bytes.size <= geometry.block_size { return none }
   @attempt_count += 1
-  room = (geometry.blocks_for(bytes.size) - 1) * geometry.block_size
+  room = (blocks_for(geometry, bytes.size) - 1) * geometry.block_size
   size = try coder.pack(bytes, edit @output[..room])
-  shape = Shape { size: bytes.size, block_count: geometry.blocks_for(size), is_packed: true }
+  shape = Shape { size: bytes.size, block_count: blocks_for(geometry, size), is_packed: true }
   (shape, @output[..size].list())
 }
 
 pub fn raw_shape(geometry: Geometry, size: Small) -> Shape {
   claim is_thrifty(result, geometry.block_size)
 
-  Shape { size, block_count: geometry.blocks_for(size), is_packed: false }
+  Shape { size, block_count: blocks_for(geometry, size), is_packed: false }
 }
+
+fn blocks_for(geometry: Geometry, size: Small) -> Small { size.ceil_div(geometry.block_size) }
 
 // A packed cluster's blocks are too few for its raw bytes, so it saves at least one. A raw cluster
 // has just the blocks that it needs.

@@ -1,0 +1,139 @@
+// A file is a list of clusters, all of which are full apart from the last.
+//
+// A write has two phases. The first drafts each cluster that will change, in memory, and fails if
+// they won't all fit. The second stores the drafts, and can't fail.
+import ./disk { Cluster, Disk, Geometry, Shape, Small }
+import ./packer { Packer, raw_shape }
+import ./reader { Reader }
+
+// What a volume's files share.
+pub data Store { disk: Disk, packer: Packer, reader: Reader }
+
+pub fn Store.new(block_count: Size, geometry: Geometry) -> Store {
+  Store {
+    disk: Disk.new(block_count, geometry),
+    packer: Packer.new(geometry),
+    reader: Reader.new(geometry),
+  }
+}
+
+pub type File { pub readonly size: Size = 0, pub readonly clusters: List<Cluster> = [] }
+
+pub data NoSpace {}
+
+pub fn File.new() -> File { File {} }
+
+// Fills `out` with the file's bytes from `offset` on.
+pub fn File.read(self, disk: Disk, edit reader: Reader, offset: Size, edit out: [u8]) {
+  require offset + out.size <= @size
+
+  cluster_size = disk.geometry.cluster_size()
+  if out.is_empty() { return }
+  end = offset + out.size
+  for index in offset / cluster_size..end.ceil_div(cluster_size) {
+    start = index * cluster_size
+    from = max(offset, start)
+    to = min(end, start + cluster_size)
+    reader.read(disk, @clusters[index], from - start, edit out[from - offset..to - offset])
+  }
+}
+
+// What a write does to one cluster: it gets this size, with these bytes at this offset.
+data Change { size: Small, offset: Small, bytes: [u8] }
+
+// A cluster that's ready to be stored. It has no payload if storing the change's bytes is enough.
+data Draft { shape: Shape, change: Change, payload: List<u8>? }
+
+// Writes the bytes at `offset`. If that's past the end, the gap is filled with zeros.
+pub fn File.write(edit self, edit store: Store, offset: Size, bytes: [u8]) fails NoSpace {
+  if bytes.is_empty() { return }
+  cluster_size = store.disk.geometry.cluster_size()
+  new_size = max(@size, offset + bytes.size)
+  first = min(offset, @size) / cluster_size
+  count = (offset + bytes.size).ceil_div(cluster_size) - first
+  var room = store.disk.free_blocks() + count_blocks(@clusters[first..].first_items(count))
+
+  // Each cluster needs a block, so this refuses a huge gap before any time is spent on it.
+  if count > room { fail NoSpace {} }
+  var drafts = List<Draft>()
+  for index in first..first + count {
+    start = index * cluster_size
+    change = change_within(start, min(start + cluster_size, new_size), offset, bytes)
+    draft = @draft(edit store, index, change)
+    room -= draft.shape.block_count
+    if room < 0 { fail NoSpace {} }
+    drafts.push(draft)
+  }
+
+  @clusters.grow_to(first + count, Cluster.empty())
+  store_all(edit store.disk, edit @clusters[first..first + count], drafts)
+  @size = new_size
+}
+
+// Returns the part of a write at `offset` that falls between `start` and `end` in the file.
+fn change_within(start: Int, end: Int, offset: Size, bytes: [u8]) -> Change {
+  if offset >= end {
+    return Change { size: end - start, offset: 0, bytes: bytes[..0] }
+  }
+
+  from = max(offset, start)
+  Change {
+    size: end - start,
+    offset: from - start,
+    bytes: bytes[from - offset..].first_items(end - from),
+  }
+}
+
+fn File.draft(self, edit store: Store, index: Size, change: Change) -> Draft {
+  geometry = store.disk.geometry
+  merged = @merged(store.disk, edit store.reader, index, change)
+  bytes = if merged is some(whole) { whole[..] } else { change.bytes }
+  if store.packer.pack(geometry, bytes) is some((shape, payload)) {
+    return Draft { shape, change, payload }
+  }
+
+  Draft { shape: raw_shape(geometry, change.size), change, payload: merged }
+}
+
+// Returns the bytes that a cluster will have after a change, or none if the change has them all.
+fn File.merged(self, disk: Disk, edit reader: Reader, index: Size, change: Change) -> List<u8>? {
+  if change.bytes.size == change.size { return none }
+  var bytes = List.filled(change.size, u8(0))
+  if @clusters.get(index) is some(cluster) {
+    reader.read(disk, cluster, 0, edit bytes.first_items(cluster.shape.size))
+  }
+
+  bytes[change.offset..change.offset + change.bytes.size].copy_from(change.bytes)
+  bytes
+}
+
+// The clusters that grow are stored last, since they may need the blocks that others give up.
+fn store_all(edit disk: Disk, edit clusters: [Cluster], drafts: [Draft]) {
+  require clusters.size == drafts.size
+
+  var growing = List<Size>()
+  for i, draft in drafts {
+    if draft.shape.block_count > clusters[i].shape.block_count {
+      growing.push(i)
+    } else {
+      draft.store(edit disk, edit clusters[i])
+    }
+  }
+
+  for i in growing { drafts[i].store(edit disk, edit clusters[i]) }
+}
+
+fn Draft.store(self, edit disk: Disk, edit cluster: Cluster) {
+  match @payload {
+    some(payload) => disk.store(edit cluster, @shape, payload)
+    none => disk.store(edit cluster, @shape, @change.bytes, @change.offset)
+  }
+}
+
+pub fn File.discard(take self, edit disk: Disk) {
+  for cluster in take @clusters { disk.discard(cluster) }
+}
+
+pub fn count_blocks(clusters: [Cluster]) -> Size {
+  clusters.sum(cluster => Int(cluster.shape.block_count))
+}
