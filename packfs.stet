@@ -12,9 +12,11 @@ pub module
 
 import ./src/disk
 import ./src/file { File, Store, count_blocks }
+import ./src/patience
 import ./src/space
 
 pub type Geometry = disk.Geometry
+pub type FailureLimit = patience.FailureLimit
 pub type Run = space.Run
 
 // Each case has the name of the file.
@@ -30,17 +32,22 @@ Problem is Shown {
   }
 }
 
-pub type Volume { files: Map<Text, File> = Map(), store: Store }
+pub type Volume { files: Map<Text, File> = Map(), store: Store, give_up_after: FailureLimit }
 
-// Makes an empty volume, whose blocks are all held in memory.
-pub fn Volume.new(block_count: Size, geometry: Geometry = Geometry {}) -> Volume {
-  Volume { store: Store.new(block_count, geometry) }
+// Makes an empty volume, whose blocks are all held in memory. It gives up on packing a file once
+// `give_up_after` of that file's full clusters in a row have failed to save a block.
+pub fn Volume.new(
+  block_count: Size,
+  geometry: Geometry = Geometry {},
+  give_up_after: FailureLimit = 8,
+) -> Volume {
+  Volume { store: Store.new(block_count, geometry), give_up_after }
 }
 
 // Makes an empty file, which takes no blocks.
 pub fn Volume.create(edit self, name: Str) fails Problem {
   if @files.has(name) { fail :exists(name) }
-  @files[name] = File.new()
+  @files[name] = File.new(@give_up_after)
 }
 
 pub fn Volume.remove(edit self, name: Str) fails Problem {
@@ -94,6 +101,11 @@ pub fn Volume.used_blocks(self, name: Str) -> Size fails Problem {
 }
 
 pub fn Volume.free_blocks(self) -> Size { @store.disk.free_blocks() }
+
+// Whether the file has failed to pack so often that its later clusters are stored raw, untried.
+pub fn Volume.has_given_up_on(self, name: Str) -> Bool fails Problem {
+  @file(name).patience.has_run_out()
+}
 
 // Where and how a cluster is stored. Its size is how many of the file's bytes it holds.
 pub data ClusterInfo { size: Size, is_packed: Bool, block_count: Size, runs: List<Run> }

@@ -104,3 +104,63 @@ test "an empty write changes nothing, and one far past the end is refused at onc
   expect volume.write("f", 1 << 56, "x") fails :no_space("f")
   expect volume.read_all("f") == "hello".bytes and volume.pack_count() == 0
 }
+
+test "after eight failures in a row, a file's later clusters are skipped, and other files' aren't" {
+  var volume = volume_with(samples.photo(7 * cluster))
+  expect not volume.has_given_up_on("f")
+  volume.append("f", samples.photo(cluster) + zeros(2 * cluster))
+  expect volume.has_given_up_on("f") and volume.pack_count() == 8
+  expect volume.used_blocks("f") == 160
+
+  volume.create("g")
+  volume.append("g", zeros(cluster))
+  expect volume.used_blocks("g") == 1
+}
+
+// Returns an empty file "f" on a volume that gives up after two failures.
+fn impatient_volume(block_count: Size = 256) -> Volume {
+  var volume = Volume.new(block_count, give_up_after: 2)
+  volume.create("f")
+  volume
+}
+
+test "a cluster that packs wipes out the failures before it" {
+  var volume = impatient_volume()
+  volume.append("f", (samples.photo(cluster) + zeros(cluster)).repeat(3))
+  expect volume.block_counts() == [16, 1, 16, 1, 16, 1]
+}
+
+test "a cluster counts as one failure, however many writes fill it or change it" {
+  var volume = impatient_volume()
+  for piece in samples.photo(cluster).chunks(5000) { volume.append("f", piece) }
+  for offset in 0..5 { volume.write("f", offset, "x") }
+  expect not volume.has_given_up_on("f")
+  for piece in samples.photo(cluster).chunks(5000) { volume.append("f", piece) }
+  expect volume.has_given_up_on("f")
+}
+
+test "a refused write isn't held against the file" {
+  var volume = impatient_volume(40)
+  expect volume.append("f", samples.photo(3 * cluster)) fails :no_space("f")
+  expect not volume.has_given_up_on("f")
+}
+
+test "a packed cluster stays packed after the volume has given up on its file" {
+  var volume = impatient_volume(33)
+  volume.append("f", zeros(cluster) + samples.photo(2 * cluster))
+  volume.write("f", cluster - 1, "ab")
+  expect volume.block_counts() == [1, 16, 16] and volume.has_given_up_on("f")
+  expect volume.read("f", cluster - 1, 2) == "ab".bytes
+}
+
+test "a gap in a skipped cluster's last block reads as zeros" {
+  var volume = impatient_volume(64)
+  volume.append("f", samples.photo(4 * cluster))
+  volume.remove("f")
+  volume.create("f")
+  size = 3 * cluster - 20
+  volume.append("f", samples.photo(size))
+  gap = each(1, 19, 20, 21)
+  volume.write("f", size + gap, "z")
+  expect volume.read("f", size, 100) == concat([zeros(gap), "z"])
+}

@@ -4,6 +4,7 @@
 // they won't all fit. The second stores the drafts, and can't fail.
 import ./disk { Cluster, Disk, Geometry, Shape, Small }
 import ./packer { Packer, raw_shape }
+import ./patience { FailureLimit, Patience }
 import ./reader { Reader }
 
 // What a volume's files share.
@@ -17,11 +18,17 @@ pub fn Store.new(block_count: Size, geometry: Geometry) -> Store {
   }
 }
 
-pub type File { pub readonly size: Size = 0, pub readonly clusters: List<Cluster> = [] }
+pub type File {
+  pub readonly size: Size = 0,
+  pub readonly clusters: List<Cluster> = [],
+  pub readonly patience: Patience,
+}
 
 pub data NoSpace {}
 
-pub fn File.new() -> File { File {} }
+pub fn File.new(give_up_after: FailureLimit) -> File {
+  File { patience: Patience.new(give_up_after) }
+}
 
 // Fills `out` with the file's bytes from `offset` on.
 pub fn File.read(self, disk: Disk, edit reader: Reader, offset: Size, edit out: [u8]) {
@@ -55,11 +62,12 @@ pub fn File.write(edit self, edit store: Store, offset: Size, bytes: [u8]) fails
 
   // Each cluster needs a block, so this refuses a huge gap before any time is spent on it.
   if count > room { fail NoSpace {} }
-  var drafts = List<Draft>()
+  var drafts = List<Draft>(), patience = @patience
   for index in first..first + count {
     start = index * cluster_size
     change = change_within(start, min(start + cluster_size, new_size), offset, bytes)
-    draft = @draft(edit store, index, change)
+    draft = @draft(edit store, index, change, patience)
+    patience.learn(@shape_at(index), draft.shape, cluster_size)
     room -= draft.shape.block_count
     if room < 0 { fail NoSpace {} }
     drafts.push(draft)
@@ -68,6 +76,7 @@ pub fn File.write(edit self, edit store: Store, offset: Size, bytes: [u8]) fails
   @clusters.grow_to(first + count, Cluster.empty())
   store_all(edit store.disk, edit @clusters[first..first + count], drafts)
   @size = new_size
+  @patience = patience
 }
 
 // Returns the part of a write at `offset` that falls between `start` and `end` in the file.
@@ -84,15 +93,33 @@ fn change_within(start: Int, end: Int, offset: Size, bytes: [u8]) -> Change {
   }
 }
 
-fn File.draft(self, edit store: Store, index: Size, change: Change) -> Draft {
+// A cluster past the end of the file is empty.
+fn File.shape_at(self, index: Size) -> Shape { @clusters.get(index)?.shape else Shape {} }
+
+fn File.draft(self, edit store: Store, index: Size, change: Change, patience: Patience) -> Draft {
   geometry = store.disk.geometry
+  current = @shape_at(index)
+  raw = raw_shape(geometry, change.size)
+  should_pack = patience.is_worth_packing(current)
+  if not should_pack and can_patch(current, raw, change) {
+    return Draft { shape: raw, change, payload: none }
+  }
+
   merged = @merged(store.disk, edit store.reader, index, change)
   bytes = if merged is some(whole) { whole[..] } else { change.bytes }
-  if store.packer.pack(geometry, bytes) is some((shape, payload)) {
+  if should_pack and store.packer.pack(geometry, bytes) is some((shape, payload)) {
     return Draft { shape, change, payload }
   }
 
-  Draft { shape: raw_shape(geometry, change.size), change, payload: merged }
+  Draft { shape: raw, change, payload: merged }
+}
+
+// Whether a raw cluster needs only the change's bytes written: it won't move, and has no gap to
+// zero.
+fn can_patch(before: Shape, after: Shape, change: Change) -> Bool {
+  after.block_count == before.block_count
+    and change.offset <= before.size
+    and after.size <= max(before.size, change.offset + change.bytes.size)
 }
 
 // Returns the bytes that a cluster will have after a change, or none if the change has them all.
