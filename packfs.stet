@@ -66,6 +66,12 @@ pub fn Volume.append(edit self, name: Str, bytes: [u8]) fails Problem {
   @write(name, @size(name), bytes)
 }
 
+// Keeps at most the file's first `size` bytes. This works even on a full volume.
+pub fn Volume.truncate(edit self, name: Str, size: Size) fails Problem {
+  edit file = @files.get(name) else fail :missing(name)
+  file.truncate(edit @store, size)
+}
+
 // Reads from `offset` into the start of `buffer`, and returns how many bytes it read. That's fewer
 // than the buffer holds only at the end of the file, and then the rest of it is left alone.
 pub fn Volume.read_into(edit self, name: Str, offset: Size, edit buffer: [u8]) -> Size

@@ -164,3 +164,35 @@ test "a gap in a skipped cluster's last block reads as zeros" {
   volume.write("f", size + gap, "z")
   expect volume.read("f", size, 100) == concat([zeros(gap), "z"])
 }
+
+test "truncating frees blocks, and the bytes that were cut off never come back" {
+  size = each(0, 1, block + 1, cluster, cluster + 9, 2 * cluster)
+  for bytes in [samples.text(2 * cluster), samples.photo(2 * cluster)] {
+    var volume = volume_with(bytes)
+    volume.truncate("f", 3 * cluster)
+    volume.truncate("f", size)
+    expect volume.free_blocks() == volume_with(bytes[..size]).free_blocks()
+    volume.write("f", size + 50, "z")
+    expect volume.read_all("f") == concat([bytes[..size], zeros(50), "z"])
+  }
+}
+
+test "a full volume can truncate a file even where the shorter one packs worse" {
+  bytes = "0123456789ab".repeat(5)
+  var volume = Volume.new(1, Geometry { block_size: 16, cluster_blocks: 4 })
+  volume.create("f")
+  expect volume.append("f", bytes[..17]) fails :no_space("f")
+  volume.append("f", bytes)
+  volume.truncate("f", 17)
+  expect volume.read_all("f") == bytes[..17].bytes
+}
+
+test "a file gets a fresh start when it's emptied, and not before" {
+  var volume = impatient_volume()
+  volume.append("f", samples.photo(2 * cluster))
+  volume.truncate("f", 1)
+  expect volume.has_given_up_on("f")
+  volume.truncate("f", 0)
+  volume.append("f", zeros(cluster))
+  expect volume.block_counts() == [1]
+}

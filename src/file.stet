@@ -157,6 +157,33 @@ fn Draft.store(self, edit disk: Disk, edit cluster: Cluster) {
   }
 }
 
+// Keeps at most the first `size` bytes. This never needs a free block.
+pub fn File.truncate(edit self, edit store: Store, size: Size) {
+  if size >= @size { return }
+  cluster_size = store.disk.geometry.cluster_size()
+  for cluster in @clusters.split_off(size.ceil_div(cluster_size)) { store.disk.discard(cluster) }
+  if size % cluster_size > 0 {
+    @shorten(edit store, size / cluster_size, size % cluster_size)
+  }
+
+  @size = size
+
+  // An emptied file may be filled with something quite different.
+  if size == 0 { @patience = Patience.new(@patience.limit) }
+}
+
+fn File.shorten(edit self, edit store: Store, index: Size, size: Small) {
+  draft = @draft(edit store, index, Change { size, offset: 0, bytes: "" }, @patience)
+  edit cluster = @clusters[index]
+  if draft.shape.block_count <= cluster.shape.block_count {
+    draft.store(edit store.disk, edit cluster)
+  } else {
+    // Fewer bytes can pack a little worse, if the cut spoils a match. The old packed bytes still
+    // serve, since unpacking can stop anywhere.
+    store.disk.store(edit cluster, Shape { ..cluster.shape, size }, [])
+  }
+}
+
 pub fn File.discard(take self, edit disk: Disk) {
   for cluster in take @clusters { disk.discard(cluster) }
 }
