@@ -1,0 +1,65 @@
+// Times a 1 GiB volume that holds 512 MiB each of text, a database and photographs.
+import packfs { Volume }
+import random
+import ../demo/samples
+
+const file_size = 512 << 20
+const small_size = 4096
+const large_size = 1 << 20
+const small_call_count = 20_000
+
+fn time_calls<E>(title: Str, count: Size, size: Size, call: fn(Int) fails E) fails E {
+  start = Clock.monotonic()
+  for i in 0..count { call(i) }
+  micros = (Clock.monotonic() - start).float_seconds() * 1e6 / F64(count)
+  rate = (F64(size) / micros).to_fixed(0)
+  Console.print("  {title.pad_end(24)}{micros.to_fixed(1).pad_start(8)} us{rate.pad_start(7)} MB/s")
+}
+
+fn time_file(edit volume: Volume, name: Str, take bytes: List<u8>) {
+  var rng = random.new(1), buffer = List.filled(large_size, u8(0))
+  Console.print(name)
+  volume.create(name)
+  time_calls(
+    "append 4 KiB",
+    small_call_count,
+    small_size,
+    i => volume.append(name, bytes.chunk(i, small_size)),
+  )
+  volume.truncate(name, 0)
+  time_calls(
+    "append 1 MiB",
+    file_size / large_size,
+    large_size,
+    i => volume.append(name, bytes.chunk(i, large_size)),
+  )
+  percent = volume.used_blocks(name) * 4096 * 100 / file_size
+
+  time_calls("read 1 MiB in order", file_size / large_size, large_size, i => {
+    _ = volume.read_into(name, i * large_size, edit buffer)
+  })
+
+  time_calls("read 4 KiB in order", file_size / small_size, small_size, i => {
+    _ = volume.read_into(name, i * small_size, edit buffer[..small_size])
+  })
+
+  time_calls("read 4 KiB anywhere", small_call_count, small_size, _ => {
+    _ = volume.read_into(name, rng.below(file_size - small_size), edit buffer[..small_size])
+  })
+
+  time_calls("write 4 KiB anywhere", small_call_count, small_size, _ => {
+    offset = rng.below(file_size - small_size)
+    volume.write(name, offset, buffer[..small_size])
+    bytes[offset..offset + small_size].copy_from(buffer[..small_size])
+  })
+
+  if volume.read_all(name) != bytes { panic("{name} didn't read back exactly") }
+  Console.print("  stored in {percent}% of its size, and read back exactly")
+}
+
+fn main() {
+  var volume = Volume.new((1 << 30) / 4096)
+  time_file(edit volume, "text", samples.text(file_size))
+  time_file(edit volume, "database", samples.database(file_size))
+  time_file(edit volume, "photographs", samples.photo(file_size))
+}
