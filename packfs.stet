@@ -11,7 +11,7 @@
 pub module
 
 import ./src/disk
-import ./src/file { File, Store, count_blocks }
+import ./src/file { File, Store, clusters_touched, count_blocks }
 import ./src/patience
 import ./src/space
 
@@ -58,11 +58,23 @@ pub fn Volume.remove(edit self, name: Str) fails Problem {
 // Writes the bytes at `offset`, and lengthens the file if they go past its end. Any gap before them
 // reads as zeros. If the result wouldn't fit on the volume, none of it is written.
 pub fn Volume.write(edit self, name: Str, offset: Size, bytes: [u8]) fails Problem {
+  claim if fails {
+    identical(@files, old @files) and identical(@store.disk, old @store.disk)
+  }
+
+  claim if succeeds and bytes.size > 0 {
+    @files[name].size == max((old @files)[name].size, offset + bytes.size)
+  }
+
   edit file = @files.get(name) else fail :missing(name)
   file.write(edit @store, offset, bytes) catch _ { fail :no_space(name) }
 }
 
 pub fn Volume.append(edit self, name: Str, bytes: [u8]) fails Problem {
+  claim if fails {
+    identical(@files, old @files) and identical(@store.disk, old @store.disk)
+  }
+
   @write(name, @size(name), bytes)
 }
 
@@ -76,6 +88,10 @@ pub fn Volume.truncate(edit self, name: Str, size: Size) fails Problem {
 // than the buffer holds only at the end of the file, and then the rest of it is left alone.
 pub fn Volume.read_into(edit self, name: Str, offset: Size, edit buffer: [u8]) -> Size
     fails Problem {
+  claim fails == not @files.has(name)
+  claim @unpack_count() - (old self).unpack_count()
+    <= clusters_touched(offset, buffer.size, @store.disk.geometry)
+
   file = @files.get(name) else fail :missing(name)
   if offset >= file.size { return 0 }
   count = min(buffer.size, file.size - offset)
@@ -85,6 +101,14 @@ pub fn Volume.read_into(edit self, name: Str, offset: Size, edit buffer: [u8]) -
 
 // Returns `count` bytes from `offset` on, or fewer if the file ends first.
 pub fn Volume.read(edit self, name: Str, offset: Size, count: Size) -> List<u8> fails Problem {
+  claim fails == not @files.has(name)
+  claim if succeeds {
+    result.size == min(count, max(@files[name].size - offset, 0))
+  }
+
+  claim @unpack_count() - (old self).unpack_count()
+    <= clusters_touched(offset, count, @store.disk.geometry)
+
   size = @size(name)
   if offset >= size { return [] }
   var bytes = List.filled(min(count, size - offset), u8(0))

@@ -34,6 +34,9 @@ pub fn File.new(give_up_after: FailureLimit) -> File {
 pub fn File.read(self, disk: Disk, edit reader: Reader, offset: Size, edit out: [u8]) {
   require offset + out.size <= @size
 
+  claim reader.unpack_count - old reader.unpack_count
+    <= clusters_touched(offset, out.size, disk.geometry)
+
   cluster_size = disk.geometry.cluster_size()
   if out.is_empty() { return }
   end = offset + out.size
@@ -45,6 +48,16 @@ pub fn File.read(self, disk: Disk, edit reader: Reader, offset: Size, edit out: 
   }
 }
 
+// How many clusters hold some of the `count` bytes from `offset` on.
+pub spec fn clusters_touched(offset: Int, count: Int, geometry: Geometry) -> Int {
+  cluster_size = geometry.block_size * geometry.cluster_blocks
+  if count == 0 {
+    0
+  } else {
+    (offset + count - 1) / cluster_size - offset / cluster_size + 1
+  }
+}
+
 // What a write does to one cluster: it gets this size, with these bytes at this offset.
 data Change { size: Small, offset: Small, bytes: [u8] }
 
@@ -53,6 +66,12 @@ data Draft { shape: Shape, change: Change, payload: List<u8>? }
 
 // Writes the bytes at `offset`. If that's past the end, the gap is filled with zeros.
 pub fn File.write(edit self, edit store: Store, offset: Size, bytes: [u8]) fails NoSpace {
+  claim if fails {
+    identical(self, old self) and identical(store.disk, old store.disk)
+  }
+
+  claim if succeeds and bytes.size > 0 { @size == max(old @size, offset + bytes.size) }
+
   if bytes.is_empty() { return }
   cluster_size = store.disk.geometry.cluster_size()
   new_size = max(@size, offset + bytes.size)
