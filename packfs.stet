@@ -33,6 +33,8 @@ Problem is Shown {
 }
 
 pub type Volume { files: Map<Text, File> = Map(), store: Store, give_up_after: FailureLimit }
+  // Each file has its true length, and each packed cluster saves at least one whole block.
+  claim every _, file in @files { file.is_sound(@store.disk.geometry) }
 
 // Makes an empty volume, whose blocks are all held in memory. It gives up on packing a file once
 // `give_up_after` of that file's full clusters in a row have failed to save a block.

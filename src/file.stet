@@ -3,7 +3,7 @@
 // A write has two phases. The first drafts each cluster that will change, in memory, and fails if
 // they won't all fit. The second stores the drafts, and can't fail.
 import ./disk { Cluster, Disk, Geometry, Shape, Small }
-import ./packer { Packer, raw_shape }
+import ./packer { Packer, is_thrifty, raw_shape }
 import ./patience { FailureLimit, Patience }
 import ./reader { Reader }
 
@@ -22,6 +22,19 @@ pub type File {
   pub readonly size: Size = 0,
   pub readonly clusters: List<Cluster> = [],
   pub readonly patience: Patience,
+}
+
+// The clusters hold exactly `size` bytes, and each one that's packed saves a block.
+pub spec fn File.is_sound(self, geometry: Geometry) -> Bool {
+  cluster_size = geometry.cluster_size()
+  @clusters.size == @size.ceil_div(cluster_size)
+    and every i, cluster in @clusters { is_sound_shape(cluster.shape, i, @size, geometry) }
+}
+
+spec fn is_sound_shape(shape: Shape, index: Int, file_size: Int, geometry: Geometry) -> Bool {
+  cluster_size = geometry.cluster_size()
+  shape.size == min(cluster_size, file_size - index * cluster_size)
+    and is_thrifty(shape, geometry.block_size)
 }
 
 pub data NoSpace {}
@@ -72,6 +85,8 @@ pub fn File.write(edit self, edit store: Store, offset: Size, bytes: [u8]) fails
 
   claim if succeeds and bytes.size > 0 { @size == max(old @size, offset + bytes.size) }
 
+  claim if (old self).is_sound(store.disk.geometry) { @is_sound(store.disk.geometry) }
+
   if bytes.is_empty() { return }
   cluster_size = store.disk.geometry.cluster_size()
   new_size = max(@size, offset + bytes.size)
@@ -83,6 +98,11 @@ pub fn File.write(edit self, edit store: Store, offset: Size, bytes: [u8]) fails
   if count > room { fail NoSpace {} }
   var drafts = List<Draft>(), patience = @patience
   for index in first..first + count {
+    invariant drafts.size == index - first
+    invariant every i, done in drafts {
+      is_sound_shape(done.shape, first + i, new_size, store.disk.geometry)
+    }
+
     start = index * cluster_size
     change = change_within(start, min(start + cluster_size, new_size), offset, bytes)
     draft = @draft(edit store, index, change, patience)
@@ -116,6 +136,9 @@ fn change_within(start: Int, end: Int, offset: Size, bytes: [u8]) -> Change {
 fn File.shape_at(self, index: Size) -> Shape { @clusters.get(index)?.shape else Shape {} }
 
 fn File.draft(self, edit store: Store, index: Size, change: Change, patience: Patience) -> Draft {
+  claim is_thrifty(result.shape, store.disk.geometry.block_size)
+    and result.shape.size == change.size
+
   geometry = store.disk.geometry
   current = @shape_at(index)
   raw = raw_shape(geometry, change.size)
@@ -157,17 +180,26 @@ fn File.merged(self, disk: Disk, edit reader: Reader, index: Size, change: Chang
 fn store_all(edit disk: Disk, edit clusters: [Cluster], drafts: [Draft]) {
   require clusters.size == drafts.size
 
-  var growing = List<Size>()
+  claim every i, draft in drafts { clusters[i].shape == draft.shape }
+
   for i, draft in drafts {
-    if draft.shape.block_count > clusters[i].shape.block_count {
-      growing.push(i)
-    } else {
-      draft.store(edit disk, edit clusters[i])
+    invariant every j in 0..i {
+      clusters[j].shape == drafts[j].shape or drafts[j].outgrows(clusters[j])
     }
+
+    if not draft.outgrows(clusters[i]) { draft.store(edit disk, edit clusters[i]) }
   }
 
-  for i in growing { drafts[i].store(edit disk, edit clusters[i]) }
+  for i, draft in drafts {
+    invariant every j in 0..drafts.size {
+      clusters[j].shape == drafts[j].shape or (j >= i and drafts[j].outgrows(clusters[j]))
+    }
+
+    if draft.outgrows(clusters[i]) { draft.store(edit disk, edit clusters[i]) }
+  }
 }
+
+fn Draft.outgrows(self, cluster: Cluster) -> Bool { @shape.block_count > cluster.shape.block_count }
 
 fn Draft.store(self, edit disk: Disk, edit cluster: Cluster) {
   match @payload {
@@ -178,6 +210,9 @@ fn Draft.store(self, edit disk: Disk, edit cluster: Cluster) {
 
 // Keeps at most the first `size` bytes. This never needs a free block.
 pub fn File.truncate(edit self, edit store: Store, size: Size) {
+  claim @size == min(old @size, size)
+  claim if (old self).is_sound(store.disk.geometry) { @is_sound(store.disk.geometry) }
+
   if size >= @size { return }
   cluster_size = store.disk.geometry.cluster_size()
   for cluster in @clusters.split_off(size.ceil_div(cluster_size)) { store.disk.discard(cluster) }
