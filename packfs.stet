@@ -11,7 +11,7 @@
 pub module
 
 import ./src/disk
-import ./src/file { File, Store, clusters_touched, count_blocks }
+import ./src/file { File, Store, blocks_held, clusters_touched, count_blocks }
 import ./src/patience
 import ./src/space
 
@@ -32,9 +32,18 @@ Problem is Shown {
   }
 }
 
-pub type Volume { files: Map<Text, File> = Map(), store: Store, give_up_after: FailureLimit }
+pub type Volume {
+  files: Map<Text, File> = Map(),
+  store: Store,
+  pub readonly block_count: Size,
+  give_up_after: FailureLimit,
+}
   // Each file has its true length, and each packed cluster saves at least one whole block.
   claim every _, file in @files { file.is_sound(@store.disk.geometry) }
+
+  // No block is lost.
+  claim @store.disk.free_blocks() + @files.values().sum(file => blocks_held(file.clusters))
+    == @block_count
 
 // Makes an empty volume, whose blocks are all held in memory. It gives up on packing a file once
 // `give_up_after` of that file's full clusters in a row have failed to save a block.
@@ -43,7 +52,7 @@ pub fn Volume.new(
   geometry: Geometry = Geometry {},
   give_up_after: FailureLimit = 8,
 ) -> Volume {
-  Volume { store: Store.new(block_count, geometry), give_up_after }
+  Volume { store: Store.new(block_count, geometry), block_count, give_up_after }
 }
 
 // Makes an empty file, which takes no blocks.

@@ -37,6 +37,10 @@ spec fn is_sound_shape(shape: Shape, index: Int, file_size: Int, geometry: Geome
     and is_thrifty(shape, geometry.block_size)
 }
 
+pub spec fn blocks_held(clusters: [Cluster]) -> Int {
+  clusters.sum(cluster => cluster.shape.block_count)
+}
+
 pub data NoSpace {}
 
 pub fn File.new(give_up_after: FailureLimit) -> File {
@@ -86,6 +90,9 @@ pub fn File.write(edit self, edit store: Store, offset: Size, bytes: [u8]) fails
   claim if succeeds and bytes.size > 0 { @size == max(old @size, offset + bytes.size) }
 
   claim if (old self).is_sound(store.disk.geometry) { @is_sound(store.disk.geometry) }
+
+  claim store.disk.free_blocks() + blocks_held(@clusters)
+    == (old store).disk.free_blocks() + blocks_held(old @clusters)
 
   if bytes.is_empty() { return }
   cluster_size = store.disk.geometry.cluster_size()
@@ -181,6 +188,8 @@ fn store_all(edit disk: Disk, edit clusters: [Cluster], drafts: [Draft]) {
   require clusters.size == drafts.size
 
   claim every i, draft in drafts { clusters[i].shape == draft.shape }
+  claim disk.free_blocks() + blocks_held(clusters)
+    == (old disk).free_blocks() + blocks_held(old clusters)
 
   for i, draft in drafts {
     invariant every j in 0..i {
@@ -213,6 +222,9 @@ pub fn File.truncate(edit self, edit store: Store, size: Size) {
   claim @size == min(old @size, size)
   claim if (old self).is_sound(store.disk.geometry) { @is_sound(store.disk.geometry) }
 
+  claim store.disk.free_blocks() + blocks_held(@clusters)
+    == (old store).disk.free_blocks() + blocks_held(old @clusters)
+
   if size >= @size { return }
   cluster_size = store.disk.geometry.cluster_size()
   for cluster in @clusters.split_off(size.ceil_div(cluster_size)) { store.disk.discard(cluster) }
@@ -239,6 +251,8 @@ fn File.shorten(edit self, edit store: Store, index: Size, size: Small) {
 }
 
 pub fn File.discard(take self, edit disk: Disk) {
+  claim disk.free_blocks() == (old disk).free_blocks() + blocks_held(old @clusters)
+
   for cluster in take @clusters { disk.discard(cluster) }
 }
 
