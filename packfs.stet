@@ -77,6 +77,11 @@ pub fn Volume.write(edit self, name: Str, offset: Size, bytes: [u8]) fails Probl
     @files[name].size == max((old @files)[name].size, offset + bytes.size)
   }
 
+  claim if (old @files).get(name) is some(before)
+      and before.skips_from(offset, @store.disk.geometry) {
+    @pack_count() == (old self).pack_count()
+  }
+
   edit file = @files.get(name) else fail :missing(name)
   file.write(edit @store, offset, bytes) catch _ { fail :no_space(name) }
 }

@@ -41,6 +41,13 @@ pub spec fn blocks_held(clusters: [Cluster]) -> Int {
   clusters.sum(cluster => cluster.shape.block_count)
 }
 
+// The file has been given up on, and a write at `offset` would meet no cluster that's packed.
+pub spec fn File.skips_from(self, offset: Int, geometry: Geometry) -> Bool {
+  first = min(offset, @size) / geometry.cluster_size()
+  @patience.has_run_out()
+    and every i, cluster in @clusters { i < first or not cluster.shape.is_packed }
+}
+
 pub data NoSpace {}
 
 pub fn File.new(give_up_after: FailureLimit) -> File {
@@ -93,6 +100,11 @@ pub fn File.write(edit self, edit store: Store, offset: Size, bytes: [u8]) fails
 
   claim store.disk.free_blocks() + blocks_held(@clusters)
     == (old store).disk.free_blocks() + blocks_held(old @clusters)
+
+  claim if old @patience.has_run_out() { @patience.has_run_out() }
+  claim if (old self).skips_from(offset, store.disk.geometry) {
+    store.packer.attempt_count == old store.packer.attempt_count
+  }
 
   if bytes.is_empty() { return }
   cluster_size = store.disk.geometry.cluster_size()
