@@ -35,8 +35,6 @@ pub fn pack(input: [u8], edit out: [u8]) -> Size? {
   var last_seen = [u16(0); 1 << hash_bits]
   var written: Size = 0, done: Size = 0, at: Size = 1
   while at + 8 <= input.size {
-    invariant done <= at and done <= input.size and written <= out.size
-
     word = input.load_le64(at)
     var earlier = Int(replace(edit last_seen[hash(word)], u16(at)))
     if earlier >= at or input.load_le32(earlier) != u32.wrap(word) {

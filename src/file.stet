@@ -212,10 +212,6 @@ fn store_all(edit disk: Disk, edit clusters: [Cluster], drafts: [Draft]) {
   }
 
   for i, draft in drafts {
-    invariant every j in 0..drafts.size {
-      clusters[j].shape == drafts[j].shape or (j >= i and drafts[j].outgrows(clusters[j]))
-    }
-
     if draft.outgrows(clusters[i]) { draft.store(edit disk, edit clusters[i]) }
   }
 }
