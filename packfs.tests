@@ -24,7 +24,33 @@ test "files are created, listed and removed" {
   expect volume.names() == ["a"] and volume.free_blocks() == 4
   expect volume.remove("f") fails :missing("f")
   expect volume.write("f", 0, "x") fails :missing("f")
+  expect volume.truncate("f", 0) fails :missing("f")
   expect volume.read_all("f") fails :missing("f")
+}
+
+test "a problem's message names the file" {
+  expect "{Problem.missing("f")}" == "there's no file named f"
+  expect "{Problem.exists("f")}" == "there's already a file named f"
+}
+
+test "a volume with no blocks holds only empty files" {
+  var volume = volume_with("", 0)
+  expect volume.append("f", "x") fails :no_space("f")
+  expect volume.read_all("f") == []
+}
+
+test "free blocks can all be used, even if no two of them are neighbors" {
+  var volume = volume_with("", 40)
+  for i in 0..40 {
+    volume.create("{i}")
+    volume.append("{i}", "{i}")
+  }
+
+  for i in 0..40 by 2 { volume.remove("{i}") }
+  bytes = samples.photo(cluster) + samples.database(cluster)
+  volume.append("f", bytes)
+  expect volume.free_blocks() == 0 and volume.read_all("f") == bytes
+  for i in 1..40 by 2 { expect volume.read_all("{i}") == "{i}".bytes }
 }
 
 test "a file reads back at its true length, around the edges of blocks and clusters" {

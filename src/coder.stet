@@ -36,7 +36,7 @@ pub fn pack(input: [u8], edit out: [u8]) -> Size? {
   var written: Size = 0, done: Size = 0, at: Size = 1
   while at + 8 <= input.size {
     word = input.load_le64(at)
-    var earlier = Int(replace(edit last_seen[hash(word)], u16(at)))
+    earlier = Int(replace(edit last_seen[hash(word)], u16(at)))
     if earlier >= at or input.load_le32(earlier) != u32.wrap(word) {
       at += 1 + (at - done) / bytes_per_stride
       continue

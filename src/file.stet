@@ -41,7 +41,7 @@ pub spec fn blocks_held(clusters: [Cluster]) -> Int {
   clusters.sum(cluster => cluster.shape.block_count)
 }
 
-// The file has been given up on, and a write at `offset` would meet no cluster that's packed.
+// The file has been given up on, and none of its clusters from `offset` on is packed.
 pub spec fn File.skips_from(self, offset: Int, geometry: Geometry) -> Bool {
   first = min(offset, @size) / geometry.cluster_size()
   @patience.has_run_out()
