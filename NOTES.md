@@ -7,7 +7,16 @@
 ## Rules that must always hold
 1. My file reads back exactly as I wrote it, at its true length.
 2. A cluster is only stored packed if that saves at least one whole block.
-3. If my write doesn't fit, it fails, and every file is as it was. If it does fit, it's never refused.
+3. If my write doesn't fit, it fails, and every file is as it was. If the blocks that it would take are free, it's never refused.
 4. A small read unpacks only the clusters that it touches.
 5. Once a file has failed to pack several times in a row, no more effort is spent on its later clusters.
 6. No block belongs to two clusters, and no block is lost: removing my files gives all their space back.
+
+## Other rules
+- Only a full cluster counts as a success or a failure, and overwriting one that's already full and raw isn't a new failure. A refused write counts for nothing.
+- A cluster that's already packed is still packed again when it changes, even after its file has been given up on.
+- A refused write's work still shows in `pack_count` and `unpack_count`.
+- Writing no bytes changes nothing, even past the end of the file.
+- Every cluster takes at least one block, even if it's all zeros. An empty file takes none.
+- Freed blocks aren't wiped, but no call returns what they held.
+- A name is any text, compared exactly. There are no folders.
