@@ -1,27 +1,22 @@
-// Runs random calls on a tiny volume that's often full, and compares it with plain lists of bytes.
+// Runs random calls on a small volume that's often full, and compares it with plain files.
 import random
 import ../packfs { Geometry, Volume }
+import ./plain { PlainCluster, PlainFile, Rules }
 
 const names = ["a", "b", "c"]
-const block_count = 40
 
 type World {
-  block_size: Size,
-  cluster_size: Size,
+  rules: Rules,
   volume: Volume,
-  model: Map<Text, List<u8>> = Map(),
-
-  // This has the same files and never fills up, so it shows how many blocks a write would need.
-  roomy: Volume,
+  model: Map<Text, PlainFile> = Map(),
   refusal_count: Size = 0,
 }
 
-fn World.new(geometry: Geometry) -> World {
+fn World.new(geometry: Geometry, block_count: Size, give_up_after: Size) -> World {
+  cluster_size = geometry.block_size * geometry.cluster_blocks
   var world = World {
-    block_size: geometry.block_size,
-    cluster_size: geometry.block_size * geometry.cluster_blocks,
-    volume: Volume.new(block_count, geometry, 3),
-    roomy: Volume.new(4 * block_count, geometry, 3),
+    rules: Rules { block_size: geometry.block_size, cluster_size, give_up_after },
+    volume: Volume.new(block_count, geometry, give_up_after),
   }
 
   for name in names { world.create(name) }
@@ -30,89 +25,109 @@ fn World.new(geometry: Geometry) -> World {
 
 fn World.create(edit self, name: Str) {
   @volume.create(name)
-  @roomy.create(name)
-  @model[name] = []
+  @model[name] = PlainFile {}
 }
 
 fn World.remove(edit self, name: Str) {
   @volume.remove(name)
-  @roomy.remove(name)
   @model.swap_remove(name)
 }
 
 fn World.truncate(edit self, name: Str, size: Size) {
+  before = @volume.pack_count()
   @volume.truncate(name, size)
-  @roomy.truncate(name, size)
-  @model[name].truncate(size)
+  tries = @model[name].truncate(@rules, size)
+  expect @volume.pack_count() == before + tries
 }
 
-fn World.write(edit self, name: Str, offset: Size, bytes: [u8]) {
-  var trial = @roomy
-  trial.write(name, offset, bytes)
-  if names.sum(other => Int(trial.used_blocks(other))) > block_count {
-    expect @volume.write(name, offset, bytes) fails :no_space(_)
+// With no offset, this appends.
+fn World.write(edit self, name: Str, offset: Size?, bytes: [u8]) {
+  var trial = @model[name]
+  tries = trial.write(@rules, offset else trial.bytes.size, bytes)
+  others = names.sum(other => if other == name { 0 } else { @model[other].used_blocks() })
+  before = @volume.pack_count()
+  if others + trial.used_blocks() > @volume.block_count {
+    expect write_or_append(edit @volume, name, offset, bytes) fails :no_space(_)
+    expect @volume.pack_count() <= before + tries
     @refusal_count += 1
     return
   }
 
-  @roomy = trial
-  @volume.write(name, offset, bytes)
-  edit plain = @model[name]
-  for i, byte in bytes {
-    plain.grow_to(offset + i + 1, 0)
-    plain[offset + i] = byte
-  }
+  write_or_append(edit @volume, name, offset, bytes)
+  expect @volume.pack_count() == before + tries
+  @model[name] = trial
 }
 
-fn World.read(edit self, name: Str, offset: Size, count: Size) {
+fn write_or_append(edit volume: Volume, name: Str, offset: Size?, bytes: [u8]) {
+  if offset is some(at) { volume.write(name, at, bytes) } else { volume.append(name, bytes) }
+}
+
+// Calls `read_into` if there's a filler for its buffer, and otherwise `read`.
+fn World.read(edit self, name: Str, offset: Size, count: Size, filler: u8?) {
+  file = @model[name]
   var expected = List<u8>(), touched = Set<Int>()
   for at in offset..offset + count {
-    expected.push(@model[name].get(at) else break)
-    touched.add(at / @cluster_size)
+    expected.push(file.bytes.get(at) else break)
+    touched.add(at / @rules.cluster_size)
   }
 
-  clusters = @volume.clusters(name)
   before = @volume.unpack_count()
-  expect @volume.read(name, offset, count) == expected
-  expect @volume.unpack_count() - before <= touched.count(index => clusters[index].is_packed)
+  if filler is some(byte) {
+    var buffer = List.filled(count, byte)
+    expect @volume.read_into(name, offset, edit buffer) == expected.size
+    expect buffer == expected + List.filled(count - expected.size, byte)
+  } else {
+    expect @volume.read(name, offset, count) == expected
+  }
+
+  expect @volume.unpack_count() - before <= touched.count(index => file.clusters[index].is_packed)
 }
 
 fn World.check(self) {
   // Reading from a copy leaves the real volume's cache as the calls left it.
   var volume = copy @volume, owned = Set<Int>()
-  for name, bytes in @model {
+  for name, file in @model {
+    bytes = file.bytes
     expect volume.size(name) == bytes.size and volume.read_all(name) == bytes
+    expect volume.has_given_up_on(name) == file.is_given_up(@rules)
+    expect volume.used_blocks(name) == file.used_blocks()
     clusters = volume.clusters(name)
+    expect file.clusters == clusters.map(info => {
+      PlainCluster { size: info.size, block_count: info.block_count, is_packed: info.is_packed }
+    })
+
     expect clusters.map(info => Int(info.size))
-      == bytes.chunks(@cluster_size).map(part => Int(part.size))
+      == bytes.chunks(@rules.cluster_size).map(part => Int(part.size))
     for info in clusters {
-      raw_count = info.size.ceil_div(@block_size)
+      raw_count = info.size.ceil_div(@rules.block_size)
       held = info.runs.sum(run => Int(run.count))
       expect if info.is_packed { held < raw_count } else { held == raw_count }
       for run in info.runs {
         for block in run.start..run.start + run.count {
-          expect block < block_count and owned.add(block)
+          expect block < volume.block_count and owned.add(block)
         }
       }
     }
   }
 
-  expect owned.size + volume.free_blocks() == block_count
+  expect owned.size + volume.free_blocks() == volume.block_count
 }
 
 fn World.step(edit self, edit rng: random.Rng) {
   name = names[rng.below(names.size)]
-  size = @model[name].size
-  offset = rng.below(size + @cluster_size * 3 / 2)
-  count = rng.below(if rng.chance(0.5) { @block_size } else { 3 * @cluster_size })
+  size = @model[name].bytes.size
+  offset = rng.below(size + @rules.cluster_size * 3 / 2)
+  count = rng.below(if rng.chance(0.5) { @rules.block_size } else { 3 * @rules.cluster_size })
   match rng.below(20) {
     0 => {
       @remove(name)
       @create(name)
     }
     1..=2 => @truncate(name, offset)
-    3..=8 => @read(name, offset, count)
-    9..=11 => @write(name, size, some_bytes(count, edit rng))
+    3..=5 => @read(name, offset, count, none)
+    6..=8 => @read(name, offset, count, u8(rng.below(256)))
+    9 => @write(name, size, some_bytes(count, edit rng))
+    10..=11 => @write(name, none, some_bytes(count, edit rng))
     else => @write(name, offset, some_bytes(count, edit rng))
   }
 }
@@ -126,29 +141,44 @@ fn some_bytes(count: Size, edit rng: random.Rng) -> List<u8> {
   bytes
 }
 
-fn run(geometry: Geometry, seed: u64, step_count: Size) -> World {
-  var world = World.new(geometry), rng = random.new(seed)
+fn run(take world: World, seed: u64, step_count: Size) -> World {
+  var rng = random.new(seed)
   for _ in 0..step_count {
     world.step(edit rng)
     world.check()
   }
 
   for name in names { world.remove(name) }
-  expect world.volume.free_blocks() == block_count
+  expect world.volume.free_blocks() == world.volume.block_count
   world
 }
 
 type BlockSize = Int where 1 <= it <= 24
 type ClusterBlocks = Int where 1 <= it <= 8
+type Limit = Int where 1 <= it <= 4
 
 test "a volume of any geometry agrees with plain lists of bytes" (
   block_size: BlockSize,
   cluster_blocks: ClusterBlocks,
+  give_up_after: Limit,
   seed: u64,
 ) {
-  _ = run(Geometry { block_size, cluster_blocks }, seed, 150)
+  _ = run(World.new(Geometry { block_size, cluster_blocks }, 40, give_up_after), seed, 150)
 }
 
 test "it still agrees after a long life, much of it full" {
-  expect run(Geometry { block_size: 16, cluster_blocks: 4 }, 1, 5000).refusal_count > 100
+  world = World.new(Geometry { block_size: 16, cluster_blocks: 4 }, 40, 3)
+  expect run(world, 1, 5000).refusal_count > 100
+}
+
+// A count takes its widest form from 270 literals or a match of 274 bytes.
+test "it agrees when clusters are long enough for the coder's widest counts" (seed: u64) {
+  _ = run(World.new(Geometry { block_size: 100, cluster_blocks: 12 }, 60, 2), seed, 60)
+}
+
+test "it agrees when clusters are as long as they can be" {
+  set_time_limit(120s)
+  geometry = each(Geometry {}, Geometry { block_size: 64, cluster_blocks: 1024 })
+  world = World.new(geometry, 6 * geometry.cluster_blocks, 2)
+  expect run(world, 1, 200).refusal_count > 5
 }

@@ -1,0 +1,84 @@
+// A plain version of a file, written from the rules in SPEC.md and NOTES.md. It decides for itself
+// what's packed, and shares nothing with a volume but the coder, which it asks only for a size.
+import ../src/coder
+
+pub data Rules { block_size: Size, cluster_size: Size, give_up_after: Size }
+
+pub data PlainCluster { size: Int, block_count: Int, is_packed: Bool }
+
+pub data PlainFile {
+  bytes: List<u8> = [],
+  clusters: List<PlainCluster> = [],
+  failures_in_a_row: Size = 0,
+}
+
+pub fn PlainFile.used_blocks(self) -> Int { @clusters.sum(cluster => cluster.block_count) }
+
+pub fn PlainFile.is_given_up(self, rules: Rules) -> Bool {
+  @failures_in_a_row >= rules.give_up_after
+}
+
+// Writes as if there were always room, and returns how many clusters were worth trying to pack.
+pub fn PlainFile.write(edit self, rules: Rules, offset: Size, bytes: [u8]) -> Size {
+  if bytes.is_empty() { return 0 }
+  changed_from = min(offset, @bytes.size)
+  @bytes.grow_to(offset + bytes.size, 0)
+  @bytes[offset..offset + bytes.size].copy_from(bytes)
+
+  var tries = 0
+  for index in changed_from / rules.cluster_size..=(offset + bytes.size - 1) / rules.cluster_size {
+    if index == @clusters.size {
+      @clusters.push(PlainCluster { size: 0, block_count: 0, is_packed: false })
+    }
+
+    before = @clusters[index]
+    (after, was_tried) = @stored_afresh(rules, index)
+    tries += Int(was_tried)
+    if after.size == rules.cluster_size and not @is_given_up(rules) {
+      if after.is_packed {
+        @failures_in_a_row = 0
+      } else if before.is_packed or before.size < rules.cluster_size {
+        @failures_in_a_row += 1
+      }
+    }
+
+    @clusters[index] = after
+  }
+
+  tries
+}
+
+// Returns how many clusters were worth trying to pack.
+pub fn PlainFile.truncate(edit self, rules: Rules, size: Size) -> Size {
+  if size >= @bytes.size { return 0 }
+  @bytes.truncate(size)
+  @clusters.truncate(size.ceil_div(rules.cluster_size))
+  if size == 0 { @failures_in_a_row = 0 }
+  if size % rules.cluster_size == 0 { return 0 }
+
+  // The cluster that's cut never takes more blocks than it had.
+  last = @clusters.size - 1
+  (after, was_tried) = @stored_afresh(rules, last)
+  @clusters[last].size = after.size
+  if after.block_count <= @clusters[last].block_count { @clusters[last] = after }
+  Int(was_tried)
+}
+
+// How a cluster is stored now that its bytes have changed, and whether packing is tried.
+fn PlainFile.stored_afresh(self, rules: Rules, index: Size) -> (PlainCluster, Bool) {
+  bytes = @bytes[index * rules.cluster_size..].first_items(rules.cluster_size)
+  raw_count = bytes.size.ceil_div(rules.block_size)
+  is_tried = raw_count > 1 and (@clusters[index].is_packed or not @is_given_up(rules))
+  block_count = if is_tried {
+    min(packed_size(bytes).ceil_div(rules.block_size), raw_count)
+  } else {
+    raw_count
+  }
+
+  (PlainCluster { size: bytes.size, block_count, is_packed: block_count < raw_count }, is_tried)
+}
+
+fn packed_size(bytes: [u8]) -> Size {
+  var out = List.filled(2 * bytes.size + 8, u8(0))
+  coder.pack(bytes, edit out) else panic("packing never doubles its input")
+}
