@@ -11,6 +11,8 @@
 // little-endian. There's no end marker: the reader knows how many bytes it wants, and stops as soon
 // as it has them, even in the middle of a step.
 
+part proofs/coder
+
 must not panic
 
 // Distances and counts have to fit in 16 bits.
@@ -25,6 +27,9 @@ const hash_bits = 13
 // quickly.
 const bytes_per_stride = 64
 
+// Whether the packed bytes, read by the format above, begin with this text.
+pub spec fn spells(packed: [u8], text: [u8]) -> Bool { spells_from(packed, 0, text, 0) }
+
 // Packs the input into the start of `out`, and returns its packed size, or none if it doesn't fit.
 // The rest of `out` may be overwritten too.
 pub fn pack(input: [u8], edit out: [u8]) -> Size? {
@@ -32,9 +37,54 @@ pub fn pack(input: [u8], edit out: [u8]) -> Size? {
 
   claim if result is some(size) { size <= out.size }
 
+  // The packed bytes spell the input, whatever follows them.
+  claim if result is some(size) {
+    every padded: List<u8> {
+      if shares_start(padded, out, size) { spells(padded, input) }
+    }
+  }
+
   var last_seen = [u16(0); 1 << hash_bits]
-  var written: Size = 0, done: Size = 0, at: Size = 1
+  var written: Size = 0, done: Size = 0
+  while next_match(input, done, edit last_seen) is some(found) {
+    invariant done <= input.size and written <= out.size
+    invariant every padded: List<u8> {
+      if shares_start(padded, out, written) and spells_from(padded, written, input, done) {
+        spells(padded, input)
+      }
+    }
+
+    written = try put_step(input, done, found, edit out, written)
+    done = found.end
+  }
+
+  if done == input.size { return written }
+  put_last_step(input, done, edit out, written)
+}
+
+// The bytes from `start` to `end` repeat those that are `distance` before them.
+data Match { start: Size, end: Size, distance: Size }
+
+spec fn Match.is_in(self, input: [u8], done: Int) -> Bool {
+  done <= @start
+    and @start + min_match <= @end <= input.size
+    and repeats(input, @start, @end, @distance)
+}
+
+// Where each hash was last seen in the input.
+type Positions = [u16; 1 << hash_bits]
+
+// Looks for a match that starts at `done` or later.
+inline fn next_match(input: [u8], done: Size, edit last_seen: Positions) -> Match? {
+  require input.size <= max_input_size
+
+  claim if result is some(found) { found.is_in(input, done) }
+
+  var at: Size = max(done, 1)
   while at + 8 <= input.size {
+    // Knowing this makes the division below a plain shift.
+    invariant at >= done
+
     word = input.load_le64(at)
     earlier = Int(replace(edit last_seen[hash(word)], u16(at)))
     if earlier >= at or input.load_le32(earlier) != u32.wrap(word) {
@@ -42,18 +92,20 @@ pub fn pack(input: [u8], edit out: [u8]) -> Size? {
       continue
     }
 
+    proof four_bytes_match(input, earlier, at)
     end = match_end(input, earlier + min_match, at + min_match)
     distance = at - earlier
-    while at > done and at > distance and input[at - 1] == input[at - 1 - distance] { at -= 1 }
-    written = try put_literals(input[done..], at - done, end - at - min_match, edit out, written)
-    written = try put_match(u16(distance), end - at - min_match, edit out, written)
-    done = end
-    at = end
+    while at > done and at > distance and input[at - 1] == input[at - 1 - distance] {
+      invariant repeats(input, at, end, distance)
+
+      at -= 1
+    }
+
     if end + 6 <= input.size { last_seen[hash(input.load_le64(end - 2))] = u16(end - 2) }
+    return Match { start: at, end, distance }
   }
 
-  if done == input.size { return written }
-  put_literals(input[done..], input.size - done, 0, edit out, written)
+  none
 }
 
 // Hashes a word's low five bytes, which finds longer matches than four would.
@@ -66,21 +118,90 @@ inline fn match_end(input: [u8], earlier: Size, start: Size) -> Size {
   require earlier < start <= input.size
 
   claim start <= result <= input.size
+  claim repeats(input, start, result, start - earlier)
 
   distance = start - earlier
   var at = start
   while at + 8 <= input.size {
+    invariant repeats(input, start, at, distance)
+
     difference = input.load_le64(at) ^ input.load_le64(at - distance)
+    proof low_bytes_match(input, at - distance, at)
     if difference != 0 { return at + difference.trailing_zeros() / 8 }
     at += 8
   }
 
-  while at < input.size and input[at] == input[at - distance] { at += 1 }
+  while at < input.size and input[at] == input[at - distance] {
+    invariant repeats(input, start, at, distance)
+
+    at += 1
+  }
+
   at
 }
 
-// Writes a step's first byte, and the first `count` bytes of `source` as its literals. Like the two
-// functions below, it returns where it stopped, or none if `out` is too short.
+// Writes the literals from `done` up to a match, and then the match. Like the functions below, it
+// returns where it stopped, or none if `out` is too short.
+inline fn put_step(input: [u8], done: Size, found: Match, edit out: [u8], start: Size) -> Size? {
+  require done <= found.start, found.start + min_match <= found.end <= input.size <= max_input_size
+  require found.distance <= found.start
+  proved require found.is_in(input, done)
+
+  claim if result is some(end) {
+    start < end <= out.size and shares_start(out, old out, start)
+  }
+
+  claim if result is some(end) {
+    every padded: List<u8> {
+      if shares_start(padded, out, end) and spells_from(padded, end, input, found.end) {
+        spells_from(padded, start, input, done)
+      }
+    }
+  }
+
+  count = found.start - done
+  match_count = found.end - found.start - min_match
+  middle = try put_literals(input[done..], count, match_count, edit out, start)
+  end = try put_match(u16(found.distance), match_count, edit out, middle)
+  prove every padded: List<u8> {
+    if shares_start(padded, out, end) and spells_from(padded, end, input, found.end) {
+      spells_from(padded, start, input, done)
+    }
+  } by {
+    prove has_literals(padded, start, middle, input[done..], count, match_count)
+    prove has_match(padded, middle, end, found.distance, match_count)
+    step_is_read_back(padded, start, middle, end, input, done, found)
+  }
+
+  end
+}
+
+// Writes the rest of the input as literals, with no match.
+inline fn put_last_step(input: [u8], done: Size, edit out: [u8], start: Size) -> Size? {
+  require done < input.size <= max_input_size
+
+  claim if result is some(end) {
+    start < end <= out.size and shares_start(out, old out, start)
+  }
+
+  claim if result is some(end) {
+    every padded: List<u8> {
+      if shares_start(padded, out, end) { spells_from(padded, start, input, done) }
+    }
+  }
+
+  end = try put_literals(input[done..], input.size - done, 0, edit out, start)
+  prove every padded: List<u8> {
+    if shares_start(padded, out, end) { spells_from(padded, start, input, done) }
+  } by {
+    prove has_literals(padded, start, end, input[done..], input.size - done, 0)
+    literals_are_read_back(padded, start, end, input, done, input.size - done, 0)
+  }
+
+  end
+}
+
+// Writes a step's first byte, and the first `count` bytes of `source` as its literals.
 inline fn put_literals(
   source: [u8],
   count: Size,
@@ -90,7 +211,11 @@ inline fn put_literals(
 ) -> Size? {
   require count <= source.size <= max_input_size
 
-  claim if result is some(end) { end <= out.size }
+  claim if result is some(end) {
+    start < end <= out.size and shares_start(out, old out, start)
+  }
+
+  claim if result is some(end) { has_literals(out, start, end, source, count, match_count) }
 
   if start >= out.size { return none }
   out[start] = u8(min(count, long_count) * 16 + min(match_count, long_count))
@@ -109,7 +234,8 @@ inline fn put_literals(
 inline fn put_match(distance: u16, count: Size, edit out: [u8], at: Size) -> Size? {
   require count <= max_input_size
 
-  claim if result is some(end) { end <= out.size }
+  claim if result is some(end) { at < end <= out.size and shares_start(out, old out, at) }
+  claim if result is some(end) { has_match(out, at, end, distance, count) }
 
   if at + 2 > out.size { return none }
   out.store_le16(at, distance)
@@ -120,7 +246,8 @@ inline fn put_match(distance: u16, count: Size, edit out: [u8], at: Size) -> Siz
 inline fn put_count(count: Size, edit out: [u8], at: Size) -> Size? {
   require count <= max_input_size, at <= out.size
 
-  claim if result is some(end) { end <= out.size }
+  claim if result is some(end) { at <= end <= out.size and shares_start(out, old out, at) }
+  claim if result is some(end) { has_count(out, at, end, count) }
 
   if count < long_count { return at }
   rest = count - long_count
@@ -140,13 +267,23 @@ inline fn put_count(count: Size, edit out: [u8], at: Size) -> Size? {
 pub data Damaged {}
 
 // Fills `out` with the first `out.size` bytes that were packed. Anything after them is ignored.
-pub fn unpack(packed: [u8], edit out: [u8]) fails Damaged {
+// `text` is only for a caller's proof, which says there what was packed.
+pub fn unpack(packed: [u8], edit out: [u8], text: ProofOnly<List<u8>> = no_text()) fails Damaged {
+  spec is_intact = spells(packed, text) and (old out).size <= text.size
+
   claim terminates
+  claim if is_intact { succeeds and shares_start(out, text, out.size) }
 
   var at: Size = 0, done: Size = 0
   while done < out.size {
     decreases out.size - done
+    invariant done <= out.size
+    invariant if is_intact { shares_start(out, text, done) }
+    invariant if is_intact and done < out.size { spells_from(packed, at, text, done) }
 
+    spec step = step_at(packed, at)
+    spec first = done
+    prove if is_intact { step.gives_literals(packed, text, done) }
     counts = Int(packed.get(at) else fail Damaged {})
     at += 1
     if counts / 16 < long_count and at + 16 <= packed.size and done + 16 <= out.size {
@@ -162,8 +299,15 @@ pub fn unpack(packed: [u8], edit out: [u8]) fails Damaged {
       if done == out.size { return }
     }
 
+    prove if is_intact { at == step.match_at and done == first + step.literal_count }
+    prove if is_intact { shares_start(out, text, done) }
+    prove if is_intact { step.gives_match(packed, text, done) }
+    prove if is_intact { spells_from(packed, step.end, text, done + step.match_size) }
     distance = Int(packed.le16(at) else fail Damaged {})
     at += 2
+    prove if is_intact { distance == step.distance }
+    spec middle = done
+    spec before = out
     if distance == 0 or distance > done { fail Damaged {} }
     if counts % 16 < long_count and distance >= 16 and done + 32 <= out.size {
       out.copy16(done - distance, done)
@@ -174,14 +318,29 @@ pub fn unpack(packed: [u8], edit out: [u8]) fails Damaged {
       repeat_start(edit out[done - distance..done + count], distance)
       done += count
     }
+
+    prove shares_start(out, before, middle)
+    prove repeats(out, middle, done, distance)
+    prove if is_intact {
+      done == min(middle + step.match_size, out.size) and at == step.end
+    }
+
+    proof if is_intact { repeats_agree(out, text, middle, done, distance) }
   }
 }
+
+fn no_text() -> ProofOnly<List<u8>> { proof_only([]) }
 
 // Returns the count that begins with these four bits, and moves `at` past the rest of it.
 inline fn read_count(bits: Size, packed: [u8], edit at: Size) -> Size fails Damaged {
   require bits <= long_count
 
   claim if succeeds { result <= long_count + 0xffff }
+  claim if succeeds {
+    result == count_at(packed, old at, bits) and at == count_end(packed, old at, bits)
+  }
+
+  claim if count_end(packed, old at, bits) <= packed.size { succeeds }
 
   if bits < long_count { return bits }
   narrow = packed.get(at) else fail Damaged {}
@@ -194,10 +353,17 @@ inline fn read_count(bits: Size, packed: [u8], edit at: Size) -> Size fails Dama
 
 // Fills the bytes with repeats of the first `period` of them, doubling the pattern with each copy.
 inline fn repeat_start(edit bytes: [u8], period: Size) {
-  require period > 0
+  require 0 < period <= bytes.size
+
+  claim shares_start(bytes, old bytes, period) and repeats(bytes, period, bytes.size, period)
 
   var filled = period
   while filled < bytes.size {
+    invariant period <= filled <= bytes.size
+    invariant shares_start(bytes, old bytes, period) and repeats(bytes, period, filled, period)
+    invariant filled == bytes.size
+      or every i in 0..period { bytes[filled - period + i] == bytes[i] }
+
     count = min(filled, bytes.size - filled)
     bytes.copy_items(0, filled, count)
     filled += count

@@ -1,0 +1,196 @@
+// The coder's format as a proof reads it, and the lemmas for its round trip.
+part of coder
+
+// Both have at least `size` bytes, and those are the same.
+pub spec fn shares_start(a: [u8], b: [u8], size: Int) -> Bool {
+  size <= a.size and size <= b.size and every i in 0..size { a[i] == b[i] }
+}
+
+// Each byte from `start` to `end` is the same as the one that's `distance` before it.
+spec fn repeats(bytes: [u8], start: Int, end: Int, distance: Int) -> Bool {
+  0 < distance <= start
+    and end <= bytes.size
+    and every i in start..end { bytes[i] == bytes[i - distance] }
+}
+
+spec fn byte_at(packed: [u8], at: Int) -> Int {
+  if 0 <= at < packed.size { packed[at] } else { 0 }
+}
+
+spec fn pair_at(packed: [u8], at: Int) -> Int {
+  byte_at(packed, at) + 256 * byte_at(packed, at + 1)
+}
+
+// The count that begins with these four bits, and whose rest is at `at`.
+spec fn count_at(packed: [u8], at: Int, bits: Int) -> Int {
+  if bits < long_count { return bits }
+  long_count
+    + if byte_at(packed, at) < wide_count { byte_at(packed, at) } else { pair_at(packed, at + 1) }
+}
+
+spec fn count_end(packed: [u8], at: Int, bits: Int) -> Int {
+  if bits < long_count { return at }
+  at + if byte_at(packed, at) < wide_count { 1 } else { 3 }
+}
+
+// A step's numbers, and where its parts are in the packed bytes.
+spec data Step {
+  literals_at: Int,
+  literal_count: Int,
+  match_at: Int,
+  distance: Int,
+  match_size: Int,
+  end: Int,
+}
+
+spec fn step_at(packed: [u8], at: Int) -> Step {
+  claim at < result.literals_at <= result.match_at < result.end
+  claim result.literal_count >= 0 and result.match_size >= min_match
+
+  counts = byte_at(packed, at)
+  literals_at = count_end(packed, at + 1, counts / 16)
+  literal_count = count_at(packed, at + 1, counts / 16)
+  match_at = literals_at + literal_count
+  Step {
+    literals_at,
+    literal_count,
+    match_at,
+    distance: pair_at(packed, match_at),
+    match_size: min_match + count_at(packed, match_at + 2, counts % 16),
+    end: count_end(packed, match_at + 2, counts % 16),
+  }
+}
+
+// The step's literals are the text's bytes from `done` on, as far as the text goes.
+spec fn Step.gives_literals(self, packed: [u8], text: [u8], done: Int) -> Bool {
+  0 <= done
+    and 0 <= @literals_at
+    and @literals_at + @literal_count <= packed.size
+    and every i in done..min(done + @literal_count, text.size) {
+      text[i] == packed[@literals_at + i - done]
+    }
+}
+
+spec fn Step.gives_match(self, packed: [u8], text: [u8], done: Int) -> Bool {
+  @end <= packed.size and repeats(text, done, min(done + @match_size, text.size), @distance)
+}
+
+// The steps from `at` on give the text from `done` on. It may end in the middle of one.
+spec fn spells_from(packed: [u8], at: Int, text: [u8], done: Int) -> Bool {
+  decreases text.size - done
+
+  if done >= text.size { return true }
+  step = step_at(packed, at)
+  middle = done + step.literal_count
+  if not step.gives_literals(packed, text, done) { return false }
+  if middle >= text.size { return true }
+  step.gives_match(packed, text, middle)
+    and spells_from(packed, step.end, text, middle + step.match_size)
+}
+
+// What `put_count`, `put_literals` and `put_match` leave between `start` and `end`.
+spec fn has_count(packed: [u8], start: Int, end: Int, count: Int) -> Bool {
+  bits = min(count, long_count)
+  count_at(packed, start, bits) == count and count_end(packed, start, bits) == end
+}
+
+spec fn has_literals(
+  packed: [u8],
+  start: Int,
+  end: Int,
+  source: [u8],
+  count: Int,
+  match_count: Int,
+) -> Bool {
+  0 <= start < end - count
+    and end <= packed.size
+    and 0 <= count <= source.size
+    and packed[start] == min(count, long_count) * 16 + min(match_count, long_count)
+    and has_count(packed, start + 1, end - count, count)
+    and every i in 0..count { packed[end - count + i] == source[i] }
+}
+
+spec fn has_match(packed: [u8], start: Int, end: Int, distance: Int, count: Int) -> Bool {
+  end <= packed.size
+    and pair_at(packed, start) == distance
+    and has_count(packed, start + 2, end, count)
+}
+
+proof fn literals_are_read_back(
+  packed: [u8],
+  start: Int,
+  end: Int,
+  text: [u8],
+  done: Int,
+  count: Int,
+  match_count: Int,
+) {
+  require 0 <= done <= text.size, 0 <= match_count
+  require has_literals(packed, start, end, text[done..], count, match_count)
+
+  claim step_at(packed, start).literal_count == count and step_at(packed, start).match_at == end
+  claim step_at(packed, start).gives_literals(packed, text, done)
+  claim byte_at(packed, start) % 16 == min(match_count, long_count)
+}
+
+proof fn step_is_read_back(
+  packed: [u8],
+  start: Int,
+  middle: Int,
+  end: Int,
+  text: [u8],
+  done: Int,
+  found: Match,
+) {
+  spec match_count = found.end - found.start - min_match
+
+  require 0 <= done, found.is_in(text, done), spells_from(packed, end, text, found.end)
+  require has_literals(packed, start, middle, text[done..], found.start - done, match_count)
+  require has_match(packed, middle, end, found.distance, match_count)
+
+  claim spells_from(packed, start, text, done)
+
+  literals_are_read_back(packed, start, middle, text, done, found.start - done, match_count)
+  step = step_at(packed, start)
+  prove step.distance == found.distance and step.end == end
+  prove step.match_size == found.end - found.start
+  prove step.gives_match(packed, text, found.start)
+}
+
+// Two texts that start alike, and then have the same match, are alike to its end.
+proof fn repeats_agree(a: [u8], b: [u8], start: Int, end: Int, distance: Int) {
+  require shares_start(a, b, start)
+  require repeats(a, start, end, distance), repeats(b, start, end, distance)
+  decreases end - start
+
+  claim shares_start(a, b, end)
+
+  if start < end { repeats_agree(a, b, start, end - 1, distance) }
+}
+
+proof fn four_bytes_match(input: [u8], earlier: Int, at: Int) {
+  require 0 <= earlier < at, at + 8 <= input.size
+  require input.load_le32(earlier) == u32.wrap(input.load_le64(at))
+
+  claim repeats(input, at, at + 4, at - earlier)
+
+  prove every k in 0..4 { input[earlier + k] == input[at + k] } by bits
+}
+
+// Two words are alike in the bytes below their lowest difference.
+proof fn low_bytes_match(input: [u8], earlier: Int, at: Int) {
+  spec count = (input.load_le64(at) ^ input.load_le64(earlier)).trailing_zeros() / 8
+
+  require 0 <= earlier < at, at + 8 <= input.size
+
+  claim repeats(input, at, at + count, at - earlier)
+
+  loaded_word_has_bytes(input, at)
+  loaded_word_has_bytes(input, earlier)
+  (a, b) = (input.load_le64(at), input.load_le64(earlier))
+  prove every k in 0..8 {
+    k >= (a ^ b).trailing_zeros() / 8 or byte_of(a, k) == byte_of(b, k)
+  } by bits
+
+  prove every k in 0..count { input[earlier + k] == input[at + k] }
+}
