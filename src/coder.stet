@@ -30,12 +30,23 @@ const bytes_per_stride = 64
 // Whether the packed bytes, read by the format above, begin with this text.
 pub spec fn spells(packed: [u8], text: [u8]) -> Bool { spells_from(packed, 0, text, 0) }
 
+// How many bytes the input packs into, when there's no limit on them.
+pub spec fn packed_size(input: [u8]) -> Int {
+  opaque
+
+  claim result >= 0 and (result > 0 or input.size == 0 or input.size > max_input_size)
+
+  size_from(input, 0, [u16(0); 1 << hash_bits])
+}
+
 // Packs the input into the start of `out`, and returns its packed size, or none if it doesn't fit.
 // The rest of `out` may be overwritten too.
 pub fn pack(input: [u8], edit out: [u8]) -> Size? {
   require input.size <= max_input_size
 
-  claim if result is some(size) { size <= out.size }
+  // Whether it fits depends on the size of `out`, and not on what that held.
+  claim (result is not none) == (packed_size(input) <= out.size)
+  claim if result is some(size) { size == packed_size(input) }
 
   // The packed bytes spell the input, whatever follows them.
   claim if result is some(size) {
@@ -46,8 +57,10 @@ pub fn pack(input: [u8], edit out: [u8]) -> Size? {
 
   var last_seen = [u16(0); 1 << hash_bits]
   var written: Size = 0, done: Size = 0
+  prove packed_size(input) == size_from(input, 0, last_seen) by { unfold packed_size(input) }
   while next_match(input, done, edit last_seen) is some(found) {
     invariant done <= input.size and written <= out.size
+    invariant written + size_from(input, done, last_seen) == packed_size(input)
     invariant every padded: List<u8> {
       if shares_start(padded, out, written) and spells_from(padded, written, input, done) {
         spells(padded, input)
@@ -78,6 +91,8 @@ type Positions = [u16; 1 << hash_bits]
 inline fn next_match(input: [u8], done: Size, edit last_seen: Positions) -> Match? {
   require input.size <= max_input_size
 
+  claim terminates
+  claim never panics
   claim if result is some(found) { found.is_in(input, done) }
 
   var at: Size = max(done, 1)
@@ -147,6 +162,7 @@ inline fn put_step(input: [u8], done: Size, found: Match, edit out: [u8], start:
   require found.distance <= found.start
   proved require found.is_in(input, done)
 
+  claim ends_after(result, start, step_size(done, found), out.size)
   claim if result is some(end) {
     start < end <= out.size and shares_start(out, old out, start)
   }
@@ -180,6 +196,7 @@ inline fn put_step(input: [u8], done: Size, found: Match, edit out: [u8], start:
 inline fn put_last_step(input: [u8], done: Size, edit out: [u8], start: Size) -> Size? {
   require done < input.size <= max_input_size
 
+  claim ends_after(result, start, literals_size(input.size - done), out.size)
   claim if result is some(end) {
     start < end <= out.size and shares_start(out, old out, start)
   }
@@ -211,6 +228,7 @@ inline fn put_literals(
 ) -> Size? {
   require count <= source.size <= max_input_size
 
+  claim ends_after(result, start, literals_size(count), out.size)
   claim if result is some(end) {
     start < end <= out.size and shares_start(out, old out, start)
   }
@@ -234,6 +252,7 @@ inline fn put_literals(
 inline fn put_match(distance: u16, count: Size, edit out: [u8], at: Size) -> Size? {
   require count <= max_input_size
 
+  claim ends_after(result, at, 2 + count_size(count), out.size)
   claim if result is some(end) { at < end <= out.size and shares_start(out, old out, at) }
   claim if result is some(end) { has_match(out, at, end, distance, count) }
 
@@ -246,6 +265,7 @@ inline fn put_match(distance: u16, count: Size, edit out: [u8], at: Size) -> Siz
 inline fn put_count(count: Size, edit out: [u8], at: Size) -> Size? {
   require count <= max_input_size, at <= out.size
 
+  claim ends_after(result, at, count_size(count), out.size)
   claim if result is some(end) { at <= end <= out.size and shares_start(out, old out, at) }
   claim if result is some(end) { has_count(out, at, end, count) }
 

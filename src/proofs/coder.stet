@@ -88,6 +88,35 @@ spec fn spells_from(packed: [u8], at: Int, text: [u8], done: Int) -> Bool {
     and spells_from(packed, step.end, text, middle + step.match_size)
 }
 
+// How many bytes the parts of a step take.
+spec fn count_size(count: Int) -> Int {
+  if count < long_count { 0 } else if count - long_count < wide_count { 1 } else { 3 }
+}
+
+spec fn literals_size(count: Int) -> Int { 1 + count_size(count) + count }
+
+spec fn step_size(done: Int, found: Match) -> Int {
+  literals_size(found.start - done) + 2 + count_size(found.end - found.start - min_match)
+}
+
+// How many bytes the input from `done` on packs into. This runs the real search, so that can be
+// tuned without a change here.
+spec fn size_from(input: [u8], done: Int, last_seen: Positions) -> Int {
+  decreases input.size - done
+
+  claim result >= 0 and (result > 0 or not 0 <= done < input.size <= max_input_size)
+
+  if not 0 <= done < input.size <= max_input_size { return 0 }
+  var seen = last_seen
+  found = next_match(input, done, edit seen) else return literals_size(input.size - done)
+  step_size(done, found) + size_from(input, found.end, seen)
+}
+
+// A writer stops `size` bytes after `start`, and returns none only if that's past its room.
+spec fn ends_after(end: Int?, start: Int, size: Int, room: Int) -> Bool {
+  if end is some(at) { at == start + size <= room } else { start + size > room }
+}
+
 // What `put_count`, `put_literals` and `put_match` leave between `start` and `end`.
 spec fn has_count(packed: [u8], start: Int, end: Int, count: Int) -> Bool {
   bits = min(count, long_count)
