@@ -41,6 +41,12 @@ pub type Volume {
   // Each file has its true length, and each packed cluster saves at least one whole block.
   claim every _, file in @files { file.is_sound(@store.disk.geometry) }
 
+  // No block is in two clusters, or is both free and in a cluster.
+  claim every _, file in @files { @store.disk.holds_all(file.clusters) }
+  claim every name, file in @files {
+    every other_name, other in @files { name == other_name or file.is_apart_from(other) }
+  }
+
   // No block is lost.
   claim @store.disk.free_blocks() + @files.values().sum(file => blocks_held(file.clusters))
     == @block_count

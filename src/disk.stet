@@ -1,6 +1,6 @@
 // The simulated blocks, and the clusters that are stored in them.
 import ./coder
-import ./space { Run, Space }
+import ./space { Run, Space, are_apart, has_block }
 
 // A size or a position within one cluster, in bytes or in blocks.
 pub type Small = Int where 0 <= it <= coder.max_input_size
@@ -24,6 +24,14 @@ pub type Cluster {
   pub readonly stamp: Size = 0,
 }
   claim @runs.sum(run => run.count) == @shape.block_count
+  claim are_apart(@runs)
+
+pub spec fn Cluster.has(self, block: Int) -> Bool { has_block(@runs, block) }
+
+// No block is in both.
+pub spec fn Cluster.is_apart_from(self, other: Cluster) -> Bool {
+  every block: Int { not (@has(block) and other.has(block)) }
+}
 
 pub fn Cluster.empty() -> Cluster { Cluster {} }
 
@@ -32,6 +40,13 @@ pub type Disk {
   bytes: List<u8>,
   space: Space,
   last_stamp: Size = 0,
+}
+
+// The cluster's blocks are on the disk, and none of them is free.
+pub spec fn Disk.holds(self, cluster: Cluster) -> Bool {
+  every block: Int {
+    if cluster.has(block) { @space.is_taken(block) }
+  }
 }
 
 pub fn Disk.new(block_count: Size, geometry: Geometry) -> Disk {
@@ -52,8 +67,15 @@ pub fn Disk.store(
 ) {
   require shape.block_count <= @free_blocks() + cluster.shape.block_count
   require offset + payload.size <= shape.block_count * @geometry.block_size
+  proved require @holds(cluster)
 
-  claim cluster.shape == shape
+  claim cluster.shape == shape and @holds(cluster)
+  claim every other: Cluster {
+    if (old self).holds(other) and other.is_apart_from(old cluster) {
+      @holds(other) and other.is_apart_from(cluster)
+    }
+  }
+
   claim @free_blocks() + shape.block_count
     == (old self).free_blocks() + old cluster.shape.block_count
 
@@ -70,7 +92,16 @@ pub fn Disk.store(
 }
 
 // Frees a cluster's blocks.
-pub fn Disk.discard(edit self, take cluster: Cluster) { @store(edit cluster, Shape {}, []) }
+pub fn Disk.discard(edit self, take cluster: Cluster) {
+  proved require @holds(cluster)
+
+  claim @free_blocks() == (old self).free_blocks() + cluster.shape.block_count
+  claim every other: Cluster {
+    if (old self).holds(other) and other.is_apart_from(cluster) { @holds(other) }
+  }
+
+  @store(edit cluster, Shape {}, [])
+}
 
 // Fills `out` with what's stored `offset` bytes into a cluster's blocks.
 pub fn Disk.load(self, cluster: Cluster, offset: Small, edit out: [u8]) {
@@ -100,5 +131,29 @@ fn each_span(runs: [Run], block_size: Size, offset: Size, size: Size, visit: fn(
     }
 
     run_offset = run_end
+  }
+}
+
+// The disk holds each of the clusters, and no block is in two of them.
+pub spec fn Disk.holds_all(self, clusters: [Cluster]) -> Bool {
+  (every cluster in clusters { @holds(cluster) }) and every i, a in clusters {
+    every j, b in clusters { i == j or a.is_apart_from(b) }
+  }
+}
+
+// The disk holds another cluster, which shares no block with these.
+pub spec fn Disk.holds_beside(self, clusters: [Cluster], other: Cluster) -> Bool {
+  @holds(other) and every cluster in clusters { other.is_apart_from(cluster) }
+}
+
+// Some clusters have changed from `before`, and every other one on the disk is unharmed.
+pub spec fn Disk.spares_others(
+  self,
+  clusters: [Cluster],
+  disk_before: Disk,
+  before: [Cluster],
+) -> Bool {
+  every other: Cluster {
+    if disk_before.holds_beside(before, other) { @holds_beside(clusters, other) }
   }
 }

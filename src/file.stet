@@ -37,6 +37,13 @@ spec fn is_sound_shape(shape: Shape, index: Int, file_size: Int, geometry: Geome
     and is_thrifty(shape, geometry.block_size)
 }
 
+// No block is in both files.
+pub spec fn File.is_apart_from(self, other: File) -> Bool {
+  every a in @clusters {
+    every b in other.clusters { a.is_apart_from(b) }
+  }
+}
+
 pub spec fn blocks_held(clusters: [Cluster]) -> Int {
   clusters.sum(cluster => cluster.shape.block_count)
 }
@@ -90,6 +97,10 @@ data Draft { shape: Shape, change: Change, payload: List<u8>? }
 
 // Writes the bytes at `offset`. If that's past the end, the gap is filled with zeros.
 pub fn File.write(edit self, edit store: Store, offset: Size, bytes: [u8]) fails NoSpace {
+  proved require store.disk.holds_all(@clusters)
+
+  claim store.disk.holds_all(@clusters)
+  claim store.disk.spares_others(@clusters, old store.disk, old @clusters)
   claim if fails {
     identical(self, old self) and identical(store.disk, old store.disk)
   }
@@ -198,12 +209,15 @@ fn File.merged(self, disk: Disk, edit reader: Reader, index: Size, change: Chang
 // The clusters that grow are stored last, since they may need the blocks that others give up.
 fn store_all(edit disk: Disk, edit clusters: [Cluster], drafts: [Draft]) {
   require clusters.size == drafts.size
+  proved require disk.holds_all(clusters)
 
+  claim disk.holds_all(clusters) and disk.spares_others(clusters, old disk, old clusters)
   claim every i, draft in drafts { clusters[i].shape == draft.shape }
   claim disk.free_blocks() + blocks_held(clusters)
     == (old disk).free_blocks() + blocks_held(old clusters)
 
   for i, draft in drafts {
+    invariant disk.holds_all(clusters) and disk.spares_others(clusters, old disk, old clusters)
     invariant every j in 0..i {
       clusters[j].shape == drafts[j].shape or drafts[j].outgrows(clusters[j])
     }
@@ -212,6 +226,8 @@ fn store_all(edit disk: Disk, edit clusters: [Cluster], drafts: [Draft]) {
   }
 
   for i, draft in drafts {
+    invariant disk.holds_all(clusters) and disk.spares_others(clusters, old disk, old clusters)
+
     if draft.outgrows(clusters[i]) { draft.store(edit disk, edit clusters[i]) }
   }
 }
@@ -219,6 +235,8 @@ fn store_all(edit disk: Disk, edit clusters: [Cluster], drafts: [Draft]) {
 fn Draft.outgrows(self, cluster: Cluster) -> Bool { @shape.block_count > cluster.shape.block_count }
 
 fn Draft.store(self, edit disk: Disk, edit cluster: Cluster) {
+  proved require disk.holds(cluster)
+
   match @payload {
     some(payload) => disk.store(edit cluster, @shape, payload)
     none => disk.store(edit cluster, @shape, @change.bytes, @change.offset)
@@ -227,7 +245,11 @@ fn Draft.store(self, edit disk: Disk, edit cluster: Cluster) {
 
 // Keeps at most the first `size` bytes. This never needs a free block.
 pub fn File.truncate(edit self, edit store: Store, size: Size) {
+  proved require store.disk.holds_all(@clusters)
+
   claim @size == min(old @size, size)
+  claim store.disk.holds_all(@clusters)
+  claim store.disk.spares_others(@clusters, old store.disk, old @clusters)
   claim if (old self).is_sound(store.disk.geometry) { @is_sound(store.disk.geometry) }
 
   claim store.disk.free_blocks() + blocks_held(@clusters)
@@ -235,7 +257,7 @@ pub fn File.truncate(edit self, edit store: Store, size: Size) {
 
   if size >= @size { return }
   cluster_size = store.disk.geometry.cluster_size()
-  for cluster in @clusters.split_off(size.ceil_div(cluster_size)) { store.disk.discard(cluster) }
+  discard_all(edit store.disk, @clusters.split_off(size.ceil_div(cluster_size)))
   if size % cluster_size > 0 {
     @shorten(edit store, size / cluster_size, size % cluster_size)
   }
@@ -247,6 +269,11 @@ pub fn File.truncate(edit self, edit store: Store, size: Size) {
 }
 
 fn File.shorten(edit self, edit store: Store, index: Size, size: Small) {
+  proved require store.disk.holds_all(@clusters)
+
+  claim store.disk.holds_all(@clusters)
+  claim store.disk.spares_others(@clusters, old store.disk, old @clusters)
+
   draft = @draft(edit store, index, Change { size, offset: 0, bytes: "" }, @patience)
   edit cluster = @clusters[index]
   if draft.shape.block_count <= cluster.shape.block_count {
@@ -259,9 +286,26 @@ fn File.shorten(edit self, edit store: Store, index: Size, size: Small) {
 }
 
 pub fn File.discard(take self, edit disk: Disk) {
-  claim disk.free_blocks() == (old disk).free_blocks() + blocks_held(old @clusters)
+  proved require disk.holds_all(@clusters)
 
-  for cluster in take @clusters { disk.discard(cluster) }
+  claim disk.free_blocks() == (old disk).free_blocks() + blocks_held(old @clusters)
+  claim disk.spares_others([], old disk, old @clusters)
+
+  discard_all(edit disk, take @clusters)
+}
+
+fn discard_all(edit disk: Disk, take clusters: List<Cluster>) {
+  proved require disk.holds_all(clusters)
+
+  claim disk.free_blocks() == (old disk).free_blocks() + blocks_held(clusters)
+  claim disk.spares_others([], old disk, clusters)
+
+  for i, cluster in take clusters {
+    invariant every j in i..(old clusters).size { disk.holds((old clusters)[j]) }
+    invariant disk.spares_others([], old disk, old clusters)
+
+    disk.discard(cluster)
+  }
 }
 
 pub fn count_blocks(clusters: [Cluster]) -> Size {

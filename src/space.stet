@@ -9,8 +9,24 @@ pub data Run { start: Size, count: Size }
 
 pub fn Run.end(self) -> Int { @start + @count }
 
+pub spec fn Run.has(self, block: Int) -> Bool { @start <= block < @start + @count }
+
+pub spec fn has_block(runs: [Run], block: Int) -> Bool {
+  any run in runs { run.has(block) }
+}
+
+// No run is empty, and no two of them overlap.
+pub spec fn are_apart(runs: [Run]) -> Bool {
+  every j, later in runs {
+    later.count > 0 and every i in 0..j {
+      runs[i].start + runs[i].count <= later.start or later.start + later.count <= runs[i].start
+    }
+  }
+}
+
 // A gap is a run of free blocks. Gaps that touch are always joined.
 pub type Space {
+  pub readonly block_count: Size,
   pub readonly free_count: Size = 0,
   end_by_start: Map<Size, Size> = Map(),
   start_by_end: Map<Size, Size> = Map(),
@@ -18,12 +34,44 @@ pub type Space {
   // Item n has the starts of the gaps of n blocks, and the last item has the longer ones too.
   starts_by_count: List<Set<Size>>,
 }
+  claim @starts_by_count.size >= 2
+  claim @free_count == @end_by_start.entry_list().sum(gap => gap.value - gap.key)
+
+  // The gaps are on the volume, and don't overlap.
+  claim every start, end in @end_by_start { start < end <= @block_count }
+  claim every start, end in @end_by_start {
+    every later, _ in @end_by_start { later <= start or end <= later }
+  }
+
+  // The two indexes have every gap, and nothing else.
+  claim every start, end in @end_by_start {
+    @start_by_end.get(end) == start
+      and @starts_by_count[min(end - start, @starts_by_count.size - 1)].has(start)
+  }
+  claim every end, start in @start_by_end { @end_by_start.get(start) == end }
+  claim every count, starts in @starts_by_count {
+    every start in starts {
+      @end_by_start.get(start) is some(end) and min(end - start, @starts_by_count.size - 1) == count
+    }
+  }
+
+pub spec fn Space.is_free(self, block: Int) -> Bool {
+  any start, end in @end_by_start { start <= block < end }
+}
+
+// The block is on the volume, and isn't free.
+pub spec fn Space.is_taken(self, block: Int) -> Bool {
+  0 <= block < @block_count and not @is_free(block)
+}
 
 // Makes a space whose blocks are all free, for clusters of up to `cluster_blocks` blocks.
 pub fn Space.new(block_count: Size, cluster_blocks: Size) -> Space {
-  claim result.free_count == block_count
+  require cluster_blocks > 0
 
-  var space = Space { starts_by_count: List.filled(cluster_blocks + 1, Set<Size>()) }
+  claim result.free_count == block_count and result.block_count == block_count
+  claim every block in 0..block_count { result.is_free(block) }
+
+  var space = Space { block_count, starts_by_count: List.filled(cluster_blocks + 1, Set<Size>()) }
   space.release(Run { start: 0, count: block_count })
   space
 }
@@ -33,8 +81,24 @@ pub fn Space.new(block_count: Size, cluster_blocks: Size) -> Space {
 // it a chance to become whole.
 pub fn Space.resize(edit self, edit runs: List<Run>, count: Size) {
   require count <= @free_count + runs.sum(run => run.count)
+  proved require are_apart(runs)
+  proved require every block: Int {
+    if has_block(runs, block) { @is_taken(block) }
+  }
 
-  claim runs.sum(run => run.count) == count
+  claim terminates
+  claim are_apart(runs) and runs.sum(run => run.count) == count
+
+  // The cluster gets only blocks that were free or its own, and the rest of those are now free.
+  claim every block: Int {
+    if has_block(runs, block) { @is_taken(block) }
+  }
+
+  claim every block: Int {
+    (@is_free(block) or has_block(runs, block))
+      == ((old self).is_free(block) or has_block(old runs, block))
+  }
+
   claim @free_count + count == old @free_count + (old runs).sum(run => run.count)
 
   if runs.size == 1 and count > 0 and @resize_in_place(runs[0], count) {
@@ -42,13 +106,40 @@ pub fn Space.resize(edit self, edit runs: List<Run>, count: Size) {
     return
   }
 
-  for run in runs { @release(run) }
+  for i, run in runs {
+    invariant @free_count == old @free_count + runs[..i].sum(done => done.count)
+    invariant every block: Int {
+      @is_free(block) == ((old self).is_free(block) or has_block(runs[..i], block))
+    }
+
+    @release(run)
+  }
+
   runs.clear()
   var missing = count
   while missing > 0 {
     decreases missing
+    invariant are_apart(runs) and runs.sum(run => run.count) + missing == count
+    invariant @free_count + count - missing == old @free_count + (old runs).sum(run => run.count)
+    invariant every block: Int {
+      if has_block(runs, block) { @is_taken(block) }
+    }
 
+    invariant every block: Int {
+      (@is_free(block) or has_block(runs, block))
+        == ((old self).is_free(block) or has_block(old runs, block))
+    }
+
+    spec before = self
     run = @take_up_to(missing)
+    prove every other in runs {
+      other.start + other.count <= run.start or run.start + run.count <= other.start
+    } by {
+      block = max(other.start, run.start)
+      prove other.has(block) and run.has(block)
+      prove has_block(runs, block) and before.is_free(block)
+    }
+
     runs.push(run)
     missing -= run.count
   }
@@ -56,7 +147,19 @@ pub fn Space.resize(edit self, edit runs: List<Run>, count: Size) {
 
 // Frees the run's tail or takes the blocks after it, and returns false if those aren't free.
 fn Space.resize_in_place(edit self, run: Run, count: Size) -> Bool {
+  proved require run.count > 0 and every block: Int {
+    if run.has(block) { @is_taken(block) }
+  }
+
   claim @free_count == old @free_count + if result { run.count - count } else { 0 }
+  claim every block in run.start..run.start + if result { count } else { run.count } {
+    @is_taken(block)
+  }
+
+  claim every block: Int {
+    (@is_free(block) or run.start <= block < run.start + if result { count } else { run.count })
+      == ((old self).is_free(block) or run.has(block))
+  }
 
   if count <= run.count {
     @release(Run { start: run.start + count, count: run.count - count })
@@ -72,14 +175,24 @@ fn Space.resize_in_place(edit self, run: Run, count: Size) -> Bool {
 // Takes blocks from the shortest gap that has enough, or else all of the longest gap.
 fn Space.take_up_to(edit self, wanted: Size) -> Run {
   require wanted > 0
+  proved require @free_count > 0
 
-  claim 0 < result.count <= wanted and @free_count == old @free_count - result.count
+  claim 0 < result.count <= wanted and @has_given(result, old self)
 
   var best: Size = 0
   for count in 1..@starts_by_count.size {
+    invariant best > 0 or every shorter in 1..count { @starts_by_count[shorter].is_empty() }
+
     if @starts_by_count[count].is_empty() { continue }
     best = count
     if count >= wanted { break }
+  }
+
+  // The search can't come up empty.
+  prove best > 0 by {
+    if @end_by_start.entry_list().first() is some(gap) {
+      prove @starts_by_count[min(gap.value - gap.key, @starts_by_count.size - 1)].has(gap.key)
+    }
   }
 
   if best == 0 { panic("every free block is in a gap") }
@@ -91,25 +204,54 @@ fn Space.take_up_to(edit self, wanted: Size) -> Run {
 
 // Takes a run that begins where a gap does.
 fn Space.take_from_gap(edit self, run: Run) {
-  claim @free_count == old @free_count - run.count
+  proved require @end_by_start.get(run.start) is some(end) and run.start + run.count <= end
+
+  claim @has_given(run, old self)
 
   gap_end = @remove_gap(run.start)
   if run.end() < gap_end { @add_gap(run.end(), gap_end) }
-  @free_count -= run.count
+}
+
+// The run's blocks were free before and are now taken, and no other block has changed.
+spec fn Space.has_given(self, run: Run, before: Space) -> Bool {
+  @free_count == before.free_count - run.count
+    and (every block: Int {
+      if run.has(block) { @is_taken(block) }
+    })
+    and every block: Int { before.is_free(block) == (@is_free(block) or run.has(block)) }
 }
 
 fn Space.release(edit self, run: Run) {
+  proved require every block: Int {
+    if run.has(block) { @is_taken(block) }
+  }
+
   claim @free_count == old @free_count + run.count
+  claim every block: Int {
+    @is_free(block) == ((old self).is_free(block) or run.has(block))
+  }
 
   if run.count == 0 { return }
   start = @start_by_end.get(run.start) else run.start
   if start < run.start { _ = @remove_gap(start) }
   end = if @end_by_start.has(run.end()) { @remove_gap(run.end()) } else { run.end() }
   @add_gap(start, end)
-  @free_count += run.count
 }
 
 fn Space.add_gap(edit self, start: Size, end: Size) {
+  proved require start < end and every block in start..end { @is_taken(block) }
+
+  claim @free_count == old @free_count + end - start
+  claim every block: Int {
+    @is_free(block) == ((old self).is_free(block) or start <= block < end)
+  }
+
+  prove @is_taken(start) and @is_taken(end - 1)
+  prove every other, other_end in @end_by_start { other_end <= start or end <= other } by {
+    prove @is_free(other) and @is_free(max(other, start)) == @is_free(max(other, start))
+  }
+
+  @free_count += end - start
   @end_by_start[start] = end
   @start_by_end[end] = start
   @starts_of_gaps(end - start).add(start)
@@ -117,7 +259,21 @@ fn Space.add_gap(edit self, start: Size, end: Size) {
 
 // Forgets the gap that starts here, and returns its end.
 fn Space.remove_gap(edit self, start: Size) -> Size {
+  proved require @end_by_start.has(start)
+
+  claim (old @end_by_start).get(start) == result
+    and @free_count == old @free_count - (result - start)
+  claim every other: Size {
+    other == start or @end_by_start.get(other) == (old @end_by_start).get(other)
+  }
+
+  claim every block in start..result { @is_taken(block) }
+  claim every block: Int {
+    (old self).is_free(block) == (@is_free(block) or start <= block < result)
+  }
+
   end = @end_by_start.swap_remove(start) else panic("a gap starts here")
+  @free_count -= end - start
   @start_by_end.swap_remove(end)
   @starts_of_gaps(end - start).swap_remove(start)
   end
