@@ -1,6 +1,7 @@
 // The simulated blocks, and the clusters that are stored in them.
 import ./coder
 import ./space { Run, Space, are_apart, has_block }
+import ./spans
 
 // A size or a position within one cluster, in bytes or in blocks.
 pub type Small = Int where 0 <= it <= coder.max_input_size
@@ -86,9 +87,7 @@ pub fn Disk.store(
   @last_stamp += 1
   cluster.shape = shape
   cluster.stamp = @last_stamp
-  each_span(cluster.runs, @geometry.block_size, offset, payload.size, (address, done, size) => {
-    @bytes[address..address + size].copy_from(payload[done..done + size])
-  })
+  spans.copy_in(edit @bytes, cluster.runs, @geometry.block_size, offset, payload)
 }
 
 // Frees a cluster's blocks.
@@ -107,31 +106,13 @@ pub fn Disk.discard(edit self, take cluster: Cluster) {
 pub fn Disk.load(self, cluster: Cluster, offset: Small, edit out: [u8]) {
   require offset + out.size <= cluster.shape.block_count * @geometry.block_size
 
-  each_span(cluster.runs, @geometry.block_size, offset, out.size, (address, done, size) => {
-    out[done..done + size].copy_from(@bytes[address..address + size])
-  })
+  spans.copy_out(@bytes, cluster.runs, @geometry.block_size, offset, edit out)
 }
 
 // Borrows all of a cluster's blocks, if they lie next to each other.
 pub fn Disk.borrow_blocks(self, cluster: Cluster) -> [u8]? {
   [run] = cluster.runs else return none
   @bytes[run.start * @geometry.block_size..run.end() * @geometry.block_size]
-}
-
-// Finds `size` bytes that start `offset` bytes into the runs. For the part in each run, `visit`
-// gets its address on the disk, how many of the bytes came before it, and its size.
-fn each_span(runs: [Run], block_size: Size, offset: Size, size: Size, visit: fn(Size, Size, Size)) {
-  var run_offset = 0
-  for run in runs {
-    run_end = run_offset + run.count * block_size
-    from = max(offset, run_offset)
-    to = min(offset + size, run_end)
-    if from < to {
-      visit(run.start * block_size + from - run_offset, from - offset, to - from)
-    }
-
-    run_offset = run_end
-  }
 }
 
 // The disk holds each of the clusters, and no block is in two of them.
