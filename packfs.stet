@@ -47,6 +47,8 @@ pub type Volume {
     every other_name, other in @files { name == other_name or file.is_apart_from(other) }
   }
 
+  claim @store.reader.agrees_with(@store.disk)
+
   // No block is lost.
   claim @store.disk.free_blocks() + @files.values().sum(file => blocks_held(file.clusters))
     == @block_count

@@ -30,6 +30,13 @@ const bytes_per_stride = 64
 // Whether the packed bytes, read by the format above, begin with this text.
 pub spec fn spells(packed: [u8], text: [u8]) -> Bool { spells_from(packed, 0, text, 0) }
 
+// The packed bytes spell the text, whatever follows them.
+pub spec fn is_packing_of(packed: [u8], text: [u8]) -> Bool {
+  every padded: List<u8> {
+    if shares_start(padded, packed, packed.size) { spells(padded, text) }
+  }
+}
+
 // How many bytes the input packs into, when there's no limit on them.
 pub spec fn packed_size(input: [u8]) -> Int {
   opaque
@@ -48,12 +55,7 @@ pub fn pack(input: [u8], edit out: [u8]) -> Size? {
   claim (result is not none) == (packed_size(input) <= out.size)
   claim if result is some(size) { size == packed_size(input) }
 
-  // The packed bytes spell the input, whatever follows them.
-  claim if result is some(size) {
-    every padded: List<u8> {
-      if shares_start(padded, out, size) { spells(padded, input) }
-    }
-  }
+  claim if result is some(size) { is_packing_of(out[..size], input) }
 
   var last_seen = [u16(0); 1 << hash_bits]
   var written: Size = 0, done: Size = 0

@@ -17,13 +17,25 @@ pub fn Geometry.cluster_size(self) -> Unit { @block_size * @cluster_blocks }
 // How a cluster is stored. Its size counts the file's bytes, and not the packed ones.
 pub data Shape { size: Small = 0, block_count: Small = 0, is_packed: Bool = false }
 
+// What a cluster holds: the file's bytes, and what its blocks begin with. Only proofs keep this.
+pub spec data Contents { bytes: List<u8> = [], stored: List<u8> = [] }
+
+pub spec fn Contents.suit(self, shape: Shape) -> Bool {
+  @bytes.size == shape.size
+    and if shape.is_packed { coder.is_packing_of(@stored, @bytes) } else { @stored == @bytes }
+}
+
+fn no_contents() -> ProofOnly<Contents> { proof_only(Contents {}) }
+
 pub type Cluster {
   pub readonly shape: Shape = Shape {},
   pub readonly runs: List<Run> = [],
 
   // Every store gets a new stamp, so a cache that's keyed by it can't go stale.
   pub readonly stamp: Size = 0,
+  pub readonly contents: ProofOnly<Contents> = proof_only(Contents {}),
 }
+  claim @contents.suit(@shape)
   claim @runs.sum(run => run.count) == @shape.block_count
   claim are_apart(@runs)
 
@@ -34,6 +46,11 @@ pub spec fn Cluster.is_apart_from(self, other: Cluster) -> Bool {
   every block: Int { not (@has(block) and other.has(block)) }
 }
 
+// What's still in the cluster's blocks once it has this shape.
+pub spec fn Cluster.kept_in(self, shape: Shape) -> [u8] {
+  if shape.block_count == @shape.block_count { @contents.stored } else { [] }
+}
+
 pub fn Cluster.empty() -> Cluster { Cluster {} }
 
 pub type Disk {
@@ -41,13 +58,21 @@ pub type Disk {
   bytes: List<u8>,
   space: Space,
   last_stamp: Size = 0,
-}
 
-// The cluster's blocks are on the disk, and none of them is free.
+  // For each stamp so far, the file's bytes that were stored with it.
+  pub readonly history: ProofOnly<List<List<u8>>> = proof_only([[]]),
+}
+  claim @history.size == @last_stamp + 1 and @history[0].size == 0
+
+// The cluster's blocks are on the disk and aren't free, and its contents are really in them.
 pub spec fn Disk.holds(self, cluster: Cluster) -> Bool {
-  every block: Int {
+  (every block: Int {
     if cluster.has(block) { @space.is_taken(block) }
-  }
+  })
+    and cluster.contents.stored.size <= cluster.shape.block_count * @geometry.block_size
+    and spans.runs_hold(@bytes, cluster.runs, @geometry.block_size, cluster.contents.stored)
+    and cluster.stamp < @history.size
+    and @history[cluster.stamp] == cluster.contents.bytes
 }
 
 pub fn Disk.new(block_count: Size, geometry: Geometry) -> Disk {
@@ -58,19 +83,27 @@ pub fn Disk.new(block_count: Size, geometry: Geometry) -> Disk {
 pub fn Disk.free_blocks(self) -> Size { @space.free_count }
 
 // Gives a cluster a shape, and puts the payload `offset` bytes into its blocks. If the number of
-// blocks changes, the cluster may move, and its other bytes are lost.
+// blocks changes, the cluster may move, and its other bytes are lost. `contents` is only for a
+// caller's proof, which says there what the cluster then holds.
 pub fn Disk.store(
   edit self,
   edit cluster: Cluster,
   shape: Shape,
   payload: [u8],
   offset: Small = 0,
+  contents: ProofOnly<Contents> = no_contents(),
 ) {
+  spec kept = (old cluster).kept_in(shape)
+
   require shape.block_count <= @free_blocks() + cluster.shape.block_count
   require offset + payload.size <= shape.block_count * @geometry.block_size
   proved require @holds(cluster)
+  proved require contents.suit(shape)
+    and contents.stored.size <= shape.block_count * @geometry.block_size
+    and spans.is_patched(contents.stored, kept, offset, payload)
 
-  claim cluster.shape == shape and @holds(cluster)
+  claim cluster.shape == shape and cluster.contents == contents and @holds(cluster)
+  claim (old @history).is_prefix_of(@history)
   claim every other: Cluster {
     if (old self).holds(other) and other.is_apart_from(old cluster) {
       @holds(other) and other.is_apart_from(cluster)
@@ -87,7 +120,33 @@ pub fn Disk.store(
   @last_stamp += 1
   cluster.shape = shape
   cluster.stamp = @last_stamp
+  cluster.contents = contents
+  @history = proof_only(@history + [contents.bytes])
   spans.copy_in(edit @bytes, cluster.runs, @geometry.block_size, offset, payload)
+  proof spans.patch_is_held(
+    @bytes,
+    old @bytes,
+    cluster.runs,
+    @geometry.block_size,
+    offset,
+    payload,
+    contents.stored,
+    kept,
+  )
+  prove every other: Cluster {
+    if (old self).holds(other) and other.is_apart_from(old cluster) {
+      @holds(other) and other.is_apart_from(cluster)
+    }
+  } by {
+    prove other.is_apart_from(cluster)
+    spans.untouched_runs_hold(
+      @bytes,
+      old @bytes,
+      other.runs,
+      @geometry.block_size,
+      other.contents.stored,
+    )
+  }
 }
 
 // Frees a cluster's blocks.
@@ -95,6 +154,7 @@ pub fn Disk.discard(edit self, take cluster: Cluster) {
   proved require @holds(cluster)
 
   claim @free_blocks() == (old self).free_blocks() + cluster.shape.block_count
+  claim (old @history).is_prefix_of(@history)
   claim every other: Cluster {
     if (old self).holds(other) and other.is_apart_from(cluster) { @holds(other) }
   }
@@ -105,12 +165,23 @@ pub fn Disk.discard(edit self, take cluster: Cluster) {
 // Fills `out` with what's stored `offset` bytes into a cluster's blocks.
 pub fn Disk.load(self, cluster: Cluster, offset: Small, edit out: [u8]) {
   require offset + out.size <= cluster.shape.block_count * @geometry.block_size
+  proved require @holds(cluster)
+
+  claim every at in 0..min(out.size, cluster.contents.stored.size - offset) {
+    out[at] == cluster.contents.stored[offset + at]
+  }
 
   spans.copy_out(@bytes, cluster.runs, @geometry.block_size, offset, edit out)
 }
 
 // Borrows all of a cluster's blocks, if they lie next to each other.
 pub fn Disk.borrow_blocks(self, cluster: Cluster) -> [u8]? {
+  proved require @holds(cluster)
+
+  claim if result is some(blocks) {
+    coder.shares_start(blocks, cluster.contents.stored, cluster.contents.stored.size)
+  }
+
   [run] = cluster.runs else return none
   @bytes[run.start * @geometry.block_size..run.end() * @geometry.block_size]
 }
@@ -134,7 +205,7 @@ pub spec fn Disk.spares_others(
   disk_before: Disk,
   before: [Cluster],
 ) -> Bool {
-  every other: Cluster {
+  disk_before.history.is_prefix_of(@history) and every other: Cluster {
     if disk_before.holds_beside(before, other) { @holds_beside(clusters, other) }
   }
 }

@@ -2,10 +2,12 @@
 //
 // A write has two phases. The first drafts each cluster that will change, in memory, and fails if
 // they won't all fit. The second stores the drafts, and can't fail.
-import ./disk { Cluster, Disk, Geometry, Shape, Small }
+import ./coder
+import ./disk { Cluster, Contents, Disk, Geometry, Shape, Small }
 import ./packer { Packer, is_thrifty, raw_shape }
 import ./patience { FailureLimit, Patience }
 import ./reader { Reader }
+import ./spans { is_patched }
 
 // What a volume's files share.
 pub data Store { disk: Disk, packer: Packer, reader: Reader }
@@ -22,19 +24,50 @@ pub type File {
   pub readonly size: Size = 0,
   pub readonly clusters: List<Cluster> = [],
   pub readonly patience: Patience,
+
+  // The file's bytes, which only proofs keep.
+  pub readonly bytes: ProofOnly<List<u8>> = proof_only([]),
 }
 
-// The clusters hold exactly `size` bytes, and each one that's packed saves a block.
+// The clusters hold exactly the file's bytes, and each one that's packed saves a block.
 pub spec fn File.is_sound(self, geometry: Geometry) -> Bool {
   cluster_size = geometry.cluster_size()
-  @clusters.size == @size.ceil_div(cluster_size)
-    and every i, cluster in @clusters { is_sound_shape(cluster.shape, i, @size, geometry) }
+  @bytes.size == @size
+    and @clusters.size == @size.ceil_div(cluster_size)
+    and every i, cluster in @clusters {
+      is_sound_shape(cluster.shape, i, @size, geometry)
+        and appears_at(@bytes, cluster.contents.bytes, i * cluster_size)
+    }
 }
 
 spec fn is_sound_shape(shape: Shape, index: Int, file_size: Int, geometry: Geometry) -> Bool {
   cluster_size = geometry.cluster_size()
   shape.size == min(cluster_size, file_size - index * cluster_size)
     and is_thrifty(shape, geometry.block_size)
+}
+
+// The file is sound, its clusters are on the disk, and the reader's cache isn't stale.
+spec fn File.is_on(self, disk: Disk, reader: Reader) -> Bool {
+  @is_sound(disk.geometry) and disk.holds_all(@clusters) and reader.agrees_with(disk)
+}
+
+// The `size` bytes that have `bytes` at `offset`, and elsewhere what `before` has, or zeros past
+// its end.
+spec fn patched(before: [u8], size: Int, offset: Int, bytes: [u8]) -> [u8] {
+  opaque
+
+  claim result.size == max(size, 0)
+  claim every at in 0..size {
+    result[at] == (bytes.get(at - offset) else before.get(at) else 0)
+  }
+
+  range_list(0, size).map(at => bytes.get(at - offset) else before.get(at) else 0)
+}
+
+// A file's bytes after a write.
+pub spec fn overwritten(before: [u8], offset: Int, bytes: [u8]) -> [u8] {
+  if bytes.is_empty() { return before }
+  patched(before, max(before.size, offset + bytes.size), offset, bytes)
 }
 
 // No block is in both files.
@@ -64,7 +97,9 @@ pub fn File.new(give_up_after: FailureLimit) -> File {
 // Fills `out` with the file's bytes from `offset` on.
 pub fn File.read(self, disk: Disk, edit reader: Reader, offset: Size, edit out: [u8]) {
   require offset + out.size <= @size
+  proved require @is_on(disk, reader)
 
+  claim out == @bytes[offset..offset + out.size] and reader.agrees_with(disk)
   claim reader.unpack_count - old reader.unpack_count
     <= clusters_touched(offset, out.size, disk.geometry)
 
@@ -72,6 +107,11 @@ pub fn File.read(self, disk: Disk, edit reader: Reader, offset: Size, edit out: 
   if out.is_empty() { return }
   end = offset + out.size
   for index in offset / cluster_size..end.ceil_div(cluster_size) {
+    invariant reader.agrees_with(disk)
+    invariant every at in 0..min(index * cluster_size, end) - offset {
+      out[at] == @bytes[offset + at]
+    }
+
     start = index * cluster_size
     from = max(offset, start)
     to = min(end, start + cluster_size)
@@ -92,22 +132,40 @@ pub spec fn clusters_touched(offset: Int, count: Int, geometry: Geometry) -> Int
 // What a write does to one cluster: it gets this size, with these bytes at this offset.
 data Change { size: Small, offset: Small, bytes: [u8] }
 
+spec fn Change.applied_to(self, cluster: Cluster) -> [u8] {
+  patched(cluster.contents.bytes, @size, @offset, @bytes)
+}
+
 // A cluster that's ready to be stored. It has no payload if storing the change's bytes is enough.
-data Draft { shape: Shape, change: Change, payload: List<u8>? }
+data Draft { shape: Shape, change: Change, payload: List<u8>?, contents: ProofOnly<Contents> }
+
+// Storing the draft in this cluster would give it the draft's contents.
+spec fn Draft.can_replace(self, cluster: Cluster, block_size: Int) -> Bool {
+  kept = cluster.kept_in(@shape)
+  @contents.suit(@shape)
+    and @contents.stored.size <= @shape.block_count * block_size
+    and match @payload {
+      some(payload) => is_patched(@contents.stored, kept, 0, payload)
+      none => is_patched(@contents.stored, kept, @change.offset, @change.bytes)
+    }
+}
+
+spec fn Draft.is_in(self, cluster: Cluster) -> Bool {
+  cluster.shape == @shape and cluster.contents == @contents
+}
 
 // Writes the bytes at `offset`. If that's past the end, the gap is filled with zeros.
 pub fn File.write(edit self, edit store: Store, offset: Size, bytes: [u8]) fails NoSpace {
-  proved require store.disk.holds_all(@clusters)
+  proved require @is_on(store.disk, store.reader)
 
-  claim store.disk.holds_all(@clusters)
+  claim if succeeds { @bytes == overwritten(old @bytes, offset, bytes) }
+  claim @is_on(store.disk, store.reader)
   claim store.disk.spares_others(@clusters, old store.disk, old @clusters)
   claim if fails {
     identical(self, old self) and identical(store.disk, old store.disk)
   }
 
   claim if succeeds and bytes.size > 0 { @size == max(old @size, offset + bytes.size) }
-
-  claim if (old self).is_sound(store.disk.geometry) { @is_sound(store.disk.geometry) }
 
   claim store.disk.free_blocks() + blocks_held(@clusters)
     == (old store).disk.free_blocks() + blocks_held(old @clusters)
@@ -126,25 +184,30 @@ pub fn File.write(edit self, edit store: Store, offset: Size, bytes: [u8]) fails
 
   // Each cluster needs a block, so this refuses a huge gap before any time is spent on it.
   if count > room { fail NoSpace {} }
+  spec new_bytes = overwritten(@bytes, offset, bytes)
   var drafts = List<Draft>(), patience = @patience
   for index in first..first + count {
     invariant drafts.size == index - first
+    invariant store.reader.agrees_with(store.disk)
     invariant every i, done in drafts {
       is_sound_shape(done.shape, first + i, new_size, store.disk.geometry)
+        and appears_at(new_bytes, done.contents.bytes, (first + i) * cluster_size)
+        and done.can_replace(cluster_at(@clusters, first + i), store.disk.geometry.block_size)
     }
 
     start = index * cluster_size
     change = change_within(start, min(start + cluster_size, new_size), offset, bytes)
     draft = @draft(edit store, index, change, patience)
+    prove appears_at(new_bytes, draft.contents.bytes, start)
     patience.learn(@shape_at(index), draft.shape, cluster_size)
     room -= draft.shape.block_count
     if room < 0 { fail NoSpace {} }
     drafts.push(draft)
   }
 
-  @clusters.grow_to(first + count, Cluster.empty())
-  store_all(edit store.disk, edit @clusters[first..first + count], drafts)
+  store_drafts(edit store.disk, edit @clusters, first, drafts)
   @size = new_size
+  @bytes = proof_only(new_bytes)
   @patience = patience
 }
 
@@ -165,25 +228,39 @@ fn change_within(start: Int, end: Int, offset: Size, bytes: [u8]) -> Change {
 // A cluster past the end of the file is empty.
 fn File.shape_at(self, index: Size) -> Shape { @clusters.get(index)?.shape else Shape {} }
 
+spec fn cluster_at(clusters: [Cluster], index: Int) -> Cluster {
+  clusters.get(index) else Cluster.empty()
+}
+
 fn File.draft(self, edit store: Store, index: Size, change: Change, patience: Patience) -> Draft {
+  proved require store.disk.holds_all(@clusters) and store.reader.agrees_with(store.disk)
+  proved require change.offset + change.bytes.size <= change.size
+
+  claim store.reader.agrees_with(store.disk)
+  claim result.contents.bytes == change.applied_to(cluster_at(@clusters, index))
+  claim result.can_replace(cluster_at(@clusters, index), store.disk.geometry.block_size)
   claim is_thrifty(result.shape, store.disk.geometry.block_size)
     and result.shape.size == change.size
 
   geometry = store.disk.geometry
   current = @shape_at(index)
   raw = raw_shape(geometry, change.size)
+  spec new_bytes = change.applied_to(cluster_at(@clusters, index))
+  unpacked: ProofOnly<Contents> = proof_only(Contents { bytes: new_bytes, stored: new_bytes })
   should_pack = patience.is_worth_packing(current)
   if not should_pack and can_patch(current, raw, change) {
-    return Draft { shape: raw, change, payload: none }
+    return Draft { shape: raw, change, payload: none, contents: unpacked }
   }
 
   merged = @merged(store.disk, edit store.reader, index, change)
   bytes = if merged is some(whole) { whole[..] } else { change.bytes }
+  prove bytes == new_bytes
   if should_pack and store.packer.pack(geometry, bytes) is some((shape, payload)) {
-    return Draft { shape, change, payload }
+    contents: ProofOnly<Contents> = proof_only(Contents { bytes: new_bytes, stored: payload })
+    return Draft { shape, change, payload, contents }
   }
 
-  Draft { shape: raw, change, payload: merged }
+  Draft { shape: raw, change, payload: merged, contents: unpacked }
 }
 
 // Whether a raw cluster needs only the change's bytes written: it won't move, and has no gap to
@@ -196,6 +273,12 @@ fn can_patch(before: Shape, after: Shape, change: Change) -> Bool {
 
 // Returns the bytes that a cluster will have after a change, or none if the change has them all.
 fn File.merged(self, disk: Disk, edit reader: Reader, index: Size, change: Change) -> List<u8>? {
+  proved require disk.holds_all(@clusters) and reader.agrees_with(disk)
+
+  claim reader.agrees_with(disk)
+  claim (result is none) == (change.bytes.size == change.size)
+  claim if result is some(whole) { whole == change.applied_to(cluster_at(@clusters, index)) }
+
   if change.bytes.size == change.size { return none }
   var bytes = List.filled(change.size, u8(0))
   if @clusters.get(index) is some(cluster) {
@@ -206,20 +289,64 @@ fn File.merged(self, disk: Disk, edit reader: Reader, index: Size, change: Chang
   bytes
 }
 
+// Stores the drafts in the clusters from `first` on, adding any that don't exist yet.
+fn store_drafts(edit disk: Disk, edit clusters: List<Cluster>, first: Size, drafts: [Draft]) {
+  spec end = first + drafts.size
+
+  proved require disk.holds_all(clusters) and first <= clusters.size
+  proved require every i, draft in drafts {
+    draft.can_replace(cluster_at(clusters, first + i), disk.geometry.block_size)
+  }
+
+  claim disk.holds_all(clusters) and disk.spares_others(clusters, old disk, old clusters)
+  claim clusters.size == max(old clusters.size, end)
+  claim every i, cluster in clusters {
+    if first <= i < end {
+      drafts[i - first].is_in(cluster)
+    } else {
+      identical(cluster, (old clusters)[i])
+    }
+  }
+
+  claim disk.free_blocks() + blocks_held(clusters)
+    == (old disk).free_blocks() + blocks_held(old clusters)
+
+  clusters.grow_to(first + drafts.size, Cluster.empty())
+  spec grown = clusters
+  prove grown[..old clusters.size] == old clusters
+  prove blocks_held(grown[old clusters.size..]) == 0
+  prove blocks_held(grown) == blocks_held(old clusters)
+  prove blocks_held(grown)
+    == blocks_held(grown[..first]) + blocks_held(grown[first..end]) + blocks_held(grown[end..])
+  store_all(edit disk, edit clusters[first..first + drafts.size], drafts)
+  prove clusters[..first] == grown[..first] and clusters[end..] == grown[end..]
+  prove blocks_held(clusters)
+    == blocks_held(clusters[..first])
+      + blocks_held(clusters[first..end])
+      + blocks_held(clusters[end..])
+}
+
 // The clusters that grow are stored last, since they may need the blocks that others give up.
 fn store_all(edit disk: Disk, edit clusters: [Cluster], drafts: [Draft]) {
   require clusters.size == drafts.size
   proved require disk.holds_all(clusters)
+  proved require every i, draft in drafts {
+    draft.can_replace(clusters[i], disk.geometry.block_size)
+  }
 
   claim disk.holds_all(clusters) and disk.spares_others(clusters, old disk, old clusters)
-  claim every i, draft in drafts { clusters[i].shape == draft.shape }
+  claim every i, draft in drafts { draft.is_in(clusters[i]) }
   claim disk.free_blocks() + blocks_held(clusters)
     == (old disk).free_blocks() + blocks_held(old clusters)
 
   for i, draft in drafts {
     invariant disk.holds_all(clusters) and disk.spares_others(clusters, old disk, old clusters)
-    invariant every j in 0..i {
-      clusters[j].shape == drafts[j].shape or drafts[j].outgrows(clusters[j])
+    invariant every j, other in drafts {
+      if j < i and not other.outgrows((old clusters)[j]) {
+        other.is_in(clusters[j])
+      } else {
+        identical(clusters[j], (old clusters)[j])
+      }
     }
 
     if not draft.outgrows(clusters[i]) { draft.store(edit disk, edit clusters[i]) }
@@ -227,6 +354,13 @@ fn store_all(edit disk: Disk, edit clusters: [Cluster], drafts: [Draft]) {
 
   for i, draft in drafts {
     invariant disk.holds_all(clusters) and disk.spares_others(clusters, old disk, old clusters)
+    invariant every j, other in drafts {
+      if j < i or not other.outgrows((old clusters)[j]) {
+        other.is_in(clusters[j])
+      } else {
+        identical(clusters[j], (old clusters)[j])
+      }
+    }
 
     if draft.outgrows(clusters[i]) { draft.store(edit disk, edit clusters[i]) }
   }
@@ -235,22 +369,21 @@ fn store_all(edit disk: Disk, edit clusters: [Cluster], drafts: [Draft]) {
 fn Draft.outgrows(self, cluster: Cluster) -> Bool { @shape.block_count > cluster.shape.block_count }
 
 fn Draft.store(self, edit disk: Disk, edit cluster: Cluster) {
-  proved require disk.holds(cluster)
+  proved require disk.holds(cluster) and @can_replace(cluster, disk.geometry.block_size)
 
   match @payload {
-    some(payload) => disk.store(edit cluster, @shape, payload)
-    none => disk.store(edit cluster, @shape, @change.bytes, @change.offset)
+    some(payload) => disk.store(edit cluster, @shape, payload, 0, @contents)
+    none => disk.store(edit cluster, @shape, @change.bytes, @change.offset, @contents)
   }
 }
 
 // Keeps at most the first `size` bytes. This never needs a free block.
 pub fn File.truncate(edit self, edit store: Store, size: Size) {
-  proved require store.disk.holds_all(@clusters)
+  proved require @is_on(store.disk, store.reader)
 
-  claim @size == min(old @size, size)
-  claim store.disk.holds_all(@clusters)
+  claim @size == min(old @size, size) and @bytes == (old @bytes)[..@size]
+  claim @is_on(store.disk, store.reader)
   claim store.disk.spares_others(@clusters, old store.disk, old @clusters)
-  claim if (old self).is_sound(store.disk.geometry) { @is_sound(store.disk.geometry) }
 
   claim store.disk.free_blocks() + blocks_held(@clusters)
     == (old store).disk.free_blocks() + blocks_held(old @clusters)
@@ -263,15 +396,25 @@ pub fn File.truncate(edit self, edit store: Store, size: Size) {
   }
 
   @size = size
+  @bytes = proof_only(@bytes[..size])
 
   // An emptied file may be filled with something quite different.
   if size == 0 { @patience = Patience.new(@patience.limit) }
 }
 
 fn File.shorten(edit self, edit store: Store, index: Size, size: Small) {
-  proved require store.disk.holds_all(@clusters)
+  proved require store.disk.holds_all(@clusters) and store.reader.agrees_with(store.disk)
+  proved require index < @clusters.size and size <= @clusters[index].shape.size
+  proved require is_thrifty(@clusters[index].shape, store.disk.geometry.block_size)
 
-  claim store.disk.holds_all(@clusters)
+  claim store.disk.holds_all(@clusters) and store.reader.agrees_with(store.disk)
+  claim @clusters.size == old @clusters.size
+  claim every i, cluster in @clusters { i == index or identical(cluster, (old @clusters)[i]) }
+  claim @clusters[index].shape.size == size
+    and is_thrifty(@clusters[index].shape, store.disk.geometry.block_size)
+  claim store.disk.free_blocks() + blocks_held(@clusters)
+    == (old store).disk.free_blocks() + blocks_held(old @clusters)
+  claim @clusters[index].contents.bytes == (old @clusters)[index].contents.bytes[..size]
   claim store.disk.spares_others(@clusters, old store.disk, old @clusters)
 
   draft = @draft(edit store, index, Change { size, offset: 0, bytes: "" }, @patience)
@@ -281,7 +424,10 @@ fn File.shorten(edit self, edit store: Store, index: Size, size: Small) {
   } else {
     // Fewer bytes can pack a little worse, if the cut spoils a match. The old packed bytes still
     // serve, since unpacking can stop anywhere.
-    store.disk.store(edit cluster, Shape { ..cluster.shape, size }, [])
+    spec was = cluster.contents
+    proof if cluster.shape.is_packed { coder.start_is_packed_too(was.stored, was.bytes, size) }
+    contents: ProofOnly<Contents> = proof_only(Contents { ..was, bytes: was.bytes[..size] })
+    store.disk.store(edit cluster, Shape { ..cluster.shape, size }, [], 0, contents)
   }
 }
 

@@ -16,6 +16,10 @@ pub fn Packer.pack(edit self, geometry: Geometry, bytes: [u8]) -> (Shape, List<u
     shape.is_packed and shape.size == bytes.size and is_thrifty(shape, geometry.block_size)
   }
 
+  claim if result is some((shape, payload)) {
+    coder.is_packing_of(payload, bytes) and payload.size <= shape.block_count * geometry.block_size
+  }
+
   if bytes.size <= geometry.block_size { return none }
   @attempt_count += 1
   room = (blocks_for(geometry, bytes.size) - 1) * geometry.block_size

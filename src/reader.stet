@@ -14,6 +14,15 @@ pub type Reader {
   pub readonly unpack_count: Size = 0,
 }
 
+// The cache has what was stored with its stamp.
+pub spec fn Reader.agrees_with(self, disk: Disk) -> Bool {
+  if @cached_stamp is some(stamp) {
+    stamp < disk.history.size and coder.shares_start(@cache, disk.history[stamp], @cached_size)
+  } else {
+    true
+  }
+}
+
 pub fn Reader.new(geometry: Geometry) -> Reader {
   buffer = List.filled(geometry.cluster_size(), u8(0))
   Reader { cache: buffer, joined: buffer }
@@ -22,7 +31,9 @@ pub fn Reader.new(geometry: Geometry) -> Reader {
 // Fills `out` with the cluster's bytes from `offset` on.
 pub fn Reader.read(edit self, disk: Disk, cluster: Cluster, offset: Small, edit out: [u8]) {
   require offset + out.size <= cluster.shape.size
+  proved require disk.holds(cluster) and @agrees_with(disk)
 
+  claim out == cluster.contents.bytes[offset..offset + out.size] and @agrees_with(disk)
   claim @unpack_count <= old @unpack_count + Int(cluster.shape.is_packed)
 
   if not cluster.shape.is_packed { return disk.load(cluster, offset, edit out) }
@@ -42,11 +53,21 @@ pub fn Reader.read(edit self, disk: Disk, cluster: Cluster, offset: Small, edit 
 }
 
 fn unpack(disk: Disk, cluster: Cluster, edit joined: [u8], edit out: [u8]) {
+  proved require disk.holds(cluster) and cluster.shape.is_packed and out.size <= cluster.shape.size
+
+  claim out == cluster.contents.bytes[..out.size]
+
   packed = disk.borrow_blocks(cluster) else {
     size = cluster.shape.block_count * disk.geometry.block_size
     disk.load(cluster, 0, edit joined[..size])
     joined[..size]
   }
 
-  coder.unpack(packed, edit out) catch _ { panic("a packed cluster holds what the coder wrote") }
+  prove coder.shares_start(packed, cluster.contents.stored, cluster.contents.stored.size)
+  prove coder.spells(packed, cluster.contents.bytes)
+  coder.unpack(packed, edit out, proof_only(cluster.contents.bytes)) catch _ {
+    // No call gets here.
+    prove false
+    panic("a packed cluster holds what the coder wrote")
+  }
 }

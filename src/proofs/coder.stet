@@ -186,6 +186,31 @@ proof fn step_is_read_back(
   prove step.gives_match(packed, text, found.start)
 }
 
+// Unpacking can stop anywhere.
+pub proof fn start_is_packed_too(packed: [u8], text: [u8], size: Int) {
+  require is_packing_of(packed, text), 0 <= size <= text.size
+
+  claim is_packing_of(packed, text[..size])
+
+  prove every padded: List<u8> {
+    if shares_start(padded, packed, packed.size) { spells(padded, text[..size]) }
+  } by {
+    start_is_spelled(padded, 0, text, 0, size)
+  }
+}
+
+proof fn start_is_spelled(packed: [u8], at: Int, text: [u8], done: Int, size: Int) {
+  require spells_from(packed, at, text, done), 0 <= size <= text.size
+  decreases text.size - done
+
+  claim spells_from(packed, at, text[..size], done)
+
+  step = step_at(packed, at)
+  if done + step.literal_count < size {
+    start_is_spelled(packed, step.end, text, done + step.literal_count + step.match_size, size)
+  }
+}
+
 // Two texts that start alike, and then have the same match, are alike to its end.
 proof fn repeats_agree(a: [u8], b: [u8], start: Int, end: Int, distance: Int) {
   require shares_start(a, b, start)
