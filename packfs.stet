@@ -11,7 +11,7 @@
 pub module
 
 import ./src/disk
-import ./src/file { File, Store, blocks_held, clusters_touched, count_blocks }
+import ./src/file { File, Store, blocks_held, clusters_touched, count_blocks, overwritten }
 import ./src/patience
 import ./src/space
 
@@ -47,11 +47,30 @@ pub type Volume {
     every other_name, other in @files { name == other_name or file.is_apart_from(other) }
   }
 
+  // The cache is never stale.
   claim @store.reader.agrees_with(@store.disk)
 
   // No block is lost.
   claim @store.disk.free_blocks() + @files.values().sum(file => blocks_held(file.clusters))
     == @block_count
+
+// The bytes of a file, or none if there's no such file. The claims on the calls below say how each
+// one changes them, and that reading returns them.
+pub spec fn Volume.contents(self, name: Str) -> [u8]? {
+  if @files.get(name) is some(file) { file.bytes } else { none }
+}
+
+// Every other file is as it was, and none has come or gone.
+spec fn Volume.differs_only_in(self, name: Str, before: Volume) -> Bool {
+  every other: Text {
+    other == name or identical(@files.get(other), before.files.get(other))
+  }
+}
+
+// Every file and every block is as it was. The counters and the cache may not be.
+spec fn Volume.is_unchanged_from(self, before: Volume) -> Bool {
+  identical(@files, before.files) and identical(@store.disk, before.store.disk)
+}
 
 // Makes an empty volume, whose blocks are all held in memory. It gives up on packing a file once
 // `give_up_after` of that file's full clusters in a row have failed to save a block.
@@ -60,16 +79,34 @@ pub fn Volume.new(
   geometry: Geometry = Geometry {},
   give_up_after: FailureLimit = 8,
 ) -> Volume {
+  claim every name: Text { result.contents(name) is none }
+  claim result.block_count == block_count and result.free_blocks() == block_count
+
   Volume { store: Store.new(block_count, geometry), block_count, give_up_after }
 }
 
 // Makes an empty file, which takes no blocks.
 pub fn Volume.create(edit self, name: Str) fails Problem {
+  claim if (old self).contents(name) is none {
+    succeeds and @contents(name) == [] and @differs_only_in(name, old self)
+  } else {
+    fails :exists(_) and @is_unchanged_from(old self)
+  }
+
   if @files.has(name) { fail :exists(name) }
   @files[name] = File.new(@give_up_after)
 }
 
 pub fn Volume.remove(edit self, name: Str) fails Problem {
+  claim if (old @files).get(name) is some(before) {
+    succeeds
+      and @contents(name) is none
+      and @differs_only_in(name, old self)
+      and @free_blocks() == (old self).free_blocks() + blocks_held(before.clusters)
+  } else {
+    fails :missing(_) and @is_unchanged_from(old self)
+  }
+
   file = @files.swap_remove(name) else fail :missing(name)
   file.discard(edit @store.disk)
 }
@@ -77,8 +114,10 @@ pub fn Volume.remove(edit self, name: Str) fails Problem {
 // Writes the bytes at `offset`, and lengthens the file if they go past its end. Any gap before them
 // reads as zeros. If the result wouldn't fit on the volume, none of it is written.
 pub fn Volume.write(edit self, name: Str, offset: Size, bytes: [u8]) fails Problem {
-  claim if fails {
-    identical(@files, old @files) and identical(@store.disk, old @store.disk)
+  claim if fails { @is_unchanged_from(old self) }
+  claim (fails :missing(_)) == ((old self).contents(name) is none)
+  claim if succeeds and (old self).contents(name) is some(before) {
+    @contents(name) == overwritten(before, offset, bytes) and @differs_only_in(name, old self)
   }
 
   claim if succeeds and bytes.size > 0 {
@@ -95,8 +134,10 @@ pub fn Volume.write(edit self, name: Str, offset: Size, bytes: [u8]) fails Probl
 }
 
 pub fn Volume.append(edit self, name: Str, bytes: [u8]) fails Problem {
-  claim if fails {
-    identical(@files, old @files) and identical(@store.disk, old @store.disk)
+  claim if fails { @is_unchanged_from(old self) }
+  claim (fails :missing(_)) == ((old self).contents(name) is none)
+  claim if succeeds and (old self).contents(name) is some(before) {
+    @contents(name) == before + bytes and @differs_only_in(name, old self)
   }
 
   @write(name, @size(name), bytes)
@@ -104,8 +145,21 @@ pub fn Volume.append(edit self, name: Str, bytes: [u8]) fails Problem {
 
 // Keeps at most the file's first `size` bytes. This works even on a full volume.
 pub fn Volume.truncate(edit self, name: Str, size: Size) fails Problem {
+  claim if (old self).contents(name) is some(before) {
+    succeeds
+      and @contents(name) == before[..min(size, before.size)]
+      and @differs_only_in(name, old self)
+  } else {
+    fails :missing(_) and @is_unchanged_from(old self)
+  }
+
   edit file = @files.get(name) else fail :missing(name)
   file.truncate(edit @store, size)
+}
+
+// The `count` bytes from `offset` on, or as many of them as there are.
+spec fn part_of(bytes: [u8], offset: Size, count: Size) -> [u8] {
+  bytes[min(offset, bytes.size)..min(offset + count, bytes.size)]
 }
 
 // Reads from `offset` into the start of `buffer`, and returns how many bytes it read. That's fewer
@@ -113,6 +167,15 @@ pub fn Volume.truncate(edit self, name: Str, size: Size) fails Problem {
 pub fn Volume.read_into(edit self, name: Str, offset: Size, edit buffer: [u8]) -> Size
     fails Problem {
   claim fails == not @files.has(name)
+  claim @is_unchanged_from(old self)
+  claim if @contents(name) is some(bytes) {
+    succeeds
+      and buffer[..result] == part_of(bytes, offset, buffer.size)
+      and buffer[result..] == (old buffer)[result..]
+  } else {
+    buffer == old buffer
+  }
+
   claim @unpack_count() - (old self).unpack_count()
     <= clusters_touched(offset, buffer.size, @store.disk.geometry)
 
@@ -126,6 +189,8 @@ pub fn Volume.read_into(edit self, name: Str, offset: Size, edit buffer: [u8]) -
 // Returns `count` bytes from `offset` on, or fewer if the file ends first.
 pub fn Volume.read(edit self, name: Str, offset: Size, count: Size) -> List<u8> fails Problem {
   claim fails == not @files.has(name)
+  claim @is_unchanged_from(old self)
+  claim if @contents(name) is some(bytes) { succeeds and result == part_of(bytes, offset, count) }
   claim if succeeds {
     result.size == min(count, max(@files[name].size - offset, 0))
   }
@@ -141,14 +206,33 @@ pub fn Volume.read(edit self, name: Str, offset: Size, count: Size) -> List<u8> 
 }
 
 pub fn Volume.read_all(edit self, name: Str) -> List<u8> fails Problem {
+  claim @is_unchanged_from(old self)
+  claim if @contents(name) is some(bytes) {
+    succeeds and result == bytes
+  } else {
+    fails :missing(_)
+  }
+
   @read(name, 0, @size(name))
 }
 
 // Returns the names of the files, sorted.
-pub fn Volume.names(self) -> List<Text> { @files.keys().sorted() }
+pub fn Volume.names(self) -> List<Text> {
+  claim every name: Text { result.has(name) == (@contents(name) is not none) }
+
+  @files.keys().sorted()
+}
 
 // Returns a file's true length in bytes.
-pub fn Volume.size(self, name: Str) -> Size fails Problem { @file(name).size }
+pub fn Volume.size(self, name: Str) -> Size fails Problem {
+  claim if @contents(name) is some(bytes) {
+    succeeds and result == bytes.size
+  } else {
+    fails :missing(_)
+  }
+
+  @file(name).size
+}
 
 pub fn Volume.used_blocks(self, name: Str) -> Size fails Problem {
   count_blocks(@file(name).clusters)

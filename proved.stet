@@ -1,0 +1,38 @@
+// What a user of the package relies on, proved for calls that follow each other. These compare
+// only what the calls return, so they don't rest on the spec functions that the other claims use.
+// This file has no "pub module" line, so the package's users can't import it.
+import ./packfs { Volume }
+
+// Bytes that were written read back, even after a write to another file, whether or not that fits.
+pub fn reads_back(edit volume: Volume, name: Str, offset: Size, bytes: [u8], later: Write) -> Bool {
+  claim succeeds and result
+
+  volume.write(name, offset, bytes) catch _ { return true }
+  if later.name != name {
+    volume.write(later.name, later.offset, later.bytes) catch _ {}
+  }
+
+  volume.read(name, offset, bytes.size) == bytes
+}
+
+pub data Write { name: Text, offset: Size, bytes: List<u8> }
+
+// A write never harms a byte outside its range, in any file. If it fails, it harms none at all.
+pub fn spares_the_rest(edit volume: Volume, write: Write, name: Str, at: Size) -> Bool {
+  claim succeeds and result
+
+  before = volume.read(name, at, 1) catch _ { return true }
+  if before.is_empty() { return true }
+  var is_replaced = write.name == name and write.offset <= at < write.offset + write.bytes.size
+  volume.write(write.name, write.offset, write.bytes) catch _ { is_replaced = false }
+  is_replaced or volume.read(name, at, 1) == before
+}
+
+// A new file shows nothing but zeros before its first write, whatever the volume held earlier.
+pub fn shows_no_old_bytes(edit volume: Volume, name: Str, gap: Size, byte: u8) -> Bool {
+  claim succeeds and result
+
+  volume.create(name) catch _ { return true }
+  volume.write(name, gap, [byte]) catch _ { return true }
+  volume.read(name, 0, gap).all(found => found == 0)
+}
