@@ -11,7 +11,7 @@
 pub module
 
 import ./src/disk
-import ./src/file { File, Store, blocks_held, clusters_touched, count_blocks, overwritten }
+import ./src/file { File, Store, blocks_held, clusters_touched, count_blocks, fits, overwritten }
 import ./src/patience
 import ./src/space
 
@@ -47,6 +47,8 @@ pub type Volume {
     every other_name, other in @files { name == other_name or file.is_apart_from(other) }
   }
 
+  claim every _, file in @files { file.patience.limit == @give_up_after }
+
   // The cache is never stale.
   claim @store.reader.agrees_with(@store.disk)
 
@@ -58,6 +60,34 @@ pub type Volume {
 // one changes them, and that reading returns them.
 pub spec fn Volume.contents(self, name: Str) -> [u8]? {
   if @files.get(name) is some(file) { file.bytes } else { none }
+}
+
+// How many of a file's clusters in a row have failed to pack.
+spec fn Volume.failures_in_a_row(self, name: Str) -> Int {
+  if @files.get(name) is some(file) { file.patience.failures_in_a_row } else { 0 }
+}
+
+// How a write has to end. It's refused just when it doesn't fit, and otherwise src/plan.stet says
+// which clusters are tried and packed, and what the file learns.
+spec fn Volume.obeys_plan(
+  self,
+  before: Volume,
+  name: Str,
+  offset: Int,
+  bytes: [u8],
+  is_stored: Bool,
+) -> Bool {
+  was = before.files.get(name) else return not is_stored
+  plan = was.plan_for(offset, bytes, before.store.disk.geometry)
+  pack_count = @pack_count() - before.pack_count()
+  if fits(plan, before.free_blocks()) {
+    is_stored
+      and @files.get(name) is some(file)
+      and file.follows(plan)
+      and pack_count == plan.total().pack_count
+  } else {
+    not is_stored and pack_count <= plan.total().pack_count
+  }
 }
 
 // Every other file is as it was, and none has come or gone.
@@ -81,6 +111,7 @@ pub fn Volume.new(
 ) -> Volume {
   claim every name: Text { result.contents(name) is none }
   claim result.block_count == block_count and result.free_blocks() == block_count
+  claim result.give_up_after == give_up_after and result.store.disk.geometry == geometry
 
   Volume { store: Store.new(block_count, geometry), block_count, give_up_after }
 }
@@ -88,7 +119,10 @@ pub fn Volume.new(
 // Makes an empty file, which takes no blocks.
 pub fn Volume.create(edit self, name: Str) fails Problem {
   claim if (old self).contents(name) is none {
-    succeeds and @contents(name) == [] and @differs_only_in(name, old self)
+    succeeds
+      and @contents(name) == []
+      and @failures_in_a_row(name) == 0
+      and @differs_only_in(name, old self)
   } else {
     fails :exists(_) and @is_unchanged_from(old self)
   }
@@ -115,10 +149,17 @@ pub fn Volume.remove(edit self, name: Str) fails Problem {
 // reads as zeros. If the result wouldn't fit on the volume, none of it is written.
 pub fn Volume.write(edit self, name: Str, offset: Size, bytes: [u8]) fails Problem {
   claim if fails { @is_unchanged_from(old self) }
-  claim (fails :missing(_)) == ((old self).contents(name) is none)
+  claim if (old self).contents(name) is none {
+    fails :missing(_)
+  } else {
+    succeeds or fails :no_space(_)
+  }
+
   claim if succeeds and (old self).contents(name) is some(before) {
     @contents(name) == overwritten(before, offset, bytes) and @differs_only_in(name, old self)
   }
+
+  claim @obeys_plan(old self, name, offset, bytes, succeeds)
 
   claim if succeeds and bytes.size > 0 {
     @files[name].size == max((old @files)[name].size, offset + bytes.size)
@@ -135,9 +176,18 @@ pub fn Volume.write(edit self, name: Str, offset: Size, bytes: [u8]) fails Probl
 
 pub fn Volume.append(edit self, name: Str, bytes: [u8]) fails Problem {
   claim if fails { @is_unchanged_from(old self) }
-  claim (fails :missing(_)) == ((old self).contents(name) is none)
+  claim if (old self).contents(name) is none {
+    fails :missing(_)
+  } else {
+    succeeds or fails :no_space(_)
+  }
+
   claim if succeeds and (old self).contents(name) is some(before) {
     @contents(name) == before + bytes and @differs_only_in(name, old self)
+  }
+
+  claim if (old self).contents(name) is some(before) {
+    @obeys_plan(old self, name, before.size, bytes, succeeds)
   }
 
   @write(name, @size(name), bytes)
@@ -152,6 +202,14 @@ pub fn Volume.truncate(edit self, name: Str, size: Size) fails Problem {
   } else {
     fails :missing(_) and @is_unchanged_from(old self)
   }
+
+  // Only emptying a file changes what has been learned about it.
+  claim @failures_in_a_row(name)
+    == if size == 0 and (old self).contents(name) != [] {
+      0
+    } else {
+      (old self).failures_in_a_row(name)
+    }
 
   edit file = @files.get(name) else fail :missing(name)
   file.truncate(edit @store, size)
@@ -242,6 +300,9 @@ pub fn Volume.free_blocks(self) -> Size { @store.disk.free_blocks() }
 
 // Whether the file has failed to pack so often that its later clusters are stored raw, untried.
 pub fn Volume.has_given_up_on(self, name: Str) -> Bool fails Problem {
+  claim fails == (@contents(name) is none)
+  claim if succeeds { result == (@failures_in_a_row(name) >= @give_up_after) }
+
   @file(name).patience.has_run_out()
 }
 

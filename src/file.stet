@@ -4,8 +4,9 @@
 // they won't all fit. The second stores the drafts, and can't fail.
 import ./coder
 import ./disk { Cluster, Contents, Disk, Geometry, Shape, Small }
-import ./packer { Packer, is_thrifty, raw_shape }
+import ./packer { Packer, full_cluster_is_packed_or_fills, is_thrifty, raw_shape }
 import ./patience { FailureLimit, Patience }
+import ./plan { Plan, blocks_needed, giving_up_lasts, tally_grows }
 import ./reader { Reader }
 import ./spans { is_patched }
 
@@ -31,19 +32,26 @@ pub type File {
 
 // The clusters hold exactly the file's bytes, and each one that's packed saves a block.
 pub spec fn File.is_sound(self, geometry: Geometry) -> Bool {
-  cluster_size = geometry.cluster_size()
+  cluster_size = geometry.block_size * geometry.cluster_blocks
   @bytes.size == @size
     and @clusters.size == @size.ceil_div(cluster_size)
     and every i, cluster in @clusters {
-      is_sound_shape(cluster.shape, i, @size, geometry)
-        and appears_at(@bytes, cluster.contents.bytes, i * cluster_size)
+      is_part_of(@bytes, i, cluster.shape, cluster.contents, geometry)
     }
 }
 
-spec fn is_sound_shape(shape: Shape, index: Int, file_size: Int, geometry: Geometry) -> Bool {
-  cluster_size = geometry.cluster_size()
-  shape.size == min(cluster_size, file_size - index * cluster_size)
+// A cluster with this shape and these contents is the one at `index` in a file.
+spec fn is_part_of(
+  bytes: [u8],
+  index: Int,
+  shape: Shape,
+  contents: Contents,
+  geometry: Geometry,
+) -> Bool {
+  cluster_size = geometry.block_size * geometry.cluster_blocks
+  shape.size == min(cluster_size, bytes.size - index * cluster_size)
     and is_thrifty(shape, geometry.block_size)
+    and appears_at(bytes, contents.bytes, index * cluster_size)
 }
 
 // The file is sound, its clusters are on the disk, and the reader's cache isn't stale.
@@ -70,6 +78,41 @@ pub spec fn overwritten(before: [u8], offset: Int, bytes: [u8]) -> [u8] {
   patched(before, max(before.size, offset + bytes.size), offset, bytes)
 }
 
+// The plan for a write of some bytes.
+pub spec fn File.plan_for(self, offset: Int, bytes: [u8], geometry: Geometry) -> Plan {
+  cluster_size = geometry.block_size * geometry.cluster_blocks
+  first = min(offset, @size) / cluster_size
+  Plan {
+    geometry,
+    give_up_after: @patience.limit,
+    clusters: @clusters,
+    failures: @patience.failures_in_a_row,
+    bytes: overwritten(@bytes, offset, bytes),
+    first,
+    end: if bytes.is_empty() { first } else { (offset + bytes.size).ceil_div(cluster_size) },
+  }
+}
+
+// The clusters that a write changes would need no more than their own blocks and the free ones.
+pub spec fn fits(plan: Plan, free_blocks: Int) -> Bool {
+  end = min(plan.end, plan.clusters.size)
+  own = if 0 <= plan.first <= end { blocks_held(plan.clusters[plan.first..end]) } else { 0 }
+  plan.total().block_count <= free_blocks + own
+}
+
+// The file is stored as the plan says, and its other clusters haven't changed.
+pub spec fn File.follows(self, plan: Plan) -> Bool {
+  @patience.failures_in_a_row == plan.total().failures
+    and @patience.limit == plan.give_up_after
+    and every i, cluster in @clusters {
+      if plan.first <= i < plan.end {
+        cluster.shape.block_count == plan.blocks_of(i)
+      } else {
+        i < plan.clusters.size and identical(cluster, plan.clusters[i])
+      }
+    }
+}
+
 // No block is in both files.
 pub spec fn File.is_apart_from(self, other: File) -> Bool {
   every a in @clusters {
@@ -83,7 +126,7 @@ pub spec fn blocks_held(clusters: [Cluster]) -> Int {
 
 // The file has been given up on, and none of its clusters from `offset` on is packed.
 pub spec fn File.skips_from(self, offset: Int, geometry: Geometry) -> Bool {
-  first = min(offset, @size) / geometry.cluster_size()
+  first = min(offset, @size) / (geometry.block_size * geometry.cluster_blocks)
   @patience.has_run_out()
     and every i, cluster in @clusters { i < first or not cluster.shape.is_packed }
 }
@@ -156,8 +199,17 @@ spec fn Draft.is_in(self, cluster: Cluster) -> Bool {
 
 // Writes the bytes at `offset`. If that's past the end, the gap is filled with zeros.
 pub fn File.write(edit self, edit store: Store, offset: Size, bytes: [u8]) fails NoSpace {
+  spec plan = (old self).plan_for(offset, bytes, (old store).disk.geometry)
+
   proved require @is_on(store.disk, store.reader)
 
+  claim succeeds == fits(plan, (old store).disk.free_blocks())
+  claim if succeeds { @follows(plan) }
+  claim if succeeds {
+    store.packer.attempt_count == old store.packer.attempt_count + plan.total().pack_count
+  }
+
+  claim 0 <= store.packer.attempt_count - old store.packer.attempt_count <= plan.total().pack_count
   claim if succeeds { @bytes == overwritten(old @bytes, offset, bytes) }
   claim @is_on(store.disk, store.reader)
   claim store.disk.spares_others(@clusters, old store.disk, old @clusters)
@@ -175,40 +227,120 @@ pub fn File.write(edit self, edit store: Store, offset: Size, bytes: [u8]) fails
     store.packer.attempt_count == old store.packer.attempt_count
   }
 
+  proof giving_up_lasts(plan, plan.end)
   if bytes.is_empty() { return }
+  first = min(offset, @size) / store.disk.geometry.cluster_size()
+  (drafts, patience) = @draft_all(edit store, offset, bytes)
+  store_drafts(edit store.disk, edit @clusters, first, drafts)
+  @size = max(@size, offset + bytes.size)
+  @bytes = proof_only(plan.bytes)
+  @patience = patience
+  proof stays_sound(old self, self, offset, bytes, store.disk.geometry)
+}
+
+// A write leaves a file sound if the clusters that it changes are, and the others are as they were.
+proof fn stays_sound(before: File, after: File, offset: Size, bytes: [u8], geometry: Geometry) {
+  spec plan = before.plan_for(offset, bytes, geometry)
+
+  require before.is_sound(geometry), bytes.size > 0
+  require after.bytes == plan.bytes, after.size == plan.bytes.size
+  require after.clusters.size == max(before.clusters.size, plan.end)
+  require every i, cluster in after.clusters {
+    if plan.first <= i < plan.end {
+      is_part_of(after.bytes, i, cluster.shape, cluster.contents, geometry)
+    } else {
+      i < before.clusters.size and identical(cluster, before.clusters[i])
+    }
+  }
+
+  claim after.is_sound(geometry)
+
+  cluster_size = geometry.cluster_size()
+  prove after.clusters.size == after.size.ceil_div(cluster_size)
+  prove every i, cluster in after.clusters {
+    is_part_of(after.bytes, i, cluster.shape, cluster.contents, geometry)
+  } by {
+    prove is_part_of(before.bytes, i, cluster.shape, cluster.contents, geometry)
+    if i < plan.first {
+      prove (i + 1) * cluster_size <= min(offset, before.size)
+    } else {
+      prove offset + bytes.size <= i * cluster_size < before.size
+    }
+  }
+}
+
+// Drafts each cluster that a write changes, and returns those with what the file would learn.
+fn File.draft_all(self, edit store: Store, offset: Size, bytes: [u8]) -> (List<Draft>, Patience)
+    fails NoSpace {
+  spec plan = @plan_for(offset, bytes, (old store).disk.geometry)
+
+  proved require @is_on(store.disk, store.reader) and bytes.size > 0
+
+  claim identical(store.disk, old store.disk) and store.reader.agrees_with(store.disk)
+  claim succeeds == fits(plan, store.disk.free_blocks())
+  claim if succeeds {
+    result.0.size == plan.end - plan.first
+      and are_planned(result.0, plan)
+      and result.1.limit == @patience.limit
+      and result.1.failures_in_a_row == plan.total().failures
+      and store.packer.attempt_count == old store.packer.attempt_count + plan.total().pack_count
+  }
+
+  claim 0 <= store.packer.attempt_count - old store.packer.attempt_count <= plan.total().pack_count
+
   cluster_size = store.disk.geometry.cluster_size()
   new_size = max(@size, offset + bytes.size)
   first = min(offset, @size) / cluster_size
   count = (offset + bytes.size).ceil_div(cluster_size) - first
   var room = store.disk.free_blocks() + count_blocks(@clusters[first..].first_items(count))
 
+  spec all_room = room
+  prove plan.first == first and plan.end == first + count
+  prove fits(plan, store.disk.free_blocks()) == (plan.total().block_count <= all_room)
+  proof tally_grows(plan, first, first + count)
+
   // Each cluster needs a block, so this refuses a huge gap before any time is spent on it.
   if count > room { fail NoSpace {} }
-  spec new_bytes = overwritten(@bytes, offset, bytes)
   var drafts = List<Draft>(), patience = @patience
   for index in first..first + count {
     invariant drafts.size == index - first
     invariant store.reader.agrees_with(store.disk)
-    invariant every i, done in drafts {
-      is_sound_shape(done.shape, first + i, new_size, store.disk.geometry)
-        and appears_at(new_bytes, done.contents.bytes, (first + i) * cluster_size)
-        and done.can_replace(cluster_at(@clusters, first + i), store.disk.geometry.block_size)
-    }
+    invariant patience.limit == @patience.limit
+      and patience.failures_in_a_row == plan.tally_before(index).failures
+    invariant 0 <= room and room == all_room - plan.tally_before(index).block_count
+    invariant store.packer.attempt_count
+      == old store.packer.attempt_count + plan.tally_before(index).pack_count
+    invariant are_planned(drafts, plan)
 
     start = index * cluster_size
     change = change_within(start, min(start + cluster_size, new_size), offset, bytes)
     draft = @draft(edit store, index, change, patience)
-    prove appears_at(new_bytes, draft.contents.bytes, start)
+    prove appears_at(plan.bytes, draft.contents.bytes, start)
+    prove draft.contents.bytes == plan.bytes_of(index)
+    spec tally = plan.add(plan.tally_before(index), index)
+    prove tally == plan.tally_before(index + 1)
+    prove draft.shape.block_count == plan.blocks_of(index)
     patience.learn(@shape_at(index), draft.shape, cluster_size)
+    proof full_cluster_is_packed_or_fills(draft.shape, store.disk.geometry)
+    proof full_cluster_is_packed_or_fills(@shape_at(index), store.disk.geometry)
+    prove patience.failures_in_a_row == tally.failures
+    proof tally_grows(plan, index + 1, first + count)
     room -= draft.shape.block_count
     if room < 0 { fail NoSpace {} }
     drafts.push(draft)
   }
 
-  store_drafts(edit store.disk, edit @clusters, first, drafts)
-  @size = new_size
-  @bytes = proof_only(new_bytes)
-  @patience = patience
+  (drafts, patience)
+}
+
+// Each draft is ready to be stored as the plan says.
+spec fn are_planned(drafts: [Draft], plan: Plan) -> Bool {
+  every i, draft in drafts {
+    index = plan.first + i
+    is_part_of(plan.bytes, index, draft.shape, draft.contents, plan.geometry)
+      and draft.shape.block_count == plan.blocks_of(index)
+      and draft.can_replace(cluster_at(plan.clusters, index), plan.geometry.block_size)
+  }
 }
 
 // Returns the part of a write at `offset` that falls between `start` and `end` in the file.
@@ -233,11 +365,18 @@ spec fn cluster_at(clusters: [Cluster], index: Int) -> Cluster {
 }
 
 fn File.draft(self, edit store: Store, index: Size, change: Change, patience: Patience) -> Draft {
+  spec is_tried = change.size > (old store).disk.geometry.block_size
+    and (cluster_at(@clusters, index).shape.is_packed
+      or patience.failures_in_a_row < patience.limit)
+
   proved require store.disk.holds_all(@clusters) and store.reader.agrees_with(store.disk)
   proved require change.offset + change.bytes.size <= change.size
 
   claim store.reader.agrees_with(store.disk)
   claim result.contents.bytes == change.applied_to(cluster_at(@clusters, index))
+  claim result.shape.block_count
+    == blocks_needed(result.contents.bytes, is_tried, store.disk.geometry)
+  claim store.packer.attempt_count == old store.packer.attempt_count + Int(is_tried)
   claim result.can_replace(cluster_at(@clusters, index), store.disk.geometry.block_size)
   claim is_thrifty(result.shape, store.disk.geometry.block_size)
     and result.shape.size == change.size
@@ -381,6 +520,9 @@ fn Draft.store(self, edit disk: Disk, edit cluster: Cluster) {
 pub fn File.truncate(edit self, edit store: Store, size: Size) {
   proved require @is_on(store.disk, store.reader)
 
+  claim @patience.limit == old @patience.limit
+  claim @patience.failures_in_a_row
+    == if size == 0 and old @size > 0 { 0 } else { old @patience.failures_in_a_row }
   claim @size == min(old @size, size) and @bytes == (old @bytes)[..@size]
   claim @is_on(store.disk, store.reader)
   claim store.disk.spares_others(@clusters, old store.disk, old @clusters)

@@ -1,6 +1,7 @@
 // Decides whether a cluster's bytes are stored raw or packed.
 import ./coder
 import ./disk { Geometry, Shape, Small }
+import ./plan { blocks_needed }
 
 pub type Packer { output: List<u8>, pub readonly attempt_count: Size = 0 }
 
@@ -18,6 +19,12 @@ pub fn Packer.pack(edit self, geometry: Geometry, bytes: [u8]) -> (Shape, List<u
 
   claim if result is some((shape, payload)) {
     coder.is_packing_of(payload, bytes) and payload.size <= shape.block_count * geometry.block_size
+  }
+
+  claim @attempt_count == old @attempt_count + Int(bytes.size > geometry.block_size)
+  claim blocks_needed(bytes, bytes.size > geometry.block_size, geometry) == match result {
+    some((shape, _)) => Int(shape.block_count)
+    none => bytes.size.ceil_div(geometry.block_size)
   }
 
   if bytes.size <= geometry.block_size { return none }
@@ -44,5 +51,15 @@ pub spec fn is_thrifty(shape: Shape, block_size: Int) -> Bool {
     capacity < shape.size
   } else {
     capacity - block_size < shape.size <= capacity
+  }
+}
+
+pub proof fn full_cluster_is_packed_or_fills(shape: Shape, geometry: Geometry) {
+  claim if is_thrifty(shape, geometry.block_size) and shape.size == geometry.cluster_size() {
+    if shape.is_packed {
+      shape.block_count < geometry.cluster_blocks
+    } else {
+      shape.block_count == geometry.cluster_blocks
+    }
   }
 }
