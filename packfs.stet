@@ -10,9 +10,13 @@
 
 pub module
 
+import ./src/coder
 import ./src/disk
-import ./src/file { File, Store, blocks_held, clusters_touched, count_blocks, fits, overwritten }
+import ./src/file {
+  File, Store, blocks_held, clusters_touched, count_blocks, fits, other_file_is_spared, overwritten,
+}
 import ./src/patience
+import ./src/reader
 import ./src/space
 
 pub type Geometry = disk.Geometry
@@ -55,6 +59,14 @@ pub type Volume {
   // No block is lost.
   claim @store.disk.free_blocks() + @files.values().sum(file => blocks_held(file.clusters))
     == @block_count
+
+  // The two counters count every call of the coder.
+  claim every pub method {
+    coder.pack.calls.size == @pack_count() - (old self).pack_count()
+  }
+  claim every pub method {
+    coder.unpack.calls.size == @unpack_count() - (old self).unpack_count()
+  }
 
 // The bytes of a file, or none if there's no such file. The claims on the calls below say how each
 // one changes them, and that reading returns them.
@@ -172,6 +184,7 @@ pub fn Volume.write(edit self, name: Str, offset: Size, bytes: [u8]) fails Probl
 
   edit file = @files.get(name) else fail :missing(name)
   file.write(edit @store, offset, bytes) catch _ { fail :no_space(name) }
+  proof others_are_spared(old self, name, file, @store.disk)
 }
 
 pub fn Volume.append(edit self, name: Str, bytes: [u8]) fails Problem {
@@ -213,11 +226,17 @@ pub fn Volume.truncate(edit self, name: Str, size: Size) fails Problem {
 
   edit file = @files.get(name) else fail :missing(name)
   file.truncate(edit @store, size)
+  proof others_are_spared(old self, name, file, @store.disk)
 }
 
 // The `count` bytes from `offset` on, or as many of them as there are.
 spec fn part_of(bytes: [u8], offset: Size, count: Size) -> [u8] {
   bytes[min(offset, bytes.size)..min(offset + count, bytes.size)]
+}
+
+// The cluster is one of the file's, and has some of the `count` bytes from `offset` on.
+spec fn Volume.touches(self, name: Str, offset: Int, count: Int, cluster: disk.Cluster) -> Bool {
+  @files.get(name) is some(file) and file.touches(offset, count, cluster, @store.disk.geometry)
 }
 
 // Reads from `offset` into the start of `buffer`, and returns how many bytes it read. That's fewer
@@ -237,6 +256,14 @@ pub fn Volume.read_into(edit self, name: Str, offset: Size, edit buffer: [u8]) -
   claim @unpack_count() - (old self).unpack_count()
     <= clusters_touched(offset, buffer.size, @store.disk.geometry)
 
+  // It unpacks no cluster outside the range, and packs none.
+  claim before reader.unpack(_, cluster) {
+    (old self).touches(name, offset, old buffer.size, cluster)
+  }
+
+  claim never uses coder.unpack except [reader.unpack]
+  claim coder.pack never called
+
   file = @files.get(name) else fail :missing(name)
   if offset >= file.size { return 0 }
   count = min(buffer.size, file.size - offset)
@@ -255,6 +282,11 @@ pub fn Volume.read(edit self, name: Str, offset: Size, count: Size) -> List<u8> 
 
   claim @unpack_count() - (old self).unpack_count()
     <= clusters_touched(offset, count, @store.disk.geometry)
+
+  // It unpacks no cluster outside the range, and packs none.
+  claim before reader.unpack(_, cluster) { (old self).touches(name, offset, count, cluster) }
+  claim never uses coder.unpack except [reader.unpack]
+  claim coder.pack never called
 
   size = @size(name)
   if offset >= size { return [] }
@@ -324,4 +356,19 @@ pub fn Volume.unpack_count(self) -> Size { @store.reader.unpack_count }
 
 fn Volume.file(self, name: Str) -> read File fails Problem {
   @files.get(name) else fail :missing(name)
+}
+
+// After a change to one file, the others are still on the disk and apart from it.
+proof fn others_are_spared(before: Volume, name: Str, file: File, after: disk.Disk) {
+  require before.files.get(name) is some(was)
+    and after.spares_others(file.clusters, before.store.disk, was.clusters)
+
+  claim every other_name, other in before.files {
+    other_name == name
+      or (after.holds_all(other.clusters)
+        and other.is_apart_from(file)
+        and file.is_apart_from(other))
+  } by {
+    other_file_is_spared(other, file, after, before.files[name], before.store.disk)
+  }
 }

@@ -13,6 +13,12 @@ import ./spans { is_patched }
 // What a volume's files share.
 pub data Store { disk: Disk, packer: Packer, reader: Reader }
 
+// Since `before`, the counters have gone up once for each call of the coder.
+spec fn Store.has_counted_since(self, before: Store) -> Bool {
+  coder.pack.calls.size == @packer.attempt_count - before.packer.attempt_count
+    and coder.unpack.calls.size == @reader.unpack_count - before.reader.unpack_count
+}
+
 pub fn Store.new(block_count: Size, geometry: Geometry) -> Store {
   Store {
     disk: Disk.new(block_count, geometry),
@@ -120,6 +126,24 @@ pub spec fn File.is_apart_from(self, other: File) -> Bool {
   }
 }
 
+// A change to one file leaves another on the disk, and apart from it.
+pub proof fn other_file_is_spared(
+  other: File,
+  file: File,
+  disk: Disk,
+  before: File,
+  disk_before: Disk,
+) {
+  require disk_before.holds_all(other.clusters), other.is_apart_from(before)
+  require disk.spares_others(file.clusters, disk_before, before.clusters)
+
+  claim disk.holds_all(other.clusters) and other.is_apart_from(file) and file.is_apart_from(other)
+
+  prove every cluster in other.clusters { disk.holds_beside(file.clusters, cluster) } by {
+    prove disk_before.holds_beside(before.clusters, cluster)
+  }
+}
+
 pub spec fn blocks_held(clusters: [Cluster]) -> Int {
   clusters.sum(cluster => cluster.shape.block_count)
 }
@@ -159,6 +183,21 @@ pub fn File.read(self, disk: Disk, edit reader: Reader, offset: Size, edit out: 
     from = max(offset, start)
     to = min(end, start + cluster_size)
     reader.read(disk, @clusters[index], from - start, edit out[from - offset..to - offset])
+  }
+}
+
+// The cluster is one of the file's, and has some of the `count` bytes from `offset` on.
+pub spec fn File.touches(
+  self,
+  offset: Int,
+  count: Int,
+  cluster: Cluster,
+  geometry: Geometry,
+) -> Bool {
+  cluster_size = geometry.block_size * geometry.cluster_blocks
+  any i, own in @clusters {
+    identical(own, cluster)
+      and max(offset, i * cluster_size) < min(offset + count, i * cluster_size + own.shape.size)
   }
 }
 
@@ -203,6 +242,7 @@ pub fn File.write(edit self, edit store: Store, offset: Size, bytes: [u8]) fails
 
   proved require @is_on(store.disk, store.reader)
 
+  claim store.has_counted_since(old store)
   claim succeeds == fits(plan, (old store).disk.free_blocks())
   claim if succeeds { @follows(plan) }
   claim if succeeds {
@@ -277,6 +317,7 @@ fn File.draft_all(self, edit store: Store, offset: Size, bytes: [u8]) -> (List<D
   proved require @is_on(store.disk, store.reader) and bytes.size > 0
 
   claim identical(store.disk, old store.disk) and store.reader.agrees_with(store.disk)
+  claim store.has_counted_since(old store)
   claim succeeds == fits(plan, store.disk.free_blocks())
   claim if succeeds {
     result.0.size == plan.end - plan.first
@@ -310,6 +351,7 @@ fn File.draft_all(self, edit store: Store, offset: Size, bytes: [u8]) -> (List<D
     invariant 0 <= room and room == all_room - plan.tally_before(index).block_count
     invariant store.packer.attempt_count
       == old store.packer.attempt_count + plan.tally_before(index).pack_count
+    invariant store.has_counted_since(old store)
     invariant are_planned(drafts, plan)
 
     start = index * cluster_size
@@ -377,6 +419,7 @@ fn File.draft(self, edit store: Store, index: Size, change: Change, patience: Pa
   claim result.shape.block_count
     == blocks_needed(result.contents.bytes, is_tried, store.disk.geometry)
   claim store.packer.attempt_count == old store.packer.attempt_count + Int(is_tried)
+  claim store.has_counted_since(old store)
   claim result.can_replace(cluster_at(@clusters, index), store.disk.geometry.block_size)
   claim is_thrifty(result.shape, store.disk.geometry.block_size)
     and result.shape.size == change.size
@@ -520,6 +563,7 @@ fn Draft.store(self, edit disk: Disk, edit cluster: Cluster) {
 pub fn File.truncate(edit self, edit store: Store, size: Size) {
   proved require @is_on(store.disk, store.reader)
 
+  claim store.has_counted_since(old store)
   claim @patience.limit == old @patience.limit
   claim @patience.failures_in_a_row
     == if size == 0 and old @size > 0 { 0 } else { old @patience.failures_in_a_row }
@@ -550,6 +594,7 @@ fn File.shorten(edit self, edit store: Store, index: Size, size: Small) {
   proved require is_thrifty(@clusters[index].shape, store.disk.geometry.block_size)
 
   claim store.disk.holds_all(@clusters) and store.reader.agrees_with(store.disk)
+  claim store.has_counted_since(old store)
   claim @clusters.size == old @clusters.size
   claim every i, cluster in @clusters { i == index or identical(cluster, (old @clusters)[i]) }
   claim @clusters[index].shape.size == size
