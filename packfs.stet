@@ -173,6 +173,13 @@ pub fn Volume.write(edit self, name: Str, offset: Size, bytes: [u8]) fails Probl
 
   claim @obeys_plan(old self, name, offset, bytes, succeeds)
 
+  // Whatever the plan says, a write isn't refused while it would fit raw, and a file isn't blamed
+  // for clusters that packed.
+  claim if (old @files).get(name) is some(before) {
+    (succeeds or not before.has_raw_room(offset, bytes.size, old @store.disk))
+      and @files[name].is_judged_fairly(before, offset, bytes.size, @store.disk.geometry)
+  }
+
   claim if succeeds and bytes.size > 0 {
     @files[name].size == max((old @files)[name].size, offset + bytes.size)
   }
@@ -215,6 +222,8 @@ pub fn Volume.truncate(edit self, name: Str, size: Size) fails Problem {
   } else {
     fails :missing(_) and @is_unchanged_from(old self)
   }
+
+  claim @free_blocks() >= (old self).free_blocks()
 
   // Only emptying a file changes what has been learned about it.
   claim @failures_in_a_row(name)

@@ -6,7 +6,7 @@ import ./coder
 import ./disk { Cluster, Contents, Disk, Geometry, Shape, Small }
 import ./packer { Packer, full_cluster_is_packed_or_fills, is_thrifty, raw_shape }
 import ./patience { FailureLimit, Patience }
-import ./plan { Plan, blocks_needed, giving_up_lasts, tally_grows }
+import ./plan { Plan, blocks_needed, giving_up_lasts, tally_grows, tally_is_bounded }
 import ./reader { Reader }
 import ./spans { is_patched }
 
@@ -82,6 +82,33 @@ spec fn patched(before: [u8], size: Int, offset: Int, bytes: [u8]) -> [u8] {
 pub spec fn overwritten(before: [u8], offset: Int, bytes: [u8]) -> [u8] {
   if bytes.is_empty() { return before }
   patched(before, max(before.size, offset + bytes.size), offset, bytes)
+}
+
+// How many clusters a write reaches, along with any gap before it.
+spec fn File.reach(self, offset: Int, count: Int, geometry: Geometry) -> Int {
+  from = min(offset, @size)
+  clusters_touched(from, offset + count - from, geometry)
+}
+
+// There are free blocks for every cluster that a write reaches, even if none of them packs.
+pub spec fn File.has_raw_room(self, offset: Int, count: Int, disk: Disk) -> Bool {
+  @reach(offset, count, disk.geometry) * disk.geometry.cluster_blocks <= disk.free_blocks()
+}
+
+// A write has counted at most one failure for each cluster that it reaches, and none unless the
+// file now has a full raw cluster.
+pub spec fn File.is_judged_fairly(
+  self,
+  before: File,
+  offset: Int,
+  count: Int,
+  geometry: Geometry,
+) -> Bool {
+  added = @patience.failures_in_a_row - before.patience.failures_in_a_row
+  added <= 0
+    or (added <= before.reach(offset, count, geometry) and any cluster in @clusters {
+      not cluster.shape.is_packed and cluster.shape.block_count == geometry.cluster_blocks
+    })
 }
 
 // The plan for a write of some bytes.
@@ -251,6 +278,8 @@ pub fn File.write(edit self, edit store: Store, offset: Size, bytes: [u8]) fails
 
   claim 0 <= store.packer.attempt_count - old store.packer.attempt_count <= plan.total().pack_count
   claim if succeeds { @bytes == overwritten(old @bytes, offset, bytes) }
+  claim if (old self).has_raw_room(offset, bytes.size, old store.disk) { succeeds }
+  claim @is_judged_fairly(old self, offset, bytes.size, store.disk.geometry)
   claim @is_on(store.disk, store.reader)
   claim store.disk.spares_others(@clusters, old store.disk, old @clusters)
   claim if fails {
@@ -268,6 +297,7 @@ pub fn File.write(edit self, edit store: Store, offset: Size, bytes: [u8]) fails
   }
 
   proof giving_up_lasts(plan, plan.end)
+  proof tally_is_bounded(plan, plan.end)
   if bytes.is_empty() { return }
   first = min(offset, @size) / store.disk.geometry.cluster_size()
   (drafts, patience) = @draft_all(edit store, offset, bytes)
@@ -565,6 +595,7 @@ pub fn File.truncate(edit self, edit store: Store, size: Size) {
 
   claim store.has_counted_since(old store)
   claim @patience.limit == old @patience.limit
+  claim store.disk.free_blocks() >= (old store).disk.free_blocks()
   claim @patience.failures_in_a_row
     == if size == 0 and old @size > 0 { 0 } else { old @patience.failures_in_a_row }
   claim @size == min(old @size, size) and @bytes == (old @bytes)[..@size]
@@ -596,6 +627,7 @@ fn File.shorten(edit self, edit store: Store, index: Size, size: Small) {
   claim store.disk.holds_all(@clusters) and store.reader.agrees_with(store.disk)
   claim store.has_counted_since(old store)
   claim @clusters.size == old @clusters.size
+  claim store.disk.free_blocks() >= (old store).disk.free_blocks()
   claim every i, cluster in @clusters { i == index or identical(cluster, (old @clusters)[i]) }
   claim @clusters[index].shape.size == size
     and is_thrifty(@clusters[index].shape, store.disk.geometry.block_size)

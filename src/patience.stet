@@ -2,8 +2,9 @@
 import ./disk { Shape }
 
 pub type FailureLimit = Int where it >= 1
+type Count = Int where it >= 0
 
-pub type Patience { pub readonly limit: FailureLimit, pub readonly failures_in_a_row: Int = 0 }
+pub type Patience { pub readonly limit: FailureLimit, pub readonly failures_in_a_row: Count = 0 }
 
 pub fn Patience.new(limit: FailureLimit) -> Patience {
   claim not result.has_run_out()

@@ -111,3 +111,25 @@ pub proof fn giving_up_lasts(plan: Plan, index: Int) {
 
   if index > plan.first { giving_up_lasts(plan, index - 1) }
 }
+
+// No cluster takes more than its raw size, or counts as more than one failure.
+pub proof fn tally_is_bounded(plan: Plan, index: Int) {
+  spec tally = plan.tally_before(index)
+
+  require plan.first <= index, plan.failures >= 0
+  decreases index - plan.first
+
+  claim tally.block_count <= (index - plan.first) * plan.geometry.cluster_blocks
+  claim 0 <= tally.failures <= plan.failures + index - plan.first
+
+  // A failure is a cluster that saved no block.
+  claim tally.failures <= plan.failures
+    or any i in plan.first..index { plan.blocks_of(i) >= plan.geometry.cluster_blocks }
+
+  if index > plan.first {
+    tally_is_bounded(plan, index - 1)
+    prove plan.bytes_of(index - 1).size.ceil_div(plan.geometry.block_size)
+      <= plan.geometry.cluster_blocks
+    prove plan.blocks_of(index - 1) == tally.block_count - plan.tally_before(index - 1).block_count
+  }
+}
