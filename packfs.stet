@@ -19,6 +19,8 @@ import ./src/patience
 import ./src/reader
 import ./src/space
 
+part src/terms/packfs, src/proofs/packfs
+
 pub type Geometry = disk.Geometry
 pub type FailureLimit = patience.FailureLimit
 pub type Run = space.Run
@@ -72,46 +74,6 @@ pub type Volume {
 // one changes them, and that reading returns them.
 pub spec fn Volume.contents(self, name: Str) -> [u8]? {
   if @files.get(name) is some(file) { file.bytes } else { none }
-}
-
-// How many of a file's clusters in a row have failed to pack.
-spec fn Volume.failures_in_a_row(self, name: Str) -> Int {
-  if @files.get(name) is some(file) { file.patience.failures_in_a_row } else { 0 }
-}
-
-// How a write has to end. It's refused just when it doesn't fit, and otherwise src/plan.stet says
-// which clusters are tried and packed, and what the file learns.
-spec fn Volume.obeys_plan(
-  self,
-  before: Volume,
-  name: Str,
-  offset: Int,
-  bytes: [u8],
-  is_stored: Bool,
-) -> Bool {
-  was = before.files.get(name) else return not is_stored
-  plan = was.plan_for(offset, bytes, before.store.disk.geometry)
-  pack_count = @pack_count() - before.pack_count()
-  if fits(plan, before.free_blocks()) {
-    is_stored
-      and @files.get(name) is some(file)
-      and file.follows(plan)
-      and pack_count == plan.total().pack_count
-  } else {
-    not is_stored and pack_count <= plan.total().pack_count
-  }
-}
-
-// Every other file is as it was, and none has come or gone.
-spec fn Volume.differs_only_in(self, name: Str, before: Volume) -> Bool {
-  every other: Text {
-    other == name or identical(@files.get(other), before.files.get(other))
-  }
-}
-
-// Every file and every block is as it was. The counters and the cache may not be.
-spec fn Volume.is_unchanged_from(self, before: Volume) -> Bool {
-  identical(@files, before.files) and identical(@store.disk, before.store.disk)
 }
 
 // Makes an empty volume, whose blocks are all held in memory. It gives up on packing a file once
@@ -238,16 +200,6 @@ pub fn Volume.truncate(edit self, name: Str, size: Size) fails Problem {
   proof others_are_spared(old self, name, file, @store.disk)
 }
 
-// The `count` bytes from `offset` on, or as many of them as there are.
-spec fn part_of(bytes: [u8], offset: Size, count: Size) -> [u8] {
-  bytes[min(offset, bytes.size)..min(offset + count, bytes.size)]
-}
-
-// The cluster is one of the file's, and has some of the `count` bytes from `offset` on.
-spec fn Volume.touches(self, name: Str, offset: Int, count: Int, cluster: disk.Cluster) -> Bool {
-  @files.get(name) is some(file) and file.touches(offset, count, cluster, @store.disk.geometry)
-}
-
 // Reads from `offset` into the start of `buffer`, and returns how many bytes it read. That's fewer
 // than the buffer holds only at the end of the file, and then the rest of it is left alone.
 pub fn Volume.read_into(edit self, name: Str, offset: Size, edit buffer: [u8]) -> Size
@@ -365,19 +317,4 @@ pub fn Volume.unpack_count(self) -> Size { @store.reader.unpack_count }
 
 fn Volume.file(self, name: Str) -> read File fails Problem {
   @files.get(name) else fail :missing(name)
-}
-
-// After a change to one file, the others are still on the disk and apart from it.
-proof fn others_are_spared(before: Volume, name: Str, file: File, after: disk.Disk) {
-  require before.files.get(name) is some(was)
-    and after.spares_others(file.clusters, before.store.disk, was.clusters)
-
-  claim every other_name, other in before.files {
-    other_name == name
-      or (after.holds_all(other.clusters)
-        and other.is_apart_from(file)
-        and file.is_apart_from(other))
-  } by {
-    other_file_is_spared(other, file, after, before.files[name], before.store.disk)
-  }
 }

@@ -10,14 +10,10 @@ import ./plan { Plan, blocks_needed, giving_up_lasts, tally_grows, tally_is_boun
 import ./reader { Reader }
 import ./spans { is_patched }
 
+part terms/file, proofs/file
+
 // What a volume's files share.
 pub data Store { disk: Disk, packer: Packer, reader: Reader }
-
-// Since `before`, the counters have gone up once for each call of the coder.
-spec fn Store.has_counted_since(self, before: Store) -> Bool {
-  coder.pack.calls.size == @packer.attempt_count - before.packer.attempt_count
-    and coder.unpack.calls.size == @reader.unpack_count - before.reader.unpack_count
-}
 
 pub fn Store.new(block_count: Size, geometry: Geometry) -> Store {
   Store {
@@ -34,152 +30,6 @@ pub type File {
 
   // The file's bytes, which only proofs keep.
   pub readonly bytes: ProofOnly<List<u8>> = proof_only([]),
-}
-
-// The clusters hold exactly the file's bytes, and each one that's packed saves a block.
-pub spec fn File.is_sound(self, geometry: Geometry) -> Bool {
-  cluster_size = geometry.block_size * geometry.cluster_blocks
-  @bytes.size == @size
-    and @clusters.size == @size.ceil_div(cluster_size)
-    and every i, cluster in @clusters {
-      is_part_of(@bytes, i, cluster.shape, cluster.contents, geometry)
-    }
-}
-
-// A cluster with this shape and these contents is the one at `index` in a file.
-spec fn is_part_of(
-  bytes: [u8],
-  index: Int,
-  shape: Shape,
-  contents: Contents,
-  geometry: Geometry,
-) -> Bool {
-  cluster_size = geometry.block_size * geometry.cluster_blocks
-  shape.size == min(cluster_size, bytes.size - index * cluster_size)
-    and is_thrifty(shape, geometry.block_size)
-    and appears_at(bytes, contents.bytes, index * cluster_size)
-}
-
-// The file is sound, its clusters are on the disk, and the reader's cache isn't stale.
-spec fn File.is_on(self, disk: Disk, reader: Reader) -> Bool {
-  @is_sound(disk.geometry) and disk.holds_all(@clusters) and reader.agrees_with(disk)
-}
-
-// The `size` bytes that have `bytes` at `offset`, and elsewhere what `before` has, or zeros past
-// its end.
-spec fn patched(before: [u8], size: Int, offset: Int, bytes: [u8]) -> [u8] {
-  opaque
-
-  claim result.size == max(size, 0)
-  claim every at in 0..size {
-    result[at] == (bytes.get(at - offset) else before.get(at) else 0)
-  }
-
-  range_list(0, size).map(at => bytes.get(at - offset) else before.get(at) else 0)
-}
-
-// A file's bytes after a write.
-pub spec fn overwritten(before: [u8], offset: Int, bytes: [u8]) -> [u8] {
-  if bytes.is_empty() { return before }
-  patched(before, max(before.size, offset + bytes.size), offset, bytes)
-}
-
-// How many clusters a write reaches, along with any gap before it.
-spec fn File.reach(self, offset: Int, count: Int, geometry: Geometry) -> Int {
-  from = min(offset, @size)
-  clusters_touched(from, offset + count - from, geometry)
-}
-
-// There are free blocks for every cluster that a write reaches, even if none of them packs.
-pub spec fn File.has_raw_room(self, offset: Int, count: Int, disk: Disk) -> Bool {
-  @reach(offset, count, disk.geometry) * disk.geometry.cluster_blocks <= disk.free_blocks()
-}
-
-// A write has counted at most one failure for each cluster that it reaches, and none unless the
-// file now has a full raw cluster.
-pub spec fn File.is_judged_fairly(
-  self,
-  before: File,
-  offset: Int,
-  count: Int,
-  geometry: Geometry,
-) -> Bool {
-  added = @patience.failures_in_a_row - before.patience.failures_in_a_row
-  added <= 0
-    or (added <= before.reach(offset, count, geometry) and any cluster in @clusters {
-      not cluster.shape.is_packed and cluster.shape.block_count == geometry.cluster_blocks
-    })
-}
-
-// The plan for a write of some bytes.
-pub spec fn File.plan_for(self, offset: Int, bytes: [u8], geometry: Geometry) -> Plan {
-  cluster_size = geometry.block_size * geometry.cluster_blocks
-  first = min(offset, @size) / cluster_size
-  Plan {
-    geometry,
-    give_up_after: @patience.limit,
-    clusters: @clusters,
-    failures: @patience.failures_in_a_row,
-    bytes: overwritten(@bytes, offset, bytes),
-    first,
-    end: if bytes.is_empty() { first } else { (offset + bytes.size).ceil_div(cluster_size) },
-  }
-}
-
-// The clusters that a write changes would need no more than their own blocks and the free ones.
-pub spec fn fits(plan: Plan, free_blocks: Int) -> Bool {
-  end = min(plan.end, plan.clusters.size)
-  own = if 0 <= plan.first <= end { blocks_held(plan.clusters[plan.first..end]) } else { 0 }
-  plan.total().block_count <= free_blocks + own
-}
-
-// The file is stored as the plan says, and its other clusters haven't changed.
-pub spec fn File.follows(self, plan: Plan) -> Bool {
-  @patience.failures_in_a_row == plan.total().failures
-    and @patience.limit == plan.give_up_after
-    and every i, cluster in @clusters {
-      if plan.first <= i < plan.end {
-        cluster.shape.block_count == plan.blocks_of(i)
-      } else {
-        i < plan.clusters.size and identical(cluster, plan.clusters[i])
-      }
-    }
-}
-
-// No block is in both files.
-pub spec fn File.is_apart_from(self, other: File) -> Bool {
-  every a in @clusters {
-    every b in other.clusters { a.is_apart_from(b) }
-  }
-}
-
-// A change to one file leaves another on the disk, and apart from it.
-pub proof fn other_file_is_spared(
-  other: File,
-  file: File,
-  disk: Disk,
-  before: File,
-  disk_before: Disk,
-) {
-  require disk_before.holds_all(other.clusters), other.is_apart_from(before)
-  require disk.spares_others(file.clusters, disk_before, before.clusters)
-
-  claim disk.holds_all(other.clusters) and other.is_apart_from(file) and file.is_apart_from(other)
-
-  prove every cluster in other.clusters { disk.holds_beside(file.clusters, cluster) } by {
-    prove disk_before.holds_beside(before.clusters, cluster)
-  }
-}
-
-pub spec fn blocks_held(clusters: [Cluster]) -> Int {
-  clusters.sum(cluster => cluster.shape.block_count)
-}
-
-// The file has been given up on, and none of its clusters from `offset` on is packed.
-pub spec fn File.skips_from(self, offset: Int, geometry: Geometry) -> Bool {
-  first = min(offset, @size) / (geometry.block_size * geometry.cluster_blocks)
-  @patience.has_run_out()
-    and every i, cluster in @clusters { i < first or not cluster.shape.is_packed }
 }
 
 pub data NoSpace {}
@@ -213,55 +63,11 @@ pub fn File.read(self, disk: Disk, edit reader: Reader, offset: Size, edit out: 
   }
 }
 
-// The cluster is one of the file's, and has some of the `count` bytes from `offset` on.
-pub spec fn File.touches(
-  self,
-  offset: Int,
-  count: Int,
-  cluster: Cluster,
-  geometry: Geometry,
-) -> Bool {
-  cluster_size = geometry.block_size * geometry.cluster_blocks
-  any i, own in @clusters {
-    identical(own, cluster)
-      and max(offset, i * cluster_size) < min(offset + count, i * cluster_size + own.shape.size)
-  }
-}
-
-// How many clusters hold some of the `count` bytes from `offset` on.
-pub spec fn clusters_touched(offset: Int, count: Int, geometry: Geometry) -> Int {
-  cluster_size = geometry.block_size * geometry.cluster_blocks
-  if count == 0 {
-    0
-  } else {
-    (offset + count - 1) / cluster_size - offset / cluster_size + 1
-  }
-}
-
 // What a write does to one cluster: it gets this size, with these bytes at this offset.
 data Change { size: Small, offset: Small, bytes: [u8] }
 
-spec fn Change.applied_to(self, cluster: Cluster) -> [u8] {
-  patched(cluster.contents.bytes, @size, @offset, @bytes)
-}
-
 // A cluster that's ready to be stored. It has no payload if storing the change's bytes is enough.
 data Draft { shape: Shape, change: Change, payload: List<u8>?, contents: ProofOnly<Contents> }
-
-// Storing the draft in this cluster would give it the draft's contents.
-spec fn Draft.can_replace(self, cluster: Cluster, block_size: Int) -> Bool {
-  kept = cluster.kept_in(@shape)
-  @contents.suit(@shape)
-    and @contents.stored.size <= @shape.block_count * block_size
-    and match @payload {
-      some(payload) => is_patched(@contents.stored, kept, 0, payload)
-      none => is_patched(@contents.stored, kept, @change.offset, @change.bytes)
-    }
-}
-
-spec fn Draft.is_in(self, cluster: Cluster) -> Bool {
-  cluster.shape == @shape and cluster.contents == @contents
-}
 
 // Writes the bytes at `offset`. If that's past the end, the gap is filled with zeros.
 pub fn File.write(edit self, edit store: Store, offset: Size, bytes: [u8]) fails NoSpace {
@@ -306,37 +112,6 @@ pub fn File.write(edit self, edit store: Store, offset: Size, bytes: [u8]) fails
   @bytes = proof_only(plan.bytes)
   @patience = patience
   proof stays_sound(old self, self, offset, bytes, store.disk.geometry)
-}
-
-// A write leaves a file sound if the clusters that it changes are, and the others are as they were.
-proof fn stays_sound(before: File, after: File, offset: Size, bytes: [u8], geometry: Geometry) {
-  spec plan = before.plan_for(offset, bytes, geometry)
-
-  require before.is_sound(geometry), bytes.size > 0
-  require after.bytes == plan.bytes, after.size == plan.bytes.size
-  require after.clusters.size == max(before.clusters.size, plan.end)
-  require every i, cluster in after.clusters {
-    if plan.first <= i < plan.end {
-      is_part_of(after.bytes, i, cluster.shape, cluster.contents, geometry)
-    } else {
-      i < before.clusters.size and identical(cluster, before.clusters[i])
-    }
-  }
-
-  claim after.is_sound(geometry)
-
-  cluster_size = geometry.cluster_size()
-  prove after.clusters.size == after.size.ceil_div(cluster_size)
-  prove every i, cluster in after.clusters {
-    is_part_of(after.bytes, i, cluster.shape, cluster.contents, geometry)
-  } by {
-    prove is_part_of(before.bytes, i, cluster.shape, cluster.contents, geometry)
-    if i < plan.first {
-      prove (i + 1) * cluster_size <= min(offset, before.size)
-    } else {
-      prove offset + bytes.size <= i * cluster_size < before.size
-    }
-  }
 }
 
 // Drafts each cluster that a write changes, and returns those with what the file would learn.
@@ -405,16 +180,6 @@ fn File.draft_all(self, edit store: Store, offset: Size, bytes: [u8]) -> (List<D
   (drafts, patience)
 }
 
-// Each draft is ready to be stored as the plan says.
-spec fn are_planned(drafts: [Draft], plan: Plan) -> Bool {
-  every i, draft in drafts {
-    index = plan.first + i
-    is_part_of(plan.bytes, index, draft.shape, draft.contents, plan.geometry)
-      and draft.shape.block_count == plan.blocks_of(index)
-      and draft.can_replace(cluster_at(plan.clusters, index), plan.geometry.block_size)
-  }
-}
-
 // Returns the part of a write at `offset` that falls between `start` and `end` in the file.
 fn change_within(start: Int, end: Int, offset: Size, bytes: [u8]) -> Change {
   if offset >= end {
@@ -431,10 +196,6 @@ fn change_within(start: Int, end: Int, offset: Size, bytes: [u8]) -> Change {
 
 // A cluster past the end of the file is empty.
 fn File.shape_at(self, index: Size) -> Shape { @clusters.get(index)?.shape else Shape {} }
-
-spec fn cluster_at(clusters: [Cluster], index: Int) -> Cluster {
-  clusters.get(index) else Cluster.empty()
-}
 
 fn File.draft(self, edit store: Store, index: Size, change: Change, patience: Patience) -> Draft {
   spec is_tried = change.size > (old store).disk.geometry.block_size

@@ -1,0 +1,52 @@
+// The terms in which the claims on a volume are written.
+part of packfs
+
+// How many of a file's clusters in a row have failed to pack.
+spec fn Volume.failures_in_a_row(self, name: Str) -> Int {
+  if @files.get(name) is some(file) { file.patience.failures_in_a_row } else { 0 }
+}
+
+// How a write has to end. It's refused just when it doesn't fit, and otherwise src/plan.stet says
+// which clusters are tried and packed, and what the file learns.
+spec fn Volume.obeys_plan(
+  self,
+  before: Volume,
+  name: Str,
+  offset: Int,
+  bytes: [u8],
+  is_stored: Bool,
+) -> Bool {
+  was = before.files.get(name) else return not is_stored
+  plan = was.plan_for(offset, bytes, before.store.disk.geometry)
+  pack_count = @pack_count() - before.pack_count()
+  if fits(plan, before.free_blocks()) {
+    is_stored
+      and @files.get(name) is some(file)
+      and file.follows(plan)
+      and pack_count == plan.total().pack_count
+  } else {
+    not is_stored and pack_count <= plan.total().pack_count
+  }
+}
+
+// Every other file is as it was, and none has come or gone.
+spec fn Volume.differs_only_in(self, name: Str, before: Volume) -> Bool {
+  every other: Text {
+    other == name or identical(@files.get(other), before.files.get(other))
+  }
+}
+
+// Every file and every block is as it was. The counters and the cache may not be.
+spec fn Volume.is_unchanged_from(self, before: Volume) -> Bool {
+  identical(@files, before.files) and identical(@store.disk, before.store.disk)
+}
+
+// The `count` bytes from `offset` on, or as many of them as there are.
+spec fn part_of(bytes: [u8], offset: Size, count: Size) -> [u8] {
+  bytes[min(offset, bytes.size)..min(offset + count, bytes.size)]
+}
+
+// The cluster is one of the file's, and has some of the `count` bytes from `offset` on.
+spec fn Volume.touches(self, name: Str, offset: Int, count: Int, cluster: disk.Cluster) -> Bool {
+  @files.get(name) is some(file) and file.touches(offset, count, cluster, @store.disk.geometry)
+}
