@@ -11,6 +11,7 @@
 pub module
 
 import ./src/coder
+import ./src/limit { to_size }
 import ./src/disk
 import ./src/file {
   File, Store, blocks_held, clusters_touched, count_blocks, fits, other_file_is_spared, overwritten,
@@ -55,8 +56,8 @@ pub type Volume {
 
   claim every _, file in @files { file.patience.limit == @give_up_after }
 
-  // The cache is never stale.
-  claim @store.reader.agrees_with(@store.disk)
+  // The cache is never stale, and the buffers can hold a cluster.
+  claim @store.is_ready()
 
   // No block is lost.
   claim @store.disk.free_blocks() + @files.values().sum(file => blocks_held(file.clusters))
@@ -106,6 +107,7 @@ pub fn Volume.create(edit self, name: Str) fails Problem {
 }
 
 pub fn Volume.remove(edit self, name: Str) fails Problem {
+  claim never panics except [to_size]
   claim if (old @files).get(name) is some(before) {
     succeeds
       and @contents(name) is none
@@ -122,6 +124,7 @@ pub fn Volume.remove(edit self, name: Str) fails Problem {
 // Writes the bytes at `offset`, and lengthens the file if they go past its end. Any gap before them
 // reads as zeros. If the result wouldn't fit on the volume, none of it is written.
 pub fn Volume.write(edit self, name: Str, offset: Size, bytes: [u8]) fails Problem {
+  claim never panics except [to_size]
   claim if fails { @is_unchanged_from(old self) }
   claim if (old self).contents(name) is none {
     fails :missing(_)
@@ -157,6 +160,7 @@ pub fn Volume.write(edit self, name: Str, offset: Size, bytes: [u8]) fails Probl
 }
 
 pub fn Volume.append(edit self, name: Str, bytes: [u8]) fails Problem {
+  claim never panics except [to_size]
   claim if fails { @is_unchanged_from(old self) }
   claim if (old self).contents(name) is none {
     fails :missing(_)
@@ -177,6 +181,7 @@ pub fn Volume.append(edit self, name: Str, bytes: [u8]) fails Problem {
 
 // Keeps at most the file's first `size` bytes. This works even on a full volume.
 pub fn Volume.truncate(edit self, name: Str, size: Size) fails Problem {
+  claim never panics except [to_size]
   claim if (old self).contents(name) is some(before) {
     succeeds
       and @contents(name) == before[..min(size, before.size)]
@@ -204,6 +209,7 @@ pub fn Volume.truncate(edit self, name: Str, size: Size) fails Problem {
 // than the buffer holds only at the end of the file, and then the rest of it is left alone.
 pub fn Volume.read_into(edit self, name: Str, offset: Size, edit buffer: [u8]) -> Size
     fails Problem {
+  claim never panics except [to_size]
   claim fails == not @files.has(name)
   claim @is_unchanged_from(old self)
   claim if @contents(name) is some(bytes) {
@@ -234,6 +240,7 @@ pub fn Volume.read_into(edit self, name: Str, offset: Size, edit buffer: [u8]) -
 
 // Returns `count` bytes from `offset` on, or fewer if the file ends first.
 pub fn Volume.read(edit self, name: Str, offset: Size, count: Size) -> List<u8> fails Problem {
+  claim never panics except [to_size]
   claim fails == not @files.has(name)
   claim @is_unchanged_from(old self)
   claim if @contents(name) is some(bytes) { succeeds and result == part_of(bytes, offset, count) }
@@ -257,6 +264,7 @@ pub fn Volume.read(edit self, name: Str, offset: Size, count: Size) -> List<u8> 
 }
 
 pub fn Volume.read_all(edit self, name: Str) -> List<u8> fails Problem {
+  claim never panics except [to_size]
   claim @is_unchanged_from(old self)
   claim if @contents(name) is some(bytes) {
     succeeds and result == bytes

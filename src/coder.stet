@@ -51,6 +51,9 @@ pub spec fn packed_size(input: [u8]) -> Int {
 pub fn pack(input: [u8], edit out: [u8]) -> Size? {
   require input.size <= max_input_size
 
+  claim never panics
+  claim terminates
+
   // Whether it fits depends on the size of `out`, and not on what that held.
   claim (result is not none) == (packed_size(input) <= out.size)
   claim if result is some(size) { size == packed_size(input) }
@@ -293,6 +296,7 @@ pub data Damaged {}
 pub fn unpack(packed: [u8], edit out: [u8], text: ProofOnly<List<u8>> = no_text()) fails Damaged {
   spec is_intact = spells(packed, text) and (old out).size <= text.size
 
+  claim never panics
   claim terminates
   claim if is_intact { succeeds and shares_start(out, text, out.size) }
 

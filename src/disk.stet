@@ -1,5 +1,6 @@
 // The simulated blocks, and the clusters that are stored in them.
 import ./coder
+import ./limit { to_size }
 import ./space { Run, Space, are_apart, has_block }
 import ./spans
 
@@ -62,6 +63,7 @@ pub type Disk {
   // For each stamp so far, the file's bytes that were stored with it.
   pub readonly history: ProofOnly<List<List<u8>>> = proof_only([[]]),
 }
+  claim @bytes.size == @space.block_count * @geometry.block_size
   claim @history.size == @last_stamp + 1 and @history[0].size == 0
 
 // The cluster's blocks are on the disk and aren't free, and its contents are really in them.
@@ -102,6 +104,7 @@ pub fn Disk.store(
     and contents.stored.size <= shape.block_count * @geometry.block_size
     and spans.is_patched(contents.stored, kept, offset, payload)
 
+  claim never panics except [to_size]
   claim cluster.shape == shape and cluster.contents == contents and @holds(cluster)
   claim (old @history).is_prefix_of(@history)
   claim every other: Cluster {
@@ -117,11 +120,12 @@ pub fn Disk.store(
     @space.resize(edit cluster.runs, shape.block_count)
   }
 
-  @last_stamp += 1
+  @last_stamp = to_size(@last_stamp + 1)
   cluster.shape = shape
   cluster.stamp = @last_stamp
   cluster.contents = contents
   @history = proof_only(@history + [contents.bytes])
+  proof runs_are_on_the_disk(@bytes, @space, cluster.runs, @geometry.block_size)
   spans.copy_in(edit @bytes, cluster.runs, @geometry.block_size, offset, payload)
   proof spans.patch_is_held(
     @bytes,
@@ -167,10 +171,12 @@ pub fn Disk.load(self, cluster: Cluster, offset: Small, edit out: [u8]) {
   require offset + out.size <= cluster.shape.block_count * @geometry.block_size
   proved require @holds(cluster)
 
+  claim never panics
   claim every at in 0..min(out.size, cluster.contents.stored.size - offset) {
     out[at] == cluster.contents.stored[offset + at]
   }
 
+  proof runs_are_on_the_disk(@bytes, @space, cluster.runs, @geometry.block_size)
   spans.copy_out(@bytes, cluster.runs, @geometry.block_size, offset, edit out)
 }
 
@@ -178,10 +184,12 @@ pub fn Disk.load(self, cluster: Cluster, offset: Small, edit out: [u8]) {
 pub fn Disk.borrow_blocks(self, cluster: Cluster) -> [u8]? {
   proved require @holds(cluster)
 
+  claim never panics
   claim if result is some(blocks) {
     coder.shares_start(blocks, cluster.contents.stored, cluster.contents.stored.size)
   }
 
+  proof runs_are_on_the_disk(@bytes, @space, cluster.runs, @geometry.block_size)
   [run] = cluster.runs else return none
   @bytes[run.start * @geometry.block_size..run.end() * @geometry.block_size]
 }
@@ -207,5 +215,19 @@ pub spec fn Disk.spares_others(
 ) -> Bool {
   disk_before.history.is_prefix_of(@history) and every other: Cluster {
     if disk_before.holds_beside(before, other) { @holds_beside(clusters, other) }
+  }
+}
+
+proof fn runs_are_on_the_disk(bytes: [u8], space: Space, runs: [Run], block_size: Unit) {
+  require bytes.size == space.block_count * block_size
+  require are_apart(runs), runs.sum(run => run.count) <= coder.max_input_size
+  require every block: Int {
+    if has_block(runs, block) { space.is_taken(block) }
+  }
+
+  claim spans.are_on(bytes, runs, block_size)
+
+  prove every run in runs { (run.start + run.count) * block_size <= bytes.size } by {
+    prove has_block(runs, run.start + run.count - 1)
   }
 }

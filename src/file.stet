@@ -3,6 +3,7 @@
 // A write has two phases. The first drafts each cluster that will change, in memory, and fails if
 // they won't all fit. The second stores the drafts, and can't fail.
 import ./coder
+import ./limit { to_size }
 import ./disk { Cluster, Contents, Disk, Geometry, Shape, Small }
 import ./packer { Packer, full_cluster_is_packed_or_fills, is_thrifty, raw_shape }
 import ./patience { FailureLimit, Patience }
@@ -41,8 +42,9 @@ pub fn File.new(give_up_after: FailureLimit) -> File {
 // Fills `out` with the file's bytes from `offset` on.
 pub fn File.read(self, disk: Disk, edit reader: Reader, offset: Size, edit out: [u8]) {
   require offset + out.size <= @size
-  proved require @is_on(disk, reader)
+  proved require @is_on(disk) and reader.agrees_with(disk)
 
+  claim never panics except [to_size]
   claim out == @bytes[offset..offset + out.size] and reader.agrees_with(disk)
   claim reader.unpack_count - old reader.unpack_count
     <= clusters_touched(offset, out.size, disk.geometry)
@@ -73,8 +75,9 @@ data Draft { shape: Shape, change: Change, payload: List<u8>?, contents: ProofOn
 pub fn File.write(edit self, edit store: Store, offset: Size, bytes: [u8]) fails NoSpace {
   spec plan = (old self).plan_for(offset, bytes, (old store).disk.geometry)
 
-  proved require @is_on(store.disk, store.reader)
+  proved require @is_on(store.disk) and store.is_ready() and blocks_held(@clusters) <= 1 << 56
 
+  claim never panics except [to_size]
   claim store.has_counted_since(old store)
   claim succeeds == fits(plan, (old store).disk.free_blocks())
   claim if succeeds { @follows(plan) }
@@ -86,7 +89,7 @@ pub fn File.write(edit self, edit store: Store, offset: Size, bytes: [u8]) fails
   claim if succeeds { @bytes == overwritten(old @bytes, offset, bytes) }
   claim if (old self).has_raw_room(offset, bytes.size, old store.disk) { succeeds }
   claim @is_judged_fairly(old self, offset, bytes.size, store.disk.geometry)
-  claim @is_on(store.disk, store.reader)
+  claim @is_on(store.disk) and store.is_ready()
   claim store.disk.spares_others(@clusters, old store.disk, old @clusters)
   claim if fails {
     identical(self, old self) and identical(store.disk, old store.disk)
@@ -107,8 +110,8 @@ pub fn File.write(edit self, edit store: Store, offset: Size, bytes: [u8]) fails
   if bytes.is_empty() { return }
   first = min(offset, @size) / store.disk.geometry.cluster_size()
   (drafts, patience) = @draft_all(edit store, offset, bytes)
+  @size = to_size(max(@size, offset + bytes.size))
   store_drafts(edit store.disk, edit @clusters, first, drafts)
-  @size = max(@size, offset + bytes.size)
   @bytes = proof_only(plan.bytes)
   @patience = patience
   proof stays_sound(old self, self, offset, bytes, store.disk.geometry)
@@ -119,14 +122,17 @@ fn File.draft_all(self, edit store: Store, offset: Size, bytes: [u8]) -> (List<D
     fails NoSpace {
   spec plan = @plan_for(offset, bytes, (old store).disk.geometry)
 
-  proved require @is_on(store.disk, store.reader) and bytes.size > 0
+  proved require @is_on(store.disk) and store.is_ready() and bytes.size > 0
+  proved require blocks_held(@clusters) <= 1 << 56
 
-  claim identical(store.disk, old store.disk) and store.reader.agrees_with(store.disk)
+  claim identical(store.disk, old store.disk) and store.is_ready()
+  claim never panics except [to_size]
   claim store.has_counted_since(old store)
   claim succeeds == fits(plan, store.disk.free_blocks())
   claim if succeeds {
     result.0.size == plan.end - plan.first
       and are_planned(result.0, plan)
+      and blocks_drafted(result.0) == plan.total().block_count
       and result.1.limit == @patience.limit
       and result.1.failures_in_a_row == plan.total().failures
       and store.packer.attempt_count == old store.packer.attempt_count + plan.total().pack_count
@@ -150,7 +156,7 @@ fn File.draft_all(self, edit store: Store, offset: Size, bytes: [u8]) -> (List<D
   var drafts = List<Draft>(), patience = @patience
   for index in first..first + count {
     invariant drafts.size == index - first
-    invariant store.reader.agrees_with(store.disk)
+    invariant store.is_ready()
     invariant patience.limit == @patience.limit
       and patience.failures_in_a_row == plan.tally_before(index).failures
     invariant 0 <= room and room == all_room - plan.tally_before(index).block_count
@@ -158,6 +164,7 @@ fn File.draft_all(self, edit store: Store, offset: Size, bytes: [u8]) -> (List<D
       == old store.packer.attempt_count + plan.tally_before(index).pack_count
     invariant store.has_counted_since(old store)
     invariant are_planned(drafts, plan)
+    invariant blocks_drafted(drafts) == plan.tally_before(index).block_count
 
     start = index * cluster_size
     change = change_within(start, min(start + cluster_size, new_size), offset, bytes)
@@ -202,14 +209,17 @@ fn File.draft(self, edit store: Store, index: Size, change: Change, patience: Pa
     and (cluster_at(@clusters, index).shape.is_packed
       or patience.failures_in_a_row < patience.limit)
 
-  proved require store.disk.holds_all(@clusters) and store.reader.agrees_with(store.disk)
-  proved require change.offset + change.bytes.size <= change.size
+  proved require @can_read(index, store.disk) and store.is_ready()
+  proved require change.offset + change.bytes.size
+    <= change.size
+    <= store.disk.geometry.cluster_size()
 
-  claim store.reader.agrees_with(store.disk)
+  claim store.is_ready()
   claim result.contents.bytes == change.applied_to(cluster_at(@clusters, index))
   claim result.shape.block_count
     == blocks_needed(result.contents.bytes, is_tried, store.disk.geometry)
   claim store.packer.attempt_count == old store.packer.attempt_count + Int(is_tried)
+  claim never panics except [to_size]
   claim store.has_counted_since(old store)
   claim result.can_replace(cluster_at(@clusters, index), store.disk.geometry.block_size)
   claim is_thrifty(result.shape, store.disk.geometry.block_size)
@@ -246,8 +256,10 @@ fn can_patch(before: Shape, after: Shape, change: Change) -> Bool {
 
 // Returns the bytes that a cluster will have after a change, or none if the change has them all.
 fn File.merged(self, disk: Disk, edit reader: Reader, index: Size, change: Change) -> List<u8>? {
-  proved require disk.holds_all(@clusters) and reader.agrees_with(disk)
+  proved require @can_read(index, disk) and reader.agrees_with(disk)
+  proved require change.offset + change.bytes.size <= change.size
 
+  claim never panics except [to_size]
   claim reader.agrees_with(disk)
   claim (result is none) == (change.bytes.size == change.size)
   claim if result is some(whole) { whole == change.applied_to(cluster_at(@clusters, index)) }
@@ -271,6 +283,10 @@ fn store_drafts(edit disk: Disk, edit clusters: List<Cluster>, first: Size, draf
     draft.can_replace(cluster_at(clusters, first + i), disk.geometry.block_size)
   }
 
+  proved require blocks_drafted(drafts)
+    <= disk.free_blocks() + blocks_held(clusters[first..min(end, clusters.size)])
+
+  claim never panics except [to_size]
   claim disk.holds_all(clusters) and disk.spares_others(clusters, old disk, old clusters)
   claim clusters.size == max(old clusters.size, end)
   claim every i, cluster in clusters {
@@ -291,6 +307,8 @@ fn store_drafts(edit disk: Disk, edit clusters: List<Cluster>, first: Size, draf
   prove blocks_held(grown) == blocks_held(old clusters)
   prove blocks_held(grown)
     == blocks_held(grown[..first]) + blocks_held(grown[first..end]) + blocks_held(grown[end..])
+  prove blocks_held(grown[first..end])
+    >= blocks_held((old clusters)[first..min(end, old clusters.size)])
   store_all(edit disk, edit clusters[first..first + drafts.size], drafts)
   prove clusters[..first] == grown[..first] and clusters[end..] == grown[end..]
   prove blocks_held(clusters)
@@ -307,12 +325,17 @@ fn store_all(edit disk: Disk, edit clusters: [Cluster], drafts: [Draft]) {
     draft.can_replace(clusters[i], disk.geometry.block_size)
   }
 
+  proved require blocks_drafted(drafts) <= disk.free_blocks() + blocks_held(clusters)
+
+  claim never panics except [to_size]
   claim disk.holds_all(clusters) and disk.spares_others(clusters, old disk, old clusters)
   claim every i, draft in drafts { draft.is_in(clusters[i]) }
   claim disk.free_blocks() + blocks_held(clusters)
     == (old disk).free_blocks() + blocks_held(old clusters)
 
   for i, draft in drafts {
+    invariant disk.free_blocks() + blocks_held(clusters)
+      == (old disk).free_blocks() + blocks_held(old clusters)
     invariant disk.holds_all(clusters) and disk.spares_others(clusters, old disk, old clusters)
     invariant every j, other in drafts {
       if j < i and not other.outgrows((old clusters)[j]) {
@@ -326,6 +349,8 @@ fn store_all(edit disk: Disk, edit clusters: [Cluster], drafts: [Draft]) {
   }
 
   for i, draft in drafts {
+    invariant disk.free_blocks() + blocks_held(clusters)
+      == (old disk).free_blocks() + blocks_held(old clusters)
     invariant disk.holds_all(clusters) and disk.spares_others(clusters, old disk, old clusters)
     invariant every j, other in drafts {
       if j < i or not other.outgrows((old clusters)[j]) {
@@ -335,6 +360,7 @@ fn store_all(edit disk: Disk, edit clusters: [Cluster], drafts: [Draft]) {
       }
     }
 
+    proof growth_is_within_total(clusters, drafts)
     if draft.outgrows(clusters[i]) { draft.store(edit disk, edit clusters[i]) }
   }
 }
@@ -352,15 +378,16 @@ fn Draft.store(self, edit disk: Disk, edit cluster: Cluster) {
 
 // Keeps at most the first `size` bytes. This never needs a free block.
 pub fn File.truncate(edit self, edit store: Store, size: Size) {
-  proved require @is_on(store.disk, store.reader)
+  proved require @is_on(store.disk) and store.is_ready()
 
+  claim never panics except [to_size]
   claim store.has_counted_since(old store)
   claim @patience.limit == old @patience.limit
   claim store.disk.free_blocks() >= (old store).disk.free_blocks()
   claim @patience.failures_in_a_row
     == if size == 0 and old @size > 0 { 0 } else { old @patience.failures_in_a_row }
   claim @size == min(old @size, size) and @bytes == (old @bytes)[..@size]
-  claim @is_on(store.disk, store.reader)
+  claim @is_on(store.disk) and store.is_ready()
   claim store.disk.spares_others(@clusters, old store.disk, old @clusters)
 
   claim store.disk.free_blocks() + blocks_held(@clusters)
@@ -381,11 +408,12 @@ pub fn File.truncate(edit self, edit store: Store, size: Size) {
 }
 
 fn File.shorten(edit self, edit store: Store, index: Size, size: Small) {
-  proved require store.disk.holds_all(@clusters) and store.reader.agrees_with(store.disk)
+  proved require store.disk.holds_all(@clusters) and store.is_ready()
   proved require index < @clusters.size and size <= @clusters[index].shape.size
-  proved require is_thrifty(@clusters[index].shape, store.disk.geometry.block_size)
+  proved require @can_read(index, store.disk)
 
-  claim store.disk.holds_all(@clusters) and store.reader.agrees_with(store.disk)
+  claim store.disk.holds_all(@clusters) and store.is_ready()
+  claim never panics except [to_size]
   claim store.has_counted_since(old store)
   claim @clusters.size == old @clusters.size
   claim store.disk.free_blocks() >= (old store).disk.free_blocks()
@@ -423,6 +451,7 @@ pub fn File.discard(take self, edit disk: Disk) {
 fn discard_all(edit disk: Disk, take clusters: List<Cluster>) {
   proved require disk.holds_all(clusters)
 
+  claim never panics except [to_size]
   claim disk.free_blocks() == (old disk).free_blocks() + blocks_held(clusters)
   claim disk.spares_others([], old disk, clusters)
 
@@ -435,5 +464,10 @@ fn discard_all(edit disk: Disk, take clusters: List<Cluster>) {
 }
 
 pub fn count_blocks(clusters: [Cluster]) -> Size {
+  proved require blocks_held(clusters) <= 1 << 56
+
+  claim never panics
+  claim result == blocks_held(clusters)
+
   clusters.sum(cluster => Int(cluster.shape.block_count))
 }

@@ -1,9 +1,14 @@
 // Decides whether a cluster's bytes are stored raw or packed.
 import ./coder
+import ./limit { to_size }
 import ./disk { Geometry, Shape, Small }
 import ./plan { blocks_needed }
 
 pub type Packer { output: List<u8>, pub readonly attempt_count: Size = 0 }
+
+pub spec fn Packer.is_sized_for(self, geometry: Geometry) -> Bool {
+  @output.size == geometry.block_size * geometry.cluster_blocks
+}
 
 pub fn Packer.new(geometry: Geometry) -> Packer {
   Packer { output: List.filled(geometry.cluster_size(), u8(0)) }
@@ -12,7 +17,10 @@ pub fn Packer.new(geometry: Geometry) -> Packer {
 // Returns the shape and the payload of a packed cluster, or none if it wouldn't save a whole block.
 pub fn Packer.pack(edit self, geometry: Geometry, bytes: [u8]) -> (Shape, List<u8>)? {
   require bytes.size <= geometry.cluster_size()
+  proved require @is_sized_for(geometry)
 
+  claim never panics except [to_size]
+  claim @is_sized_for(geometry)
   claim if result is some((shape, _)) {
     shape.is_packed and shape.size == bytes.size and is_thrifty(shape, geometry.block_size)
   }
@@ -28,7 +36,7 @@ pub fn Packer.pack(edit self, geometry: Geometry, bytes: [u8]) -> (Shape, List<u
   }
 
   if bytes.size <= geometry.block_size { return none }
-  @attempt_count += 1
+  @attempt_count = to_size(@attempt_count + 1)
   room = (blocks_for(geometry, bytes.size) - 1) * geometry.block_size
   size = try coder.pack(bytes, edit @output[..room])
   shape = Shape { size: bytes.size, block_count: blocks_for(geometry, size), is_packed: true }

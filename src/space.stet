@@ -86,6 +86,7 @@ pub fn Space.resize(edit self, edit runs: List<Run>, count: Size) {
     if has_block(runs, block) { @is_taken(block) }
   }
 
+  claim never panics
   claim terminates
   claim are_apart(runs) and runs.sum(run => run.count) == count
 
@@ -161,6 +162,7 @@ fn Space.resize_in_place(edit self, run: Run, count: Size) -> Bool {
       == ((old self).is_free(block) or run.has(block))
   }
 
+  prove @is_taken(run.start + run.count - 1)
   if count <= run.count {
     @release(Run { start: run.start + count, count: run.count - count })
     return true
@@ -226,12 +228,14 @@ fn Space.release(edit self, run: Run) {
     if run.has(block) { @is_taken(block) }
   }
 
+  claim never panics
   claim @free_count == old @free_count + run.count
   claim every block: Int {
     @is_free(block) == ((old self).is_free(block) or run.has(block))
   }
 
   if run.count == 0 { return }
+  prove @is_taken(run.start + run.count - 1)
   start = @start_by_end.get(run.start) else run.start
   if start < run.start { _ = @remove_gap(start) }
   end = if @end_by_start.has(run.end()) { @remove_gap(run.end()) } else { run.end() }
@@ -251,10 +255,11 @@ fn Space.add_gap(edit self, start: Size, end: Size) {
     prove @is_free(other) and @is_free(max(other, start)) == @is_free(max(other, start))
   }
 
-  @free_count += end - start
   @end_by_start[start] = end
   @start_by_end[end] = start
   @starts_of_gaps(end - start).add(start)
+  proof gaps_fit(@end_by_start.entry_list(), @block_count)
+  @free_count += end - start
 }
 
 // Forgets the gap that starts here, and returns its end.
@@ -281,4 +286,37 @@ fn Space.remove_gap(edit self, start: Size) -> Size {
 
 fn Space.starts_of_gaps(self, count: Size) -> edit Set<Size> {
   @starts_by_count[min(count, @starts_by_count.size - 1)]
+}
+
+// Gaps that don't overlap have no more than `limit` of the first `limit` blocks.
+proof fn gaps_fit(gaps: [MapEntry<Size, Size>], limit: Int) {
+  require limit >= 0, every gap in gaps { gap.key < gap.value }
+  require every j, a in gaps {
+    every i in 0..j { gaps[i].value <= a.key or a.value <= gaps[i].key }
+  }
+
+  decreases limit
+
+  claim gaps.sum(gap => min(gap.value, limit) - min(gap.key, limit)) <= limit
+
+  if limit > 0 {
+    gaps_fit(gaps, limit - 1)
+    one_gap_has(gaps, limit - 1)
+  }
+}
+
+proof fn one_gap_has(gaps: [MapEntry<Size, Size>], block: Int) {
+  spec added = gaps.sum(gap => min(gap.value, block + 1) - min(gap.key, block + 1))
+    - gaps.sum(gap => min(gap.value, block) - min(gap.key, block))
+
+  require every gap in gaps { gap.key < gap.value }
+  require every j, a in gaps {
+    every i in 0..j { gaps[i].value <= a.key or a.value <= gaps[i].key }
+  }
+
+  decreases gaps.size
+
+  claim added <= 1 and (added <= 0 or any gap in gaps { gap.key <= block < gap.value })
+
+  if gaps.size > 0 { one_gap_has(gaps[..gaps.size - 1], block) }
 }

@@ -34,10 +34,17 @@ pub spec fn is_patched(after: [u8], before: [u8], offset: Int, payload: [u8]) ->
   }
 }
 
+// The runs are on the disk, and no sum of their sizes can overflow.
+pub spec fn are_on(disk: [u8], runs: [Run], block_size: Int) -> Bool {
+  runs.sum(run => run.count) * block_size <= 1 << 32
+    and every run in runs { (run.start + run.count) * block_size <= disk.size }
+}
+
 // Puts the payload `offset` bytes into the runs.
 pub fn copy_in(edit disk: [u8], runs: [Run], block_size: Size, offset: Size, payload: [u8]) {
-  proved require block_size > 0 and are_apart(runs)
+  proved require block_size > 0 and are_apart(runs) and are_on(disk, runs, block_size)
 
+  claim never panics
   claim every address in 0..disk.size {
     has_block(runs, address / block_size) or disk[address] == (old disk)[address]
   }
@@ -72,6 +79,8 @@ pub fn copy_in(edit disk: [u8], runs: [Run], block_size: Size, offset: Size, pay
     }
 
     spec before = disk
+    prove 0 <= run_offset
+      and offset_of(runs, i + 1, block_size) <= offset_of(runs, runs.size, block_size)
     if span_in(run, block_size, offset - run_offset, payload.size) is some(span) {
       Span { address, done, size } = span
       disk[address..address + size].copy_from(payload[done..done + size])
@@ -128,6 +137,9 @@ spec fn is_copied_in(
 pub fn copy_out(disk: [u8], runs: [Run], block_size: Size, offset: Size, edit out: [u8]) {
   spec capacity = runs.sum(run => run.count) * block_size
 
+  proved require block_size > 0 and are_on(disk, runs, block_size)
+
+  claim never panics
   claim every stored: List<u8> {
     if runs_hold(disk, runs, block_size, stored) {
       every at in 0..min(out.size, min(capacity, stored.size) - offset) {
@@ -147,6 +159,8 @@ pub fn copy_out(disk: [u8], runs: [Run], block_size: Size, offset: Size, edit ou
       }
     }
 
+    prove 0 <= run_offset
+      and offset_of(runs, i + 1, block_size) <= offset_of(runs, runs.size, block_size)
     if span_in(run, block_size, offset - run_offset, out.size) is some(span) {
       Span { address, done, size } = span
       out[done..done + size].copy_from(disk[address..address + size])

@@ -49,3 +49,20 @@ proof fn stays_sound(before: File, after: File, offset: Size, bytes: [u8], geome
     }
   }
 }
+
+// If no cluster shrinks, then none grows by more than they all do.
+proof fn growth_is_within_total(clusters: [Cluster], drafts: [Draft]) {
+  require clusters.size == drafts.size
+  require every i, draft in drafts { clusters[i].shape.block_count <= draft.shape.block_count }
+  decreases drafts.size
+
+  claim blocks_held(clusters) <= blocks_drafted(drafts)
+  claim every i, draft in drafts {
+    draft.shape.block_count - clusters[i].shape.block_count
+      <= blocks_drafted(drafts) - blocks_held(clusters)
+  }
+
+  if drafts.size > 0 {
+    growth_is_within_total(clusters[..drafts.size - 1], drafts[..drafts.size - 1])
+  }
+}

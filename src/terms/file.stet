@@ -1,6 +1,10 @@
 // The terms in which the claims on a file are written.
 part of file
 
+pub spec fn Store.is_ready(self) -> Bool {
+  @packer.is_sized_for(@disk.geometry) and @reader.agrees_with(@disk)
+}
+
 // Since `before`, the counters have gone up once for each call of the coder.
 spec fn Store.has_counted_since(self, before: Store) -> Bool {
   coder.pack.calls.size == @packer.attempt_count - before.packer.attempt_count
@@ -31,10 +35,20 @@ spec fn is_part_of(
     and appears_at(bytes, contents.bytes, index * cluster_size)
 }
 
-// The file is sound, its clusters are on the disk, and the reader's cache isn't stale.
-spec fn File.is_on(self, disk: Disk, reader: Reader) -> Bool {
-  @is_sound(disk.geometry) and disk.holds_all(@clusters) and reader.agrees_with(disk)
+// The file is sound, and its clusters are on the disk.
+spec fn File.is_on(self, disk: Disk) -> Bool {
+  @is_sound(disk.geometry) and disk.holds_all(@clusters)
 }
+
+// The cluster at `index`, if there is one, is on the disk and has a shape that can be read.
+spec fn File.can_read(self, index: Int, disk: Disk) -> Bool {
+  cluster = @clusters.get(index) else return true
+  disk.holds(cluster)
+    and cluster.shape.size <= disk.geometry.cluster_size()
+    and is_thrifty(cluster.shape, disk.geometry.block_size)
+}
+
+spec fn blocks_drafted(drafts: [Draft]) -> Int { drafts.sum(draft => draft.shape.block_count) }
 
 // The `size` bytes that have `bytes` at `offset`, and elsewhere what `before` has, or zeros past
 // its end.
@@ -170,8 +184,9 @@ spec fn Draft.can_replace(self, cluster: Cluster, block_size: Int) -> Bool {
   @contents.suit(@shape)
     and @contents.stored.size <= @shape.block_count * block_size
     and match @payload {
-      some(payload) => is_patched(@contents.stored, kept, 0, payload)
+      some(payload) => payload == @contents.stored
       none => is_patched(@contents.stored, kept, @change.offset, @change.bytes)
+        and @change.offset + @change.bytes.size <= @contents.stored.size
     }
 }
 
