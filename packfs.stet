@@ -63,6 +63,12 @@ pub type Volume {
   claim @store.disk.free_blocks() + @files.values().sum(file => blocks_held(file.clusters))
     == @block_count
 
+  claim every pub method {
+    @block_count == old @block_count
+      and @give_up_after == old @give_up_after
+      and @store.disk.geometry == old @store.disk.geometry
+  }
+
   // The two counters count every call of the coder.
   claim every pub method {
     coder.pack.calls.size == @pack_count() - (old self).pack_count()
@@ -93,6 +99,7 @@ pub fn Volume.new(
 
 // Makes an empty file, which takes no blocks.
 pub fn Volume.create(edit self, name: Str) fails Problem {
+  claim never panics
   claim if (old self).contents(name) is none {
     succeeds
       and @contents(name) == []
@@ -191,6 +198,13 @@ pub fn Volume.truncate(edit self, name: Str, size: Size) fails Problem {
   }
 
   claim @free_blocks() >= (old self).free_blocks()
+
+  // It tries to pack at most one cluster, and none where a write would try none.
+  claim @pack_count() <= (old self).pack_count() + 1
+  claim if (old @files).get(name) is some(before)
+      and before.skips_from(size, @store.disk.geometry) {
+    @pack_count() == (old self).pack_count()
+  }
 
   // Only emptying a file changes what has been learned about it.
   claim @failures_in_a_row(name)
@@ -294,6 +308,9 @@ pub fn Volume.size(self, name: Str) -> Size fails Problem {
 }
 
 pub fn Volume.used_blocks(self, name: Str) -> Size fails Problem {
+  claim fails == not @files.has(name)
+  claim if succeeds { result == blocks_held(@files[name].clusters) }
+
   count_blocks(@file(name).clusters)
 }
 
@@ -311,6 +328,12 @@ pub fn Volume.has_given_up_on(self, name: Str) -> Bool fails Problem {
 pub data ClusterInfo { size: Size, is_packed: Bool, block_count: Size, runs: List<Run> }
 
 pub fn Volume.clusters(self, name: Str) -> List<ClusterInfo> fails Problem {
+  claim fails == not @files.has(name)
+  claim if succeeds {
+    result.size == @files[name].clusters.size
+      and every i, info in result { info.describes(@files[name].clusters[i]) }
+  }
+
   @file(name).clusters.map(cluster => {
     disk.Shape { size, block_count, is_packed } = cluster.shape
     ClusterInfo { size, is_packed, block_count, runs: cluster.runs }

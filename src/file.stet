@@ -382,6 +382,9 @@ pub fn File.truncate(edit self, edit store: Store, size: Size) {
 
   claim never panics except [to_size]
   claim store.has_counted_since(old store)
+  claim 0
+    <= store.packer.attempt_count - old store.packer.attempt_count
+    <= Int(not (old self).skips_from(size, store.disk.geometry))
   claim @patience.limit == old @patience.limit
   claim store.disk.free_blocks() >= (old store).disk.free_blocks()
   claim @patience.failures_in_a_row
@@ -415,6 +418,9 @@ fn File.shorten(edit self, edit store: Store, index: Size, size: Small) {
   claim store.disk.holds_all(@clusters) and store.is_ready()
   claim never panics except [to_size]
   claim store.has_counted_since(old store)
+  claim 0
+    <= store.packer.attempt_count - old store.packer.attempt_count
+    <= Int((old @clusters)[index].shape.is_packed or not @patience.has_run_out())
   claim @clusters.size == old @clusters.size
   claim store.disk.free_blocks() >= (old store).disk.free_blocks()
   claim every i, cluster in @clusters { i == index or identical(cluster, (old @clusters)[i]) }

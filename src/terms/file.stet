@@ -145,7 +145,7 @@ pub spec fn blocks_held(clusters: [Cluster]) -> Int {
 // The file has been given up on, and none of its clusters from `offset` on is packed.
 pub spec fn File.skips_from(self, offset: Int, geometry: Geometry) -> Bool {
   first = min(offset, @size) / (geometry.block_size * geometry.cluster_blocks)
-  @patience.has_run_out()
+  @patience.failures_in_a_row >= @patience.limit
     and every i, cluster in @clusters { i < first or not cluster.shape.is_packed }
 }
 

@@ -50,3 +50,10 @@ spec fn part_of(bytes: [u8], offset: Size, count: Size) -> [u8] {
 spec fn Volume.touches(self, name: Str, offset: Int, count: Int, cluster: disk.Cluster) -> Bool {
   @files.get(name) is some(file) and file.touches(offset, count, cluster, @store.disk.geometry)
 }
+
+spec fn ClusterInfo.describes(self, cluster: disk.Cluster) -> Bool {
+  @size == cluster.shape.size
+    and @is_packed == cluster.shape.is_packed
+    and @block_count == cluster.shape.block_count
+    and @runs == cluster.runs
+}
