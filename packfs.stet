@@ -13,9 +13,7 @@ pub module
 import ./src/coder
 import ./src/limit { to_size }
 import ./src/disk
-import ./src/file {
-  File, Store, blocks_held, clusters_touched, count_blocks, fits, other_file_is_spared, overwritten,
-}
+import ./src/file { File, Store, blocks_held, clusters_touched, count_blocks, fits, overwritten }
 import ./src/patience
 import ./src/reader
 import ./src/space
@@ -126,6 +124,11 @@ pub fn Volume.remove(edit self, name: Str) fails Problem {
 
   file = @files.swap_remove(name) else fail :missing(name)
   file.discard(edit @store.disk)
+  prove every _, other in @files { @store.disk.holds_all(other.clusters) } by {
+    prove every cluster in other.clusters {
+      (old self).store.disk.holds_beside((old @files)[name].clusters, cluster)
+    }
+  }
 }
 
 // Writes the bytes at `offset`, and lengthens the file if they go past its end. Any gap before them

@@ -62,9 +62,7 @@ pub fn pack(input: [u8], edit out: [u8]) -> Size? {
 
   var last_seen = [u16(0); 1 << hash_bits]
   var written: Size = 0, done: Size = 0
-  prove packed_size(input) == size_from(input, 0, last_seen) by { unfold packed_size(input) }
   while next_match(input, done, edit last_seen) is some(found) {
-    invariant done <= input.size and written <= out.size
     invariant written + size_from(input, done, last_seen) == packed_size(input)
     invariant every padded: List<u8> {
       if shares_start(padded, out, written) and spells_from(padded, written, input, done) {
@@ -112,14 +110,9 @@ inline fn next_match(input: [u8], done: Size, edit last_seen: Positions) -> Matc
       continue
     }
 
-    proof four_bytes_match(input, earlier, at)
     end = match_end(input, earlier + min_match, at + min_match)
     distance = at - earlier
-    while at > done and at > distance and input[at - 1] == input[at - 1 - distance] {
-      invariant repeats(input, at, end, distance)
-
-      at -= 1
-    }
+    while at > done and at > distance and input[at - 1] == input[at - 1 - distance] { at -= 1 }
 
     if end + 6 <= input.size { last_seen[hash(input.load_le64(end - 2))] = u16(end - 2) }
     return Match { start: at, end, distance }
@@ -151,11 +144,7 @@ inline fn match_end(input: [u8], earlier: Size, start: Size) -> Size {
     at += 8
   }
 
-  while at < input.size and input[at] == input[at - distance] {
-    invariant repeats(input, start, at, distance)
-
-    at += 1
-  }
+  while at < input.size and input[at] == input[at - distance] { at += 1 }
 
   at
 }
@@ -184,15 +173,6 @@ inline fn put_step(input: [u8], done: Size, found: Match, edit out: [u8], start:
   match_count = found.end - found.start - min_match
   middle = try put_literals(input[done..], count, match_count, edit out, start)
   end = try put_match(u16(found.distance), match_count, edit out, middle)
-  prove every padded: List<u8> {
-    if shares_start(padded, out, end) and spells_from(padded, end, input, found.end) {
-      spells_from(padded, start, input, done)
-    }
-  } by {
-    prove has_literals(padded, start, middle, input[done..], count, match_count)
-    prove has_match(padded, middle, end, found.distance, match_count)
-    step_is_read_back(padded, start, middle, end, input, done, found)
-  }
 
   end
 }
@@ -213,12 +193,6 @@ inline fn put_last_step(input: [u8], done: Size, edit out: [u8], start: Size) ->
   }
 
   end = try put_literals(input[done..], input.size - done, 0, edit out, start)
-  prove every padded: List<u8> {
-    if shares_start(padded, out, end) { spells_from(padded, start, input, done) }
-  } by {
-    prove has_literals(padded, start, end, input[done..], input.size - done, 0)
-    literals_are_read_back(padded, start, end, input, done, input.size - done, 0)
-  }
 
   end
 }
@@ -303,13 +277,9 @@ pub fn unpack(packed: [u8], edit out: [u8], text: ProofOnly<List<u8>> = no_text(
   var at: Size = 0, done: Size = 0
   while done < out.size {
     decreases out.size - done
-    invariant done <= out.size
     invariant if is_intact { shares_start(out, text, done) }
     invariant if is_intact and done < out.size { spells_from(packed, at, text, done) }
 
-    spec step = step_at(packed, at)
-    spec first = done
-    prove if is_intact { step.gives_literals(packed, text, done) }
     counts = Int(packed.get(at) else fail Damaged {})
     at += 1
     if counts / 16 < long_count and at + 16 <= packed.size and done + 16 <= out.size {
@@ -325,15 +295,9 @@ pub fn unpack(packed: [u8], edit out: [u8], text: ProofOnly<List<u8>> = no_text(
       if done == out.size { return }
     }
 
-    prove if is_intact { at == step.match_at and done == first + step.literal_count }
-    prove if is_intact { shares_start(out, text, done) }
-    prove if is_intact { step.gives_match(packed, text, done) }
-    prove if is_intact { spells_from(packed, step.end, text, done + step.match_size) }
     distance = Int(packed.le16(at) else fail Damaged {})
     at += 2
-    prove if is_intact { distance == step.distance }
     spec middle = done
-    spec before = out
     if distance == 0 or distance > done { fail Damaged {} }
     if counts % 16 < long_count and distance >= 16 and done + 32 <= out.size {
       out.copy16(done - distance, done)
@@ -343,12 +307,6 @@ pub fn unpack(packed: [u8], edit out: [u8], text: ProofOnly<List<u8>> = no_text(
       count = min(read_count(counts % 16, packed, edit at) + min_match, out.size - done)
       repeat_start(edit out[done - distance..done + count], distance)
       done += count
-    }
-
-    prove shares_start(out, before, middle)
-    prove repeats(out, middle, done, distance)
-    prove if is_intact {
-      done == min(middle + step.match_size, out.size) and at == step.end
     }
 
     proof if is_intact { repeats_agree(out, text, middle, done, distance) }
@@ -385,7 +343,7 @@ inline fn repeat_start(edit bytes: [u8], period: Size) {
 
   var filled = period
   while filled < bytes.size {
-    invariant period <= filled <= bytes.size
+    // What's filled so far is a whole number of repeats, so a copy of its start carries it on.
     invariant shares_start(bytes, old bytes, period) and repeats(bytes, period, filled, period)
     invariant filled == bytes.size
       or every i in 0..period { bytes[filled - period + i] == bytes[i] }

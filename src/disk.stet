@@ -127,22 +127,11 @@ pub fn Disk.store(
   @history = proof_only(@history + [contents.bytes])
   proof runs_are_on_the_disk(@bytes, @space, cluster.runs, @geometry.block_size)
   spans.copy_in(edit @bytes, cluster.runs, @geometry.block_size, offset, payload)
-  proof spans.patch_is_held(
-    @bytes,
-    old @bytes,
-    cluster.runs,
-    @geometry.block_size,
-    offset,
-    payload,
-    contents.stored,
-    kept,
-  )
   prove every other: Cluster {
     if (old self).holds(other) and other.is_apart_from(old cluster) {
       @holds(other) and other.is_apart_from(cluster)
     }
   } by {
-    prove other.is_apart_from(cluster)
     spans.untouched_runs_hold(
       @bytes,
       old @bytes,

@@ -169,7 +169,7 @@ fn File.draft_all(self, edit store: Store, offset: Size, bytes: [u8]) -> (List<D
     start = index * cluster_size
     change = change_within(start, min(start + cluster_size, new_size), offset, bytes)
     draft = @draft(edit store, index, change, patience)
-    prove appears_at(plan.bytes, draft.contents.bytes, start)
+    proof change_gives_its_part(self, offset, bytes, index, change, store.disk.geometry)
     prove draft.contents.bytes == plan.bytes_of(index)
     spec tally = plan.add(plan.tally_before(index), index)
     prove tally == plan.tally_before(index + 1)
@@ -302,19 +302,12 @@ fn store_drafts(edit disk: Disk, edit clusters: List<Cluster>, first: Size, draf
 
   clusters.grow_to(first + drafts.size, Cluster.empty())
   spec grown = clusters
-  prove grown[..old clusters.size] == old clusters
   prove blocks_held(grown[old clusters.size..]) == 0
-  prove blocks_held(grown) == blocks_held(old clusters)
   prove blocks_held(grown)
     == blocks_held(grown[..first]) + blocks_held(grown[first..end]) + blocks_held(grown[end..])
   prove blocks_held(grown[first..end])
     >= blocks_held((old clusters)[first..min(end, old clusters.size)])
   store_all(edit disk, edit clusters[first..first + drafts.size], drafts)
-  prove clusters[..first] == grown[..first] and clusters[end..] == grown[end..]
-  prove blocks_held(clusters)
-    == blocks_held(clusters[..first])
-      + blocks_held(clusters[first..end])
-      + blocks_held(clusters[end..])
 }
 
 // The clusters that grow are stored last, since they may need the blocks that others give up.

@@ -91,10 +91,7 @@ pub proof fn tally_grows(plan: Plan, from: Int, to: Int) {
   claim plan.tally_before(to).block_count >= plan.tally_before(from).block_count + to - from
   claim plan.tally_before(to).pack_count >= plan.tally_before(from).pack_count
 
-  if from < to {
-    tally_grows(plan, from, to - 1)
-    prove 0 < plan.bytes_of(to - 1).size <= coder.max_input_size
-  }
+  if from < to { tally_grows(plan, from, to - 1) }
 }
 
 // Once a file has been given up on it stays so, and only its packed clusters are tried.
@@ -126,10 +123,5 @@ pub proof fn tally_is_bounded(plan: Plan, index: Int) {
   claim tally.failures <= plan.failures
     or any i in plan.first..index { plan.blocks_of(i) >= plan.geometry.cluster_blocks }
 
-  if index > plan.first {
-    tally_is_bounded(plan, index - 1)
-    prove plan.bytes_of(index - 1).size.ceil_div(plan.geometry.block_size)
-      <= plan.geometry.cluster_blocks
-    prove plan.blocks_of(index - 1) == tally.block_count - plan.tally_before(index - 1).block_count
-  }
+  if index > plan.first { tally_is_bounded(plan, index - 1) }
 }

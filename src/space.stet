@@ -126,19 +126,18 @@ pub fn Space.resize(edit self, edit runs: List<Run>, count: Size) {
       if has_block(runs, block) { @is_taken(block) }
     }
 
+    // Blocks only move from the gaps to the runs.
     invariant every block: Int {
       (@is_free(block) or has_block(runs, block))
         == ((old self).is_free(block) or has_block(old runs, block))
     }
 
-    spec before = self
     run = @take_up_to(missing)
     prove every other in runs {
       other.start + other.count <= run.start or run.start + run.count <= other.start
     } by {
       block = max(other.start, run.start)
       prove other.has(block) and run.has(block)
-      prove has_block(runs, block) and before.is_free(block)
     }
 
     runs.push(run)
@@ -191,11 +190,7 @@ fn Space.take_up_to(edit self, wanted: Size) -> Run {
   }
 
   // The search can't come up empty.
-  prove best > 0 by {
-    if @end_by_start.entry_list().first() is some(gap) {
-      prove @starts_by_count[min(gap.value - gap.key, @starts_by_count.size - 1)].has(gap.key)
-    }
-  }
+  prove best > 0
 
   if best == 0 { panic("every free block is in a gap") }
   starts = @starts_by_count[best]
@@ -299,24 +294,5 @@ proof fn gaps_fit(gaps: [MapEntry<Size, Size>], limit: Int) {
 
   claim gaps.sum(gap => min(gap.value, limit) - min(gap.key, limit)) <= limit
 
-  if limit > 0 {
-    gaps_fit(gaps, limit - 1)
-    one_gap_has(gaps, limit - 1)
-  }
-}
-
-proof fn one_gap_has(gaps: [MapEntry<Size, Size>], block: Int) {
-  spec added = gaps.sum(gap => min(gap.value, block + 1) - min(gap.key, block + 1))
-    - gaps.sum(gap => min(gap.value, block) - min(gap.key, block))
-
-  require every gap in gaps { gap.key < gap.value }
-  require every j, a in gaps {
-    every i in 0..j { gaps[i].value <= a.key or a.value <= gaps[i].key }
-  }
-
-  decreases gaps.size
-
-  claim added <= 1 and (added <= 0 or any gap in gaps { gap.key <= block < gap.value })
-
-  if gaps.size > 0 { one_gap_has(gaps[..gaps.size - 1], block) }
+  if limit > 0 { gaps_fit(gaps, limit - 1) }
 }

@@ -67,35 +67,13 @@ pub fn copy_in(edit disk: [u8], runs: [Run], block_size: Size, offset: Size, pay
       has_block(runs[..i], address / block_size) or disk[address] == (old disk)[address]
     }
 
-    invariant every j in 0..i {
-      is_copied_in(
-        disk,
-        old disk,
-        runs[j],
-        block_size,
-        offset - offset_of(runs, j, block_size),
-        payload,
-      )
-    }
-
-    spec before = disk
-    prove 0 <= run_offset
-      and offset_of(runs, i + 1, block_size) <= offset_of(runs, runs.size, block_size)
     if span_in(run, block_size, offset - run_offset, payload.size) is some(span) {
       Span { address, done, size } = span
       disk[address..address + size].copy_from(payload[done..done + size])
     }
 
     proof addresses_are_in_blocks(run, block_size)
-    prove every address in 0..disk.size {
-      run.has(address / block_size) or disk[address] == before[address]
-    }
 
-    prove every address in 0..disk.size {
-      if run.has(address / block_size) { before[address] == (old disk)[address] }
-    }
-
-    prove is_copied_in(disk, old disk, run, block_size, offset - run_offset, payload)
     prove every j in 0..i {
       is_copied_in(
         disk,
@@ -151,6 +129,8 @@ pub fn copy_out(disk: [u8], runs: [Run], block_size: Size, offset: Size, edit ou
   var run_offset = 0
   for i, run in runs {
     invariant run_offset == offset_of(runs, i, block_size)
+
+    // The bytes that come from the earlier runs are in place.
     invariant every stored: List<u8> {
       if runs_hold(disk, runs, block_size, stored) {
         every at in 0..min(out.size, min(run_offset, stored.size) - offset) {
@@ -159,8 +139,6 @@ pub fn copy_out(disk: [u8], runs: [Run], block_size: Size, offset: Size, edit ou
       }
     }
 
-    prove 0 <= run_offset
-      and offset_of(runs, i + 1, block_size) <= offset_of(runs, runs.size, block_size)
     if span_in(run, block_size, offset - run_offset, out.size) is some(span) {
       Span { address, done, size } = span
       out[done..done + size].copy_from(disk[address..address + size])
@@ -197,33 +175,6 @@ proof fn addresses_are_in_blocks(run: Run, block_size: Int) {
   }
 }
 
-// What the runs hold once a payload has been copied into them.
-pub proof fn patch_is_held(
-  disk: [u8],
-  before: [u8],
-  runs: [Run],
-  block_size: Int,
-  offset: Int,
-  payload: [u8],
-  stored: [u8],
-  stored_before: [u8],
-) {
-  require block_size > 0, runs_hold(before, runs, block_size, stored_before)
-  require is_patched(stored, stored_before, offset, payload)
-  require every i in 0..runs.size {
-    is_copied_in(
-      disk,
-      before,
-      runs[i],
-      block_size,
-      offset - offset_of(runs, i, block_size),
-      payload,
-    )
-  }
-
-  claim runs_hold(disk, runs, block_size, stored)
-}
-
 // Runs still hold their bytes if none of their blocks has changed.
 pub proof fn untouched_runs_hold(
   disk: [u8],
@@ -240,10 +191,4 @@ pub proof fn untouched_runs_hold(
   }
 
   claim runs_hold(disk, runs, block_size, stored)
-
-  prove every i in 0..runs.size {
-    run_holds(disk, runs[i], block_size, stored, offset_of(runs, i, block_size))
-  } by {
-    addresses_are_in_blocks(runs[i], block_size)
-  }
 }

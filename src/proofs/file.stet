@@ -1,24 +1,6 @@
 // The lemmas for a file's claims.
 part of file
 
-// A change to one file leaves another on the disk, and apart from it.
-pub proof fn other_file_is_spared(
-  other: File,
-  file: File,
-  disk: Disk,
-  before: File,
-  disk_before: Disk,
-) {
-  require disk_before.holds_all(other.clusters), other.is_apart_from(before)
-  require disk.spares_others(file.clusters, disk_before, before.clusters)
-
-  claim disk.holds_all(other.clusters) and other.is_apart_from(file) and file.is_apart_from(other)
-
-  prove every cluster in other.clusters { disk.holds_beside(file.clusters, cluster) } by {
-    prove disk_before.holds_beside(before.clusters, cluster)
-  }
-}
-
 // A write leaves a file sound if the clusters that it changes are, and the others are as they were.
 proof fn stays_sound(before: File, after: File, offset: Size, bytes: [u8], geometry: Geometry) {
   spec plan = before.plan_for(offset, bytes, geometry)
@@ -42,12 +24,27 @@ proof fn stays_sound(before: File, after: File, offset: Size, bytes: [u8], geome
     is_part_of(after.bytes, i, cluster.shape, cluster.contents, geometry)
   } by {
     prove is_part_of(before.bytes, i, cluster.shape, cluster.contents, geometry)
-    if i < plan.first {
-      prove (i + 1) * cluster_size <= min(offset, before.size)
-    } else {
-      prove offset + bytes.size <= i * cluster_size < before.size
-    }
+    if i >= plan.first { prove offset + bytes.size <= i * cluster_size < before.size }
   }
+}
+
+// Applying a cluster's change to it gives that cluster's part of the file after the whole write.
+proof fn change_gives_its_part(
+  file: File,
+  offset: Size,
+  bytes: [u8],
+  index: Int,
+  change: Change,
+  geometry: Geometry,
+) {
+  spec after = overwritten(file.bytes, offset, bytes)
+  spec start = index * geometry.cluster_size()
+
+  require file.is_sound(geometry), bytes.size > 0, 0 <= index, start < offset + bytes.size
+  require change
+    == change_within(start, min(start + geometry.cluster_size(), after.size), offset, bytes)
+
+  claim appears_at(after, change.applied_to(cluster_at(file.clusters, index)), start)
 }
 
 // If no cluster shrinks, then none grows by more than they all do.

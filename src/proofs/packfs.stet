@@ -11,7 +11,5 @@ proof fn others_are_spared(before: Volume, name: Str, file: File, after: disk.Di
       or (after.holds_all(other.clusters)
         and other.is_apart_from(file)
         and file.is_apart_from(other))
-  } by {
-    other_file_is_spared(other, file, after, before.files[name], before.store.disk)
   }
 }
