@@ -98,6 +98,7 @@ pub fn Volume.new(
 // Makes an empty file, which takes no blocks.
 pub fn Volume.create(edit self, name: Str) fails Problem {
   claim never panics
+  claim terminates
   claim if (old self).contents(name) is none {
     succeeds
       and @contents(name) == []
@@ -113,6 +114,7 @@ pub fn Volume.create(edit self, name: Str) fails Problem {
 
 pub fn Volume.remove(edit self, name: Str) fails Problem {
   claim never panics except [to_size]
+  claim terminates
   claim if (old @files).get(name) is some(before) {
     succeeds
       and @contents(name) is none
@@ -135,6 +137,7 @@ pub fn Volume.remove(edit self, name: Str) fails Problem {
 // reads as zeros. If the result wouldn't fit on the volume, none of it is written.
 pub fn Volume.write(edit self, name: Str, offset: Size, bytes: [u8]) fails Problem {
   claim never panics except [to_size]
+  claim terminates
   claim if fails { @is_unchanged_from(old self) }
   claim if (old self).contents(name) is none {
     fails :missing(_)
@@ -171,6 +174,7 @@ pub fn Volume.write(edit self, name: Str, offset: Size, bytes: [u8]) fails Probl
 
 pub fn Volume.append(edit self, name: Str, bytes: [u8]) fails Problem {
   claim never panics except [to_size]
+  claim terminates
   claim if fails { @is_unchanged_from(old self) }
   claim if (old self).contents(name) is none {
     fails :missing(_)
@@ -192,6 +196,7 @@ pub fn Volume.append(edit self, name: Str, bytes: [u8]) fails Problem {
 // Keeps at most the file's first `size` bytes. This works even on a full volume.
 pub fn Volume.truncate(edit self, name: Str, size: Size) fails Problem {
   claim never panics except [to_size]
+  claim terminates
   claim if (old self).contents(name) is some(before) {
     succeeds
       and @contents(name) == before[..min(size, before.size)]
@@ -227,6 +232,7 @@ pub fn Volume.truncate(edit self, name: Str, size: Size) fails Problem {
 pub fn Volume.read_into(edit self, name: Str, offset: Size, edit buffer: [u8]) -> Size
     fails Problem {
   claim never panics except [to_size]
+  claim terminates
   claim fails == not @files.has(name)
   claim @is_unchanged_from(old self)
   claim if @contents(name) is some(bytes) {
@@ -258,6 +264,7 @@ pub fn Volume.read_into(edit self, name: Str, offset: Size, edit buffer: [u8]) -
 // Returns `count` bytes from `offset` on, or fewer if the file ends first.
 pub fn Volume.read(edit self, name: Str, offset: Size, count: Size) -> List<u8> fails Problem {
   claim never panics except [to_size]
+  claim terminates
   claim fails == not @files.has(name)
   claim @is_unchanged_from(old self)
   claim if @contents(name) is some(bytes) { succeeds and result == part_of(bytes, offset, count) }
@@ -282,6 +289,7 @@ pub fn Volume.read(edit self, name: Str, offset: Size, count: Size) -> List<u8> 
 
 pub fn Volume.read_all(edit self, name: Str) -> List<u8> fails Problem {
   claim never panics except [to_size]
+  claim terminates
   claim @is_unchanged_from(old self)
   claim if @contents(name) is some(bytes) {
     succeeds and result == bytes
