@@ -14,6 +14,7 @@
 
 ## Other rules
 - Only a full cluster counts as a success or a failure, and overwriting one that's already full and raw isn't a new failure. A refused write counts for nothing.
+- Truncating a file, short of emptying it, keeps its count of failures. A raw cluster that's cut short and filled again is a new failure.
 - A cluster that's already packed is still packed again when it changes, even after its file has been given up on.
 - A refused write's work still shows in `pack_count` and `unpack_count`.
 - Writing no bytes changes nothing, even past the end of the file.

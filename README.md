@@ -44,20 +44,36 @@ bench/main.stet, which builds the same way, puts 512 MiB of each kind of made-up
 Each write packs the clusters that it touches at once, so that it can say whether they fit. Gather tiny writes into larger ones, or choose smaller clusters.
 
 ## What's proved
-These hold for calls that don't panic:
-- Every packed cluster takes at least one block fewer than it would raw.
-- A write that fails leaves every file and every block as it was.
-- A write that succeeds gives the file the right length, and `read` returns as many bytes as that length allows.
-- `read` and `read_into` add no more to `unpack_count` than the number of clusters in the range asked for.
-- Once a file has been given up on, `write` adds nothing to `pack_count`, unless the first cluster that it changes, or a later one, is already packed.
-- The counts of free blocks and of the files' blocks always add up to the volume's.
+These hold on a volume of any size and geometry, after any series of calls.
 
-The coder is proved never to panic, and its decoder always to finish, even on damaged input.
+**Your bytes**
+- `read`, `read_into` and `read_all` return exactly the file's bytes, through the coder, split clusters and the cache. They change no file, and `read_into` leaves the rest of its buffer alone. `size` is the true length.
+- A `write` or an `append` that succeeds changes just the bytes that it was given, and fills any gap with zeros. `truncate` keeps just the start of the file, and needs no free block. None of them changes another file, and nor do `create` and `remove`.
+- A write that fails leaves every file and every block as it was.
+
+**Space**
+- Every packed cluster takes at least one block fewer than it would raw.
+- No block is in two clusters, or is both free and in a cluster. The free blocks and the files' blocks add up to the volume's, and removing a file frees all of its own.
+- A write to a file that exists is refused just when the clusters that it changes would need more than their own blocks and the free ones. In particular, it's never refused while there's a whole cluster's worth of free blocks for each of them.
+
+**Effort**
+- A write packs a cluster just when that's tried and saves a block. It's tried if the cluster is longer than a block, and either it's packed already or the file hasn't been given up on.
+- A file is given up on just when `give_up_after` of its full clusters in a row have failed to pack, counted as NOTES.md says, and stays so until it's emptied.
+- A read unpacks only clusters that have some of the bytes asked for, unpacks no more often than there are such clusters, and packs nothing.
+- `pack_count` and `unpack_count` count every call of the coder that a read or a change makes.
+
+**No panics**
+- `create`, `remove`, `write`, `append`, `truncate` and the three reads always finish, and don't panic unless a count of calls or a file's length passes 2^56. Running out of memory isn't covered.
+- The coder never panics and always finishes, even on damaged input.
+
+The claims are in packfs.stet, their terms in src/terms/ and src/plan.stet, and proved.stet has three about calls in a row. They speak of a file's `contents`, which only proofs keep. `stet prove --list-claims` marks many of them "weak", but bodies that do nothing are refused by the proof.
 
 ## What's only tested
-- That the bytes read are the bytes written. The volume is compared with plain lists under random calls, and the coder with a decoder that goes a byte at a time.
-- That a write is refused only when it doesn't fit, and that no block is in two clusters.
-- That a cluster is packed whenever it's tried and that would save a block, and just when a file is given up on.
-- That the two counters count all of the coder's work.
+- **That anything gets smaller.** The proofs take a cluster's packed size from the coder's own search, so one that found no matches would pass them. Tests check how much text and databases shrink.
+- That a cluster which `truncate` cuts is packed if it should be. That it keeps its bytes and takes no more blocks is proved.
+- Where a cluster goes: that it grows in place if it can, takes the shortest gap, and is split only if it must be.
+- That the cache saves work, that `names` is sorted, and that a failure names the right file.
 
-Outside the coder, indexes and sums that the compiler can't prove safe are checked at run time. So are a caller's numbers: a negative offset or an impossible geometry panics.
+Random histories also compare a volume with a plain file that decides for itself what to pack, with clusters of up to 64 KiB. It shares only the coder, which is compared with a decoder that goes a byte at a time.
+
+A caller's numbers are checked at run time: a negative offset, an impossible geometry or a volume too large to hold panics.

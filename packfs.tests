@@ -222,3 +222,12 @@ test "a file gets a fresh start when it's emptied, and not before" {
   volume.append("f", zeros(cluster))
   expect volume.block_counts() == [1]
 }
+
+test "a raw cluster that's cut short and filled again is a new failure" {
+  var volume = impatient_volume()
+  volume.append("f", samples.photo(cluster))
+  volume.truncate("f", cluster - 1)
+  expect not volume.has_given_up_on("f")
+  volume.append("f", "x")
+  expect volume.has_given_up_on("f")
+}
