@@ -59,7 +59,7 @@ These hold on a volume of any size and geometry, after any series of calls.
 **Effort**
 - A write packs a cluster just when that's tried and saves a block. It's tried if the cluster is longer than a block, and either it's packed already or the file hasn't been given up on.
 - A file is given up on just when `give_up_after` of its full clusters in a row have failed to pack, counted as NOTES.md says, and stays so until it's emptied.
-- A read unpacks only clusters that have some of the bytes asked for, unpacks no more often than there are such clusters, and packs nothing.
+- `read` and `read_into` unpack only clusters that have some of the bytes asked for, no more often than there are such clusters, and pack nothing.
 - `pack_count` and `unpack_count` count every call of the coder that a read or a change makes.
 
 **No panics**
