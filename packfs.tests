@@ -143,6 +143,16 @@ test "after eight failures in a row, a file's later clusters are skipped, and ot
   expect volume.used_blocks("g") == 1
 }
 
+test "messages that each begin with a photograph still pack" {
+  var volume = volume_with("", 512)
+  for seed in 0..32 {
+    volume.append("f", samples.photo(12 * block, u64(seed)) + samples.text(4 * block, u64(seed)))
+  }
+
+  expect not volume.has_given_up_on("f")
+  expect volume.clusters("f").all(info => info.is_packed)
+}
+
 // Returns an empty file "f" on a volume that gives up after two failures.
 fn impatient_volume(block_count: Size = 256) -> Volume {
   var volume = Volume.new(block_count, give_up_after: 2)
