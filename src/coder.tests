@@ -1,3 +1,4 @@
+import random
 import ../demo/samples
 
 fn packed(input: [u8]) -> List<u8> {
@@ -87,6 +88,18 @@ test "counts read back on both sides of each change in their width" {
 test "text and databases shrink" {
   expect packed(samples.text(max_input_size)).size < max_input_size * 6 / 10
   expect packed(samples.database(max_input_size)).size < max_input_size * 3 / 10
+}
+
+test "noise costs the bytes around it less than half a block, wherever it lies" (seed: u64) {
+  var rng = random.new(seed)
+  noise = samples.photo(rng.below(max_input_size), rng.next())
+  size = max_input_size - noise.size
+  for bytes in [samples.text(size, rng.next()), samples.database(size, rng.next())] {
+    apart = packed(bytes).size + noise.size
+    for at in [0, rng.below(size), size] {
+      expect packed(concat([bytes[..at], noise, bytes[at..]])).size < apart + 2048
+    }
+  }
 }
 
 test "packing fails exactly when the room is too small" {
