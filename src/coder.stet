@@ -24,8 +24,9 @@ const wide_count = 255
 const hash_bits = 13
 
 // The search lengthens its stride for each 64 bytes without a match, so it passes over noise
-// quickly.
+// quickly. But it has to look often enough to notice when the noise ends.
 const bytes_per_stride = 64
+const max_stride = 16
 
 // Whether the packed bytes, read by the format above, begin with this text.
 pub spec fn spells(packed: [u8], text: [u8]) -> Bool { spells_from(packed, 0, text, 0) }
@@ -106,7 +107,7 @@ inline fn next_match(input: [u8], done: Size, edit last_seen: Positions) -> Matc
     word = input.load_le64(at)
     earlier = Int(replace(edit last_seen[hash(word)], u16(at)))
     if earlier >= at or input.load_le32(earlier) != u32.wrap(word) {
-      at += 1 + (at - done) / bytes_per_stride
+      at += min(1 + (at - done) / bytes_per_stride, max_stride)
       continue
     }
 
