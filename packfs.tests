@@ -233,11 +233,30 @@ test "a file gets a fresh start when it's emptied, and not before" {
   expect volume.block_counts() == [1]
 }
 
-test "a raw cluster that's cut short and filled again is a new failure" {
+test "a raw cluster that's cut short and filled again is still one failure" {
   var volume = impatient_volume()
   volume.append("f", samples.photo(cluster))
   volume.truncate("f", cluster - 1)
-  expect not volume.has_given_up_on("f")
   volume.append("f", "x")
+  expect not volume.has_given_up_on("f")
+  volume.append("f", samples.photo(cluster))
   expect volume.has_given_up_on("f")
+}
+
+test "a video is given up on even if its header is rewritten after each cluster" {
+  var volume = volume_with(samples.database(cluster))
+  for count in 1..=12 {
+    before = volume.pack_count()
+    volume.append("f", samples.photo(cluster))
+    expect volume.pack_count() - before == Int(count <= 8)
+    volume.write("f", 0, [u8(count)])
+  }
+}
+
+test "a database isn't given up on for a few photographs that lie far apart" {
+  var volume = impatient_volume()
+  volume.append("f", samples.database(8 * cluster))
+  for index in [1, 5] { volume.write("f", index * cluster, samples.photo(cluster)) }
+  volume.append("f", samples.database(cluster))
+  expect volume.block_counts() == [4, 16, 4, 4, 4, 16, 4, 4, 4]
 }
