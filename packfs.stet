@@ -158,6 +158,10 @@ pub fn Volume.write(edit self, name: Str, offset: Size, bytes: [u8]) fails Probl
       and @files[name].is_judged_fairly(before, offset, bytes.size, @store.disk.geometry)
   }
 
+  claim if succeeds and (old @files).get(name) is some(before) {
+    @files[name].is_judged_by_its_clusters(before, offset, bytes.size, @store.disk.geometry)
+  }
+
   claim if succeeds and bytes.size > 0 {
     @files[name].size == max((old @files)[name].size, offset + bytes.size)
   }

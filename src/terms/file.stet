@@ -96,6 +96,30 @@ pub spec fn File.is_judged_fairly(
     })
 }
 
+// A write has given up on the file just if it left one of the clusters that it reached as the last
+// in a row of failures.
+pub spec fn File.is_judged_by_its_clusters(
+  self,
+  before: File,
+  offset: Int,
+  count: Int,
+  geometry: Geometry,
+) -> Bool {
+  cluster_size = geometry.block_size * geometry.cluster_blocks
+  first = min(offset, before.size) / cluster_size
+  end = if count == 0 { first } else { (offset + count).ceil_div(cluster_size) }
+  has_row = any last in first..end { @has_failures_up_to(last, cluster_size) }
+  @patience.has_run_out() == (before.patience.has_run_out() or has_row)
+}
+
+// Enough neighbors to give up for, ending with cluster `last`, are all full and raw.
+spec fn File.has_failures_up_to(self, last: Int, cluster_size: Int) -> Bool {
+  start = last + 1 - @patience.limit
+  0 <= start and last < @clusters.size and every i in start..last + 1 {
+    @clusters[i].shape.size == cluster_size and not @clusters[i].shape.is_packed
+  }
+}
+
 // The plan for a write of some bytes.
 pub spec fn File.plan_for(self, offset: Int, bytes: [u8], geometry: Geometry) -> Plan {
   cluster_size = geometry.block_size * geometry.cluster_blocks
