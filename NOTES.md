@@ -9,12 +9,12 @@
 2. A cluster is only stored packed if that saves at least one whole block.
 3. If my write doesn't fit, it fails, and every file is as it was. If the blocks that it would take are free, it's never refused.
 4. A small read unpacks only the clusters that it touches.
-5. Once a file has failed to pack several times in a row, no more effort is spent on its later clusters.
+5. Once several of a file's clusters in a row have failed to pack, no more effort is spent on its later ones. Failures with packed clusters between them never add up to that.
 6. No block belongs to two clusters, and no block is lost: removing my files gives all their space back.
 
 ## Other rules
-- Only a full cluster counts as a success or a failure, and overwriting one that's already full and raw isn't a new failure. A refused write counts for nothing.
-- Truncating a file, short of emptying it, keeps its count of failures. A raw cluster that's cut short and filled again is a new failure.
+- A failure is a cluster that's full and raw. A file is given up on when a write leaves a cluster that it touches as the last of `give_up_after` failures side by side, however long ago the others were written. A refused write counts for nothing.
+- A file that has been given up on stays so when it's truncated, unless that empties it.
 - A cluster that's already packed is still packed again when it changes, even after its file has been given up on.
 - A refused write's work still shows in `pack_count` and `unpack_count`.
 - Writing no bytes changes nothing, even past the end of the file.

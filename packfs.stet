@@ -14,14 +14,13 @@ import ./src/coder
 import ./src/limit { to_size }
 import ./src/disk
 import ./src/file { File, Store, blocks_held, clusters_touched, count_blocks, fits, overwritten }
-import ./src/patience
 import ./src/reader
 import ./src/space
 
 part src/terms/packfs, src/proofs/packfs
 
 pub type Geometry = disk.Geometry
-pub type FailureLimit = patience.FailureLimit
+pub type FailureLimit = file.FailureLimit
 pub type Run = space.Run
 
 // Each case has the name of the file.
@@ -52,7 +51,7 @@ pub type Volume {
     every other_name, other in @files { name == other_name or file.is_apart_from(other) }
   }
 
-  claim every _, file in @files { file.patience.limit == @give_up_after }
+  claim every _, file in @files { file.give_up_after == @give_up_after }
 
   // The cache is never stale, and the buffers can hold a cluster.
   claim @store.is_ready()
@@ -82,7 +81,7 @@ pub spec fn Volume.contents(self, name: Str) -> [u8]? {
 }
 
 // Makes an empty volume, whose blocks are all held in memory. It gives up on packing a file once
-// `give_up_after` of that file's full clusters in a row have failed to save a block.
+// `give_up_after` of that file's full clusters, side by side, have failed to save a block.
 pub fn Volume.new(
   block_count: Size,
   geometry: Geometry = Geometry {},
@@ -102,7 +101,7 @@ pub fn Volume.create(edit self, name: Str) fails Problem {
   claim if (old self).contents(name) is none {
     succeeds
       and @contents(name) == []
-      and @failures_in_a_row(name) == 0
+      and not @is_given_up(name)
       and @differs_only_in(name, old self)
   } else {
     fails :exists(_) and @is_unchanged_from(old self)
@@ -151,11 +150,10 @@ pub fn Volume.write(edit self, name: Str, offset: Size, bytes: [u8]) fails Probl
 
   claim @obeys_plan(old self, name, offset, bytes, succeeds)
 
-  // Whatever the plan says, a write isn't refused while it would fit raw, and a file isn't blamed
-  // for clusters that packed.
+  // Whatever the plan says, a write isn't refused while it would fit raw, and a file is judged by
+  // the clusters that it has.
   claim if (old @files).get(name) is some(before) {
-    (succeeds or not before.has_raw_room(offset, bytes.size, old @store.disk))
-      and @files[name].is_judged_fairly(before, offset, bytes.size, @store.disk.geometry)
+    succeeds or not before.has_raw_room(offset, bytes.size, old @store.disk)
   }
 
   claim if succeeds and (old @files).get(name) is some(before) {
@@ -219,12 +217,8 @@ pub fn Volume.truncate(edit self, name: Str, size: Size) fails Problem {
   }
 
   // Only emptying a file changes what has been learned about it.
-  claim @failures_in_a_row(name)
-    == if size == 0 and (old self).contents(name) != [] {
-      0
-    } else {
-      (old self).failures_in_a_row(name)
-    }
+  claim @is_given_up(name)
+    == ((old self).is_given_up(name) and (size > 0 or (old self).contents(name) == []))
 
   edit file = @files.get(name) else fail :missing(name)
   file.truncate(edit @store, size)
@@ -334,9 +328,9 @@ pub fn Volume.free_blocks(self) -> Size { @store.disk.free_blocks() }
 // Whether the file has failed to pack so often that its later clusters are stored raw, untried.
 pub fn Volume.has_given_up_on(self, name: Str) -> Bool fails Problem {
   claim fails == (@contents(name) is none)
-  claim if succeeds { result == (@failures_in_a_row(name) >= @give_up_after) }
+  claim if succeeds { result == @is_given_up(name) }
 
-  @file(name).patience.has_run_out()
+  @file(name).is_given_up
 }
 
 // Where and how a cluster is stored. Its size is how many of the file's bytes it holds.

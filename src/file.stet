@@ -6,8 +6,9 @@ import ./coder
 import ./limit { to_size }
 import ./disk { Cluster, Contents, Disk, Geometry, Shape, Small }
 import ./packer { Packer, full_cluster_is_packed_or_fills, is_thrifty, raw_shape }
-import ./patience { FailureLimit, Patience }
-import ./plan { Plan, blocks_needed, giving_up_lasts, tally_grows, tally_is_bounded }
+import ./plan {
+  Plan, blocks_needed, giving_up_lasts, row_is_counted, tally_grows, tally_is_bounded,
+}
 import ./reader { Reader }
 import ./spans { is_patched }
 
@@ -24,10 +25,15 @@ pub fn Store.new(block_count: Size, geometry: Geometry) -> Store {
   }
 }
 
+pub type FailureLimit = Int where it >= 1
+
 pub type File {
   pub readonly size: Size = 0,
   pub readonly clusters: List<Cluster> = [],
-  pub readonly patience: Patience,
+
+  // The file is given up on once this many of its clusters in a row have failed to pack.
+  pub readonly give_up_after: FailureLimit,
+  pub readonly is_given_up: Bool = false,
 
   // The file's bytes, which only proofs keep.
   pub readonly bytes: ProofOnly<List<u8>> = proof_only([]),
@@ -35,9 +41,7 @@ pub type File {
 
 pub data NoSpace {}
 
-pub fn File.new(give_up_after: FailureLimit) -> File {
-  File { patience: Patience.new(give_up_after) }
-}
+pub fn File.new(give_up_after: FailureLimit) -> File { File { give_up_after } }
 
 // Fills `out` with the file's bytes from `offset` on.
 pub fn File.read(self, disk: Disk, edit reader: Reader, offset: Size, edit out: [u8]) {
@@ -88,7 +92,10 @@ pub fn File.write(edit self, edit store: Store, offset: Size, bytes: [u8]) fails
   claim 0 <= store.packer.attempt_count - old store.packer.attempt_count <= plan.total().pack_count
   claim if succeeds { @bytes == overwritten(old @bytes, offset, bytes) }
   claim if (old self).has_raw_room(offset, bytes.size, old store.disk) { succeeds }
-  claim @is_judged_fairly(old self, offset, bytes.size, store.disk.geometry)
+  claim if succeeds {
+    @is_judged_by_its_clusters(old self, offset, bytes.size, store.disk.geometry)
+  }
+
   claim @is_on(store.disk) and store.is_ready()
   claim store.disk.spares_others(@clusters, old store.disk, old @clusters)
   claim if fails {
@@ -100,7 +107,7 @@ pub fn File.write(edit self, edit store: Store, offset: Size, bytes: [u8]) fails
   claim store.disk.free_blocks() + blocks_held(@clusters)
     == (old store).disk.free_blocks() + blocks_held(old @clusters)
 
-  claim if old @patience.has_run_out() { @patience.has_run_out() }
+  claim if old @is_given_up { @is_given_up }
   claim if (old self).skips_from(offset, store.disk.geometry) {
     store.packer.attempt_count == old store.packer.attempt_count
   }
@@ -109,16 +116,17 @@ pub fn File.write(edit self, edit store: Store, offset: Size, bytes: [u8]) fails
   proof tally_is_bounded(plan, plan.end)
   if bytes.is_empty() { return }
   first = min(offset, @size) / store.disk.geometry.cluster_size()
-  (drafts, patience) = @draft_all(edit store, offset, bytes)
+  (drafts, is_given_up) = @draft_all(edit store, offset, bytes)
   @size = to_size(max(@size, offset + bytes.size))
   store_drafts(edit store.disk, edit @clusters, first, drafts)
   @bytes = proof_only(plan.bytes)
-  @patience = patience
+  @is_given_up = is_given_up
   proof stays_sound(old self, self, offset, bytes, store.disk.geometry)
+  proof plan_judges_by_clusters(self, plan, plan.end)
 }
 
-// Drafts each cluster that a write changes, and returns those with what the file would learn.
-fn File.draft_all(self, edit store: Store, offset: Size, bytes: [u8]) -> (List<Draft>, Patience)
+// Drafts each cluster that a write changes, and says whether the file is then given up on.
+fn File.draft_all(self, edit store: Store, offset: Size, bytes: [u8]) -> (List<Draft>, Bool)
     fails NoSpace {
   spec plan = @plan_for(offset, bytes, (old store).disk.geometry)
 
@@ -133,8 +141,7 @@ fn File.draft_all(self, edit store: Store, offset: Size, bytes: [u8]) -> (List<D
     result.0.size == plan.end - plan.first
       and are_planned(result.0, plan)
       and blocks_drafted(result.0) == plan.total().block_count
-      and result.1.limit == @patience.limit
-      and result.1.failures_in_a_row == plan.total().failures
+      and result.1 == plan.total().is_given_up
       and store.packer.attempt_count == old store.packer.attempt_count + plan.total().pack_count
   }
 
@@ -153,12 +160,11 @@ fn File.draft_all(self, edit store: Store, offset: Size, bytes: [u8]) -> (List<D
 
   // Each cluster needs a block, so this refuses a huge gap before any time is spent on it.
   if count > room { fail NoSpace {} }
-  var drafts = List<Draft>(), patience = @patience
+  var drafts = List<Draft>(), is_given_up = @is_given_up
   for index in first..first + count {
     invariant drafts.size == index - first
     invariant store.is_ready()
-    invariant patience.limit == @patience.limit
-      and patience.failures_in_a_row == plan.tally_before(index).failures
+    invariant is_given_up == plan.tally_before(index).is_given_up
     invariant 0 <= room and room == all_room - plan.tally_before(index).block_count
     invariant store.packer.attempt_count
       == old store.packer.attempt_count + plan.tally_before(index).pack_count
@@ -168,23 +174,46 @@ fn File.draft_all(self, edit store: Store, offset: Size, bytes: [u8]) -> (List<D
 
     start = index * cluster_size
     change = change_within(start, min(start + cluster_size, new_size), offset, bytes)
-    draft = @draft(edit store, index, change, patience)
+    draft = @draft(edit store, index, change, is_given_up)
     proof change_gives_its_part(self, offset, bytes, index, change, store.disk.geometry)
     prove draft.contents.bytes == plan.bytes_of(index)
     spec tally = plan.add(plan.tally_before(index), index)
     prove tally == plan.tally_before(index + 1)
     prove draft.shape.block_count == plan.blocks_of(index)
-    patience.learn(@shape_at(index), draft.shape, cluster_size)
-    proof full_cluster_is_packed_or_fills(draft.shape, store.disk.geometry)
-    proof full_cluster_is_packed_or_fills(@shape_at(index), store.disk.geometry)
-    prove patience.failures_in_a_row == tally.failures
     proof tally_grows(plan, index + 1, first + count)
     room -= draft.shape.block_count
     if room < 0 { fail NoSpace {} }
     drafts.push(draft)
+    proof drafts_fail_as_planned(drafts, plan)
+    if not is_given_up {
+      is_given_up = end_in_failures(@clusters[..first], drafts, @give_up_after, cluster_size)
+    }
   }
 
-  (drafts, patience)
+  (drafts, is_given_up)
+}
+
+// Whether the last `count` of the clusters and the drafts that follow them have all failed to pack.
+fn end_in_failures(
+  clusters: [Cluster],
+  drafts: [Draft],
+  count: FailureLimit,
+  cluster_size: Size,
+) -> Bool {
+  claim never panics
+  claim result == are_last_failures(clusters, drafts, count, cluster_size)
+
+  start = clusters.size + drafts.size - count
+  start >= 0
+    and drafts[max(start - clusters.size, 0)..].all(draft => has_failed(draft.shape, cluster_size))
+    and clusters[min(start, clusters.size)..].all(
+      cluster => has_failed(cluster.shape, cluster_size)
+    )
+}
+
+// A short cluster says little, so only a full one counts as a failure.
+fn has_failed(shape: Shape, cluster_size: Size) -> Bool {
+  shape.size == cluster_size and not shape.is_packed
 }
 
 // Returns the part of a write at `offset` that falls between `start` and `end` in the file.
@@ -204,10 +233,9 @@ fn change_within(start: Int, end: Int, offset: Size, bytes: [u8]) -> Change {
 // A cluster past the end of the file is empty.
 fn File.shape_at(self, index: Size) -> Shape { @clusters.get(index)?.shape else Shape {} }
 
-fn File.draft(self, edit store: Store, index: Size, change: Change, patience: Patience) -> Draft {
+fn File.draft(self, edit store: Store, index: Size, change: Change, is_given_up: Bool) -> Draft {
   spec is_tried = change.size > (old store).disk.geometry.block_size
-    and (cluster_at(@clusters, index).shape.is_packed
-      or patience.failures_in_a_row < patience.limit)
+    and (cluster_at(@clusters, index).shape.is_packed or not is_given_up)
 
   proved require @can_read(index, store.disk) and store.is_ready()
   proved require change.offset + change.bytes.size
@@ -230,7 +258,10 @@ fn File.draft(self, edit store: Store, index: Size, change: Change, patience: Pa
   raw = raw_shape(geometry, change.size)
   spec new_bytes = change.applied_to(cluster_at(@clusters, index))
   unpacked: ProofOnly<Contents> = proof_only(Contents { bytes: new_bytes, stored: new_bytes })
-  should_pack = patience.is_worth_packing(current)
+
+  // A cluster that's already packed is always tried, or changing one byte would swell it to full
+  // size.
+  should_pack = current.is_packed or not is_given_up
   if not should_pack and can_patch(current, raw, change) {
     return Draft { shape: raw, change, payload: none, contents: unpacked }
   }
@@ -378,10 +409,9 @@ pub fn File.truncate(edit self, edit store: Store, size: Size) {
   claim 0
     <= store.packer.attempt_count - old store.packer.attempt_count
     <= Int(not (old self).skips_from(size, store.disk.geometry))
-  claim @patience.limit == old @patience.limit
+  claim @give_up_after == old @give_up_after
   claim store.disk.free_blocks() >= (old store).disk.free_blocks()
-  claim @patience.failures_in_a_row
-    == if size == 0 and old @size > 0 { 0 } else { old @patience.failures_in_a_row }
+  claim @is_given_up == (old @is_given_up and (size > 0 or old @size == 0))
   claim @size == min(old @size, size) and @bytes == (old @bytes)[..@size]
   claim @is_on(store.disk) and store.is_ready()
   claim store.disk.spares_others(@clusters, old store.disk, old @clusters)
@@ -400,7 +430,7 @@ pub fn File.truncate(edit self, edit store: Store, size: Size) {
   @bytes = proof_only(@bytes[..size])
 
   // An emptied file may be filled with something quite different.
-  if size == 0 { @patience = Patience.new(@patience.limit) }
+  if size == 0 { @is_given_up = false }
 }
 
 fn File.shorten(edit self, edit store: Store, index: Size, size: Small) {
@@ -413,7 +443,7 @@ fn File.shorten(edit self, edit store: Store, index: Size, size: Small) {
   claim store.has_counted_since(old store)
   claim 0
     <= store.packer.attempt_count - old store.packer.attempt_count
-    <= Int((old @clusters)[index].shape.is_packed or not @patience.has_run_out())
+    <= Int((old @clusters)[index].shape.is_packed or not @is_given_up)
   claim @clusters.size == old @clusters.size
   claim store.disk.free_blocks() >= (old store).disk.free_blocks()
   claim every i, cluster in @clusters { i == index or identical(cluster, (old @clusters)[i]) }
@@ -424,7 +454,7 @@ fn File.shorten(edit self, edit store: Store, index: Size, size: Small) {
   claim @clusters[index].contents.bytes == (old @clusters)[index].contents.bytes[..size]
   claim store.disk.spares_others(@clusters, old store.disk, old @clusters)
 
-  draft = @draft(edit store, index, Change { size, offset: 0, bytes: "" }, @patience)
+  draft = @draft(edit store, index, Change { size, offset: 0, bytes: "" }, @is_given_up)
   edit cluster = @clusters[index]
   if draft.shape.block_count <= cluster.shape.block_count {
     draft.store(edit store.disk, edit cluster)

@@ -17,9 +17,9 @@ pub spec data Plan {
   geometry: Geometry,
   give_up_after: Int,
 
-  // The file's clusters and its failures in a row before the write, and its bytes after it.
+  // The file's clusters and whether it's given up on before the write, and its bytes after it.
   clusters: List<Cluster>,
-  failures: Int,
+  is_given_up: Bool,
   bytes: List<u8>,
 
   // The clusters that the write changes.
@@ -27,20 +27,41 @@ pub spec data Plan {
   end: Int,
 }
 
-// What the write has come to after some of its clusters.
-pub spec data Tally { failures: Int, block_count: Int = 0, pack_count: Int = 0 }
+// What the write has come to after some of its clusters. `failures` counts the row of full raw
+// clusters that ends there, whichever writes left them so.
+pub spec data Tally { is_given_up: Bool, failures: Int, block_count: Int = 0, pack_count: Int = 0 }
 
 pub spec fn Plan.total(self) -> Tally { @tally_before(@end) }
 
 pub spec fn Plan.tally_before(self, index: Int) -> Tally {
   decreases index - @first
 
+  claim result.failures >= 0
+
   if index <= @first {
-    Tally { failures: @failures }
+    Tally { is_given_up: @is_given_up, failures: @old_failures_before(index) }
   } else {
     @add(@tally_before(index - 1), index - 1)
   }
 }
+
+spec fn Plan.old_failures_before(self, index: Int) -> Int {
+  decreases index
+
+  claim result >= 0
+
+  if index > 0 and @had_failed(index - 1) { @old_failures_before(index - 1) + 1 } else { 0 }
+}
+
+// The cluster was full and raw before the write.
+spec fn Plan.had_failed(self, index: Int) -> Bool {
+  @clusters.get(index) is some(cluster)
+    and cluster.shape.size == @geometry.block_size * @geometry.cluster_blocks
+    and not cluster.shape.is_packed
+}
+
+// The cluster is full and raw once the write has passed it.
+pub spec fn Plan.has_failed(self, index: Int) -> Bool { @tally_before(index + 1).failures > 0 }
 
 // How many blocks the write leaves this cluster with.
 pub spec fn Plan.blocks_of(self, index: Int) -> Int {
@@ -52,23 +73,12 @@ pub spec fn Plan.add(self, tally: Tally, index: Int) -> Tally {
   cluster_size = block_size * @geometry.cluster_blocks
   bytes = @bytes_of(index)
   was_packed = @clusters.get(index) is some(cluster) and cluster.shape.is_packed
-  was_full = @clusters.get(index) is some(cluster) and cluster.shape.size == cluster_size
-  is_given_up = tally.failures >= @give_up_after
-  is_tried = bytes.size > block_size and (was_packed or not is_given_up)
+  is_tried = bytes.size > block_size and (was_packed or not tally.is_given_up)
   block_count = blocks_needed(bytes, is_tried, @geometry)
-
-  // Only a full cluster counts, and one that was already full and raw isn't a new failure.
-  failures = if is_given_up or bytes.size < cluster_size {
-    tally.failures
-  } else if block_count < @geometry.cluster_blocks {
-    0
-  } else if was_full and not was_packed {
-    tally.failures
-  } else {
-    tally.failures + 1
-  }
-
+  has_failed = bytes.size == cluster_size and block_count >= @geometry.cluster_blocks
+  failures = if has_failed { tally.failures + 1 } else { 0 }
   Tally {
+    is_given_up: tally.is_given_up or failures >= @give_up_after,
     failures,
     block_count: tally.block_count + block_count,
     pack_count: tally.pack_count + Int(is_tried),
@@ -100,8 +110,8 @@ pub proof fn giving_up_lasts(plan: Plan, index: Int) {
 
   decreases index - plan.first
 
-  claim if plan.failures >= plan.give_up_after { tally.failures == plan.failures }
-  claim if plan.failures >= plan.give_up_after
+  claim if plan.is_given_up { tally.is_given_up }
+  claim if plan.is_given_up
       and every i, cluster in plan.clusters { i < plan.first or not cluster.shape.is_packed } {
     tally.pack_count == 0
   }
@@ -109,19 +119,23 @@ pub proof fn giving_up_lasts(plan: Plan, index: Int) {
   if index > plan.first { giving_up_lasts(plan, index - 1) }
 }
 
-// No cluster takes more than its raw size, or counts as more than one failure.
+// No cluster takes more than its raw size.
 pub proof fn tally_is_bounded(plan: Plan, index: Int) {
-  spec tally = plan.tally_before(index)
-
-  require plan.first <= index, plan.failures >= 0
+  require plan.first <= index
   decreases index - plan.first
 
-  claim tally.block_count <= (index - plan.first) * plan.geometry.cluster_blocks
-  claim 0 <= tally.failures <= plan.failures + index - plan.first
-
-  // A failure is a cluster that saved no block.
-  claim tally.failures <= plan.failures
-    or any i in plan.first..index { plan.blocks_of(i) >= plan.geometry.cluster_blocks }
+  claim plan.tally_before(index).block_count <= (index - plan.first) * plan.geometry.cluster_blocks
 
   if index > plan.first { tally_is_bounded(plan, index - 1) }
+}
+
+// The tally reaches `count` failures just when that many clusters in a row have failed.
+pub proof fn row_is_counted(plan: Plan, index: Int, count: Int) {
+  require plan.first >= 0, index >= 0, count >= 0
+  decreases count
+
+  claim (plan.tally_before(index).failures >= count)
+    == (count <= index and every i in index - count..index { plan.has_failed(i) })
+
+  if count > 0 and index > 0 { row_is_counted(plan, index - 1, count - 1) }
 }

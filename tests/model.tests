@@ -89,7 +89,7 @@ fn World.check(self) {
   for name, file in @model {
     bytes = file.bytes
     expect volume.size(name) == bytes.size and volume.read_all(name) == bytes
-    expect volume.has_given_up_on(name) == file.is_given_up(@rules)
+    expect volume.has_given_up_on(name) == file.is_given_up
     expect volume.used_blocks(name) == file.used_blocks()
     clusters = volume.clusters(name)
     expect file.clusters == clusters.map(info => {

@@ -9,14 +9,10 @@ pub data PlainCluster { size: Int, block_count: Int, is_packed: Bool }
 pub data PlainFile {
   bytes: List<u8> = [],
   clusters: List<PlainCluster> = [],
-  failures_in_a_row: Size = 0,
+  is_given_up: Bool = false,
 }
 
 pub fn PlainFile.used_blocks(self) -> Int { @clusters.sum(cluster => cluster.block_count) }
-
-pub fn PlainFile.is_given_up(self, rules: Rules) -> Bool {
-  @failures_in_a_row >= rules.give_up_after
-}
 
 // Writes as if there were always room, and returns how many clusters were worth trying to pack.
 pub fn PlainFile.write(edit self, rules: Rules, offset: Size, bytes: [u8]) -> Size {
@@ -31,18 +27,12 @@ pub fn PlainFile.write(edit self, rules: Rules, offset: Size, bytes: [u8]) -> Si
       @clusters.push(PlainCluster { size: 0, block_count: 0, is_packed: false })
     }
 
-    before = @clusters[index]
     (after, was_tried) = @stored_afresh(rules, index)
     tries += Int(was_tried)
-    if after.size == rules.cluster_size and not @is_given_up(rules) {
-      if after.is_packed {
-        @failures_in_a_row = 0
-      } else if before.is_packed or before.size < rules.cluster_size {
-        @failures_in_a_row += 1
-      }
-    }
-
     @clusters[index] = after
+    row = @clusters[..index + 1].last_items(rules.give_up_after)
+    failures = row.count(cluster => cluster.size == rules.cluster_size and not cluster.is_packed)
+    if failures == rules.give_up_after { @is_given_up = true }
   }
 
   tries
@@ -53,7 +43,7 @@ pub fn PlainFile.truncate(edit self, rules: Rules, size: Size) -> Size {
   if size >= @bytes.size { return 0 }
   @bytes.truncate(size)
   @clusters.truncate(size.ceil_div(rules.cluster_size))
-  if size == 0 { @failures_in_a_row = 0 }
+  if size == 0 { @is_given_up = false }
   if size % rules.cluster_size == 0 { return 0 }
 
   // The cluster that's cut never takes more blocks than it had.
@@ -68,7 +58,7 @@ pub fn PlainFile.truncate(edit self, rules: Rules, size: Size) -> Size {
 fn PlainFile.stored_afresh(self, rules: Rules, index: Size) -> (PlainCluster, Bool) {
   bytes = @bytes[index * rules.cluster_size..].first_items(rules.cluster_size)
   raw_count = bytes.size.ceil_div(rules.block_size)
-  is_tried = raw_count > 1 and (@clusters[index].is_packed or not @is_given_up(rules))
+  is_tried = raw_count > 1 and (@clusters[index].is_packed or not @is_given_up)
   block_count = if is_tried {
     min(packed_size(bytes).ceil_div(rules.block_size), raw_count)
   } else {

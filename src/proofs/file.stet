@@ -47,6 +47,64 @@ proof fn change_gives_its_part(
   claim appears_at(after, change.applied_to(cluster_at(file.clusters, index)), start)
 }
 
+// The drafts so far complete a row of failures just when the plan has counted one.
+proof fn drafts_fail_as_planned(drafts: [Draft], plan: Plan) {
+  spec end = plan.first + drafts.size
+  spec cluster_size = plan.geometry.cluster_size()
+
+  require are_planned(drafts, plan), 0 <= plan.first <= plan.clusters.size, plan.give_up_after > 0
+
+  claim are_last_failures(plan.clusters[..plan.first], drafts, plan.give_up_after, cluster_size)
+    == (plan.tally_before(end).failures >= plan.give_up_after)
+
+  row_is_counted(plan, end, plan.give_up_after)
+  prove every i in 0..end {
+    shape = if i < plan.first { plan.clusters[i].shape } else { drafts[i - plan.first].shape }
+    plan.has_failed(i) == (shape.size == cluster_size and not shape.is_packed)
+  } by {
+    if i >= plan.first {
+      shape_fails_as_planned(drafts[i - plan.first].shape, plan, i)
+    }
+  }
+}
+
+// The plan has given up before `end` just if the file that follows it has a row of failures there.
+proof fn plan_judges_by_clusters(file: File, plan: Plan, end: Int) {
+  spec cluster_size = plan.geometry.cluster_size()
+
+  require file.follows(plan), file.is_sound(plan.geometry), file.bytes.size == plan.bytes.size
+  require 0 <= plan.first <= end <= plan.end <= file.clusters.size
+  decreases end - plan.first
+
+  claim plan.tally_before(end).is_given_up
+    == (plan.is_given_up
+      or any last in plan.first..end { file.has_failures_up_to(last, cluster_size) })
+
+  if end > plan.first {
+    plan_judges_by_clusters(file, plan, end - 1)
+    row_is_counted(plan, end, plan.give_up_after)
+    prove every i in 0..end {
+      shape = file.clusters[i].shape
+      plan.has_failed(i) == (shape.size == cluster_size and not shape.is_packed)
+    } by {
+      if i >= plan.first { shape_fails_as_planned(file.clusters[i].shape, plan, i) }
+    }
+  }
+}
+
+// A cluster that has its planned size and blocks is full and raw just when the plan says so.
+proof fn shape_fails_as_planned(shape: Shape, plan: Plan, index: Int) {
+  spec cluster_size = plan.geometry.cluster_size()
+
+  require 0 <= plan.first <= index, is_thrifty(shape, plan.geometry.block_size)
+  require shape.size == min(cluster_size, plan.bytes.size - index * cluster_size)
+  require shape.block_count == plan.blocks_of(index)
+
+  claim plan.has_failed(index) == (shape.size == cluster_size and not shape.is_packed)
+
+  full_cluster_is_packed_or_fills(shape, plan.geometry)
+}
+
 // If no cluster shrinks, then none grows by more than they all do.
 proof fn growth_is_within_total(clusters: [Cluster], drafts: [Draft]) {
   require clusters.size == drafts.size

@@ -80,22 +80,6 @@ pub spec fn File.has_raw_room(self, offset: Int, count: Int, disk: Disk) -> Bool
   @reach(offset, count, disk.geometry) * disk.geometry.cluster_blocks <= disk.free_blocks()
 }
 
-// A write has counted at most one failure for each cluster that it reaches, and none unless the
-// file now has a full raw cluster.
-pub spec fn File.is_judged_fairly(
-  self,
-  before: File,
-  offset: Int,
-  count: Int,
-  geometry: Geometry,
-) -> Bool {
-  added = @patience.failures_in_a_row - before.patience.failures_in_a_row
-  added <= 0
-    or (added <= before.reach(offset, count, geometry) and any cluster in @clusters {
-      not cluster.shape.is_packed and cluster.shape.block_count == geometry.cluster_blocks
-    })
-}
-
 // A write has given up on the file just if it left one of the clusters that it reached as the last
 // in a row of failures.
 pub spec fn File.is_judged_by_its_clusters(
@@ -109,12 +93,12 @@ pub spec fn File.is_judged_by_its_clusters(
   first = min(offset, before.size) / cluster_size
   end = if count == 0 { first } else { (offset + count).ceil_div(cluster_size) }
   has_row = any last in first..end { @has_failures_up_to(last, cluster_size) }
-  @patience.has_run_out() == (before.patience.has_run_out() or has_row)
+  @is_given_up == (before.is_given_up or has_row)
 }
 
 // Enough neighbors to give up for, ending with cluster `last`, are all full and raw.
 spec fn File.has_failures_up_to(self, last: Int, cluster_size: Int) -> Bool {
-  start = last + 1 - @patience.limit
+  start = last + 1 - @give_up_after
   0 <= start and last < @clusters.size and every i in start..last + 1 {
     @clusters[i].shape.size == cluster_size and not @clusters[i].shape.is_packed
   }
@@ -126,9 +110,9 @@ pub spec fn File.plan_for(self, offset: Int, bytes: [u8], geometry: Geometry) ->
   first = min(offset, @size) / cluster_size
   Plan {
     geometry,
-    give_up_after: @patience.limit,
+    give_up_after: @give_up_after,
     clusters: @clusters,
-    failures: @patience.failures_in_a_row,
+    is_given_up: @is_given_up,
     bytes: overwritten(@bytes, offset, bytes),
     first,
     end: if bytes.is_empty() { first } else { (offset + bytes.size).ceil_div(cluster_size) },
@@ -144,8 +128,8 @@ pub spec fn fits(plan: Plan, free_blocks: Int) -> Bool {
 
 // The file is stored as the plan says, and its other clusters haven't changed.
 pub spec fn File.follows(self, plan: Plan) -> Bool {
-  @patience.failures_in_a_row == plan.total().failures
-    and @patience.limit == plan.give_up_after
+  @is_given_up == plan.total().is_given_up
+    and @give_up_after == plan.give_up_after
     and every i, cluster in @clusters {
       if plan.first <= i < plan.end {
         cluster.shape.block_count == plan.blocks_of(i)
@@ -169,8 +153,7 @@ pub spec fn blocks_held(clusters: [Cluster]) -> Int {
 // The file has been given up on, and none of its clusters from `offset` on is packed.
 pub spec fn File.skips_from(self, offset: Int, geometry: Geometry) -> Bool {
   first = min(offset, @size) / (geometry.block_size * geometry.cluster_blocks)
-  @patience.failures_in_a_row >= @patience.limit
-    and every i, cluster in @clusters { i < first or not cluster.shape.is_packed }
+  @is_given_up and every i, cluster in @clusters { i < first or not cluster.shape.is_packed }
 }
 
 // The cluster is one of the file's, and has some of the `count` bytes from `offset` on.
@@ -225,6 +208,20 @@ spec fn are_planned(drafts: [Draft], plan: Plan) -> Bool {
     is_part_of(plan.bytes, index, draft.shape, draft.contents, plan.geometry)
       and draft.shape.block_count == plan.blocks_of(index)
       and draft.can_replace(cluster_at(plan.clusters, index), plan.geometry.block_size)
+  }
+}
+
+// The last `count` of the clusters and the drafts that follow them are all full and raw.
+spec fn are_last_failures(
+  clusters: [Cluster],
+  drafts: [Draft],
+  count: Int,
+  cluster_size: Int,
+) -> Bool {
+  end = clusters.size + drafts.size
+  count <= end and every i in end - count..end {
+    shape = if i < clusters.size { clusters[i].shape } else { drafts[i - clusters.size].shape }
+    shape.size == cluster_size and not shape.is_packed
   }
 }
 

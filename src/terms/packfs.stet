@@ -1,9 +1,8 @@
 // The terms in which the claims on a volume are written.
 part of packfs
 
-// How many of a file's clusters in a row have failed to pack.
-spec fn Volume.failures_in_a_row(self, name: Str) -> Int {
-  if @files.get(name) is some(file) { file.patience.failures_in_a_row } else { 0 }
+spec fn Volume.is_given_up(self, name: Str) -> Bool {
+  @files.get(name) is some(file) and file.is_given_up
 }
 
 // How a write has to end. It's refused just when it doesn't fit, and otherwise src/plan.stet says
