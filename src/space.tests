@@ -37,6 +37,30 @@ test "a cluster is split if no gap holds it, and is joined again once one does" 
   expect first == [Run { start: 0, count: 3 }]
 }
 
+// Returns a space whose gaps have these lengths, with a taken block after each.
+fn space_with_gaps(counts: [Size], cluster_blocks: Size) -> Space {
+  var space = Space {
+    block_count: counts.sum(count => count + 1),
+    starts_by_count: List.filled(cluster_blocks + 1, Set<Size>()),
+  }
+
+  var start = 0
+  for count in counts {
+    space.release(Run { start, count })
+    start += count + 1
+  }
+
+  space
+}
+
+const most_blocks = 1 << 16
+
+// Quadratic work would take minutes, and so go over a test's time limit.
+test "the longest clusters are quickly split into single blocks" {
+  var space = space_with_gaps(List.filled(8 * most_blocks, Size(1)), most_blocks)
+  for _ in 0..8 { expect space.placed(most_blocks).size == most_blocks }
+}
+
 type Owner = Int where 0 <= it < 8
 type Count = Int where 0 <= it <= 4
 
