@@ -3,6 +3,7 @@
 // A cluster gets a single run of blocks if any gap is long enough, and otherwise is split over
 // several. So every free block can be used, however scattered they are. The time that a call takes
 // doesn't depend on the size of the volume.
+import cost
 
 // Blocks that lie next to each other.
 pub data Run { start: Size, count: Size }
@@ -88,6 +89,7 @@ pub fn Space.resize(edit self, edit runs: List<Run>, count: Size) {
 
   claim never panics
   claim terminates
+  claim cost.steps() <= 2 * (old runs.size + count + @starts_by_count.size)
   claim are_apart(runs) and runs.sum(run => run.count) == count
 
   // The cluster gets only blocks that were free or its own, and the rest of those are now free.
