@@ -119,9 +119,14 @@ pub fn Space.resize(edit self, edit runs: List<Run>, count: Size) {
   }
 
   runs.clear()
-  var missing = count
+  var missing = count, longest: Size = @starts_by_count.size - 1
   while missing > 0 {
     decreases missing
+    invariant @starts_by_count.size == old @starts_by_count.size
+      and 0 < longest < @starts_by_count.size
+    invariant missing == 0 or @has_no_gap_over(longest)
+    invariant cost.steps()
+      <= old runs.size + 2 * (count - missing + @starts_by_count.size - longest)
     invariant are_apart(runs) and runs.sum(run => run.count) + missing == count
     invariant @free_count + count - missing == old @free_count + (old runs).sum(run => run.count)
     invariant every block: Int {
@@ -134,7 +139,7 @@ pub fn Space.resize(edit self, edit runs: List<Run>, count: Size) {
         == ((old self).is_free(block) or has_block(old runs, block))
     }
 
-    run = @take_up_to(missing)
+    run = @take_up_to(missing, longest)
     prove every other in runs {
       other.start + other.count <= run.start or run.start + run.count <= other.start
     } by {
@@ -144,6 +149,9 @@ pub fn Space.resize(edit self, edit runs: List<Run>, count: Size) {
 
     runs.push(run)
     missing -= run.count
+
+    // If that wasn't enough then it was the longest gap, so the next search can start there.
+    longest = run.count
   }
 }
 
@@ -176,29 +184,31 @@ fn Space.resize_in_place(edit self, run: Run, count: Size) -> Bool {
 }
 
 // Takes blocks from the shortest gap that has enough, or else all of the longest gap.
-fn Space.take_up_to(edit self, wanted: Size) -> Run {
-  require wanted > 0
-  proved require @free_count > 0
+fn Space.take_up_to(edit self, wanted: Size, longest: Size) -> Run {
+  require wanted > 0, 0 < longest < @starts_by_count.size
+  proved require @free_count > 0 and @has_no_gap_over(longest)
 
-  claim 0 < result.count <= wanted and @has_given(result, old self)
+  claim 0 < result.count <= min(wanted, longest) and @has_given(result, old self)
+  claim result.count == wanted or @has_no_gap_over(result.count)
+  claim cost.steps() <= 2 * (longest - result.count)
 
-  var best: Size = 0
-  for count in 1..@starts_by_count.size {
-    invariant best > 0 or every shorter in 1..count { @starts_by_count[shorter].is_empty() }
+  var best: Size = min(wanted, longest)
+  while best < longest and @starts_by_count[best].is_empty() { best += 1 }
+  while @starts_by_count[best].is_empty() {
+    invariant @starts_by_count[best].size > 0 or @has_no_gap_over(best)
 
-    if @starts_by_count[count].is_empty() { continue }
-    best = count
-    if count >= wanted { break }
+    best -= 1
   }
 
-  // The search can't come up empty.
-  prove best > 0
-
-  if best == 0 { panic("every free block is in a gap") }
   starts = @starts_by_count[best]
   run = Run { start: starts.key_at(starts.size - 1), count: min(best, wanted) }
   @take_from_gap(run)
   run
+}
+
+// Every gap is listed under `count` or less.
+spec fn Space.has_no_gap_over(self, count: Int) -> Bool {
+  every start, end in @end_by_start { min(end - start, @starts_by_count.size - 1) <= count }
 }
 
 // Takes a run that begins where a gap does.
