@@ -71,7 +71,7 @@ The claims are in packfs.stet, their terms in src/terms/ and src/plan.stet, and 
 ## What's only tested
 - **That anything gets smaller.** The proofs take a cluster's packed size from the coder's own search, so one that found no matches would pass them. Tests check how much text and databases shrink.
 - That a cluster which `truncate` cuts is packed if it should be. That it keeps its bytes and takes no more blocks is proved.
-- Where a cluster goes: that it grows in place if it can, takes the shortest gap, and is split only if it must be.
+- Where a cluster goes: that it grows in place if it can, takes the shortest gap (those of a whole cluster or more count as equal), and is split only if it must be.
 - That the cache saves work, that `names` is sorted, and that a failure names the right file.
 
 Random histories also compare a volume with a plain file that decides for itself what to pack, with clusters of up to 64 KiB. It shares only the coder, which is compared with a decoder that goes a byte at a time.

@@ -1,3 +1,5 @@
+import random
+
 fn Space.placed(edit self, count: Size) -> List<Run> {
   var runs = List<Run>()
   @resize(edit runs, count)
@@ -82,5 +84,32 @@ test "every block is in just one cluster or one gap" (steps: List<(Owner, Count)
     }
 
     expect uses.all(n => n == 1)
+  }
+}
+
+test "a cluster stays if it can, or takes the shortest gap, or else the longest ones" (seed: u64) {
+  var space = Space.new(24, 6), clusters = List.filled(8, List<Run>()), rng = random.new(seed)
+  for _ in 0..100 {
+    edit runs = clusters[rng.below(8)]
+    before = copy runs
+    var freed = copy space, no_runs = copy runs
+    freed.resize(edit no_runs, 0)
+    var gaps = copy freed.end_by_start, missing = rng.below(1 + min(freed.free_count, 6))
+    space.resize(edit runs, missing)
+    if before is [was]
+        and missing > 0
+        and gaps.any((start, end) => start <= was.start and was.start + missing <= end) {
+      expect runs == [Run { start: was.start, count: missing }]
+      continue
+    }
+
+    for run in runs {
+      // Gaps that would hold any cluster are all alike.
+      lengths = gaps.map((start, end) => min(end - start, 6))
+      best = lengths.filter(length => length >= missing).min() else lengths.max()
+      end = gaps.swap_remove(run.start) else panic("a run begins where a gap did")
+      expect min(end - run.start, 6) == best and run.count == min(end - run.start, missing)
+      missing -= run.count
+    }
   }
 }
