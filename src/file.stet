@@ -173,7 +173,7 @@ fn File.draft_all(self, edit store: Store, offset: Size, bytes: [u8]) -> (List<D
     invariant blocks_drafted(drafts) == plan.tally_before(index).block_count
 
     start = index * cluster_size
-    change = change_within(start, min(start + cluster_size, new_size), offset, bytes)
+    change = @change_within(start, min(start + cluster_size, new_size), offset, bytes)
     draft = @draft(edit store, index, change, is_given_up)
     proof change_gives_its_part(self, offset, bytes, index, change, store.disk.geometry)
     prove draft.contents.bytes == plan.bytes_of(index)
@@ -216,10 +216,14 @@ fn has_failed(shape: Shape, cluster_size: Size) -> Bool {
   shape.size == cluster_size and not shape.is_packed
 }
 
+// The clusters in a gap all borrow these, so that their drafts needn't each have a copy.
+const zeros = [u8(0); coder.max_input_size]
+
 // Returns the part of a write at `offset` that falls between `start` and `end` in the file.
-fn change_within(start: Int, end: Int, offset: Size, bytes: [u8]) -> Change {
+fn File.change_within(self, start: Int, end: Int, offset: Size, bytes: [u8]) -> Change {
   if offset >= end {
-    return Change { size: end - start, offset: 0, bytes: bytes[..0] }
+    from = max(@size, start)
+    return Change { size: end - start, offset: from - start, bytes: zeros[..end - from] }
   }
 
   from = max(offset, start)

@@ -41,8 +41,9 @@ proof fn change_gives_its_part(
   spec start = index * geometry.cluster_size()
 
   require file.is_sound(geometry), bytes.size > 0, 0 <= index, start < offset + bytes.size
+  require min(offset, file.size) < start + geometry.cluster_size()
   require change
-    == change_within(start, min(start + geometry.cluster_size(), after.size), offset, bytes)
+    == file.change_within(start, min(start + geometry.cluster_size(), after.size), offset, bytes)
 
   claim appears_at(after, change.applied_to(cluster_at(file.clusters, index)), start)
 }
