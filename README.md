@@ -59,7 +59,7 @@ These hold on a volume of any size and geometry, after any series of calls.
 **Effort**
 - A write packs a cluster just when that's tried and saves a block. It's tried if the cluster is longer than a block, and either it's packed already or the file hasn't been given up on.
 - A file is given up on just when a write leaves a cluster that it touches as the last of `give_up_after` full raw clusters side by side. It stays so until it's emptied.
-- `read` and `read_into` unpack only clusters that have some of the bytes asked for, no more often than there are such clusters, and pack nothing.
+- `read` and `read_into` unpack only clusters that have some of the bytes asked for, no more often than there are such clusters, and pack nothing. `read_all` packs nothing either, and unpacks no more often than its file has clusters.
 - `pack_count` and `unpack_count` count every call of the coder that a read or a change makes.
 
 **No panics**

@@ -231,7 +231,7 @@ pub fn Volume.read_into(edit self, name: Str, offset: Size, edit buffer: [u8]) -
     fails Problem {
   claim never panics except [to_size]
   claim terminates
-  claim fails == not @files.has(name)
+  claim if @files.has(name) { succeeds } else { fails :missing(_) }
   claim @is_unchanged_from(old self)
   claim if @contents(name) is some(bytes) {
     succeeds
@@ -242,7 +242,7 @@ pub fn Volume.read_into(edit self, name: Str, offset: Size, edit buffer: [u8]) -
   }
 
   claim @unpack_count() - (old self).unpack_count()
-    <= clusters_touched(offset, buffer.size, @store.disk.geometry)
+    <= if succeeds { clusters_touched(offset, result, @store.disk.geometry) } else { 0 }
 
   // It unpacks no cluster outside the range, and packs none.
   claim before reader.unpack(_, cluster) {
@@ -263,7 +263,7 @@ pub fn Volume.read_into(edit self, name: Str, offset: Size, edit buffer: [u8]) -
 pub fn Volume.read(edit self, name: Str, offset: Size, count: Size) -> List<u8> fails Problem {
   claim never panics except [to_size]
   claim terminates
-  claim fails == not @files.has(name)
+  claim if @files.has(name) { succeeds } else { fails :missing(_) }
   claim @is_unchanged_from(old self)
   claim if @contents(name) is some(bytes) { succeeds and result == part_of(bytes, offset, count) }
   claim if succeeds {
@@ -271,7 +271,7 @@ pub fn Volume.read(edit self, name: Str, offset: Size, count: Size) -> List<u8> 
   }
 
   claim @unpack_count() - (old self).unpack_count()
-    <= clusters_touched(offset, count, @store.disk.geometry)
+    <= if succeeds { clusters_touched(offset, result.size, @store.disk.geometry) } else { 0 }
 
   // It unpacks no cluster outside the range, and packs none.
   claim before reader.unpack(_, cluster) { (old self).touches(name, offset, count, cluster) }
@@ -295,6 +295,10 @@ pub fn Volume.read_all(edit self, name: Str) -> List<u8> fails Problem {
     fails :missing(_)
   }
 
+  claim @unpack_count() - (old self).unpack_count()
+    <= if succeeds { clusters_touched(0, result.size, @store.disk.geometry) } else { 0 }
+  claim coder.pack never called
+
   @read(name, 0, @size(name))
 }
 
@@ -317,7 +321,7 @@ pub fn Volume.size(self, name: Str) -> Size fails Problem {
 }
 
 pub fn Volume.used_blocks(self, name: Str) -> Size fails Problem {
-  claim fails == not @files.has(name)
+  claim if @files.has(name) { succeeds } else { fails :missing(_) }
   claim if succeeds { result == blocks_held(@files[name].clusters) }
 
   count_blocks(@file(name).clusters)
@@ -327,7 +331,7 @@ pub fn Volume.free_blocks(self) -> Size { @store.disk.free_blocks() }
 
 // Whether the file has failed to pack so often that its later clusters are stored raw, untried.
 pub fn Volume.has_given_up_on(self, name: Str) -> Bool fails Problem {
-  claim fails == (@contents(name) is none)
+  claim if @files.has(name) { succeeds } else { fails :missing(_) }
   claim if succeeds { result == @is_given_up(name) }
 
   @file(name).is_given_up
@@ -337,7 +341,7 @@ pub fn Volume.has_given_up_on(self, name: Str) -> Bool fails Problem {
 pub data ClusterInfo { size: Size, is_packed: Bool, block_count: Size, runs: List<Run> }
 
 pub fn Volume.clusters(self, name: Str) -> List<ClusterInfo> fails Problem {
-  claim fails == not @files.has(name)
+  claim if @files.has(name) { succeeds } else { fails :missing(_) }
   claim if succeeds {
     result.size == @files[name].clusters.size
       and every i, info in result { info.describes(@files[name].clusters[i]) }
