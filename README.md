@@ -58,8 +58,10 @@ These hold on a volume of any size and geometry, after any series of calls.
 
 **Effort**
 - A write packs a cluster just when that's tried and saves a block. It's tried if the cluster is longer than a block, and either it's packed already or the file hasn't been given up on.
+- A cluster that `truncate` cuts is packed by the same rule, but never takes more blocks than it had. The clusters before it are left alone.
 - A file is given up on just when a write leaves a cluster that it touches as the last of `give_up_after` full raw clusters side by side. It stays so until it's emptied.
 - `read` and `read_into` unpack only clusters that have some of the bytes asked for, no more often than there are such clusters, and pack nothing. `read_all` packs nothing either, and unpacks no more often than its file has clusters.
+- A write or an append unpacks at most two clusters, however long it is, and `truncate` at most one.
 - `pack_count` and `unpack_count` count every call of the coder that a read or a change makes.
 
 **No panics**
@@ -70,7 +72,6 @@ The claims are in packfs.stet, their terms in src/terms/ and src/plan.stet, and 
 
 ## What's only tested
 - **That anything gets smaller.** The proofs take a cluster's packed size from the coder's own search, so one that found no matches would pass them. Tests check how much text and databases shrink.
-- That a cluster which `truncate` cuts is packed if it should be. That it keeps its bytes and takes no more blocks is proved.
 - Where a cluster goes: that it grows in place if it can, takes the shortest gap (those of a whole cluster or more count as equal), and is split only if it must be.
 - That the cache saves work, that `names` is sorted, and that a failure names the right file.
 

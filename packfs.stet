@@ -149,6 +149,7 @@ pub fn Volume.write(edit self, name: Str, offset: Size, bytes: [u8]) fails Probl
   }
 
   claim @obeys_plan(old self, name, offset, bytes, succeeds)
+  claim @unpack_count() <= (old self).unpack_count() + 2
 
   // Whatever the plan says, a write isn't refused while it would fit raw, and a file is judged by
   // the clusters that it has.
@@ -192,6 +193,8 @@ pub fn Volume.append(edit self, name: Str, bytes: [u8]) fails Problem {
     @obeys_plan(old self, name, before.size, bytes, succeeds)
   }
 
+  claim @unpack_count() <= (old self).unpack_count() + 2
+
   @write(name, @size(name), bytes)
 }
 
@@ -208,6 +211,11 @@ pub fn Volume.truncate(edit self, name: Str, size: Size) fails Problem {
   }
 
   claim @free_blocks() >= (old self).free_blocks()
+  claim if (old @files).get(name) is some(before) {
+    @files[name].is_cut_from(before, @store.disk.geometry)
+  }
+
+  claim @unpack_count() <= (old self).unpack_count() + 1
 
   // It tries to pack at most one cluster, and none where a write would try none.
   claim @pack_count() <= (old self).pack_count() + 1

@@ -7,7 +7,8 @@ import ./limit { to_size }
 import ./disk { Cluster, Contents, Disk, Geometry, Shape, Small }
 import ./packer { Packer, full_cluster_is_packed_or_fills, is_thrifty, raw_shape }
 import ./plan {
-  Plan, blocks_needed, giving_up_lasts, row_is_counted, tally_grows, tally_is_bounded,
+  Plan, blocks_after_cut, blocks_needed, giving_up_lasts, row_is_counted, tally_grows,
+  tally_is_bounded,
 }
 import ./reader { Reader }
 import ./spans { is_patched }
@@ -83,6 +84,7 @@ pub fn File.write(edit self, edit store: Store, offset: Size, bytes: [u8]) fails
 
   claim never panics except [to_size]
   claim store.has_counted_since(old store)
+  claim store.reader.unpack_count <= old store.reader.unpack_count + 2
   claim succeeds == fits(plan, (old store).disk.free_blocks())
   claim if succeeds { @follows(plan) }
   claim if succeeds {
@@ -136,6 +138,7 @@ fn File.draft_all(self, edit store: Store, offset: Size, bytes: [u8]) -> (List<D
   claim identical(store.disk, old store.disk) and store.is_ready()
   claim never panics except [to_size]
   claim store.has_counted_since(old store)
+  claim store.reader.unpack_count <= old store.reader.unpack_count + 2
   claim succeeds == fits(plan, store.disk.free_blocks())
   claim if succeeds {
     result.0.size == plan.end - plan.first
@@ -169,6 +172,8 @@ fn File.draft_all(self, edit store: Store, offset: Size, bytes: [u8]) -> (List<D
     invariant store.packer.attempt_count
       == old store.packer.attempt_count + plan.tally_before(index).pack_count
     invariant store.has_counted_since(old store)
+    invariant store.reader.unpack_count - old store.reader.unpack_count
+      <= if index == first { 0 } else if index < first + count { 1 } else { 2 }
     invariant are_planned(drafts, plan)
     invariant blocks_drafted(drafts) == plan.tally_before(index).block_count
 
@@ -253,6 +258,9 @@ fn File.draft(self, edit store: Store, index: Size, change: Change, is_given_up:
   claim store.packer.attempt_count == old store.packer.attempt_count + Int(is_tried)
   claim never panics except [to_size]
   claim store.has_counted_since(old store)
+  claim store.reader.unpack_count
+    <= old store.reader.unpack_count
+      + Int(index < @clusters.size and change.bytes.size < change.size)
   claim result.can_replace(cluster_at(@clusters, index), store.disk.geometry.block_size)
   claim is_thrifty(result.shape, store.disk.geometry.block_size)
     and result.shape.size == change.size
@@ -413,6 +421,8 @@ pub fn File.truncate(edit self, edit store: Store, size: Size) {
   claim 0
     <= store.packer.attempt_count - old store.packer.attempt_count
     <= Int(not (old self).skips_from(size, store.disk.geometry))
+  claim store.reader.unpack_count <= old store.reader.unpack_count + 1
+  claim @is_cut_from(old self, store.disk.geometry)
   claim @give_up_after == old @give_up_after
   claim store.disk.free_blocks() >= (old store).disk.free_blocks()
   claim @is_given_up == (old @is_given_up and (size > 0 or old @size == 0))
@@ -448,6 +458,13 @@ fn File.shorten(edit self, edit store: Store, index: Size, size: Small) {
   claim 0
     <= store.packer.attempt_count - old store.packer.attempt_count
     <= Int((old @clusters)[index].shape.is_packed or not @is_given_up)
+  claim store.reader.unpack_count <= old store.reader.unpack_count + 1
+  claim @clusters[index].shape.block_count == blocks_after_cut(
+    (old @clusters)[index],
+    @clusters[index].contents.bytes,
+    @is_given_up,
+    store.disk.geometry,
+  )
   claim @clusters.size == old @clusters.size
   claim store.disk.free_blocks() >= (old store).disk.free_blocks()
   claim every i, cluster in @clusters { i == index or identical(cluster, (old @clusters)[i]) }

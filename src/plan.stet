@@ -12,6 +12,17 @@ pub spec fn blocks_needed(bytes: [u8], is_tried: Bool, geometry: Geometry) -> In
   min(coder.packed_size(bytes).ceil_div(geometry.block_size), raw_count)
 }
 
+// A cluster that's cut down to these bytes is stored as a write would store it, but never grows.
+pub spec fn blocks_after_cut(
+  was: Cluster,
+  bytes: [u8],
+  is_given_up: Bool,
+  geometry: Geometry,
+) -> Int {
+  is_tried = bytes.size > geometry.block_size and (was.shape.is_packed or not is_given_up)
+  min(blocks_needed(bytes, is_tried, geometry), was.shape.block_count)
+}
+
 // A write to one file.
 pub spec data Plan {
   geometry: Geometry,

@@ -139,6 +139,19 @@ pub spec fn File.follows(self, plan: Plan) -> Bool {
     }
 }
 
+// The clusters that a truncation has left whole haven't changed, and one that it cut is repacked.
+pub spec fn File.is_cut_from(self, before: File, geometry: Geometry) -> Bool {
+  @clusters.size <= before.clusters.size and every i, cluster in @clusters {
+    was = before.clusters[i]
+    if cluster.shape.size == was.shape.size {
+      identical(cluster, was)
+    } else {
+      cluster.shape.block_count
+        == blocks_after_cut(was, cluster.contents.bytes, before.is_given_up, geometry)
+    }
+  }
+}
+
 // No block is in both files.
 pub spec fn File.is_apart_from(self, other: File) -> Bool {
   every a in @clusters {
