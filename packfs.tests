@@ -26,6 +26,15 @@ test "files are created, listed and removed" {
   expect volume.write("f", 0, "x") fails :missing("f")
   expect volume.truncate("f", 0) fails :missing("f")
   expect volume.read_all("f") fails :missing("f")
+
+  var buffer = [u8(0); 4]
+  expect volume.read_into("f", 0, edit buffer) fails :missing("f")
+  expect volume.read("f", 0, 1) fails :missing("f")
+  expect volume.append("f", "x") fails :missing("f")
+  expect volume.size("f") fails :missing("f")
+  expect volume.used_blocks("f") fails :missing("f")
+  expect volume.clusters("f") fails :missing("f")
+  expect volume.has_given_up_on("f") fails :missing("f")
 }
 
 test "a problem's message names the file" {
