@@ -5,7 +5,7 @@
 import ./coder
 import ./limit { to_size }
 import ./disk { Cluster, Contents, Disk, Geometry, Shape, Small }
-import ./packer { Packer, full_cluster_is_packed_or_fills, is_thrifty, raw_shape }
+import ./packer { Packer, is_thrifty, raw_shape }
 import ./plan {
   Plan, blocks_after_cut, blocks_needed, giving_up_lasts, row_is_counted, tally_grows,
   tally_is_bounded,

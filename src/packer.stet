@@ -61,13 +61,3 @@ pub spec fn is_thrifty(shape: Shape, block_size: Int) -> Bool {
     capacity - block_size < shape.size <= capacity
   }
 }
-
-pub proof fn full_cluster_is_packed_or_fills(shape: Shape, geometry: Geometry) {
-  claim if is_thrifty(shape, geometry.block_size) and shape.size == geometry.cluster_size() {
-    if shape.is_packed {
-      shape.block_count < geometry.cluster_blocks
-    } else {
-      shape.block_count == geometry.cluster_blocks
-    }
-  }
-}

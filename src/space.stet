@@ -122,8 +122,6 @@ pub fn Space.resize(edit self, edit runs: List<Run>, count: Size) {
   var missing = count, longest: Size = @starts_by_count.size - 1
   while missing > 0 {
     decreases missing
-    invariant @starts_by_count.size == old @starts_by_count.size
-      and 0 < longest < @starts_by_count.size
     invariant missing == 0 or @has_no_gap_over(longest)
     invariant cost.steps()
       <= old runs.size + 2 * (count - missing + @starts_by_count.size - longest)

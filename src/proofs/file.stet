@@ -62,10 +62,6 @@ proof fn drafts_fail_as_planned(drafts: [Draft], plan: Plan) {
   prove every i in 0..end {
     shape = if i < plan.first { plan.clusters[i].shape } else { drafts[i - plan.first].shape }
     plan.has_failed(i) == (shape.size == cluster_size and not shape.is_packed)
-  } by {
-    if i >= plan.first {
-      shape_fails_as_planned(drafts[i - plan.first].shape, plan, i)
-    }
   }
 }
 
@@ -102,8 +98,6 @@ proof fn shape_fails_as_planned(shape: Shape, plan: Plan, index: Int) {
   require shape.block_count == plan.blocks_of(index)
 
   claim plan.has_failed(index) == (shape.size == cluster_size and not shape.is_packed)
-
-  full_cluster_is_packed_or_fills(shape, plan.geometry)
 }
 
 // If no cluster shrinks, then none grows by more than they all do.
