@@ -101,13 +101,14 @@ inline fn next_match(input: [u8], done: Size, edit last_seen: Positions) -> Matc
 
   var at: Size = max(done, 1)
   while at + 8 <= input.size {
-    // Knowing this makes the division below a plain shift.
     invariant at >= done
 
     word = input.load_le64(at)
     earlier = Int(replace(edit last_seen[hash(word)], u16(at)))
     if earlier >= at or input.load_le32(earlier) != u32.wrap(word) {
-      at += min(1 + (at - done) / bytes_per_stride, max_stride)
+      // Most misses come soon after a match, and the test keeps this sum off their path.
+      if at - done >= bytes_per_stride { at += min((at - done) / bytes_per_stride, max_stride - 1) }
+      at += 1
       continue
     }
 
