@@ -41,7 +41,7 @@ bench/main.stet, which builds the same way, puts 512 MiB of each kind of made-up
 | Database | 25% | 1.3 GB/s | 5.8 GB/s | 7 µs | 60 µs |
 | Photographs | 100% | 1.4 GB/s | 9.8 GB/s | 1 µs | 1 µs |
 
-Each write packs the clusters that it touches at once, so that it can say whether they fit. Gather tiny writes into larger ones, or choose smaller clusters.
+Each write packs the clusters that it touches at once, so that it can say whether they fit. Gather tiny writes into larger ones, or choose smaller clusters. A gap is stored like any other zeros, so a write far past the end takes time and blocks for all of it.
 
 ## What's proved
 These hold on a volume of any size and geometry, after any series of calls.
@@ -71,8 +71,9 @@ These hold on a volume of any size and geometry, after any series of calls.
 The claims are in packfs.stet, their terms in src/terms/ and src/plan.stet, and proved.stet has three about calls in a row. They speak of a file's `contents`, which only proofs keep. `stet prove --list-claims` marks many of them "weak", but bodies that do nothing are refused by the proof.
 
 ## What's only tested
-- **That anything gets smaller.** The proofs take a cluster's packed size from the coder's own search, so one that found no matches would pass them. Tests check how much text and databases shrink.
+- **That anything gets smaller.** The proofs take a cluster's packed size from the coder's own search, so one that found no matches would pass them. Tests check how much text and databases shrink, alone and beside noise.
 - Where a cluster goes: that it grows in place if it can, takes the shortest gap (those of a whole cluster or more count as equal), and is split only if it must be.
+- That a write doesn't build a copy of a long gap in memory.
 - That the cache saves work, that `names` is sorted, and that a failure names the right file.
 
 Random histories also compare a volume with a plain file that decides for itself what to pack, with clusters of up to 64 KiB. It shares only the coder, which is compared with a decoder that goes a byte at a time.
