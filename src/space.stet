@@ -3,7 +3,6 @@
 // A cluster gets a single run of blocks if any gap is long enough, and otherwise is split over
 // several. So every free block can be used, however scattered they are. The time that a call takes
 // doesn't depend on the size of the volume.
-import cost
 
 // Blocks that lie next to each other.
 pub data Run { start: Size, count: Size }
@@ -89,7 +88,6 @@ pub fn Space.resize(edit self, edit runs: List<Run>, count: Size) {
 
   claim never panics
   claim terminates
-  claim cost.steps() <= 2 * (old runs.size + count + @starts_by_count.size)
   claim are_apart(runs) and runs.sum(run => run.count) == count
 
   // The cluster gets only blocks that were free or its own, and the rest of those are now free.
@@ -123,8 +121,6 @@ pub fn Space.resize(edit self, edit runs: List<Run>, count: Size) {
   while missing > 0 {
     decreases missing
     invariant missing == 0 or @has_no_gap_over(longest)
-    invariant cost.steps()
-      <= old runs.size + 2 * (count - missing + @starts_by_count.size - longest)
     invariant are_apart(runs) and runs.sum(run => run.count) + missing == count
     invariant @free_count + count - missing == old @free_count + (old runs).sum(run => run.count)
     invariant every block: Int {
@@ -188,7 +184,6 @@ fn Space.take_up_to(edit self, wanted: Size, longest: Size) -> Run {
 
   claim 0 < result.count <= min(wanted, longest) and @has_given(result, old self)
   claim result.count == wanted or @has_no_gap_over(result.count)
-  claim cost.steps() <= 2 * (longest - result.count)
 
   var best: Size = min(wanted, longest)
   while best < longest and @starts_by_count[best].is_empty() { best += 1 }

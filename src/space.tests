@@ -58,9 +58,16 @@ fn space_with_gaps(counts: [Size], cluster_blocks: Size) -> Space {
 const most_blocks = 1 << 16
 
 // Quadratic work would take minutes, and so go over a test's time limit.
-test "the longest clusters are quickly split into single blocks" {
-  var space = space_with_gaps(List.filled(8 * most_blocks, Size(1)), most_blocks)
-  for _ in 0..8 { expect space.placed(most_blocks).size == most_blocks }
+test "the longest clusters are quickly split over short gaps of any lengths" {
+  var rng = random.new(1)
+  longest = each(1, 4, 300)
+  gaps = List.filled_by(8 * most_blocks, _ => Size(1 + rng.below(longest)))
+  var space = space_with_gaps(gaps, most_blocks), run_count = 0
+  while space.free_count > 0 {
+    run_count += space.placed(min(most_blocks, space.free_count)).size
+  }
+
+  expect gaps.size <= run_count <= gaps.sum()
 }
 
 type Owner = Int where 0 <= it < 8
