@@ -1,25 +1,32 @@
 # Notes
 
 ## Open questions about the spec
-- Should a file that has been given up on get a second chance? The spec says "never worth the effort", so it gets none until it's emptied. By default one photograph of about 512 KiB is enough, and a database that holds one is then stored raw from there on, even after the photograph is overwritten or cut off. The alternative is to try a cluster now and then, and resume if it packs.
-- Should a file with fewer than `give_up_after` full clusters ever be given up on? The spec speaks of skipping its "later clusters", so it isn't, and every overwrite of a small encrypted file tries to pack it again.
-- Should freed blocks be wiped, as the handsets go from one customer to the next? The spec doesn't say, so they aren't. No call returns what they held, but it stays in the program's memory.
-- Should names and cluster maps take up blocks, and should a volume outlive its program? The spec only says "simulated", so they're kept in memory beside the blocks, and nothing is saved.
+None.
 
 ## Rules that must always hold
 1. My file reads back exactly as I wrote it, at its true length.
 2. A cluster is only stored packed if that saves at least one whole block.
-3. If my write doesn't fit, it fails, and every file is as it was. If the blocks that it would take are free, it's never refused.
+3. If my write doesn't fit, it fails, and every file is as it was, given up on or not. If the blocks that it would take are free, it's never refused.
 4. A small read unpacks only the clusters that it touches.
-5. Once several of a file's clusters in a row have failed to pack, no more effort is spent on its later ones. Failures with packed clusters between them never add up to that.
+5. Once several of my file's clusters in a row have failed to pack, it's given up on. Failures with packed clusters between them never add up to that.
 6. No block belongs to two clusters, and no block is lost: removing my files gives all their space back.
+7. While my file is given up on, effort goes only to its packed clusters, and to a sample whose last byte I write.
+8. Once such a sample packs, what I write after it is tried again, until the file is given up on anew.
 
 ## Other rules
-- A failure is a cluster that's full and raw. A file is given up on when a write leaves a cluster that it touches as the last of `give_up_after` failures side by side, however long ago the others were written. A refused write counts for nothing.
+- A failure is a cluster that's full and raw, whether it was tried or skipped. A file is given up on when a write leaves a cluster that it touches as the last of `give_up_after` failures side by side, however long ago the others were written. A refused write counts for nothing.
+- Counting from 1, every eighth cluster is a sample, whatever the geometry and `give_up_after` are. In a given-up file, a raw or new one is tried just when a write sets the last byte of the whole cluster. A gap's zeros count as set, and so does a byte that's written again with the same value.
+- Such a sample ends the giving up if it packs, even if it was packed before. A write goes through its clusters in order, and may give up and resume several times.
+- A cluster that was skipped stays raw until it next changes.
+- Any other packed cluster of a given-up file is still packed again when it changes, and that doesn't end the giving up. That includes a sample whose last byte isn't written.
 - If a cluster is a single block then nothing is ever tried or packed, and every full cluster is a failure.
-- A file that has been given up on stays so when it's truncated, unless that empties it.
-- A cluster that's already packed is still packed again when it changes, even after its file has been given up on.
+- A truncate that shortens a given-up file ends the giving up, unless `give_up_after` failures are still side by side somewhere in it. The cluster that it cuts is stored by how the file stood before the call. A truncate never starts a giving up, and one that shortens nothing changes nothing.
 - A refused write's work still shows in `pack_count` and `unpack_count`.
 - Writing no bytes changes nothing, even past the end of the file.
 - Every cluster takes at least one block, even if it's all zeros. An empty file takes none.
 - A name is any text, compared exactly. There are no folders.
+
+The owner has decided these:
+- A file with fewer than `give_up_after` full clusters is never given up on.
+- Freed blocks needn't be wiped in memory, so long as no call returns what they held.
+- Names and cluster maps take no blocks, and a volume isn't saved.
