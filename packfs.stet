@@ -198,7 +198,8 @@ pub fn Volume.append(edit self, name: Str, bytes: [u8]) fails Problem {
   @write(name, @size(name), bytes)
 }
 
-// Keeps at most the file's first `size` bytes. This works even on a full volume.
+// Keeps at most the file's first `size` bytes. This works even on a full volume. A file that it
+// shortens is no longer given up on, unless `give_up_after` full raw clusters are left in a row.
 pub fn Volume.truncate(edit self, name: Str, size: Size) fails Problem {
   claim never panics except [to_size]
   claim terminates
@@ -224,9 +225,9 @@ pub fn Volume.truncate(edit self, name: Str, size: Size) fails Problem {
     @pack_count() == (old self).pack_count()
   }
 
-  // Only emptying a file changes what has been learned about it.
-  claim @is_given_up(name)
-    == ((old self).is_given_up(name) and (size > 0 or (old self).contents(name) == []))
+  claim if (old @files).get(name) is some(before) {
+    @files[name].is_judged_after_cut(before, @store.disk.geometry)
+  }
 
   edit file = @files.get(name) else fail :missing(name)
   file.truncate(edit @store, size)

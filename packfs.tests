@@ -232,10 +232,9 @@ test "a full volume can truncate a file even where the shorter one packs worse" 
   expect volume.read_all("f") == bytes[..17].bytes
 }
 
-test "a file gets a fresh start when it's emptied, and not before" {
+test "a file gets a fresh start when it's emptied" {
   var volume = impatient_volume()
   volume.append("f", samples.photo(2 * cluster))
-  volume.truncate("f", 1)
   expect volume.has_given_up_on("f")
   volume.truncate("f", 0)
   volume.append("f", zeros(cluster))

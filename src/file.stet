@@ -425,7 +425,7 @@ pub fn File.truncate(edit self, edit store: Store, size: Size) {
   claim @is_cut_from(old self, store.disk.geometry)
   claim @give_up_after == old @give_up_after
   claim store.disk.free_blocks() >= (old store).disk.free_blocks()
-  claim @is_given_up == (old @is_given_up and (size > 0 or old @size == 0))
+  claim @is_judged_after_cut(old self, store.disk.geometry)
   claim @size == min(old @size, size) and @bytes == (old @bytes)[..@size]
   claim @is_on(store.disk) and store.is_ready()
   claim store.disk.spares_others(@clusters, old store.disk, old @clusters)
@@ -442,9 +442,19 @@ pub fn File.truncate(edit self, edit store: Store, size: Size) {
 
   @size = size
   @bytes = proof_only(@bytes[..size])
+  @is_given_up = @is_given_up and has_row_of_failures(@clusters, @give_up_after, cluster_size)
+}
 
-  // An emptied file may be filled with something quite different.
-  if size == 0 { @is_given_up = false }
+// Whether `count` clusters side by side have all failed to pack. It looks from the end, which is
+// where a file that has been given up on usually has them.
+fn has_row_of_failures(clusters: [Cluster], count: FailureLimit, cluster_size: Size) -> Bool {
+  var failures = 0
+  for cluster in reverse clusters {
+    failures = if has_failed(cluster.shape, cluster_size) { failures + 1 } else { 0 }
+    if failures == count { return true }
+  }
+
+  false
 }
 
 fn File.shorten(edit self, edit store: Store, index: Size, size: Small) {

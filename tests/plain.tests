@@ -30,12 +30,17 @@ pub fn PlainFile.write(edit self, rules: Rules, offset: Size, bytes: [u8]) -> Si
     (after, was_tried) = @stored_afresh(rules, index)
     tries += Int(was_tried)
     @clusters[index] = after
-    row = @clusters[..index + 1].last_items(rules.give_up_after)
-    failures = row.count(cluster => cluster.size == rules.cluster_size and not cluster.is_packed)
-    if failures == rules.give_up_after { @is_given_up = true }
+    if @ends_a_row(rules, index) { @is_given_up = true }
   }
 
   tries
+}
+
+// Whether this cluster is the last of enough full raw ones to give up for.
+fn PlainFile.ends_a_row(self, rules: Rules, index: Size) -> Bool {
+  row = @clusters[..index + 1].last_items(rules.give_up_after)
+  failures = row.count(cluster => cluster.size == rules.cluster_size and not cluster.is_packed)
+  failures == rules.give_up_after
 }
 
 // Returns how many clusters were worth trying to pack.
@@ -43,10 +48,18 @@ pub fn PlainFile.truncate(edit self, rules: Rules, size: Size) -> Size {
   if size >= @bytes.size { return 0 }
   @bytes.truncate(size)
   @clusters.truncate(size.ceil_div(rules.cluster_size))
-  if size == 0 { @is_given_up = false }
-  if size % rules.cluster_size == 0 { return 0 }
+  tries = if size % rules.cluster_size == 0 { 0 } else { @store_cut_cluster(rules) }
+  var has_row = false
+  for index in 0..@clusters.size {
+    if @ends_a_row(rules, index) { has_row = true }
+  }
 
-  // The cluster that's cut never takes more blocks than it had.
+  if not has_row { @is_given_up = false }
+  tries
+}
+
+// The cluster that's cut never takes more blocks than it had. Returns 1 if it's tried.
+fn PlainFile.store_cut_cluster(edit self, rules: Rules) -> Size {
   last = @clusters.size - 1
   (after, was_tried) = @stored_afresh(rules, last)
   @clusters[last].size = after.size

@@ -96,6 +96,14 @@ pub spec fn File.is_judged_by_its_clusters(
   @is_given_up == (before.is_given_up or has_row)
 }
 
+// A truncation never starts a giving up. One that shortens the file ends it, unless a row of
+// failures is left.
+pub spec fn File.is_judged_after_cut(self, before: File, geometry: Geometry) -> Bool {
+  cluster_size = geometry.block_size * geometry.cluster_blocks
+  has_row = any last in 0..@clusters.size { @has_failures_up_to(last, cluster_size) }
+  @is_given_up == (before.is_given_up and (@size == before.size or has_row))
+}
+
 // Enough neighbors to give up for, ending with cluster `last`, are all full and raw.
 spec fn File.has_failures_up_to(self, last: Int, cluster_size: Int) -> Bool {
   start = last + 1 - @give_up_after
