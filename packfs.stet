@@ -158,7 +158,8 @@ pub fn Volume.write(edit self, name: Str, offset: Size, bytes: [u8]) fails Probl
   }
 
   claim if succeeds and (old @files).get(name) is some(before) {
-    @files[name].is_judged_by_its_clusters(before, offset, bytes.size, @store.disk.geometry)
+    plan = before.plan_for(offset, bytes, @store.disk.geometry)
+    @is_given_up(name) == @files[name].stood_given_up_at(plan.end, plan)
   }
 
   claim if succeeds and bytes.size > 0 {
@@ -166,7 +167,8 @@ pub fn Volume.write(edit self, name: Str, offset: Size, bytes: [u8]) fails Probl
   }
 
   claim if (old @files).get(name) is some(before)
-      and before.skips_from(offset, @store.disk.geometry) {
+      and before.skips_from(offset, @store.disk.geometry)
+      and before.plan_for(offset, bytes, @store.disk.geometry).ends_no_sample() {
     @pack_count() == (old self).pack_count()
   }
 
@@ -339,6 +341,7 @@ pub fn Volume.used_blocks(self, name: Str) -> Size fails Problem {
 pub fn Volume.free_blocks(self) -> Size { @store.disk.free_blocks() }
 
 // Whether the file has failed to pack so often that its later clusters are stored raw, untried.
+// Every eighth one is still tried when its last byte is written, and ends this if it packs.
 pub fn Volume.has_given_up_on(self, name: Str) -> Bool fails Problem {
   claim if @files.has(name) { succeeds } else { fails :missing(_) }
   claim if succeeds { result == @is_given_up(name) }

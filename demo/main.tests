@@ -10,7 +10,7 @@ test "the demo tells its story" {
     calls.db: 768 KiB in 192 KiB
       tried 12 of 12 clusters and packed 12
     beach.jpg: 2048 KiB in 2048 KiB
-      tried 8 of 32 clusters and packed 0, so it gave up
+      tried 11 of 32 clusters and packed 0, so it gave up
 
     Reading 20 bytes unpacked 1 cluster.
     A thumbnail in calls.db moved a cluster from blocks 96-99 to 656-663.

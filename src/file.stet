@@ -32,7 +32,8 @@ pub type File {
   pub readonly size: Size = 0,
   pub readonly clusters: List<Cluster> = [],
 
-  // The file is given up on once this many of its clusters in a row have failed to pack.
+  // The file is given up on once this many of its clusters in a row have failed to pack, and
+  // until a sample packs or a truncation leaves no such row.
   pub readonly give_up_after: FailureLimit,
   pub readonly is_given_up: Bool = false,
 
@@ -94,9 +95,7 @@ pub fn File.write(edit self, edit store: Store, offset: Size, bytes: [u8]) fails
   claim 0 <= store.packer.attempt_count - old store.packer.attempt_count <= plan.total().pack_count
   claim if succeeds { @bytes == overwritten(old @bytes, offset, bytes) }
   claim if (old self).has_raw_room(offset, bytes.size, old store.disk) { succeeds }
-  claim if succeeds {
-    @is_judged_by_its_clusters(old self, offset, bytes.size, store.disk.geometry)
-  }
+  claim if succeeds { @is_given_up == @stood_given_up_at(plan.end, plan) }
 
   claim @is_on(store.disk) and store.is_ready()
   claim store.disk.spares_others(@clusters, old store.disk, old @clusters)
@@ -109,8 +108,7 @@ pub fn File.write(edit self, edit store: Store, offset: Size, bytes: [u8]) fails
   claim store.disk.free_blocks() + blocks_held(@clusters)
     == (old store).disk.free_blocks() + blocks_held(old @clusters)
 
-  claim if old @is_given_up { @is_given_up }
-  claim if (old self).skips_from(offset, store.disk.geometry) {
+  claim if (old self).skips_from(offset, store.disk.geometry) and plan.ends_no_sample() {
     store.packer.attempt_count == old store.packer.attempt_count
   }
 
@@ -179,7 +177,8 @@ fn File.draft_all(self, edit store: Store, offset: Size, bytes: [u8]) -> (List<D
 
     start = index * cluster_size
     change = @change_within(start, min(start + cluster_size, new_size), offset, bytes)
-    draft = @draft(edit store, index, change, is_given_up)
+    is_sampled = change.ends_sample(index, cluster_size)
+    draft = @draft(edit store, index, change, skips_raw: is_given_up and not is_sampled)
     proof change_gives_its_part(self, offset, bytes, index, change, store.disk.geometry)
     prove draft.contents.bytes == plan.bytes_of(index)
     spec tally = plan.add(plan.tally_before(index), index)
@@ -190,12 +189,23 @@ fn File.draft_all(self, edit store: Store, offset: Size, bytes: [u8]) -> (List<D
     if room < 0 { fail NoSpace {} }
     drafts.push(draft)
     proof drafts_fail_as_planned(drafts, plan)
-    if not is_given_up {
+    if is_sampled and draft.shape.is_packed {
+      is_given_up = false
+    } else if not is_given_up {
       is_given_up = end_in_failures(@clusters[..first], drafts, @give_up_after, cluster_size)
     }
   }
 
   (drafts, is_given_up)
+}
+
+// Counting from 1, every eighth cluster is a sample, which gives its file a second chance.
+const sample_interval = 8
+
+// Whether the change sets the last byte of a sample. Waiting for that byte means that a sample is
+// tried just once, however many appends fill it.
+fn Change.ends_sample(self, index: Size, cluster_size: Size) -> Bool {
+  (index + 1) % sample_interval == 0 and @offset + @bytes.size == cluster_size
 }
 
 // Whether the last `count` of the clusters and the drafts that follow them have all failed to pack.
@@ -242,9 +252,9 @@ fn File.change_within(self, start: Int, end: Int, offset: Size, bytes: [u8]) -> 
 // A cluster past the end of the file is empty.
 fn File.shape_at(self, index: Size) -> Shape { @clusters.get(index)?.shape else Shape {} }
 
-fn File.draft(self, edit store: Store, index: Size, change: Change, is_given_up: Bool) -> Draft {
+fn File.draft(self, edit store: Store, index: Size, change: Change, skips_raw: Bool) -> Draft {
   spec is_tried = change.size > (old store).disk.geometry.block_size
-    and (cluster_at(@clusters, index).shape.is_packed or not is_given_up)
+    and (cluster_at(@clusters, index).shape.is_packed or not skips_raw)
 
   proved require @can_read(index, store.disk) and store.is_ready()
   proved require change.offset + change.bytes.size
@@ -273,7 +283,7 @@ fn File.draft(self, edit store: Store, index: Size, change: Change, is_given_up:
 
   // A cluster that's already packed is always tried, or changing one byte would swell it to full
   // size.
-  should_pack = current.is_packed or not is_given_up
+  should_pack = current.is_packed or not skips_raw
   if not should_pack and can_patch(current, raw, change) {
     return Draft { shape: raw, change, payload: none, contents: unpacked }
   }

@@ -11,6 +11,17 @@ test "a long gap in a file that has been given up on isn't built in memory" {
   var store = Store.new(512, Geometry { block_size: 16, cluster_blocks: 4 }), file = File.new(1)
   file.write(edit store, 0, samples.photo(64))
   expect file.is_given_up
+  expect file.bytes_drafted(edit store, 7 * 64, "x") <= 64
+
+  // The zeros pack from the first sample on, and only the packed bytes are held.
+  (_, packed) = store.packer.pack(store.disk.geometry, zeros[..64]) else panic("zeros pack")
+  expect file.bytes_drafted(edit store, 100 * 64, "x") <= 64 + 93 * packed.size
+}
+
+test "nor is one that stays raw all the way, because a cluster is a single block" {
+  var store = Store.new(512, Geometry { block_size: 64, cluster_blocks: 1 }), file = File.new(1)
+  file.write(edit store, 0, samples.photo(64))
+  expect file.is_given_up
   expect file.bytes_drafted(edit store, 100 * 64, "x") <= 64
 }
 

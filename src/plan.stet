@@ -36,6 +36,20 @@ pub spec data Plan {
   // The clusters that the write changes.
   first: Int,
   end: Int,
+
+  // The bytes that it sets, which include the zeros of any gap.
+  set_from: Int,
+  set_to: Int,
+}
+
+// Counting from 1, every eighth cluster is a sample. This is one, and the write sets its last byte.
+pub spec fn Plan.ends_sample(self, index: Int) -> Bool {
+  last_byte = (index + 1) * (@geometry.block_size * @geometry.cluster_blocks) - 1
+  (index + 1) % 8 == 0 and @set_from <= last_byte < @set_to
+}
+
+pub spec fn Plan.ends_no_sample(self) -> Bool {
+  every i in @first..@end { not @ends_sample(i) }
 }
 
 // What the write has come to after some of its clusters. `failures` counts the row of full raw
@@ -84,12 +98,14 @@ pub spec fn Plan.add(self, tally: Tally, index: Int) -> Tally {
   cluster_size = block_size * @geometry.cluster_blocks
   bytes = @bytes_of(index)
   was_packed = @clusters.get(index) is some(cluster) and cluster.shape.is_packed
-  is_tried = bytes.size > block_size and (was_packed or not tally.is_given_up)
+  is_tried =
+    bytes.size > block_size and (was_packed or not tally.is_given_up or @ends_sample(index))
   block_count = blocks_needed(bytes, is_tried, @geometry)
   has_failed = bytes.size == cluster_size and block_count >= @geometry.cluster_blocks
   failures = if has_failed { tally.failures + 1 } else { 0 }
+  resumes = @ends_sample(index) and block_count < @geometry.cluster_blocks
   Tally {
-    is_given_up: tally.is_given_up or failures >= @give_up_after,
+    is_given_up: (tally.is_given_up and not resumes) or failures >= @give_up_after,
     failures,
     block_count: tally.block_count + block_count,
     pack_count: tally.pack_count + Int(is_tried),
@@ -115,14 +131,17 @@ pub proof fn tally_grows(plan: Plan, from: Int, to: Int) {
   if from < to { tally_grows(plan, from, to - 1) }
 }
 
-// Once a file has been given up on it stays so, and only its packed clusters are tried.
+// Without a sample, a file that has been given up on stays so, and only its packed clusters are
+// tried.
 pub proof fn giving_up_lasts(plan: Plan, index: Int) {
   spec tally = plan.tally_before(index)
 
+  require index <= plan.end
   decreases index - plan.first
 
-  claim if plan.is_given_up { tally.is_given_up }
+  claim if plan.is_given_up and plan.ends_no_sample() { tally.is_given_up }
   claim if plan.is_given_up
+      and plan.ends_no_sample()
       and every i, cluster in plan.clusters { i < plan.first or not cluster.shape.is_packed } {
     tally.pack_count == 0
   }

@@ -27,9 +27,12 @@ pub fn PlainFile.write(edit self, rules: Rules, offset: Size, bytes: [u8]) -> Si
       @clusters.push(PlainCluster { size: 0, block_count: 0, is_packed: false })
     }
 
-    (after, was_tried) = @stored_afresh(rules, index)
+    last_byte = (index + 1) * rules.cluster_size - 1
+    is_sampled = index % 8 == 7 and changed_from <= last_byte < offset + bytes.size
+    (after, was_tried) = @stored_afresh(rules, index, is_sampled)
     tries += Int(was_tried)
     @clusters[index] = after
+    if is_sampled and after.is_packed { @is_given_up = false }
     if @ends_a_row(rules, index) { @is_given_up = true }
   }
 
@@ -61,17 +64,22 @@ pub fn PlainFile.truncate(edit self, rules: Rules, size: Size) -> Size {
 // The cluster that's cut never takes more blocks than it had. Returns 1 if it's tried.
 fn PlainFile.store_cut_cluster(edit self, rules: Rules) -> Size {
   last = @clusters.size - 1
-  (after, was_tried) = @stored_afresh(rules, last)
+  (after, was_tried) = @stored_afresh(rules, last, is_sampled: false)
   @clusters[last].size = after.size
   if after.block_count <= @clusters[last].block_count { @clusters[last] = after }
   Int(was_tried)
 }
 
 // How a cluster is stored now that its bytes have changed, and whether packing is tried.
-fn PlainFile.stored_afresh(self, rules: Rules, index: Size) -> (PlainCluster, Bool) {
+fn PlainFile.stored_afresh(
+  self,
+  rules: Rules,
+  index: Size,
+  is_sampled: Bool,
+) -> (PlainCluster, Bool) {
   bytes = @bytes[index * rules.cluster_size..].first_items(rules.cluster_size)
   raw_count = bytes.size.ceil_div(rules.block_size)
-  is_tried = raw_count > 1 and (@clusters[index].is_packed or not @is_given_up)
+  is_tried = raw_count > 1 and (@clusters[index].is_packed or not @is_given_up or is_sampled)
   block_count = if is_tried {
     min(packed_size(bytes).ceil_div(rules.block_size), raw_count)
   } else {

@@ -1,6 +1,6 @@
 // How a file that has been given up on comes to be tried again. Clusters are counted from 1 here.
 import ../demo/samples
-import ../packfs { Volume }
+import ../packfs { Geometry, Volume }
 
 const block = 4096
 const cluster = 16 * block
@@ -48,6 +48,91 @@ fn Handset.status(edit self) -> Status {
   }
 }
 
+// Shows a packed cluster as "p", and a raw one as ".".
+fn Handset.layout(self) -> Text {
+  @volume.clusters("f").map(info => if info.is_packed { "p" } else { "." }).join("")
+}
+
+test "a sample that packs ends the giving up, and a row of failures starts it anew" {
+  var file = Handset.new()
+  expect file.append(noise(10 * cluster)) == Status { blocks: 160, is_given_up: true, tries: 8 }
+  expect file.append(letters(14 * cluster)) == Status { blocks: 249, is_given_up: false, tries: 17 }
+  expect file.layout() == "...............ppppppppp"
+  expect file.write(9 * cluster, "x") == Status { blocks: 249, is_given_up: true, tries: 18 }
+}
+
+test "a sample is tried just when its last byte is written, even with the value that it had" {
+  var file = Handset.new()
+  expect file.append(noise(64 * cluster)) == Status { blocks: 1024, is_given_up: true, tries: 15 }
+  expect file.write(15 * cluster, noise(block)).tries == 15
+  expect file.write(1_048_575, "x") == Status { blocks: 1024, is_given_up: true, tries: 16 }
+  expect file.write(1_048_575, "x").tries == 17
+  for offset in [1_048_574, 1_048_576] { expect file.write(offset, "x").tries == 17 }
+}
+
+test "small appends try a sample once, as they complete it" {
+  var file = Handset.new()
+  _ = file.append(noise(10 * cluster))
+  for _ in 0..94 { _ = file.append(letters(block)) }
+  expect file.append(letters(block)) == Status { blocks: 255, is_given_up: true, tries: 8 }
+  expect file.append(letters(block)) == Status { blocks: 241, is_given_up: false, tries: 9 }
+}
+
+test "a photograph that's overwritten packs from its first sample on" {
+  var file = Handset.new()
+  expect file.append(noise(16 * cluster)) == Status { blocks: 256, is_given_up: true, tries: 9 }
+  expect file.write(0, letters(16 * cluster))
+    == Status { blocks: 121, is_given_up: false, tries: 18 }
+  expect file.layout() == ".......ppppppppp"
+}
+
+test "a write that fits only because it resumes isn't refused" {
+  var file = Handset.new(Volume.new(249))
+  _ = file.append(noise(10 * cluster))
+  _ = file.append(letters(14 * cluster))
+  expect file.volume.free_blocks() == 0
+}
+
+test "a refused write doesn't end the giving up, though its sample packed" {
+  var file = Handset.new(Volume.new(248))
+  _ = file.append(noise(10 * cluster))
+  expect file.append(letters(14 * cluster)) fails :no_space("f")
+  expect file.status() == Status { blocks: 160, is_given_up: true, tries: 17 }
+}
+
+test "the zeros of a gap can end the giving up" {
+  var file = Handset.new(Volume.new(256, give_up_after: 2))
+  expect file.append(noise(2 * cluster)) == Status { blocks: 32, is_given_up: true, tries: 2 }
+  expect file.write(1_310_720, "x") == Status { blocks: 126, is_given_up: false, tries: 15 }
+  expect file.layout() == ".......ppppppppppppp."
+}
+
+test "one write can give up, resume and give up again" {
+  var file = Handset.new()
+  bytes = concat([noise(10 * cluster), letters(6 * cluster), noise(10 * cluster)])
+  expect file.append(bytes) == Status { blocks: 401, is_given_up: true, tries: 17 }
+  expect file.layout() == "...............p.........."
+}
+
+test "of the packed clusters, only a sample whose last byte is written ends the giving up" {
+  var file = Handset.new(Volume.new(256, give_up_after: 2))
+  _ = file.append(letters(8 * cluster) + noise(2 * cluster))
+  expect file.write(7 * cluster - 1, "a") == Status { blocks: 40, is_given_up: true, tries: 11 }
+  expect file.write(8 * cluster - 2, "a") == Status { blocks: 40, is_given_up: true, tries: 12 }
+  expect file.write(8 * cluster - 1, "a") == Status { blocks: 40, is_given_up: false, tries: 13 }
+}
+
+test "text that falls between two samples is missed" {
+  var file = Handset.new()
+  bytes = concat([noise(8 * cluster), letters(7 * cluster), noise(cluster)])
+  expect file.append(bytes) == Status { blocks: 256, is_given_up: true, tries: 9 }
+}
+
+test "a sample isn't tried where a cluster is a single block" {
+  var file = Handset.new(Volume.new(32, Geometry { cluster_blocks: 1 }))
+  expect file.append(letters(32 * block)) == Status { blocks: 32, is_given_up: true, tries: 0 }
+}
+
 test "cutting a photograph off ends the giving up" {
   var file = Handset.new()
   _ = file.append(noise(10 * cluster))
@@ -79,4 +164,19 @@ test "the cluster that's cut is stored by how the file stood before" {
   _ = file.write(cluster, letters(cluster))
   expect file.truncate(2 * cluster - 1) == Status { blocks: 32, is_given_up: false, tries: 2 }
   expect file.truncate(2 * cluster - 2) == Status { blocks: 17, is_given_up: false, tries: 3 }
+}
+
+test "truncating doesn't give up on a file that has resumed, though its photograph is still there" {
+  var file = Handset.new()
+  _ = file.append(noise(10 * cluster) + letters(6 * cluster))
+  expect file.truncate(10 * cluster) == Status { blocks: 160, is_given_up: false, tries: 9 }
+}
+
+test "truncating doesn't try a sample" {
+  var file = Handset.new()
+  _ = file.append(noise(17 * cluster))
+  _ = file.write(15 * cluster, letters(cluster - 1))
+  for size in [16 * cluster, 16 * cluster - 1] {
+    expect file.truncate(size) == Status { blocks: 256, is_given_up: true, tries: 9 }
+  }
 }

@@ -65,7 +65,7 @@ proof fn drafts_fail_as_planned(drafts: [Draft], plan: Plan) {
   }
 }
 
-// The plan has given up before `end` just if the file that follows it has a row of failures there.
+// The plan stands given up at `end` just if the clusters of a file that follows it say so.
 proof fn plan_judges_by_clusters(file: File, plan: Plan, end: Int) {
   spec cluster_size = plan.geometry.cluster_size()
 
@@ -73,9 +73,7 @@ proof fn plan_judges_by_clusters(file: File, plan: Plan, end: Int) {
   require 0 <= plan.first <= end <= plan.end <= file.clusters.size
   decreases end - plan.first
 
-  claim plan.tally_before(end).is_given_up
-    == (plan.is_given_up
-      or any last in plan.first..end { file.has_failures_up_to(last, cluster_size) })
+  claim plan.tally_before(end).is_given_up == file.stood_given_up_at(end, plan)
 
   if end > plan.first {
     plan_judges_by_clusters(file, plan, end - 1)

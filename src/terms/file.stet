@@ -80,20 +80,22 @@ pub spec fn File.has_raw_room(self, offset: Int, count: Int, disk: Disk) -> Bool
   @reach(offset, count, disk.geometry) * disk.geometry.cluster_blocks <= disk.free_blocks()
 }
 
-// A write has given up on the file just if it left one of the clusters that it reached as the last
-// in a row of failures.
-pub spec fn File.is_judged_by_its_clusters(
-  self,
-  before: File,
-  offset: Int,
-  count: Int,
-  geometry: Geometry,
-) -> Bool {
-  cluster_size = geometry.block_size * geometry.cluster_blocks
-  first = min(offset, before.size) / cluster_size
-  end = if count == 0 { first } else { (offset + count).ceil_div(cluster_size) }
-  has_row = any last in first..end { @has_failures_up_to(last, cluster_size) }
-  @is_given_up == (before.is_given_up or has_row)
+// Whether the file stood given up on as a write came to cluster `index`, going just by the clusters
+// that the write left. It did if no sample had packed since a row of failures ended, or since the
+// start of a write that found it given up on.
+pub spec fn File.stood_given_up_at(self, index: Int, plan: Plan) -> Bool {
+  cluster_size = plan.geometry.block_size * plan.geometry.cluster_blocks
+  (plan.is_given_up and @packed_no_sample(plan.first, index, plan))
+    or any last in plan.first..index {
+      @has_failures_up_to(last, cluster_size) and @packed_no_sample(last + 1, index, plan)
+    }
+}
+
+// Of these clusters, none is a sample that the write ended and left packed.
+pub spec fn File.packed_no_sample(self, from: Int, to: Int, plan: Plan) -> Bool {
+  every i in from..to {
+    not (plan.ends_sample(i) and cluster_at(@clusters, i).shape.is_packed)
+  }
 }
 
 // A truncation never starts a giving up. One that shortens the file ends it, unless a row of
@@ -124,6 +126,8 @@ pub spec fn File.plan_for(self, offset: Int, bytes: [u8], geometry: Geometry) ->
     bytes: overwritten(@bytes, offset, bytes),
     first,
     end: if bytes.is_empty() { first } else { (offset + bytes.size).ceil_div(cluster_size) },
+    set_from: if bytes.is_empty() { offset } else { min(offset, @size) },
+    set_to: offset + bytes.size,
   }
 }
 
