@@ -10,6 +10,9 @@ type World {
   volume: Volume,
   model: Map<Text, PlainFile> = Map(),
   refusal_count: Size = 0,
+
+  // How many writes have ended a giving up.
+  resume_count: Size = 0,
 }
 
 fn World.new(geometry: Geometry, block_count: Size, give_up_after: Size) -> World {
@@ -55,6 +58,7 @@ fn World.write(edit self, name: Str, offset: Size?, bytes: [u8]) {
 
   write_or_append(edit @volume, name, offset, bytes)
   expect @volume.pack_count() == before + tries
+  if @model[name].is_given_up and not trial.is_given_up { @resume_count += 1 }
   @model[name] = trial
 }
 
@@ -113,11 +117,12 @@ fn World.check(self) {
   expect owned.size + volume.free_blocks() == volume.block_count
 }
 
-fn World.step(edit self, edit rng: random.Rng) {
+// A call covers up to `span` clusters, and leaves a gap of up to half as many.
+fn World.step(edit self, edit rng: random.Rng, span: Size) {
   name = names[rng.below(names.size)]
   size = @model[name].bytes.size
-  offset = rng.below(size + @rules.cluster_size * 3 / 2)
-  count = rng.below(if rng.chance(0.5) { @rules.block_size } else { 3 * @rules.cluster_size })
+  offset = rng.below(size + @rules.cluster_size * span / 2)
+  count = rng.below(if rng.chance(0.5) { @rules.block_size } else { span * @rules.cluster_size })
   match rng.below(20) {
     0 => {
       @remove(name)
@@ -141,10 +146,10 @@ fn some_bytes(count: Size, edit rng: random.Rng) -> List<u8> {
   bytes
 }
 
-fn run(take world: World, seed: u64, step_count: Size) -> World {
+fn run(take world: World, seed: u64, step_count: Size, span: Size = 3) -> World {
   var rng = random.new(seed)
   for _ in 0..step_count {
-    world.step(edit rng)
+    world.step(edit rng, span)
     world.check()
   }
 
@@ -169,6 +174,25 @@ test "a volume of any geometry agrees with plain lists of bytes" (
 test "it still agrees after a long life, much of it full" {
   world = World.new(Geometry { block_size: 16, cluster_blocks: 4 }, 40, 3)
   expect run(world, 1, 5000).refusal_count > 100
+}
+
+type LongLimit = Int where 1 <= it <= 10
+
+test "it agrees when a write can cover several samples" (
+  block_size: BlockSize,
+  cluster_blocks: ClusterBlocks,
+  give_up_after: LongLimit,
+  seed: u64,
+) {
+  world = World.new(Geometry { block_size, cluster_blocks }, 80 * cluster_blocks, give_up_after)
+  _ = run(world, seed, 40, span: 30)
+}
+
+test "it agrees when files are given up on and resume many times" {
+  (give_up_after, span, block_count) = each((1, 3, 50), (2, 10, 120), (9, 30, 300))
+  geometry = Geometry { block_size: 8, cluster_blocks: 3 }
+  world = run(World.new(geometry, block_count, give_up_after), 1, 3000, span)
+  expect world.resume_count > 20 and world.refusal_count > 20
 }
 
 // A count takes its widest form from 270 literals or a match of 274 bytes.
