@@ -458,9 +458,23 @@ pub fn File.truncate(edit self, edit store: Store, size: Size) {
 // Whether `count` clusters side by side have all failed to pack. It looks from the end, which is
 // where a file that has been given up on usually has them.
 fn has_row_of_failures(clusters: [Cluster], count: FailureLimit, cluster_size: Size) -> Bool {
+  claim never panics
+  claim result == has_row_anywhere(clusters, count, cluster_size)
+
   var failures = 0
-  for cluster in reverse clusters {
+  for at, cluster in reverse clusters {
+    invariant 0 <= failures < count and at + failures <= clusters.size
+    invariant every i in at..at + failures { has_failed(clusters[i].shape, cluster_size) }
+    invariant if clusters.get(at + failures) is some(next) {
+      not has_failed(next.shape, cluster_size)
+    }
+
+    invariant every last in at + count - 1..clusters.size {
+      not has_row_up_to(clusters, last, count, cluster_size)
+    }
+
     failures = if has_failed(cluster.shape, cluster_size) { failures + 1 } else { 0 }
+    prove (failures == count) == has_row_up_to(clusters, at + count - 1, count, cluster_size)
     if failures == count { return true }
   }
 

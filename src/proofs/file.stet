@@ -67,24 +67,44 @@ proof fn drafts_fail_as_planned(drafts: [Draft], plan: Plan) {
 
 // The plan stands given up at `end` just if the clusters of a file that follows it say so.
 proof fn plan_judges_by_clusters(file: File, plan: Plan, end: Int) {
-  spec cluster_size = plan.geometry.cluster_size()
-
-  require file.follows(plan), file.is_sound(plan.geometry), file.bytes.size == plan.bytes.size
-  require 0 <= plan.first <= end <= plan.end <= file.clusters.size
+  require file.is_outcome_of(plan), plan.first <= end <= plan.end
   decreases end - plan.first
 
   claim plan.tally_before(end).is_given_up == file.stood_given_up_at(end, plan)
 
   if end > plan.first {
     plan_judges_by_clusters(file, plan, end - 1)
-    row_is_counted(plan, end, plan.give_up_after)
-    prove every i in 0..end {
-      shape = file.clusters[i].shape
-      plan.has_failed(i) == (shape.size == cluster_size and not shape.is_packed)
-    } by {
-      if i >= plan.first { shape_fails_as_planned(file.clusters[i].shape, plan, i) }
-    }
+    plan_judges_one_cluster(file, plan, end - 1)
+    standing_after_cluster(file, plan, end - 1)
   }
+}
+
+// The plan gives up where the file has a row of failures, and resumes where it has a packed sample.
+proof fn plan_judges_one_cluster(file: File, plan: Plan, index: Int) {
+  spec cluster_size = plan.geometry.cluster_size()
+
+  require file.is_outcome_of(plan), plan.first <= index < plan.end
+
+  claim plan.tally_before(index + 1).is_given_up
+    == ((plan.tally_before(index).is_given_up and not file.packed_sample(index, plan))
+      or file.has_failures_up_to(index, cluster_size))
+
+  row_is_counted(plan, index + 1, plan.give_up_after)
+  prove every i in 0..index + 1 {
+    shape = file.clusters[i].shape
+    plan.has_failed(i) == (shape.size == cluster_size and not shape.is_packed)
+  } by {
+    if i >= plan.first { shape_fails_as_planned(file.clusters[i].shape, plan, i) }
+  }
+}
+
+// How a file stood after a cluster follows from how it stood before it.
+proof fn standing_after_cluster(file: File, plan: Plan, index: Int) {
+  require plan.first <= index
+
+  claim file.stood_given_up_at(index + 1, plan)
+    == ((file.stood_given_up_at(index, plan) and not file.packed_sample(index, plan))
+      or file.has_failures_up_to(index, plan.geometry.cluster_size()))
 }
 
 // A cluster that has its planned size and blocks is full and raw just when the plan says so.

@@ -91,27 +91,39 @@ pub spec fn File.stood_given_up_at(self, index: Int, plan: Plan) -> Bool {
     }
 }
 
-// Of these clusters, none is a sample that the write ended and left packed.
+// The cluster is a sample whose last byte the write set, and it's packed.
+spec fn File.packed_sample(self, index: Int, plan: Plan) -> Bool {
+  plan.ends_sample(index) and @clusters.get(index) is some(cluster) and cluster.shape.is_packed
+}
+
 pub spec fn File.packed_no_sample(self, from: Int, to: Int, plan: Plan) -> Bool {
-  every i in from..to {
-    not (plan.ends_sample(i) and cluster_at(@clusters, i).shape.is_packed)
-  }
+  every i in from..to { not @packed_sample(i, plan) }
 }
 
 // A truncation never starts a giving up. One that shortens the file ends it, unless a row of
 // failures is left.
 pub spec fn File.is_judged_after_cut(self, before: File, geometry: Geometry) -> Bool {
   cluster_size = geometry.block_size * geometry.cluster_blocks
-  has_row = any last in 0..@clusters.size { @has_failures_up_to(last, cluster_size) }
+  has_row = has_row_anywhere(@clusters, @give_up_after, cluster_size)
   @is_given_up == (before.is_given_up and (@size == before.size or has_row))
 }
 
 // Enough neighbors to give up for, ending with cluster `last`, are all full and raw.
 spec fn File.has_failures_up_to(self, last: Int, cluster_size: Int) -> Bool {
-  start = last + 1 - @give_up_after
-  0 <= start and last < @clusters.size and every i in start..last + 1 {
-    @clusters[i].shape.size == cluster_size and not @clusters[i].shape.is_packed
+  has_row_up_to(@clusters, last, @give_up_after, cluster_size)
+}
+
+spec fn has_row_up_to(clusters: [Cluster], last: Int, count: Int, cluster_size: Int) -> Bool {
+  start = last + 1 - count
+  0 <= start and last < clusters.size and every i in start..last + 1 {
+    clusters[i].shape.size == cluster_size and not clusters[i].shape.is_packed
   }
+}
+
+spec fn has_row_anywhere(clusters: [Cluster], count: Int, cluster_size: Int) -> Bool {
+  opaque
+
+  any last in 0..clusters.size { has_row_up_to(clusters, last, count, cluster_size) }
 }
 
 // The plan for a write of some bytes.
@@ -149,6 +161,15 @@ pub spec fn File.follows(self, plan: Plan) -> Bool {
         i < plan.clusters.size and identical(cluster, plan.clusters[i])
       }
     }
+}
+
+// The file is what a write with this plan has left.
+spec fn File.is_outcome_of(self, plan: Plan) -> Bool {
+  @follows(plan)
+    and @is_sound(plan.geometry)
+    and plan.set_to <= @bytes.size
+    and @bytes.size == plan.bytes.size
+    and 0 <= plan.first <= plan.end <= @clusters.size
 }
 
 // The clusters that a truncation has left whole haven't changed, and one that it cut is repacked.
