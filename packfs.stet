@@ -162,6 +162,13 @@ pub fn Volume.write(edit self, name: Str, offset: Size, bytes: [u8]) fails Probl
     @is_given_up(name) == @files[name].stood_given_up_at(plan.end, plan)
   }
 
+  // No effort is wasted on a file that's given up on, and no space on one that has resumed.
+  claim if succeeds and (old @files).get(name) is some(before) {
+    plan = before.plan_for(offset, bytes, @store.disk.geometry)
+    @pack_count() - (old self).pack_count() <= @files[name].tries_allowed(plan.end, plan)
+      and @files[name].missed_no_saving(plan)
+  }
+
   claim if succeeds and bytes.size > 0 {
     @files[name].size == max((old @files)[name].size, offset + bytes.size)
   }

@@ -96,6 +96,8 @@ pub fn File.write(edit self, edit store: Store, offset: Size, bytes: [u8]) fails
   claim if succeeds { @bytes == overwritten(old @bytes, offset, bytes) }
   claim if (old self).has_raw_room(offset, bytes.size, old store.disk) { succeeds }
   claim if succeeds { @is_given_up == @stood_given_up_at(plan.end, plan) }
+  claim if succeeds { @missed_no_saving(plan) }
+  claim if succeeds { plan.total().pack_count <= @tries_allowed(plan.end, plan) }
 
   claim @is_on(store.disk) and store.is_ready()
   claim store.disk.spares_others(@clusters, old store.disk, old @clusters)
@@ -123,6 +125,8 @@ pub fn File.write(edit self, edit store: Store, offset: Size, bytes: [u8]) fails
   @is_given_up = is_given_up
   proof stays_sound(old self, self, offset, bytes, store.disk.geometry)
   proof plan_judges_by_clusters(self, plan, plan.end)
+  proof plan_misses_no_saving(self, plan)
+  proof plan_wastes_no_try(self, plan, plan.end)
 }
 
 // Drafts each cluster that a write changes, and says whether the file is then given up on.

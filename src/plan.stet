@@ -78,6 +78,10 @@ spec fn Plan.old_failures_before(self, index: Int) -> Int {
   if index > 0 and @had_failed(index - 1) { @old_failures_before(index - 1) + 1 } else { 0 }
 }
 
+pub spec fn Plan.was_packed(self, index: Int) -> Bool {
+  @clusters.get(index) is some(cluster) and cluster.shape.is_packed
+}
+
 // The cluster was full and raw before the write.
 spec fn Plan.had_failed(self, index: Int) -> Bool {
   @clusters.get(index) is some(cluster)
@@ -97,9 +101,8 @@ pub spec fn Plan.add(self, tally: Tally, index: Int) -> Tally {
   block_size = @geometry.block_size
   cluster_size = block_size * @geometry.cluster_blocks
   bytes = @bytes_of(index)
-  was_packed = @clusters.get(index) is some(cluster) and cluster.shape.is_packed
   is_tried =
-    bytes.size > block_size and (was_packed or not tally.is_given_up or @ends_sample(index))
+    bytes.size > block_size and (@was_packed(index) or not tally.is_given_up or @ends_sample(index))
   block_count = blocks_needed(bytes, is_tried, @geometry)
   has_failed = bytes.size == cluster_size and block_count >= @geometry.cluster_blocks
   failures = if has_failed { tally.failures + 1 } else { 0 }

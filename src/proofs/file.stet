@@ -107,6 +107,30 @@ proof fn standing_after_cluster(file: File, plan: Plan, index: Int) {
       or file.has_failures_up_to(index, plan.geometry.cluster_size()))
 }
 
+proof fn plan_misses_no_saving(file: File, plan: Plan) {
+  require file.is_outcome_of(plan)
+
+  claim file.missed_no_saving(plan)
+
+  prove every i in plan.first..plan.end {
+    plan.tally_before(i).is_given_up == file.stood_given_up_at(i, plan)
+  } by {
+    plan_judges_by_clusters(file, plan, i)
+  }
+}
+
+proof fn plan_wastes_no_try(file: File, plan: Plan, end: Int) {
+  require file.is_outcome_of(plan), plan.first <= end <= plan.end
+  decreases end - plan.first
+
+  claim plan.tally_before(end).pack_count <= file.tries_allowed(end, plan)
+
+  if end > plan.first {
+    plan_wastes_no_try(file, plan, end - 1)
+    plan_judges_by_clusters(file, plan, end - 1)
+  }
+}
+
 // A cluster that has its planned size and blocks is full and raw just when the plan says so.
 proof fn shape_fails_as_planned(shape: Shape, plan: Plan, index: Int) {
   spec cluster_size = plan.geometry.cluster_size()

@@ -100,6 +100,26 @@ pub spec fn File.packed_no_sample(self, from: Int, to: Int, plan: Plan) -> Bool 
   every i in from..to { not @packed_sample(i, plan) }
 }
 
+// The most tries that a write may make before cluster `end`. While the file stands given up on,
+// they go only to clusters that were packed, and to samples whose last byte is set.
+pub spec fn File.tries_allowed(self, end: Int, plan: Plan) -> Int {
+  range_list(plan.first, end).count(i => {
+    not @stood_given_up_at(i, plan) or plan.was_packed(i) or plan.ends_sample(i)
+  })
+}
+
+// The write saved all that the coder could on each sample whose last byte it set, and on each
+// cluster that it came to while the file didn't stand given up on.
+pub spec fn File.missed_no_saving(self, plan: Plan) -> Bool {
+  every i, cluster in @clusters {
+    if plan.first <= i < plan.end and (plan.ends_sample(i) or not @stood_given_up_at(i, plan)) {
+      bytes = plan.bytes_of(i)
+      cluster.shape.block_count
+        == blocks_needed(bytes, bytes.size > plan.geometry.block_size, plan.geometry)
+    }
+  }
+}
+
 // A truncation never starts a giving up. One that shortens the file ends it, unless a row of
 // failures is left.
 pub spec fn File.is_judged_after_cut(self, before: File, geometry: Geometry) -> Bool {
