@@ -1,7 +1,11 @@
 # packfs
 A Stet package that keeps files on a simulated volume in memory, and compresses them without their users noticing.
 
-Each file is divided into clusters of a fixed size. A cluster is packed by the package's own LZ77 coder if that saves at least one whole block, and is otherwise stored raw. A cluster that outgrows its place moves, and is split if no gap is long enough, so every free block can be used. Once several of a file's clusters in a row have failed to pack, as a photograph's do, its later ones are stored raw without trying.
+Each file is divided into clusters of a fixed size. A cluster is packed by the package's own LZ77 coder if that saves at least one whole block, and is otherwise stored raw. A cluster that outgrows its place moves, and is split if no gap is long enough, so every free block can be used. Once several of a file's clusters in a row have failed to pack, as a photograph's do, the file is given up on, and its later ones are stored raw without trying.
+
+Such a file gets a second chance. Every eighth cluster (8, 16, 24 and so on) is a sample, which is still tried whenever a write sets its last byte. If it packs, the file is no longer given up on. Truncating the file ends that too, unless a row of failures is left in it.
+
+Sampling is a guess: up to seven clusters after a photograph stay raw, and a stretch of text that falls between two samples is missed. Clusters that were skipped stay raw until they next change.
 
 ## Using it
 Add it to your program with `stet add PATH/TO/THIS/FOLDER shop/packfs`.
@@ -41,7 +45,7 @@ bench/main.stet, which builds the same way, puts 512 MiB of each kind of made-up
 | Database | 25% | 1.3 GB/s | 5.8 GB/s | 7 µs | 60 µs |
 | Photographs | 100% | 1.4 GB/s | 9.8 GB/s | 1 µs | 1 µs |
 
-Each write packs the clusters that it touches at once, so that it can say whether they fit. Gather tiny writes into larger ones, or choose smaller clusters. A gap is stored like any other zeros, so a write far past the end takes time and blocks for all of it.
+Each write packs the clusters that it touches at once, so that it can say whether they fit. Gather tiny writes into larger ones, or choose smaller clusters. A gap is stored like any other zeros, so a write far past the end takes time and blocks for all of it. Truncating a file that's given up on looks back from its end for a row of failures, which takes about 20 µs for each GiB that it passes, with the default clusters.
 
 ## What's proved
 These hold on a volume of any size and geometry, after any series of calls.
@@ -49,7 +53,7 @@ These hold on a volume of any size and geometry, after any series of calls.
 **Your bytes**
 - `read`, `read_into` and `read_all` return exactly the file's bytes, through the coder, split clusters and the cache. They change no file, and `read_into` leaves the rest of its buffer alone. `size` is the true length.
 - A `write` or an `append` that succeeds changes just the bytes that it was given, and fills any gap with zeros. `truncate` keeps just the start of the file, and needs no free block. None of them changes another file, and nor do `create` and `remove`.
-- A write that fails leaves every file and every block as it was.
+- A write that fails leaves every file and every block as it was, including whether the file is given up on.
 
 **Space**
 - Every packed cluster takes at least one block fewer than it would raw.
@@ -57,9 +61,10 @@ These hold on a volume of any size and geometry, after any series of calls.
 - A write to a file that exists is refused just when the clusters that it changes would need more than their own blocks and the free ones. In particular, it's never refused while there's a whole cluster's worth of free blocks for each of them.
 
 **Effort**
-- A write packs a cluster just when that's tried and saves a block. It's tried if the cluster is longer than a block, and either it's packed already or the file hasn't been given up on.
-- A cluster that `truncate` cuts is packed by the same rule, but never takes more blocks than it had. The clusters before it are left alone.
-- A file is given up on just when a write leaves a cluster that it touches as the last of `give_up_after` full raw clusters side by side. It stays so until it's emptied.
+- A write packs a cluster just when that's tried and saves a block. It's tried if the cluster is longer than a block, and it's packed already, or it's a sample whose last byte the write sets (a gap's zeros count), or the file isn't given up on when the write comes to it.
+- A cluster that `truncate` cuts is packed by the same rule, going by how the file stood before the call. It doesn't count as a sample, and never takes more blocks than it had. The clusters before it are left alone.
+- A file is given up on just when a write leaves a cluster that it touches as the last of `give_up_after` full raw clusters side by side.
+- That ends just when a write sets a sample's last byte and the sample packs, or `truncate` shortens the file and leaves no such row anywhere in it. A write goes through its clusters in order, and may give up and resume several times.
 - `read` and `read_into` unpack only clusters that have some of the bytes asked for, no more often than there are such clusters, and pack nothing. `read_all` packs nothing either, and unpacks no more often than its file has clusters.
 - A write or an append unpacks at most two clusters, however long it is, and `truncate` at most one.
 - `pack_count` and `unpack_count` count every call of the coder that a read or a change makes.
@@ -76,6 +81,6 @@ The claims are in packfs.stet, their terms in src/terms/ and src/plan.stet, and 
 - That a write doesn't build a copy of a long gap in memory.
 - That the cache saves work, that `names` is sorted, and that a failure names the right file.
 
-Random histories also compare a volume with a plain file that decides for itself what to pack, with clusters of up to 64 KiB. It shares only the coder, which is compared with a decoder that goes a byte at a time.
+Random histories also compare a volume with a plain file that decides for itself what to pack, with clusters of up to 64 KiB, and with files that are given up on and resume many times. It shares only the coder, which is compared with a decoder that goes a byte at a time.
 
 A caller's numbers are checked at run time: a negative offset, an impossible geometry or a volume too large to hold panics.
