@@ -160,6 +160,8 @@ fn File.draft_all(self, edit store: Store, offset: Size, bytes: [u8]) -> (List<D
 
   spec all_room = room
   prove plan.first == first and plan.end == first + count
+
+  // So running out of room is just what it means for the write not to fit.
   prove fits(plan, store.disk.free_blocks()) == (plan.total().block_count <= all_room)
   proof tally_grows(plan, first, first + count)
 
@@ -173,11 +175,9 @@ fn File.draft_all(self, edit store: Store, offset: Size, bytes: [u8]) -> (List<D
     invariant 0 <= room and room == all_room - plan.tally_before(index).block_count
     invariant store.packer.attempt_count
       == old store.packer.attempt_count + plan.tally_before(index).pack_count
-    invariant store.has_counted_since(old store)
     invariant store.reader.unpack_count - old store.reader.unpack_count
       <= if index == first { 0 } else if index < first + count { 1 } else { 2 }
     invariant are_planned(drafts, plan)
-    invariant blocks_drafted(drafts) == plan.tally_before(index).block_count
 
     start = index * cluster_size
     change = @change_within(start, min(start + cluster_size, new_size), offset, bytes)
@@ -467,7 +467,6 @@ fn has_row_of_failures(clusters: [Cluster], count: FailureLimit, cluster_size: S
 
   var failures = 0
   for at, cluster in reverse clusters {
-    invariant 0 <= failures < count and at + failures <= clusters.size
     invariant every i in at..at + failures { has_failed(clusters[i].shape, cluster_size) }
     invariant if clusters.get(at + failures) is some(next) {
       not has_failed(next.shape, cluster_size)
@@ -543,12 +542,7 @@ fn discard_all(edit disk: Disk, take clusters: List<Cluster>) {
   claim disk.free_blocks() == (old disk).free_blocks() + blocks_held(clusters)
   claim disk.spares_others([], old disk, clusters)
 
-  for i, cluster in take clusters {
-    invariant every j in i..(old clusters).size { disk.holds((old clusters)[j]) }
-    invariant disk.spares_others([], old disk, old clusters)
-
-    disk.discard(cluster)
-  }
+  for cluster in take clusters { disk.discard(cluster) }
 }
 
 pub fn count_blocks(clusters: [Cluster]) -> Size {

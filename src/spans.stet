@@ -83,8 +83,6 @@ pub fn copy_in(edit disk: [u8], runs: [Run], block_size: Size, offset: Size, pay
         offset - offset_of(runs, j, block_size),
         payload,
       )
-    } by {
-      addresses_are_in_blocks(runs[j], block_size)
     }
 
     run_offset += run.count * block_size

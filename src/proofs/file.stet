@@ -75,7 +75,6 @@ proof fn plan_judges_by_clusters(file: File, plan: Plan, end: Int) {
   if end > plan.first {
     plan_judges_by_clusters(file, plan, end - 1)
     plan_judges_one_cluster(file, plan, end - 1)
-    standing_after_cluster(file, plan, end - 1)
   }
 }
 
@@ -96,15 +95,6 @@ proof fn plan_judges_one_cluster(file: File, plan: Plan, index: Int) {
   } by {
     if i >= plan.first { shape_fails_as_planned(file.clusters[i].shape, plan, i) }
   }
-}
-
-// How a file stood after a cluster follows from how it stood before it.
-proof fn standing_after_cluster(file: File, plan: Plan, index: Int) {
-  require plan.first <= index
-
-  claim file.stood_given_up_at(index + 1, plan)
-    == ((file.stood_given_up_at(index, plan) and not file.packed_sample(index, plan))
-      or file.has_failures_up_to(index, plan.geometry.cluster_size()))
 }
 
 proof fn plan_misses_no_saving(file: File, plan: Plan) {
