@@ -119,6 +119,9 @@ pub fn File.write(edit self, edit store: Store, offset: Size, bytes: [u8]) fails
   if bytes.is_empty() { return }
   first = min(offset, @size) / store.disk.geometry.cluster_size()
   (drafts, is_given_up) = @draft_all(edit store, offset, bytes)
+
+  // The drafts are for just the clusters that the plan found room for.
+  prove plan.first == first and plan.end == first + drafts.size
   @size = to_size(max(@size, offset + bytes.size))
   store_drafts(edit store.disk, edit @clusters, first, drafts)
   @bytes = proof_only(plan.bytes)
