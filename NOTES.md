@@ -12,6 +12,9 @@ None.
 6. No block belongs to two clusters, and no block is lost: removing my files gives all their space back.
 7. While my file is given up on, effort goes only to its packed clusters, and to a sample whose last byte I write.
 8. Once such a sample packs, what I write after it is tried again, until the file is given up on anew.
+9. What I save opens again with every file exactly as it was, in as many blocks.
+10. An image holds nothing that I have removed, overwritten or cut off.
+11. Whatever bytes I open, I get a refusal or a sound volume.
 
 ## Other rules
 - A failure is a cluster that's full and raw, whether it was tried or skipped. A file is given up on when a write leaves a cluster that it touches as the last of `give_up_after` failures side by side, however long ago the others were written. A refused write counts for nothing.
@@ -25,8 +28,14 @@ None.
 - Writing no bytes changes nothing, even past the end of the file.
 - Every cluster takes at least one block, even if it's all zeros. An empty file takes none.
 - A name is any text, compared exactly. There are no folders.
+- Only a file's giving up, and the way that its present bytes are packed, may show its past in an image. Where blocks lie, the order in which files were made, reads and the counts of work make no difference to it.
+- If a packed cluster would need more blocks once a truncate has cut it, it keeps its blocks and its earlier steps, and its last step is written again from the bytes that are left. That isn't counted as packing.
+- Asking an image checks it just as opening does, so one that can be asked opens on the blocks that it needs.
+- An image is damaged if its files need more blocks than its volume had, if its names are out of order, or if a file is given up on without `give_up_after` failures side by side.
+- An image of version 1 must open in every later release.
 
 The owner has decided these:
 - A file with fewer than `give_up_after` full clusters is never given up on.
 - Freed blocks needn't be wiped in memory, so long as no call returns what they held.
-- Names and cluster maps take no blocks, and a volume isn't saved.
+- Names and cluster maps take no blocks.
+- Opening an image on a volume too large to hold is the caller's mistake.
