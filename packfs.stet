@@ -367,7 +367,7 @@ pub fn Volume.clusters(self, name: Str) -> List<ClusterInfo> fails Problem {
   }
 
   @file(name).clusters.map(cluster => {
-    disk.Shape { size, block_count, is_packed } = cluster.shape
+    disk.Shape { size, block_count, is_packed, .. } = cluster.shape
     ClusterInfo { size, is_packed, block_count, runs: cluster.runs }
   })
 }

@@ -15,14 +15,21 @@ pub data Geometry { block_size: Unit = 4096, cluster_blocks: Unit = 16 }
 
 pub fn Geometry.cluster_size(self) -> Unit { @block_size * @cluster_blocks }
 
-// How a cluster is stored. Its size counts the file's bytes, and not the packed ones.
-pub data Shape { size: Small = 0, block_count: Small = 0, is_packed: Bool = false }
+// How a cluster is stored. Its size counts the file's bytes, and its stored size the raw or packed
+// bytes that its blocks begin with. The rest of those blocks is left over from earlier use.
+pub data Shape {
+  size: Small = 0,
+  stored_size: Small = 0,
+  block_count: Small = 0,
+  is_packed: Bool = false,
+}
 
 // What a cluster holds: the file's bytes, and what its blocks begin with. Only proofs keep this.
 pub spec data Contents { bytes: List<u8> = [], stored: List<u8> = [] }
 
 pub spec fn Contents.suit(self, shape: Shape) -> Bool {
   @bytes.size == shape.size
+    and @stored.size == shape.stored_size
     and if shape.is_packed { coder.is_packing_of(@stored, @bytes) } else { @stored == @bytes }
 }
 

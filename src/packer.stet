@@ -39,14 +39,15 @@ pub fn Packer.pack(edit self, geometry: Geometry, bytes: [u8]) -> (Shape, List<u
   @attempt_count = to_size(@attempt_count + 1)
   room = (blocks_for(geometry, bytes.size) - 1) * geometry.block_size
   size = try coder.pack(bytes, edit @output[..room])
-  shape = Shape { size: bytes.size, block_count: blocks_for(geometry, size), is_packed: true }
+  block_count = blocks_for(geometry, size)
+  shape = Shape { size: bytes.size, stored_size: size, block_count, is_packed: true }
   (shape, @output[..size].list())
 }
 
 pub fn raw_shape(geometry: Geometry, size: Small) -> Shape {
   claim is_thrifty(result, geometry.block_size)
 
-  Shape { size, block_count: blocks_for(geometry, size), is_packed: false }
+  Shape { size, stored_size: size, block_count: blocks_for(geometry, size), is_packed: false }
 }
 
 fn blocks_for(geometry: Geometry, size: Small) -> Small { size.ceil_div(geometry.block_size) }

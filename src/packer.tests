@@ -19,3 +19,10 @@ test "no effort is spent on a single block, which can't get smaller" {
   expect packer.pack(Geometry {}, [0; 4096]) is none and packer.attempt_count == 0
   expect packer.pack(Geometry {}, [0; 4097]) is not none and packer.attempt_count == 1
 }
+
+test "a shape says how many bytes are stored" {
+  var packer = Packer.new(Geometry {})
+  (shape, payload) = packer.pack(Geometry {}, [0; 5000]) else panic("zeros pack")
+  expect shape.stored_size == 7 and payload.size == 7
+  expect raw_shape(Geometry {}, 5000).stored_size == 5000
+}
