@@ -11,7 +11,7 @@
 // little-endian. There's no end marker: the reader knows how many bytes it wants, and stops as soon
 // as it has them, even in the middle of a step.
 
-part terms/coder, proofs/coder
+part steps, terms/coder, proofs/coder
 
 must not panic
 

@@ -132,3 +132,45 @@ test "damaged input is read as the plain version reads it" (at: u16, byte: u8) {
   bytes[Int(at) % bytes.size] = byte
   expect unpacked(bytes, 500) == plainly_unpacked(bytes, 500)
 }
+
+// Packs the input, and cuts that down to its first `size` bytes, with `spare` more bytes of room.
+fn cut_down(input: [u8], size: Size, spare: Size = 0) -> List<u8> {
+  var bytes = packed(input)
+  bytes.grow_by(spare, 0xee)
+  new_size = cut(edit bytes, input[..size])
+  bytes.truncate(new_size)
+  bytes
+}
+
+test "cutting, worked by hand" {
+  input = "abcabcabcabc!"
+  expect cut_down(input, 2) == [0x20, 'a', 'b']
+  expect cut_down(input, 7) == [0x70, 'a', 'b', 'c', 'a', 'b', 'c', 'a']
+  expect cut_down(input, 8) == [0x31, 'a', 'b', 'c', 3, 0]
+  expect cut_down(input, 12) == [0x35, 'a', 'b', 'c', 3, 0]
+
+  // Three more literals wouldn't fit where the distance was.
+  expect cut_down("abcabcabcabc", 6) == [0x30, 'a', 'b', 'c', 3, 0]
+}
+
+test "a match that's cut doesn't point to the bytes that were cut off" {
+  start = "the PIN=1111aaaa, or PIN=2222bbbb; so:"
+  size = start.size + each(3, 4)
+  expect packed(start + "PIN=1111aaaa") != packed(start + "PIN=2222bbbb")
+  expect cut_down(start + "PIN=1111aaaa", size) == cut_down(start + "PIN=2222bbbb", size)
+}
+
+test "packed bytes can be cut anywhere, with no more room, and then have nothing to spare" {
+  input = concat([samples.photo(300), samples.database(200), "z".repeat(300), samples.text(100)])
+  for whole in 1..=input.size {
+    for size in max(whole - 24, 1)..=whole {
+      bytes = cut_down(input[..whole], size)
+      expect plainly_unpacked(bytes, size) == input[..size].list()
+      expect plainly_unpacked(bytes[..bytes.size - 1], size) is none
+      expect plainly_unpacked(bytes, size + min_match) is none
+
+      // Three bytes of room are enough never to end inside a match.
+      expect plainly_unpacked(cut_down(input[..whole], size, spare: 3), size + 1) is none
+    }
+  }
+}

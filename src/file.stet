@@ -515,18 +515,35 @@ fn File.shorten(edit self, edit store: Store, index: Size, size: Small) {
   claim @clusters[index].contents.bytes == (old @clusters)[index].contents.bytes[..size]
   claim store.disk.spares_others(@clusters, old store.disk, old @clusters)
 
-  draft = @draft(edit store, index, Change { size, offset: 0, bytes: "" }, @is_given_up)
-  edit cluster = @clusters[index]
-  if draft.shape.block_count <= cluster.shape.block_count {
-    draft.store(edit store.disk, edit cluster)
-  } else {
-    // Fewer bytes can pack a little worse, if the cut spoils a match. The old packed bytes still
-    // serve, since unpacking can stop anywhere.
-    spec was = cluster.contents
-    proof if cluster.shape.is_packed { coder.start_is_packed_too(was.stored, was.bytes, size) }
-    contents: ProofOnly<Contents> = proof_only(Contents { ..was, bytes: was.bytes[..size] })
-    store.disk.store(edit cluster, Shape { ..cluster.shape, size }, [], 0, contents)
+  // A packed cluster is unpacked here, so that once is enough for both ways of storing it.
+  var kept = List<u8>()
+  if @clusters[index].shape.is_packed {
+    kept.grow_to(size, 0)
+    store.reader.read(store.disk, @clusters[index], 0, edit kept)
   }
+
+  draft = @draft(edit store, index, Change { size, offset: 0, bytes: kept }, @is_given_up)
+  edit cluster = @clusters[index]
+
+  // Fewer bytes can pack a little worse, if the cut spoils a match.
+  if draft.outgrows(cluster) {
+    cut_in_place(edit store.disk, edit cluster, kept)
+  } else {
+    draft.store(edit store.disk, edit cluster)
+  }
+}
+
+// Cuts a packed cluster down to the bytes that it starts with, in the blocks that it has.
+fn cut_in_place(edit disk: Disk, edit cluster: Cluster, kept: [u8]) {
+  var packed = List.filled(cluster.shape.block_count * disk.geometry.block_size, u8(0))
+  disk.load(cluster, 0, edit packed)
+  stored_size = coder.cut(edit packed, kept) catch _ {
+    panic("a packed cluster holds what the coder wrote")
+  }
+
+  packed.truncate(stored_size)
+  shape = Shape { ..cluster.shape, size: kept.size, stored_size }
+  disk.store(edit cluster, shape, packed, 0, proof_only(Contents { bytes: kept, stored: packed }))
 }
 
 pub fn File.discard(take self, edit disk: Disk) {

@@ -1,0 +1,57 @@
+// Goes through packed bytes a step at a time, without unpacking them.
+part of coder
+
+// Reads the numbers of the step at `start`. If its literals have all of the `wanted` bytes then
+// it's the last, and ends with them.
+inline fn read_step(packed: [u8], start: Size, wanted: Size) -> Outline fails Damaged {
+  counts = Int(packed.get(start) else fail Damaged {})
+  var at: Size = start + 1
+  literal_count = read_count(counts / 16, packed, edit at)
+  if at + literal_count > packed.size { fail Damaged {} }
+  at += literal_count
+  if literal_count >= wanted {
+    return Outline { literal_count, distance: 0, match_count: counts % 16, end: at }
+  }
+
+  distance = Int(packed.le16(at) else fail Damaged {})
+  at += 2
+  match_count = read_count(counts % 16, packed, edit at)
+  Outline { literal_count, distance, match_count, end: at }
+}
+
+// A step without its literals. Its match has `min_match` bytes more than `match_count`.
+data Outline { literal_count: Size, distance: Size, match_count: Size, end: Size }
+
+// Cuts down the packed form of a longer text so that it describes only `kept`, which is how that
+// text starts. It returns the new packed size, and never needs more room than `packed` has.
+pub fn cut(edit packed: [u8], kept: [u8]) -> Size fails Damaged {
+  require 0 < kept.size <= max_input_size
+
+  var at: Size = 0, done: Size = 0
+  loop {
+    step = read_step(packed, at, kept.size - done)
+    middle = done + step.literal_count
+    end = middle + step.match_count + min_match
+    if end >= kept.size {
+      return put_last_step(kept, done, edit packed, at)
+        else put_last_match(kept, done, middle, edit packed, at)
+        else fail Damaged {}
+    }
+
+    at = step.end
+    done = end
+  }
+}
+
+// Writes the literals from `done` to `middle`, and the rest of the text as a match. That copies
+// from the first place that it can, since the old distance may have been chosen for bytes that are
+// gone. No match is shorter than `min_match`, so the text may end inside it.
+fn put_last_match(text: [u8], done: Size, middle: Size, edit out: [u8], start: Size) -> Size? {
+  require done <= middle, text.size <= max_input_size
+
+  if middle >= text.size { return none }
+  source = try text[..text.size - 1].find_bytes(text[middle..])
+  match_count = max(text.size - middle - min_match, 0)
+  at = try put_literals(text[done..], middle - done, match_count, edit out, start)
+  put_match(u16(middle - source), match_count, edit out, at)
+}
