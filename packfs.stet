@@ -14,6 +14,7 @@ import ./src/coder
 import ./src/limit { to_size }
 import ./src/disk
 import ./src/file { File, Store, blocks_held, clusters_touched, count_blocks, fits, overwritten }
+import ./src/image
 import ./src/reader
 import ./src/space
 
@@ -377,6 +378,18 @@ pub fn Volume.pack_count(self) -> Size { @store.packer.attempt_count }
 
 // How many times the volume has unpacked all or part of a cluster, for a read or a write.
 pub fn Volume.unpack_count(self) -> Size { @store.reader.unpack_count }
+
+// Returns an image of the volume, for `Volume.open`. It has the files as they are now, and nothing
+// that was removed, overwritten or cut off. FORMAT.md gives its format.
+pub fn Volume.save(self) -> List<u8> { image.encode(@header(), @files, @store.disk) }
+
+fn Volume.header(self) -> image.Header {
+  image.Header {
+    geometry: @store.disk.geometry,
+    block_count: @block_count,
+    give_up_after: @give_up_after,
+  }
+}
 
 fn Volume.file(self, name: Str) -> read File fails Problem {
   @files.get(name) else fail :missing(name)

@@ -1,0 +1,58 @@
+// Writes a volume as an image, in the format that FORMAT.md gives.
+import crc
+import ./disk { Cluster, Disk, Geometry }
+import ./file { FailureLimit, File }
+
+// What an image keeps of a volume, apart from its files.
+pub data Header { geometry: Geometry, block_count: Size, give_up_after: FailureLimit }
+
+// The format's name and its version.
+const signature: [u8; 8] = ['p', 'a', 'c', 'k', 'f', 's', 1, 0]
+
+pub fn encode(header: Header, files: Map<Text, File>, disk: Disk) -> List<u8> {
+  var out = List<u8>()
+  out.extend(signature)
+  out.put_le64(0)  // The image's size, which `seal` fills in.
+  put_header(edit out, header)
+  put_files(edit out, files, disk)
+  seal(edit out)
+  out
+}
+
+const checksum_size = 4
+
+fn seal(edit out: List<u8>) {
+  out.store_le64(signature.size, u64(out.size + checksum_size))
+  out.put_le32(crc.crc32(0, out))
+}
+
+fn put_header(edit out: List<u8>, header: Header) {
+  out.put_le32(u32(header.geometry.block_size))
+  out.put_le32(u32(header.geometry.cluster_blocks))
+  out.put_le64(u64(header.block_count))
+  out.put_le64(u64(header.give_up_after))
+}
+
+fn put_files(edit out: List<u8>, files: Map<Text, File>, disk: Disk) {
+  out.put_le64(u64(files.size))
+  for name in files.keys().sorted() { put_file(edit out, name, files[name], disk) }
+}
+
+fn put_file(edit out: List<u8>, name: Str, file: File, disk: Disk) {
+  out.put_le64(u64(name.size))
+  out.extend(name)
+  out.put_le64(u64(file.size))
+  out.push(u8(file.is_given_up))
+  out.put_le64(u64(file.clusters.size))
+  for cluster in file.clusters { put_cluster(edit out, cluster, disk) }
+}
+
+fn put_cluster(edit out: List<u8>, cluster: Cluster, disk: Disk) {
+  out.put_le32(u32(cluster.shape.size))
+  out.put_le32(u32(cluster.shape.stored_size))
+  out.put_le32(u32(cluster.shape.block_count))
+  out.push(u8(cluster.shape.is_packed))
+  start = out.size
+  out.grow_by(cluster.shape.stored_size, 0)
+  disk.load(cluster, 0, edit out[start..])
+}

@@ -1,0 +1,91 @@
+// What an image holds, and what it mustn't.
+import ../demo/samples
+import ../packfs { Geometry, Volume }
+import ./forge { ForgedCluster, ForgedFile, Forgery }
+
+const cluster = 16 * 4096
+const small = Geometry { block_size: 16, cluster_blocks: 4 }
+
+fn give(edit volume: Volume, name: Str, bytes: [u8]) {
+  volume.create(name)
+  volume.append(name, bytes)
+}
+
+test "an image is what FORMAT.md says" {
+  noise = samples.photo(64)
+  var volume = Volume.new(7, small, give_up_after: 1)
+  give(edit volume, "z", "z".repeat(30))
+  give(edit volume, "photo", concat([noise, "!"]))
+  volume.create("")
+  photo = ForgedFile {
+    name: "photo".bytes,
+    size: 65,
+    is_given_up: 1,
+    clusters: [
+      ForgedCluster { size: 64, block_count: 4, is_packed: 0, stored: noise },
+      ForgedCluster { size: 1, block_count: 1, is_packed: 0, stored: ['!'] },
+    ],
+  }
+
+  packed = ForgedCluster { size: 30, block_count: 1, is_packed: 1, stored: [0x1f, 'z', 1, 0, 10] }
+  files: List<ForgedFile> = [
+    ForgedFile { name: [] },
+    photo,
+    ForgedFile { name: ['z'], size: 30, clusters: [packed] },
+  ]
+  expect volume.save() == Forgery { block_count: 7, give_up_after: 1, files }.image()
+}
+
+test "an image has nothing that was removed, overwritten or cut off" {
+  var used = Volume.new(64), fresh = Volume.new(64)
+  give(edit used, "old", samples.photo(4 * cluster))
+  used.remove("old")
+  give(edit used, "notes", samples.photo(5000))
+  used.write("notes", 0, "hello")
+  used.truncate("notes", 5)
+  give(edit used, "log", "a".repeat(cluster))
+
+  give(edit fresh, "log", "a".repeat(cluster))
+  give(edit fresh, "notes", "hello")
+  expect used.save() == fresh.save()
+}
+
+test "reads and refused writes make no difference to an image, and saving is no work" {
+  var volume = Volume.new(1)
+  give(edit volume, "log", "a".repeat(cluster))
+  before = volume.save()
+  expect volume.pack_count() == 1 and volume.unpack_count() == 0
+  expect volume.read("log", 9, 1) == "a".bytes
+  expect volume.write("log", 0, samples.photo(9000)) fails :no_space("log")
+  expect volume.save() == before
+}
+
+// The image of a full volume with one file, which is cut where packing it afresh wouldn't fit.
+fn image_after_cut(bytes: [u8], size: Size, geometry: Geometry) -> List<u8> {
+  var volume = Volume.new(1, geometry)
+  volume.create("f")
+  expect volume.append("f", bytes[..size]) fails :no_space("f")
+  volume.append("f", bytes)
+  volume.truncate("f", size)
+  expect volume.read_all("f") == bytes[..size]
+  volume.save()
+}
+
+test "packed bytes don't say how long a match was before it was cut" {
+  expect image_after_cut("0123456789ab".repeat(5), 17, small)
+    == image_after_cut("0123456789ab".repeat(4), 17, small)
+}
+
+test "nor which bytes it went on to copy, even with no room to spell out the ones that are left" {
+  start = "------------the PIN=1111aaaa, or PIN=2222bbbb; so:"
+  geometry = Geometry { block_size: 44, cluster_blocks: 2 }  // Both texts pack into just 44 bytes.
+  size = start.size + each(3, 4)
+  expect image_after_cut(start + "PIN=1111aaaa", size, geometry)
+    == image_after_cut(start + "PIN=2222bbbb; so", size, geometry)
+}
+
+test "nor what came after it" {
+  geometry = Geometry { block_size: 20, cluster_blocks: 4 }
+  start = "0123456789abcd".repeat(2)
+  expect image_after_cut(start + "42", 21, geometry) == image_after_cut(start, 21, geometry)
+}
