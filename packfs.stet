@@ -37,6 +37,18 @@ Problem is Shown {
   }
 }
 
+// Why an image is refused. `too_few_blocks` has how many its files need.
+pub type ImageProblem = damaged | too_few_blocks(Size)
+
+ImageProblem is Shown {
+  fn text(self) -> Text {
+    match self {
+      :damaged => "the image is damaged, or is of an unknown version"
+      :too_few_blocks(needed) => "the image's files need {needed.with_noun("block", "blocks")}"
+    }
+  }
+}
+
 pub type Volume {
   files: Map<Text, File> = Map(),
   store: Store,
@@ -388,6 +400,19 @@ fn Volume.header(self) -> image.Header {
     geometry: @store.disk.geometry,
     block_count: @block_count,
     give_up_after: @give_up_after,
+  }
+}
+
+// An image's geometry, the blocks that its volume had, and the blocks that its files need.
+pub data ImageInfo { geometry: Geometry, block_count: Size, needed_blocks: Size }
+
+// Describes an image without making a volume. It checks all of it, just as `Volume.open` does.
+pub fn inspect(bytes: [u8]) -> ImageInfo fails ImageProblem {
+  (saved, needed_blocks) = image.decode(bytes) catch _ { fail :damaged }
+  ImageInfo {
+    geometry: saved.header.geometry,
+    block_count: saved.header.block_count,
+    needed_blocks,
   }
 }
 

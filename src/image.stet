@@ -1,13 +1,18 @@
-// Writes a volume as an image, in the format that FORMAT.md gives.
+// Writes and reads a volume's image, in the format that FORMAT.md gives.
 import crc
-import ./disk { Cluster, Disk, Geometry }
-import ./file { FailureLimit, File }
+import cursor { Cursor }
+import ./coder { Damaged }
+import ./disk { Cluster, Disk, Geometry, Shape, Small }
+import ./file { FailureLimit, File, SavedCluster, SavedFile }
+
+part decode
 
 // What an image keeps of a volume, apart from its files.
 pub data Header { geometry: Geometry, block_count: Size, give_up_after: FailureLimit }
 
 // The format's name and its version.
 const signature: [u8; 8] = ['p', 'a', 'c', 'k', 'f', 's', 1, 0]
+const checksum_size = 4
 
 pub fn encode(header: Header, files: Map<Text, File>, disk: Disk) -> List<u8> {
   var out = List<u8>()
@@ -18,8 +23,6 @@ pub fn encode(header: Header, files: Map<Text, File>, disk: Disk) -> List<u8> {
   seal(edit out)
   out
 }
-
-const checksum_size = 4
 
 fn seal(edit out: List<u8>) {
   out.store_le64(signature.size, u64(out.size + checksum_size))

@@ -22,6 +22,23 @@ inline fn read_step(packed: [u8], start: Size, wanted: Size) -> Outline fails Da
 // A step without its literals. Its match has `min_match` bytes more than `match_count`.
 data Outline { literal_count: Size, distance: Size, match_count: Size, end: Size }
 
+// Whether the packed bytes give exactly `size` bytes by the format, with nothing left over.
+pub fn is_valid(packed: [u8], size: Size) -> Bool {
+  require size <= max_input_size
+
+  var at: Size = 0, done: Size = 0
+  while done < size {
+    step = read_step(packed, at, size - done) catch _ { return false }
+    middle = done + step.literal_count
+    done = middle + step.match_count + min_match
+    if middle > size or (done > size and step.match_count > 0) { return false }
+    if middle < size and not 0 < step.distance <= middle { return false }
+    at = step.end
+  }
+
+  at == packed.size
+}
+
 // Cuts down the packed form of a longer text so that it describes only `kept`, which is how that
 // text starts. It returns the new packed size, and never needs more room than `packed` has.
 pub fn cut(edit packed: [u8], kept: [u8]) -> Size fails Damaged {
