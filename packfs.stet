@@ -403,6 +403,21 @@ fn Volume.header(self) -> image.Header {
   }
 }
 
+// Makes a volume of `block_count` blocks with an image's files, laid out from block 0 in the order
+// of their names. The blocks are of the image's size, so `inspect` one that you don't trust before
+// you choose how many to have.
+pub fn Volume.open(bytes: [u8], block_count: Size) -> Volume fails ImageProblem {
+  (saved, needed_blocks) = image.decode(bytes) catch _ { fail :damaged }
+  if needed_blocks > block_count { fail :too_few_blocks(needed_blocks) }
+  give_up_after = saved.header.give_up_after
+  var store = Store.new(block_count, saved.header.geometry), files = Map<Text, File>()
+  for file in saved.files {
+    files[file.name] = File.restore(file, edit store.disk, give_up_after)
+  }
+
+  Volume { files, store, block_count, give_up_after }
+}
+
 // An image's geometry, the blocks that its volume had, and the blocks that its files need.
 pub data ImageInfo { geometry: Geometry, block_count: Size, needed_blocks: Size }
 

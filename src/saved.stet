@@ -34,3 +34,15 @@ fn SavedFile.has_row_of_failures(self, count: FailureLimit, cluster_size: Size) 
 
   false
 }
+
+// Makes a file from a valid saved one. Its clusters are stored in order, just as they were saved.
+pub fn File.restore(saved: SavedFile, edit disk: Disk, give_up_after: FailureLimit) -> File {
+  var clusters = List<Cluster>()
+  for saved_cluster in saved.clusters {
+    var cluster = Cluster.empty()
+    disk.store(edit cluster, saved_cluster.shape, saved_cluster.stored)
+    clusters.push(cluster)
+  }
+
+  File { size: saved.size, clusters, give_up_after, is_given_up: saved.is_given_up }
+}

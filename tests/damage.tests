@@ -2,7 +2,11 @@
 import ../packfs { Geometry, ImageInfo, ImageProblem, Volume, inspect }
 import ./forge { ForgedCluster, ForgedFile, Forgery, sealed }
 
-fn expect_damaged(image: [u8]) { expect inspect(image) fails :damaged }
+// Damage is found before the blocks are counted, and before any memory is taken for them.
+fn expect_damaged(image: [u8]) {
+  expect inspect(image) fails :damaged
+  for block_count in [0, 3, 1 << 56] { expect Volume.open(image, block_count) fails :damaged }
+}
 
 fn image_of_notes() -> List<u8> {
   var volume = Volume.new(16_384)
