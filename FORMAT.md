@@ -1,5 +1,5 @@
 # The format of an image, version 1
-Every number is unsigned and little-endian, and nothing is padded. An image of this version has to open in every later release, so a change to anything here needs a new version.
+Every number is unsigned and little-endian, and nothing is padded. An image of this version has to open in every later release, so a change to anything here needs a new version. tests/kept_image.tests holds one.
 
 ## An image
 | Bytes | Field | Rule |

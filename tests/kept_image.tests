@@ -1,0 +1,46 @@
+// An image of version 1, like those that customers have. It must always open, so never write it
+// afresh. It has raw and packed clusters, each width of count, and each way for packed bytes to
+// end.
+import codec
+import ../packfs { Geometry, ImageInfo, Volume, inspect }
+
+const version_1 = """
+  7061636b667301007a020000000000001000000014000000280000000000000001000000000000000400000000000000
+  000000000000000000000000000000000000000000000000000300000000000000637574240000000000000000010000
+  000000000024000000200000000200000001142d0100f009303132333435363738396162636465666768696a6b6c6d6e
+  180005000000000000006e6f746573aa0100000000000000020000000000000040010000180000000200000001ff0252
+  65616479206f6e204d6f6e6461792e201100ff1c016a000000180000000200000001ff02792e205265616479206f6e20
+  4d6f6e646111004510210400000000000000c3a92f0a4501000000000000010200000000000000400100004001000014
+  00000000000102030405060708090a0b0c0d0e0f101112131415161718191a1b1c1d1e1f202122232425262728292a2b
+  2c2d2e2f303132333435363738393a3b3c3d3e3f404142434445464748494a4b4c4d4e4f505152535455565758595a5b
+  5c5d5e5f606162636465666768696a6b6c6d6e6f707172737475767778797a7b7c7d7e7f808182838485868788898a8b
+  8c8d8e8f909192939495969798999a9b9c9d9e9fa0a1a2a3a4a5a6a7a8a9aaabacadaeafb0b1b2b3b4b5b6b7b8b9babb
+  bcbdbebfc0c1c2c3c4c5c6c7c8c9cacbcccdcecfd0d1d2d3d4d5d6d7d8d9dadbdcdddedfe0e1e2e3e4e5e6e7e8e9eaeb
+  ecedeeeff0f1f2f3f4f5f6f7f8f9fafbfcfdfeff000306090c0f1215181b1e2124272a2d303336393c3f4245484b4e51
+  54575a5d606366696c6f7275787b7e8184878a8d909396999c9fa2a5a8abaeb1b4b7babd050000000500000001000000
+  00c0c3c6c9cc4760a6dd
+  """
+
+fn kept_image() -> List<u8> {
+  codec.from_hex(version_1.lines().join("")) else panic("it's hex")
+}
+
+test "an image of version 1 still opens" {
+  geometry = Geometry { block_size: 16, cluster_blocks: 20 }
+  expect inspect(kept_image()) == ImageInfo { geometry, block_count: 40, needed_blocks: 27 }
+
+  var volume = Volume.open(kept_image(), 27)
+  names = volume.names()
+  expect names == ["", "cut", "notes", "é/\n"]
+  expect names.map(name => Int(volume.used_blocks(name))) == [0, 2, 4, 21]
+  expect names.map(name => volume.has_given_up_on(name)) == [false, false, false, true]
+  expect volume.read_all("") == []
+  expect volume.read_all("cut") == "---------0123456789abcdefghijklmn012".bytes
+  expect volume.read_all("notes") == concat(["Ready on Monday. ".repeat(25), "!"])
+  expect volume.read_all("é/\n")
+    == List.filled_by(325, i => u8.wrap(if i < 256 { i } else { 3 * i }))
+}
+
+test "saving it again gives the same bytes, while 1 is the version that's written" {
+  expect Volume.open(kept_image(), 40).save() == kept_image()
+}
