@@ -1,6 +1,7 @@
 // Runs random calls on a small volume that's often full, and compares it with plain files.
 import random
-import ../packfs { Geometry, Volume }
+import ../packfs { Geometry, Run, Volume, inspect }
+import ./forge { Forgery, sealed }
 import ./plain { PlainCluster, PlainFile, Rules }
 
 const names = ["a", "b", "c"]
@@ -96,10 +97,7 @@ fn World.check(self) {
     expect volume.has_given_up_on(name) == file.is_given_up
     expect volume.used_blocks(name) == file.used_blocks()
     clusters = volume.clusters(name)
-    expect file.clusters == clusters.map(info => {
-      PlainCluster { size: info.size, block_count: info.block_count, is_packed: info.is_packed }
-    })
-
+    expect file.clusters == clusters.map(plain_cluster)
     expect clusters.map(info => Int(info.size))
       == bytes.chunks(@rules.cluster_size).map(part => Int(part.size))
     for info in clusters {
@@ -115,6 +113,10 @@ fn World.check(self) {
   }
 
   expect owned.size + volume.free_blocks() == volume.block_count
+}
+
+fn plain_cluster(info: packfs.ClusterInfo) -> PlainCluster {
+  PlainCluster { size: info.size, block_count: info.block_count, is_packed: info.is_packed }
 }
 
 // A call covers up to `span` clusters, and leaves a gap of up to half as many.
@@ -205,4 +207,145 @@ test "it agrees when clusters are as long as they can be" {
   geometry = each(Geometry {}, Geometry { block_size: 64, cluster_blocks: 1024 })
   world = World.new(geometry, 6 * geometry.cluster_blocks, 2)
   expect run(world, 1, 200).refusal_count > 5
+}
+
+// The image that the plain files should have, whatever their past, if they can tell.
+fn World.plain_image(self) -> List<u8>? {
+  files = names.filter_map(name => @model[name].saved(@rules, name))
+  if files.size < names.size { return none }
+  Forgery {
+    block_size: u32(@rules.block_size),
+    cluster_blocks: u32(@rules.cluster_size / @rules.block_size),
+    block_count: u64(@volume.block_count),
+    give_up_after: u64(@rules.give_up_after),
+    files,
+  }.image()
+}
+
+// Saves the volume, and returns the same world with that image opened in its place.
+fn World.reopened(self) -> World {
+  image = @volume.save()
+  if @plain_image() is some(expected) { expect image == expected }
+  needed = names.sum(name => @model[name].used_blocks())
+  expect inspect(image).needed_blocks == needed and Volume.open(image, needed).free_blocks() == 0
+  if needed > 0 {
+    expect Volume.open(image, needed - 1) fails :too_few_blocks(_)
+  }
+
+  volume = Volume.open(image, @volume.block_count)
+  expect volume.pack_count() == 0 and volume.unpack_count() == 0 and volume.save() == image
+  var start = 0
+  for info in names.flat_map(name => volume.clusters(name)) {
+    expect info.runs == [Run { start, count: info.block_count }]
+    start += info.block_count
+  }
+
+  World { ..self, volume }
+}
+
+// Saves after every step, and now and then carries on with the volume that was opened.
+fn run_with_images(take world: World, seed: u64, step_count: Size, span: Size = 3) -> World {
+  var rng = random.new(seed)
+  for _ in 0..step_count {
+    world.step(edit rng, span)
+    reopened = world.reopened()
+    reopened.check()
+    if rng.below(10) == 0 { world = reopened }
+  }
+
+  world
+}
+
+test "it agrees when it's saved and opened, and its image shows only its present bytes" (
+  block_size: BlockSize,
+  cluster_blocks: ClusterBlocks,
+  give_up_after: Limit,
+  is_long: Bool,
+  seed: u64,
+) {
+  (block_count, span) = if is_long { (40 * cluster_blocks, 15) } else { (40, 3) }
+  world = World.new(Geometry { block_size, cluster_blocks }, block_count, give_up_after)
+  _ = run_with_images(world, seed, 60, span)
+}
+
+test "images agree when clusters are as long as they can be" {
+  set_time_limit(120s)
+  geometry = each(Geometry {}, Geometry { block_size: 64, cluster_blocks: 1024 })
+  _ = run_with_images(World.new(geometry, 6 * geometry.cluster_blocks, 2), 1, 60)
+}
+
+test "images agree when a file is cut again and again, often where it packs worse" {
+  block_size = each(1, 2, 5)
+  var world = World.new(Geometry { block_size, cluster_blocks: 60 }, 2000, 2)
+  var rng = random.new(1), worse_count = 0
+  world.write("a", none, rng.bytes(900).map(byte => byte % 2))
+  while world.model["a"].bytes.size >= 3 {
+    world.truncate("a", world.model["a"].bytes.size - 1 - rng.below(3))
+    world.reopened().check()
+    if world.plain_image() is none { worse_count += 1 }
+  }
+
+  expect worse_count > 20
+}
+
+// Takes a volume's files as they are, so that later calls can be compared.
+fn World.of(take volume: Volume, rules: Rules) -> World {
+  var model = Map<Text, PlainFile>()
+  for name in volume.names() {
+    model[name] = PlainFile {
+      bytes: volume.read_all(name),
+      clusters: volume.clusters(name).map(plain_cluster),
+      is_given_up: volume.has_given_up_on(name),
+    }
+  }
+
+  World { rules, volume, model }
+}
+
+// Returns whether the image opens. If so, its volume has to behave like any other.
+fn opens_soundly(image: [u8], seed: u64) -> Bool {
+  info = inspect(image) catch _ {
+    expect Volume.open(image, 60) fails :damaged
+    return false
+  }
+
+  rules = Rules {
+    block_size: info.geometry.block_size,
+    cluster_size: info.geometry.block_size * info.geometry.cluster_blocks,
+    give_up_after: Size.of(image.load_le64(32)) else (1 << 56),  // No row is as long as either.
+  }
+
+  var world = World.of(Volume.open(image, 60), rules)
+  world.check()
+  expect world.volume.save()[32..image.size - 4] == image[32..image.size - 4]
+
+  for name in world.volume.names() {
+    if not names.has(name) { world.remove(name) }
+  }
+
+  for name in names {
+    if not world.model.has(name) { world.create(name) }
+  }
+
+  _ = run(world, seed, 10)
+  true
+}
+
+test "an image with forged bytes is refused, or gives a volume that agrees from then on" {
+  set_time_limit(120s)
+  seed = u64(each(1..=4))
+  world = World.new(Geometry { block_size: 8, cluster_blocks: 5 }, 40, 2)
+  image = run_with_images(world, seed, 30).volume.save()
+  var rng = random.new(seed), open_count = 0
+  for _ in 0..1000 {
+    var forged = copy image[..image.size - 4]
+    for _ in 0..=rng.below(2) {
+      at = rng.below(forged.size)
+      forged[at] = forged[at] +% [1, 255, u8(rng.below(256))][rng.below(3)]
+    }
+
+    if opens_soundly(sealed(forged), rng.next()) { open_count += 1 }
+  }
+
+  expect 100 < open_count < 900
 }

@@ -1,6 +1,7 @@
 // A plain version of a file, written from the rules in SPEC.md and NOTES.md. It decides for itself
-// what's packed, and shares nothing with a volume but the coder, which it asks only for a size.
+// what's packed, and shares nothing with a volume but the coder.
 import ../src/coder
+import ./forge { ForgedCluster, ForgedFile }
 
 pub data Rules { block_size: Size, cluster_size: Size, give_up_after: Size }
 
@@ -81,7 +82,7 @@ fn PlainFile.stored_afresh(
   raw_count = bytes.size.ceil_div(rules.block_size)
   is_tried = raw_count > 1 and (@clusters[index].is_packed or not @is_given_up or is_sampled)
   block_count = if is_tried {
-    min(packed_size(bytes).ceil_div(rules.block_size), raw_count)
+    min(packed(bytes).size.ceil_div(rules.block_size), raw_count)
   } else {
     raw_count
   }
@@ -89,7 +90,28 @@ fn PlainFile.stored_afresh(
   (PlainCluster { size: bytes.size, block_count, is_packed: block_count < raw_count }, is_tried)
 }
 
-fn packed_size(bytes: [u8]) -> Size {
+fn packed(bytes: [u8]) -> List<u8> {
   var out = List.filled(2 * bytes.size + 8, u8(0))
-  coder.pack(bytes, edit out) else panic("packing never doubles its input")
+  size = coder.pack(bytes, edit out) else panic("packing never doubles its input")
+  out.truncate(size)
+  out
+}
+
+// The file as an image should have it, worked out from its present bytes alone. That can't be done
+// if its last cluster was cut where it packs worse, and so has kept some of its earlier packing.
+pub fn PlainFile.saved(self, rules: Rules, name: Str) -> ForgedFile? {
+  var clusters = List<ForgedCluster>()
+  for index, cluster in @clusters {
+    bytes = @bytes[index * rules.cluster_size..][..cluster.size]
+    stored = if cluster.is_packed { packed(bytes) } else { bytes.list() }
+    if stored.size > cluster.block_count * rules.block_size { return none }
+    clusters.push(ForgedCluster {
+      size: u32(cluster.size),
+      block_count: u32(cluster.block_count),
+      is_packed: u8(cluster.is_packed),
+      stored,
+    })
+  }
+
+  ForgedFile { name: name.bytes, size: u64(@bytes.size), is_given_up: u8(@is_given_up), clusters }
 }
