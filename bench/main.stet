@@ -57,9 +57,21 @@ fn time_file(edit volume: Volume, name: Str, take bytes: List<u8>) {
   Console.print("  stored in {percent}% of its size, and read back exactly")
 }
 
+fn time_image(volume: Volume) {
+  var image = volume.save()
+  Console.print("an image of all three, in {image.size >> 20} MiB")
+  time_calls("save", 1, image.size, _ => { image = volume.save() })
+  time_calls("inspect", 1, image.size, _ => { _ = packfs.inspect(image) })
+  time_calls("open", 1, image.size, _ => { _ = Volume.open(image, volume.block_count) })
+  if Volume.open(image, volume.block_count).save() != image {
+    panic("the image didn't open exactly")
+  }
+}
+
 fn main() {
   var volume = Volume.new((1 << 30) / 4096)
   time_file(edit volume, "text", samples.text(file_size))
   time_file(edit volume, "database", samples.database(file_size))
   time_file(edit volume, "photographs", samples.photo(file_size))
+  time_image(volume)
 }
