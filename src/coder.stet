@@ -31,12 +31,22 @@ const max_stride = 16
 // Whether the packed bytes, read by the format above, begin with this text.
 pub spec fn spells(packed: [u8], text: [u8]) -> Bool { spells_from(packed, 0, text, 0) }
 
-// The packed bytes spell the text, whatever follows them.
+// The packed bytes spell the text, whatever follows them. Their steps end just where it does.
 pub spec fn is_packing_of(packed: [u8], text: [u8]) -> Bool {
   every padded: List<u8> {
-    if shares_start(padded, packed, packed.size) { spells(padded, text) }
+    if shares_start(padded, packed, packed.size) {
+      spells(padded, text) and end_of_steps(padded, 0, 0, text.size) == packed.size
+    }
   }
 }
+
+// The packed bytes give exactly `size` bytes, and have nothing left over.
+pub spec fn is_well_formed(packed: [u8], size: Int) -> Bool {
+  end_of_steps(packed, 0, 0, size) == packed.size
+}
+
+// The text that well-formed bytes spell.
+pub spec fn text_of(packed: [u8], size: Int) -> [u8] { text_from(packed, 0, [], size) }
 
 // How many bytes the input packs into, when there's no limit on them.
 pub spec fn packed_size(input: [u8]) -> Int {
@@ -68,6 +78,12 @@ pub fn pack(input: [u8], edit out: [u8]) -> Size? {
     invariant every padded: List<u8> {
       if shares_start(padded, out, written) and spells_from(padded, written, input, done) {
         spells(padded, input)
+      }
+    }
+
+    invariant every padded: List<u8> {
+      if shares_start(padded, out, written) {
+        end_of_steps(padded, 0, 0, input.size) == end_of_steps(padded, written, done, input.size)
       }
     }
 
@@ -171,6 +187,15 @@ inline fn put_step(input: [u8], done: Size, found: Match, edit out: [u8], start:
     }
   }
 
+  claim if result is some(end) {
+    every padded: List<u8> {
+      if shares_start(padded, out, end) {
+        end_of_steps(padded, start, done, input.size)
+          == end_of_steps(padded, end, found.end, input.size)
+      }
+    }
+  }
+
   count = found.start - done
   match_count = found.end - found.start - min_match
   middle = try put_literals(input[done..], count, match_count, edit out, start)
@@ -188,11 +213,7 @@ inline fn put_last_step(input: [u8], done: Size, edit out: [u8], start: Size) ->
     start < end <= out.size and shares_start(out, old out, start)
   }
 
-  claim if result is some(end) {
-    every padded: List<u8> {
-      if shares_start(padded, out, end) { spells_from(padded, start, input, done) }
-    }
-  }
+  claim if result is some(end) { has_last_step(out, start, end, input, done) }
 
   end = try put_literals(input[done..], input.size - done, 0, edit out, start)
 

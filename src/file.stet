@@ -489,7 +489,7 @@ fn has_row_of_failures(clusters: [Cluster], count: FailureLimit, cluster_size: S
 
 fn File.shorten(edit self, edit store: Store, index: Size, size: Small) {
   proved require store.disk.holds_all(@clusters) and store.is_ready()
-  proved require index < @clusters.size and size <= @clusters[index].shape.size
+  proved require index < @clusters.size and 0 < size <= @clusters[index].shape.size
   proved require @can_read(index, store.disk)
 
   claim store.disk.holds_all(@clusters) and store.is_ready()
@@ -535,8 +535,13 @@ fn File.shorten(edit self, edit store: Store, index: Size, size: Small) {
 
 // Cuts a packed cluster down to the bytes that it starts with, in the blocks that it has.
 fn cut_in_place(edit disk: Disk, edit cluster: Cluster, kept: [u8]) {
+  proved require disk.holds(cluster) and cluster.shape.is_packed
+  proved require 0 < kept.size <= cluster.shape.size and kept == cluster.contents.bytes[..kept.size]
+
   var packed = List.filled(cluster.shape.block_count * disk.geometry.block_size, u8(0))
   disk.load(cluster, 0, edit packed)
+  prove coder.shares_start(packed, cluster.contents.stored, cluster.contents.stored.size)
+  proof coder.start_is_spelled_too(packed, cluster.contents.bytes, kept.size)
   stored_size = coder.cut(edit packed, kept) catch _ {
     panic("a packed cluster holds what the coder wrote")
   }

@@ -4,6 +4,20 @@ part of coder
 // Reads the numbers of the step at `start`. If its literals have all of the `wanted` bytes then
 // it's the last, and ends with them.
 inline fn read_step(packed: [u8], start: Size, wanted: Size) -> Outline fails Damaged {
+  spec step = step_at(packed, start)
+  spec is_last = step.literal_count >= wanted
+  spec end = if is_last { step.match_at } else { step.end }
+
+  claim succeeds == (end <= packed.size)
+  claim if succeeds {
+    result.end == end and result.literal_count == step.literal_count
+  }
+
+  claim if succeeds { (result.match_count == 0) == (step.match_size == min_match) }
+  claim if succeeds and not is_last {
+    result.distance == step.distance and result.match_count + min_match == step.match_size
+  }
+
   counts = Int(packed.get(start) else fail Damaged {})
   var at: Size = start + 1
   literal_count = read_count(counts / 16, packed, edit at)
@@ -26,8 +40,14 @@ data Outline { literal_count: Size, distance: Size, match_count: Size, end: Size
 pub fn is_valid(packed: [u8], size: Size) -> Bool {
   require size <= max_input_size
 
+  claim never panics
+  claim terminates
+  claim result == is_well_formed(packed, size)
+
   var at: Size = 0, done: Size = 0
   while done < size {
+    invariant end_of_steps(packed, at, done, size) == end_of_steps(packed, 0, 0, size)
+
     step = read_step(packed, at, size - done) catch _ { return false }
     middle = done + step.literal_count
     done = middle + step.match_count + min_match
@@ -43,9 +63,23 @@ pub fn is_valid(packed: [u8], size: Size) -> Bool {
 // text starts. It returns the new packed size, and never needs more room than `packed` has.
 pub fn cut(edit packed: [u8], kept: [u8]) -> Size fails Damaged {
   require 0 < kept.size <= max_input_size
+  proved require spells(packed, kept)
+
+  claim never panics
+  claim terminates
+  claim succeeds and result <= packed.size and is_packing_of(packed[..result], kept)
 
   var at: Size = 0, done: Size = 0
   loop {
+    decreases kept.size - done
+    invariant done < kept.size and spells_from(packed, at, kept, done)
+    invariant every padded: List<u8> {
+      if shares_start(padded, packed, at) {
+        spells(padded, kept) == spells_from(padded, at, kept, done)
+          and end_of_steps(padded, 0, 0, kept.size) == end_of_steps(padded, at, done, kept.size)
+      }
+    }
+
     step = read_step(packed, at, kept.size - done)
     middle = done + step.literal_count
     end = middle + step.match_count + min_match
@@ -65,6 +99,21 @@ pub fn cut(edit packed: [u8], kept: [u8]) -> Size fails Damaged {
 // gone. No match is shorter than `min_match`, so the text may end inside it.
 fn put_last_match(text: [u8], done: Size, middle: Size, edit out: [u8], start: Size) -> Size? {
   require done <= middle, text.size <= max_input_size
+
+  claim every distance: Int {
+    if middle < text.size and repeats(text, middle, text.size, distance) {
+      size = literals_size(middle - done) + 2 + count_size(text.size - middle - min_match)
+      ends_after(result, start, size, out.size)
+    }
+  } by {
+    prove appears_at(text[..text.size - 1], text[middle..], middle - distance)
+  }
+
+  claim if result is some(end) {
+    start < end <= out.size and shares_start(out, old out, start)
+  }
+
+  claim if result is some(end) { has_last_step(out, start, end, text, done) }
 
   if middle >= text.size { return none }
   source = try text[..text.size - 1].find_bytes(text[middle..])

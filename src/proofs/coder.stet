@@ -2,16 +2,12 @@
 part of coder
 
 // Unpacking can stop anywhere.
-pub proof fn start_is_packed_too(packed: [u8], text: [u8], size: Int) {
-  require is_packing_of(packed, text), 0 <= size <= text.size
+pub proof fn start_is_spelled_too(packed: [u8], text: [u8], size: Int) {
+  require spells(packed, text), 0 <= size <= text.size
 
-  claim is_packing_of(packed, text[..size])
+  claim spells(packed, text[..size])
 
-  prove every padded: List<u8> {
-    if shares_start(padded, packed, packed.size) { spells(padded, text[..size]) }
-  } by {
-    start_is_spelled(padded, 0, text, 0, size)
-  }
+  start_is_spelled(packed, 0, text, 0, size)
 }
 
 proof fn start_is_spelled(packed: [u8], at: Int, text: [u8], done: Int, size: Int) {
@@ -23,6 +19,36 @@ proof fn start_is_spelled(packed: [u8], at: Int, text: [u8], done: Int, size: In
   step = step_at(packed, at)
   if done + step.literal_count < size {
     start_is_spelled(packed, step.end, text, done + step.literal_count + step.match_size, size)
+  }
+}
+
+// Any bytes that are well formed are the packing of some text.
+pub proof fn well_formed_is_packing(packed: [u8], size: Int) {
+  require is_well_formed(packed, size), size >= 0
+
+  claim is_packing_of(packed, text_of(packed, size))
+
+  prove every padded: List<u8> {
+    if shares_start(padded, packed, packed.size) {
+      spells(padded, text_of(packed, size)) and end_of_steps(padded, 0, 0, size) == packed.size
+    }
+  } by {
+    text_is_spelled(padded, packed, 0, [], size)
+  }
+}
+
+proof fn text_is_spelled(padded: [u8], packed: [u8], at: Int, start: [u8], size: Int) {
+  require at >= 0, end_of_steps(packed, at, start.size, size) == packed.size
+  require shares_start(padded, packed, packed.size), start.size <= size
+  decreases size - start.size
+
+  claim spells_from(padded, at, text_from(packed, at, start, size), start.size)
+  claim end_of_steps(padded, at, start.size, size) == packed.size
+
+  step = step_at(packed, at)
+  if start.size + step.literal_count < size {
+    prove step_at(padded, at) == step
+    text_is_spelled(padded, packed, step.end, after_step(packed, at, start, size), size)
   }
 }
 

@@ -88,6 +88,51 @@ spec fn spells_from(packed: [u8], at: Int, text: [u8], done: Int) -> Bool {
     and spells_from(packed, step.end, text, middle + step.match_size)
 }
 
+// Where the steps from `at` on stop, once they've given the bytes from `done` up to `size`. It's
+// none if one copies from outside the text, or if a count says more than it has to.
+spec fn end_of_steps(packed: [u8], at: Int, done: Int, size: Int) -> Int? {
+  decreases size - done
+
+  claim if result is some(end) { end >= at }
+
+  if done >= size { return at }
+  step = step_at(packed, at)
+  middle = done + step.literal_count
+  if middle > size or step.match_size > max(size - middle, min_match) { return none }
+  if middle == size { return step.match_at }
+  if not 0 < step.distance <= middle { return none }
+  end_of_steps(packed, step.end, middle + step.match_size, size)
+}
+
+// The text that begins with `start`, and goes on as the steps from `at` on say.
+spec fn text_from(packed: [u8], at: Int, start: [u8], size: Int) -> [u8] {
+  decreases size - start.size
+
+  claim result.size == max(size, start.size) and shares_start(result, start, start.size)
+
+  if start.size >= size { return start }
+  text_from(packed, step_at(packed, at).end, after_step(packed, at, start, size), size)
+}
+
+spec fn after_step(packed: [u8], at: Int, start: [u8], size: Int) -> [u8] {
+  step = step_at(packed, at)
+  count = min(step.literal_count, size - start.size)
+  text = start + range_list(0, count).map(i => packed.get(step.literals_at + i) else 0)
+  repeated_to(text, step.distance, min(text.size + step.match_size, size))
+}
+
+// Lengthens the text with bytes that each repeat the one that's `distance` before.
+spec fn repeated_to(text: [u8], distance: Int, size: Int) -> [u8] {
+  decreases size - text.size
+
+  claim result.size == max(size, text.size) and shares_start(result, text, text.size)
+  claim if 0 < distance <= text.size { repeats(result, text.size, size, distance) }
+
+  if size <= text.size { return text }
+  before = repeated_to(text, distance, size - 1)
+  before + [before.get(before.size - distance) else 0]
+}
+
 // How many bytes the parts of a step take.
 spec fn count_size(count: Int) -> Int {
   if count < long_count { 0 } else if count - long_count < wide_count { 1 } else { 3 }
@@ -143,4 +188,13 @@ spec fn has_match(packed: [u8], start: Int, end: Int, distance: Int, count: Int)
   end <= packed.size
     and pair_at(packed, start) == distance
     and has_count(packed, start + 2, end, count)
+}
+
+// The step between `start` and `end` gives all of the text from `done` on, whatever follows it.
+spec fn has_last_step(packed: [u8], start: Int, end: Int, text: [u8], done: Int) -> Bool {
+  every padded: List<u8> {
+    if shares_start(padded, packed, end) {
+      spells_from(padded, start, text, done) and end_of_steps(padded, start, done, text.size) == end
+    }
+  }
 }
