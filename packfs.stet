@@ -12,7 +12,7 @@ pub module
 
 import ./src/coder
 import ./src/limit { to_size }
-import ./src/disk
+import ./src/disk { Disk }
 import ./src/file { File, Store, blocks_held, clusters_touched, count_blocks, fits, overwritten }
 import ./src/image
 import ./src/reader
@@ -407,15 +407,36 @@ fn Volume.header(self) -> image.Header {
 // of their names. The blocks are of the image's size, so `inspect` one that you don't trust before
 // you choose how many to have.
 pub fn Volume.open(bytes: [u8], block_count: Size) -> Volume fails ImageProblem {
+  claim terminates
+
   (saved, needed_blocks) = image.decode(bytes) catch _ { fail :damaged }
   if needed_blocks > block_count { fail :too_few_blocks(needed_blocks) }
-  give_up_after = saved.header.give_up_after
-  var store = Store.new(block_count, saved.header.geometry), files = Map<Text, File>()
-  for file in saved.files {
-    files[file.name] = File.restore(file, edit store.disk, give_up_after)
+  var store = Store.new(block_count, saved.header.geometry)
+  files = restore_files(saved, edit store.disk)
+  Volume { files, store, block_count, give_up_after: saved.header.give_up_after }
+}
+
+fn restore_files(saved: image.Saved, edit disk: Disk) -> Map<Text, File> {
+  proved require saved.has_sound_files() and disk.geometry == saved.header.geometry
+  proved require image.blocks_of(saved.files) <= disk.free_blocks()
+
+  claim never panics except [to_size]
+  claim are_restored(result, saved.files, saved.header) and lie_apart_on(disk, result)
+  claim disk.free_blocks() + image.blocks_of(saved.files) == (old disk).free_blocks()
+  claim result.values().sum(file => blocks_held(file.clusters)) == image.blocks_of(saved.files)
+
+  var files = Map<Text, File>()
+  for i, file in saved.files {
+    invariant are_restored(files, saved.files[..i], saved.header) and lie_apart_on(disk, files)
+    invariant disk.free_blocks() + image.blocks_of(saved.files[..i]) == (old disk).free_blocks()
+    invariant files.values().sum(done => blocks_held(done.clusters))
+      == image.blocks_of(saved.files[..i])
+
+    prove not files.has(file.name)
+    files[file.name] = File.restore(file, edit disk, saved.header.give_up_after)
   }
 
-  Volume { files, store, block_count, give_up_after }
+  files
 }
 
 // An image's geometry, the blocks that its volume had, and the blocks that its files need.

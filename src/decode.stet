@@ -7,6 +7,12 @@ pub data Saved { header: Header, files: List<SavedFile> }
 
 // Returns what's in an image, and how many blocks its files need.
 pub fn decode(image: [u8]) -> (Saved, Size) fails Damaged {
+  claim never panics
+  claim terminates
+  claim if succeeds {
+    result.0.is_sound() and result.1 == blocks_of(result.0.files)
+  }
+
   saved = parse(unseal(image)) catch _ { fail Damaged {} }
   if not saved.has_valid_files() { fail Damaged {} }
   needed = saved.count_blocks() else fail Damaged {}
@@ -91,7 +97,13 @@ fn read_flag(edit input: Cursor) -> Bool {
 }
 
 fn Saved.has_valid_files(self) -> Bool {
+  claim result == @has_sound_files()
+
   for i in 1..@files.size {
+    invariant every later in 0..min(i, @files.size) {
+      every earlier in 0..later { @files[earlier].name < @files[later].name }
+    }
+
     if @files[i - 1].name >= @files[i].name { return false }
   }
 
@@ -100,9 +112,18 @@ fn Saved.has_valid_files(self) -> Bool {
 
 // Counts the blocks that the files take, or returns none if their volume didn't have that many.
 fn Saved.count_blocks(self) -> Size? {
+  claim if result is some(count) { count == blocks_of(@files) }
+  claim (result is none) == (blocks_of(@files) > @header.block_count)
+
   var count: Size = 0
-  for file in @files {
-    for cluster in file.clusters {
+  for i, file in @files {
+    invariant count == blocks_of(@files[..i]) <= @header.block_count
+
+    for j, cluster in file.clusters {
+      invariant count
+        == blocks_of(@files[..i]) + blocks_saved(file.clusters[..j])
+        <= @header.block_count
+
       if count + cluster.shape.block_count > @header.block_count { return none }
       count += cluster.shape.block_count
     }

@@ -13,7 +13,7 @@ import ./plan {
 import ./reader { Reader }
 import ./spans { is_patched }
 
-part saved, terms/file, proofs/file
+part saved, terms/file, terms/saved, proofs/file, proofs/saved
 
 // What a volume's files share.
 pub data Store { disk: Disk, packer: Packer, reader: Reader }

@@ -3,9 +3,9 @@ import crc
 import cursor { Cursor }
 import ./coder { Damaged }
 import ./disk { Cluster, Disk, Geometry, Shape, Small }
-import ./file { FailureLimit, File, SavedCluster, SavedFile }
+import ./file { FailureLimit, File, SavedCluster, SavedFile, blocks_saved }
 
-part decode
+part decode, terms/image
 
 // What an image keeps of a volume, apart from its files.
 pub data Header { geometry: Geometry, block_count: Size, give_up_after: FailureLimit }
@@ -15,6 +15,8 @@ const signature: [u8; 8] = ['p', 'a', 'c', 'k', 'f', 's', 1, 0]
 const checksum_size = 4
 
 pub fn encode(header: Header, files: Map<Text, File>, disk: Disk) -> List<u8> {
+  proved require every _, file in files { disk.holds_all(file.clusters) }
+
   var out = List<u8>()
   out.extend(signature)
   out.put_le64(0)  // The image's size, which `seal` fills in.
@@ -37,11 +39,15 @@ fn put_header(edit out: List<u8>, header: Header) {
 }
 
 fn put_files(edit out: List<u8>, files: Map<Text, File>, disk: Disk) {
+  proved require every _, file in files { disk.holds_all(file.clusters) }
+
   out.put_le64(u64(files.size))
   for name in files.keys().sorted() { put_file(edit out, name, files[name], disk) }
 }
 
 fn put_file(edit out: List<u8>, name: Str, file: File, disk: Disk) {
+  proved require disk.holds_all(file.clusters)
+
   out.put_le64(u64(name.size))
   out.extend(name)
   out.put_le64(u64(file.size))
@@ -51,6 +57,8 @@ fn put_file(edit out: List<u8>, name: Str, file: File, disk: Disk) {
 }
 
 fn put_cluster(edit out: List<u8>, cluster: Cluster, disk: Disk) {
+  proved require disk.holds(cluster)
+
   out.put_le32(u32(cluster.shape.size))
   out.put_le32(u32(cluster.shape.stored_size))
   out.put_le32(u32(cluster.shape.block_count))

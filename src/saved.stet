@@ -1,12 +1,15 @@
 // A file as an image has it. Its bytes are borrowed from the image, which may be forged.
 part of file
 
-pub data SavedCluster { shape: Shape, stored: [u8] }
+pub data SavedCluster { shape: Shape, stored: [u8] } where stored.size == shape.stored_size
 
 pub data SavedFile { name: Str, size: Size, is_given_up: Bool, clusters: List<SavedCluster> }
 
 // Whether the file keeps the rules that a volume's files do.
 pub fn SavedFile.is_valid(self, geometry: Geometry, give_up_after: FailureLimit) -> Bool {
+  claim never panics
+  claim result == @is_sound(geometry, give_up_after)
+
   cluster_size = geometry.cluster_size()
   if @clusters.size != @size.ceil_div(cluster_size) { return false }
   for index, cluster in @clusters {
@@ -18,6 +21,8 @@ pub fn SavedFile.is_valid(self, geometry: Geometry, give_up_after: FailureLimit)
 }
 
 fn SavedCluster.is_valid(self, geometry: Geometry) -> Bool {
+  claim result == @is_sound(geometry.block_size)
+
   raw = raw_shape(geometry, @shape.size)
   if not @shape.is_packed { return @shape == raw }
   @shape.block_count < raw.block_count
@@ -26,9 +31,17 @@ fn SavedCluster.is_valid(self, geometry: Geometry) -> Bool {
 }
 
 fn SavedFile.has_row_of_failures(self, count: FailureLimit, cluster_size: Size) -> Bool {
+  claim result == @has_row_anywhere(count, cluster_size)
+
   var failures = 0
-  for cluster in @clusters {
+  for at, cluster in @clusters {
+    invariant failures <= at and failures < count
+    invariant every i in at - failures..at { has_failed(@clusters[i].shape, cluster_size) }
+    invariant failures == at or not has_failed(@clusters[at - failures - 1].shape, cluster_size)
+    invariant every last in 0..at { not @has_row_up_to(last, count, cluster_size) }
+
     failures = if has_failed(cluster.shape, cluster_size) { failures + 1 } else { 0 }
+    prove (failures == count) == @has_row_up_to(at, count, cluster_size)
     if failures == count { return true }
   }
 
@@ -37,12 +50,52 @@ fn SavedFile.has_row_of_failures(self, count: FailureLimit, cluster_size: Size) 
 
 // Makes a file from a valid saved one. Its clusters are stored in order, just as they were saved.
 pub fn File.restore(saved: SavedFile, edit disk: Disk, give_up_after: FailureLimit) -> File {
+  proved require saved.is_sound(disk.geometry, give_up_after)
+  proved require blocks_saved(saved.clusters) <= disk.free_blocks()
+
+  claim never panics except [to_size]
+  claim result.is_on(disk) and result.give_up_after == give_up_after
+  claim result.saved(saved.name) == saved and result.bytes == saved.bytes()
+  claim disk.spares_others(result.clusters, old disk, [])
+  claim blocks_held(result.clusters) == blocks_saved(saved.clusters)
+  claim disk.free_blocks() + blocks_saved(saved.clusters) == (old disk).free_blocks()
+
   var clusters = List<Cluster>()
-  for saved_cluster in saved.clusters {
-    var cluster = Cluster.empty()
-    disk.store(edit cluster, saved_cluster.shape, saved_cluster.stored)
-    clusters.push(cluster)
+  for index, cluster in saved.clusters {
+    invariant clusters.size == index
+    invariant disk.holds_all(clusters) and disk.spares_others(clusters, old disk, [])
+    invariant every i, done in clusters { saved.clusters[i].is_in(done) }
+    invariant blocks_held(clusters) == blocks_saved(saved.clusters[..index])
+    invariant disk.free_blocks() + blocks_held(clusters) == (old disk).free_blocks()
+
+    clusters.push(cluster.restore(edit disk))
   }
 
-  File { size: saved.size, clusters, give_up_after, is_given_up: saved.is_given_up }
+  proof clusters_join_up(saved.clusters, disk.geometry.cluster_size(), saved.size)
+  File {
+    size: saved.size,
+    clusters,
+    give_up_after,
+    is_given_up: saved.is_given_up,
+    bytes: proof_only(saved.bytes()),
+  }
+}
+
+fn SavedCluster.restore(self, edit disk: Disk) -> Cluster {
+  proved require @is_sound(disk.geometry.block_size) and @shape.block_count <= disk.free_blocks()
+
+  claim never panics except [to_size]
+  claim @is_in(result) and disk.holds(result) and disk.spares_others([result], old disk, [])
+  claim disk.free_blocks() + @shape.block_count == (old disk).free_blocks()
+
+  var cluster = Cluster.empty()
+  proof if @shape.is_packed { coder.well_formed_is_packing(@stored, @shape.size) }
+  disk.store(
+    edit cluster,
+    @shape,
+    @stored,
+    0,
+    proof_only(Contents { bytes: @bytes(), stored: @stored }),
+  )
+  cluster
 }

@@ -56,3 +56,25 @@ spec fn ClusterInfo.describes(self, cluster: disk.Cluster) -> Bool {
     and @block_count == cluster.shape.block_count
     and @runs == cluster.runs
 }
+
+// These are just the saved files, with the bytes that those spell out.
+spec fn are_restored(
+  files: Map<Text, File>,
+  saved: [file.SavedFile],
+  header: image.Header,
+) -> Bool {
+  entries = files.entry_list()
+  entries.size == saved.size and every i, entry in entries {
+    entry.value.saved(entry.key) == saved[i]
+      and entry.value.bytes == saved[i].bytes()
+      and entry.value.is_sound(header.geometry)
+      and entry.value.give_up_after == header.give_up_after
+  }
+}
+
+spec fn lie_apart_on(disk: Disk, files: Map<Text, File>) -> Bool {
+  every name, file in files {
+    disk.holds_all(file.clusters)
+      and every other_name, other in files { name == other_name or file.is_apart_from(other) }
+  }
+}
