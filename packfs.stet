@@ -393,7 +393,13 @@ pub fn Volume.unpack_count(self) -> Size { @store.reader.unpack_count }
 
 // Returns an image of the volume, for `Volume.open`. It has the files as they are now, and nothing
 // that was removed, overwritten or cut off. FORMAT.md gives its format.
-pub fn Volume.save(self) -> List<u8> { image.encode(@header(), @files, @store.disk) }
+pub fn Volume.save(self) -> List<u8> {
+  claim never panics
+  claim terminates
+  claim result == @saved().image()
+
+  image.encode(@header(), @files, @store.disk)
+}
 
 fn Volume.header(self) -> image.Header {
   image.Header {

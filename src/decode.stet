@@ -19,8 +19,6 @@ pub fn decode(image: [u8]) -> (Saved, Size) fails Damaged {
   (saved, needed)
 }
 
-const body_start = 16
-
 // Checks an image's signature, size and checksum, and returns the rest of it.
 fn unseal(image: [u8]) -> [u8] fails Damaged {
   end = image.size - checksum_size

@@ -78,3 +78,6 @@ spec fn lie_apart_on(disk: Disk, files: Map<Text, File>) -> Bool {
       and every other_name, other in files { name == other_name or file.is_apart_from(other) }
   }
 }
+
+// All that the volume's image keeps of it.
+spec fn Volume.saved(self) -> image.Saved { image.saved_from(@header(), @files) }
