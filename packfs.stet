@@ -66,6 +66,9 @@ pub type Volume {
 
   claim every _, file in @files { file.give_up_after == @give_up_after }
 
+  // A file that's given up on has a row of failures, so an image that has none is forged.
+  claim every _, file in @files { file.is_judged_fairly(@store.disk.geometry) }
+
   // The cache is never stale, and the buffers can hold a cluster.
   claim @store.is_ready()
 
@@ -396,7 +399,7 @@ pub fn Volume.unpack_count(self) -> Size { @store.reader.unpack_count }
 pub fn Volume.save(self) -> List<u8> {
   claim never panics
   claim terminates
-  claim result == @saved().image()
+  claim @saved().is_in(result) and @has_files_of(@saved()) by { volume_saves_soundly(self) }
 
   image.encode(@header(), @files, @store.disk)
 }

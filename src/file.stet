@@ -96,6 +96,7 @@ pub fn File.write(edit self, edit store: Store, offset: Size, bytes: [u8]) fails
   claim if succeeds { @bytes == overwritten(old @bytes, offset, bytes) }
   claim if (old self).has_raw_room(offset, bytes.size, old store.disk) { succeeds }
   claim if succeeds { @is_given_up == @stood_given_up_at(plan.end, plan) }
+  claim if (old self).is_judged_fairly(plan.geometry) { @is_judged_fairly(plan.geometry) }
   claim if succeeds { @missed_no_saving(plan) }
   claim if succeeds { plan.total().pack_count <= @tries_allowed(plan.end, plan) }
 
@@ -128,6 +129,7 @@ pub fn File.write(edit self, edit store: Store, offset: Size, bytes: [u8]) fails
   @is_given_up = is_given_up
   proof stays_sound(old self, self, offset, bytes, store.disk.geometry)
   proof plan_judges_by_clusters(self, plan, plan.end)
+  proof plan_keeps_a_row(self, plan)
   proof plan_misses_no_saving(self, plan)
   proof plan_wastes_no_try(self, plan, plan.end)
 }
@@ -537,6 +539,9 @@ fn File.shorten(edit self, edit store: Store, index: Size, size: Small) {
 fn cut_in_place(edit disk: Disk, edit cluster: Cluster, kept: [u8]) {
   proved require disk.holds(cluster) and cluster.shape.is_packed
   proved require 0 < kept.size <= cluster.shape.size and kept == cluster.contents.bytes[..kept.size]
+
+  claim cluster.contents.bytes == kept
+    and cluster.shape.block_count == old cluster.shape.block_count
 
   var packed = List.filled(cluster.shape.block_count * disk.geometry.block_size, u8(0))
   disk.load(cluster, 0, edit packed)

@@ -55,6 +55,10 @@ pub fn File.restore(saved: SavedFile, edit disk: Disk, give_up_after: FailureLim
 
   claim never panics except [to_size]
   claim result.is_on(disk) and result.give_up_after == give_up_after
+  claim result.is_judged_fairly(disk.geometry) by {
+    rows_are_saved(result, saved.name, disk.geometry.cluster_size())
+  }
+
   claim result.saved(saved.name) == saved and result.bytes == saved.bytes()
   claim disk.spares_others(result.clusters, old disk, [])
   claim blocks_held(result.clusters) == blocks_saved(saved.clusters)

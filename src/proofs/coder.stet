@@ -52,6 +52,33 @@ proof fn text_is_spelled(padded: [u8], packed: [u8], at: Int, start: [u8], size:
   }
 }
 
+// A packing is well formed, and is that of only one text.
+pub proof fn packing_is_well_formed(packed: [u8], text: [u8]) {
+  require is_packing_of(packed, text), packed.size <= max_input_size
+
+  claim is_well_formed(packed, text.size) and text_of(packed, text.size) == text
+
+  prove shares_start(packed, packed, packed.size)
+
+  well_formed_is_packing(packed, text.size)
+  spellings_agree(packed, 0, text_of(packed, text.size), text, 0)
+}
+
+proof fn spellings_agree(packed: [u8], at: Int, a: [u8], b: [u8], done: Int) {
+  require spells_from(packed, at, a, done), spells_from(packed, at, b, done)
+  require a.size == b.size, shares_start(a, b, min(done, a.size))
+  decreases a.size - done
+
+  claim a == b
+
+  step = step_at(packed, at)
+  middle = done + step.literal_count
+  if middle < a.size {
+    repeats_agree(a, b, middle, min(middle + step.match_size, a.size), step.distance)
+    spellings_agree(packed, step.end, a, b, middle + step.match_size)
+  }
+}
+
 // Two texts that start alike, and then have the same match, are alike to its end.
 proof fn repeats_agree(a: [u8], b: [u8], start: Int, end: Int, distance: Int) {
   require shares_start(a, b, start)

@@ -97,6 +97,35 @@ proof fn plan_judges_one_cluster(file: File, plan: Plan, index: Int) {
   }
 }
 
+// A file that stays given up on through a write packs none of its raw clusters, so it keeps its
+// row.
+proof fn plan_keeps_a_row(file: File, plan: Plan) {
+  spec cluster_size = plan.geometry.cluster_size()
+
+  require file.is_outcome_of(plan), plan.clusters.size <= file.clusters.size
+  require every i, was in plan.clusters { was.shape.size <= file.clusters[i].shape.size }
+
+  claim if not plan.is_given_up
+      or has_row_anywhere(plan.clusters, plan.give_up_after, cluster_size) {
+    file.is_judged_fairly(plan.geometry)
+  }
+
+  plan_judges_by_clusters(file, plan, plan.end)
+  if plan.is_given_up and file.packed_no_sample(plan.first, plan.end, plan) {
+    prove every i, was in plan.clusters {
+      was.shape.is_packed or not file.clusters[i].shape.is_packed
+    } by {
+      if plan.first <= i < plan.end { plan_judges_by_clusters(file, plan, i) }
+    }
+
+    prove every last in 0..plan.clusters.size {
+      if has_row_up_to(plan.clusters, last, plan.give_up_after, cluster_size) {
+        file.has_failures_up_to(last, cluster_size)
+      }
+    }
+  }
+}
+
 proof fn plan_misses_no_saving(file: File, plan: Plan) {
   require file.is_outcome_of(plan)
 

@@ -20,3 +20,41 @@ proof fn clusters_join_up(clusters: [SavedCluster], cluster_size: Int, size: Int
     clusters_join_up(clusters[..last], cluster_size, last * cluster_size)
   }
 }
+
+// A file and its saved form have the same rows of failures.
+proof fn rows_are_saved(file: File, name: Str, cluster_size: Int) {
+  claim file.saved(name).has_row_anywhere(file.give_up_after, cluster_size)
+    == has_row_anywhere(file.clusters, file.give_up_after, cluster_size)
+
+  prove every last in 0..file.clusters.size {
+    file.saved(name).has_row_up_to(last, file.give_up_after, cluster_size)
+      == file.has_failures_up_to(last, cluster_size)
+  }
+}
+
+pub proof fn file_saves_soundly(file: File, name: Str, disk: Disk) {
+  require file.is_on(disk), file.is_judged_fairly(disk.geometry)
+
+  claim file.saved(name).is_sound(disk.geometry, file.give_up_after)
+  claim blocks_saved(file.saved(name).clusters) == blocks_held(file.clusters)
+  claim file.saved(name).bytes() == file.bytes
+
+  cluster_size = disk.geometry.cluster_size()
+  saved = file.saved(name)
+  rows_are_saved(file, name, cluster_size)
+  prove every i, cluster in file.clusters {
+    saved.clusters[i].is_sound(disk.geometry.block_size) and saved.clusters[i].is_in(cluster)
+  } by {
+    if cluster.shape.is_packed {
+      coder.packing_is_well_formed(cluster.contents.stored, cluster.contents.bytes)
+    }
+  }
+
+  clusters_join_up(saved.clusters, cluster_size, file.size)
+  prove every at in 0..file.size { saved.bytes()[at] == file.bytes[at] } by {
+    index = at / cluster_size
+    prove appears_at(saved.bytes(), saved.clusters[index].bytes(), index * cluster_size)
+    prove appears_at(file.bytes, file.clusters[index].contents.bytes, index * cluster_size)
+    prove file.clusters[index].contents.bytes[at - index * cluster_size] == file.bytes[at]
+  }
+}

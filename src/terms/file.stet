@@ -128,6 +128,12 @@ pub spec fn File.is_judged_after_cut(self, before: File, geometry: Geometry) -> 
   @is_given_up == (before.is_given_up and (@size == before.size or has_row))
 }
 
+// The file isn't given up on, or it still has a row of failures.
+pub spec fn File.is_judged_fairly(self, geometry: Geometry) -> Bool {
+  cluster_size = geometry.block_size * geometry.cluster_blocks
+  not @is_given_up or has_row_anywhere(@clusters, @give_up_after, cluster_size)
+}
+
 // Enough neighbors to give up for, ending with cluster `last`, are all full and raw.
 spec fn File.has_failures_up_to(self, last: Int, cluster_size: Int) -> Bool {
   has_row_up_to(@clusters, last, @give_up_after, cluster_size)

@@ -1,6 +1,9 @@
 // The format of an image and its rules, as the claims read them.
 part of image
 
+// The bytes are an intact image, and this is what they spell out.
+pub spec fn Saved.is_in(self, bytes: [u8]) -> Bool { @is_sound() and bytes == @image() }
+
 pub spec fn Saved.is_sound(self) -> Bool {
   @has_sound_files() and blocks_of(@files) <= @header.block_count
 }

@@ -68,6 +68,7 @@ spec fn are_restored(
     entry.value.saved(entry.key) == saved[i]
       and entry.value.bytes == saved[i].bytes()
       and entry.value.is_sound(header.geometry)
+      and entry.value.is_judged_fairly(header.geometry)
       and entry.value.give_up_after == header.give_up_after
   }
 }
@@ -81,3 +82,15 @@ spec fn lie_apart_on(disk: Disk, files: Map<Text, File>) -> Bool {
 
 // All that the volume's image keeps of it.
 spec fn Volume.saved(self) -> image.Saved { image.saved_from(@header(), @files) }
+
+// The volume has just these files, with the bytes that they spell out, and stored as they say.
+spec fn Volume.has_files_of(self, saved: image.Saved) -> Bool {
+  (every name, _ in @files {
+    any was in saved.files { was.name == name }
+  })
+    and every was in saved.files {
+      @files.get(was.name) is some(file)
+        and file.saved(was.name) == was
+        and file.bytes == was.bytes()
+    }
+}
