@@ -416,7 +416,22 @@ fn Volume.header(self) -> image.Header {
 // of their names. The blocks are of the image's size, so `inspect` one that you don't trust before
 // you choose how many to have.
 pub fn Volume.open(bytes: [u8], block_count: Size) -> Volume fails ImageProblem {
+  claim never panics except [to_size, Disk.new]
   claim terminates
+  claim fails :damaged or any was: image.Saved { was.is_in(bytes) }
+  claim every was: image.Saved {
+    if was.is_in(bytes) {
+      needed = image.blocks_of(was.files)
+      if needed <= block_count {
+        succeeds and result.is_opened_from(was, block_count)
+      } else {
+        fails :too_few_blocks(count) and count == needed
+      }
+    }
+  }
+
+  claim coder.pack never called
+  claim coder.unpack never called
 
   (saved, needed_blocks) = image.decode(bytes) catch _ { fail :damaged }
   if needed_blocks > block_count { fail :too_few_blocks(needed_blocks) }
@@ -453,6 +468,18 @@ pub data ImageInfo { geometry: Geometry, block_count: Size, needed_blocks: Size 
 
 // Describes an image without making a volume. It checks all of it, just as `Volume.open` does.
 pub fn inspect(bytes: [u8]) -> ImageInfo fails ImageProblem {
+  claim never panics
+  claim terminates
+  claim fails :damaged or any was: image.Saved { was.is_in(bytes) }
+  claim every was: image.Saved {
+    if was.is_in(bytes) {
+      succeeds
+        and result.geometry == was.header.geometry
+        and result.block_count == was.header.block_count
+        and result.needed_blocks == image.blocks_of(was.files)
+    }
+  }
+
   (saved, needed_blocks) = image.decode(bytes) catch _ { fail :damaged }
   ImageInfo {
     geometry: saved.header.geometry,

@@ -10,7 +10,11 @@ pub fn decode(image: [u8]) -> (Saved, Size) fails Damaged {
   claim never panics
   claim terminates
   claim if succeeds {
-    result.0.is_sound() and result.1 == blocks_of(result.0.files)
+    result.0.is_in(image) and result.1 == blocks_of(result.0.files)
+  }
+
+  claim every was: Saved {
+    if was.is_in(image) { succeeds and result.0 == was }
   }
 
   saved = parse(unseal(image)) catch _ { fail Damaged {} }
@@ -21,14 +25,24 @@ pub fn decode(image: [u8]) -> (Saved, Size) fails Damaged {
 
 // Checks an image's signature, size and checksum, and returns the rest of it.
 fn unseal(image: [u8]) -> [u8] fails Damaged {
+  claim if succeeds { image == sealed(result) }
+  claim if image.size >= 20 and image == sealed(image[16..image.size - 4]) { succeeds }
+
   end = image.size - checksum_size
   if end < body_start or not image.starts_with(signature) { fail Damaged {} }
+  proof wide_is_loaded(image, signature.size)
+  proof narrow_is_loaded(image, end)
   if image.load_le64(signature.size) != u64(image.size) { fail Damaged {} }
   if image.load_le32(end) != crc.crc32(0, image[..end]) { fail Damaged {} }
   image[body_start..end]
 }
 
 fn parse(body: [u8]) -> Saved {
+  claim if succeeds { body == result.body() }
+  claim every saved: Saved {
+    if body == saved.body() { succeeds and result == saved }
+  }
+
   var input = cursor.new(body)
   header = read_header(edit input)
   files = read_files(edit input)
@@ -36,12 +50,19 @@ fn parse(body: [u8]) -> Saved {
   Saved { header, files }
 }
 
+// Each reader claims that it moves past just the bytes of what it returns, and that it reads any
+// value whose bytes come next.
 fn read_header(edit input: Cursor) -> Header {
+  claim if succeeds { old input.rest == header_bytes(result) + input.rest }
+  claim every header: Header {
+    if (old input.rest).starts_with(header_bytes(header)) { succeeds and result == header }
+  }
+
   block_size = read_small(edit input)
   cluster_blocks = read_small(edit input)
   if not 0 < block_size * cluster_blocks <= coder.max_input_size { fail Damaged {} }
   block_count = read_size(edit input)
-  give_up_after = input.le64()
+  give_up_after = read_wide(edit input)
   if not 1 <= give_up_after < 1 << 63 { fail Damaged {} }
   Header {
     geometry: Geometry { block_size, cluster_blocks },
@@ -51,13 +72,34 @@ fn read_header(edit input: Cursor) -> Header {
 }
 
 fn read_files(edit input: Cursor) -> List<SavedFile> {
+  claim if succeeds { old input.rest == files_bytes(result) + input.rest }
+  claim every files: List<SavedFile> {
+    if (old input.rest).starts_with(files_bytes(files)) { succeeds and result == files }
+  }
+
   count = read_size(edit input)
-  var files = List<SavedFile>()
-  for _ in 0..count { files.push(read_file(edit input)) }
-  files
+  var found = List<SavedFile>()
+  for i in 0..count {
+    invariant found.size == i
+    invariant old input.rest == number_bytes(count, 8) + found.flat_map(file_bytes) + input.rest
+    invariant every files: List<SavedFile> {
+      if (old input.rest).starts_with(files_bytes(files)) {
+        count == files.size and found == files[..i]
+      }
+    }
+
+    found.push(read_file(edit input))
+  }
+
+  found
 }
 
 fn read_file(edit input: Cursor) -> SavedFile {
+  claim if succeeds { old input.rest == file_bytes(result) + input.rest }
+  claim every file: SavedFile {
+    if (old input.rest).starts_with(file_bytes(file)) { succeeds and result == file }
+  }
+
   name = read_name(edit input)
   size = read_size(edit input)
   is_given_up = read_flag(edit input)
@@ -65,13 +107,34 @@ fn read_file(edit input: Cursor) -> SavedFile {
 }
 
 fn read_clusters(edit input: Cursor) -> List<SavedCluster> {
+  claim if succeeds { old input.rest == clusters_bytes(result) + input.rest }
+  claim every clusters: List<SavedCluster> {
+    if (old input.rest).starts_with(clusters_bytes(clusters)) { succeeds and result == clusters }
+  }
+
   count = read_size(edit input)
-  var clusters = List<SavedCluster>()
-  for _ in 0..count { clusters.push(read_cluster(edit input)) }
-  clusters
+  var found = List<SavedCluster>()
+  for i in 0..count {
+    invariant found.size == i
+    invariant old input.rest == number_bytes(count, 8) + found.flat_map(cluster_bytes) + input.rest
+    invariant every clusters: List<SavedCluster> {
+      if (old input.rest).starts_with(clusters_bytes(clusters)) {
+        count == clusters.size and found == clusters[..i]
+      }
+    }
+
+    found.push(read_cluster(edit input))
+  }
+
+  found
 }
 
 fn read_cluster(edit input: Cursor) -> SavedCluster {
+  claim if succeeds { old input.rest == cluster_bytes(result) + input.rest }
+  claim every cluster: SavedCluster {
+    if (old input.rest).starts_with(cluster_bytes(cluster)) { succeeds and result == cluster }
+  }
+
   size = read_small(edit input)
   stored_size = read_small(edit input)
   block_count = read_small(edit input)
@@ -80,13 +143,36 @@ fn read_cluster(edit input: Cursor) -> SavedCluster {
 }
 
 fn read_name(edit input: Cursor) -> Str {
+  claim if succeeds { old input.rest == name_bytes(result) + input.rest }
+  claim every name: Text {
+    if (old input.rest).starts_with(name_bytes(name)) { succeeds and result == name }
+  }
+
   size = read_size(edit input)
   input.bytes(size).utf8() else fail Damaged {}
 }
 
-fn read_size(edit input: Cursor) -> Size { Size.of(input.le64()) else fail Damaged {} }
+fn read_size(edit input: Cursor) -> Size { Size.of(read_wide(edit input)) else fail Damaged {} }
 
-fn read_small(edit input: Cursor) -> Small { Small.of(input.le32()) else fail Damaged {} }
+fn read_wide(edit input: Cursor) -> u64 {
+  claim if succeeds { old input.rest == number_bytes(result, 8) + input.rest }
+  claim every n: u64 {
+    if (old input.rest).starts_with(number_bytes(n, 8)) { succeeds and result == n }
+  }
+
+  proof if input.rest.size >= 8 { wide_is_loaded(input.rest, 0) }
+  input.le64()
+}
+
+fn read_small(edit input: Cursor) -> Small {
+  claim if succeeds { old input.rest == number_bytes(result, 4) + input.rest }
+  claim every n: Small {
+    if (old input.rest).starts_with(number_bytes(n, 4)) { succeeds and result == n }
+  }
+
+  proof if input.rest.size >= 4 { narrow_is_loaded(input.rest, 0) }
+  Small.of(input.le32()) else fail Damaged {}
+}
 
 fn read_flag(edit input: Cursor) -> Bool {
   byte = input.u8()

@@ -94,3 +94,13 @@ spec fn Volume.has_files_of(self, saved: image.Saved) -> Bool {
         and file.bytes == was.bytes()
     }
 }
+
+spec fn Volume.is_opened_from(self, saved: image.Saved, block_count: Int) -> Bool {
+  @has_files_of(saved)
+    and @store.disk.geometry == saved.header.geometry
+    and @give_up_after == saved.header.give_up_after
+    and @block_count == block_count
+    and @free_blocks() == block_count - image.blocks_of(saved.files)
+    and @pack_count() == 0
+    and @unpack_count() == 0
+}
