@@ -13,7 +13,10 @@ pub module
 import ./src/coder
 import ./src/limit { to_size }
 import ./src/disk { Disk }
-import ./src/file { File, Store, blocks_held, clusters_touched, count_blocks, fits, overwritten }
+import ./src/file {
+  File, SavedFile, Store, blocks_held, blocks_saved, clusters_touched, count_blocks, fits,
+  overwritten,
+}
 import ./src/image
 import ./src/reader
 import ./src/space
@@ -399,8 +402,11 @@ pub fn Volume.unpack_count(self) -> Size { @store.reader.unpack_count }
 pub fn Volume.save(self) -> List<u8> {
   claim never panics
   claim terminates
-  claim @saved().is_in(result) and @has_files_of(@saved()) by { volume_saves_soundly(self) }
+  claim @saved().is_in(result)
+    and @has_files_of(@saved())
+    and image.blocks_of(@saved().files) == @block_count - @free_blocks()
 
+  proof volume_saves_soundly(self)
   image.encode(@header(), @files, @store.disk)
 }
 

@@ -36,3 +36,40 @@ pub fn shows_no_old_bytes(edit volume: Volume, name: Str, gap: Size, byte: u8) -
   volume.write(name, gap, [byte]) catch _ { return true }
   volume.read(name, 0, gap).all(found => found == 0)
 }
+
+// What's saved opens on any volume that has room, with each file as it was, in as many blocks.
+pub fn opens_again(edit volume: Volume, block_count: Size, name: Str) -> Bool {
+  claim succeeds and result
+
+  used = volume.block_count - volume.free_blocks()
+  if block_count < used { return true }
+  var opened = Volume.open(volume.save(), block_count)
+  if opened.free_blocks() != block_count - used { return false }
+  if not volume.names().has(name) { return not opened.names().has(name) }
+  opened.read_all(name) == volume.read_all(name)
+    and opened.used_blocks(name) == volume.used_blocks(name)
+    and opened.has_given_up_on(name) == volume.has_given_up_on(name)
+}
+
+// Once a file is removed, the image is just what it was before that file was made.
+pub fn leaves_no_trace(edit volume: Volume, write: Write) -> Bool {
+  claim succeeds and result
+
+  spec start = volume
+  before = volume.save()
+  volume.create(write.name) catch _ { return true }
+  volume.write(write.name, write.offset, write.bytes) catch _ {}
+  volume.remove(write.name)
+  proof packfs.same_files_save_alike(start, volume)
+  volume.save() == before
+}
+
+// Neither a read nor a refused write makes any difference to the image.
+pub fn saves_nothing_refused(edit volume: Volume, name: Str, write: Write) -> Bool {
+  claim result
+
+  before = volume.save()
+  _ = volume.read_all(name) catch _ {}
+  volume.write(write.name, write.offset, write.bytes) catch _ { return volume.save() == before }
+  true
+}

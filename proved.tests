@@ -11,3 +11,11 @@ test "the laws hold on a small volume" (first: List<u8>, second: List<u8>, offse
     at,
   )
 }
+
+test "the laws of images hold on a small volume" (first: List<u8>, second: List<u8>, offset: u8) {
+  var volume = Volume.new(12, packfs.Geometry { block_size: 8, cluster_blocks: 4 })
+  volume.create("a")
+  expect saves_nothing_refused(edit volume, "a", Write { name: "a", offset, bytes: first })
+  expect leaves_no_trace(edit volume, Write { name: "b", offset: 0, bytes: second })
+  expect opens_again(edit volume, each(6, 12, 99), each("a", "b"))
+}

@@ -21,7 +21,7 @@ proof fn volume_saves_soundly(volume: Volume) {
   files = volume.files
   prove every name, each in files {
     each.saved(name).is_sound(volume.store.disk.geometry, volume.give_up_after)
-      and file.blocks_saved(each.saved(name).clusters) == blocks_held(each.clusters)
+      and blocks_saved(each.saved(name).clusters) == blocks_held(each.clusters)
       and each.saved(name).bytes() == each.bytes
   } by {
     file.file_saves_soundly(each, name, volume.store.disk)
@@ -38,4 +38,20 @@ proof fn volume_saves_soundly(volume: Volume) {
     == files.keys().sum(name => blocks_held(files[name].clusters))
   prove files.keys().sum(name => blocks_held(files[name].clusters))
     == files.values().sum(each => blocks_held(each.clusters))
+}
+
+// An image goes only by a volume's settings, and by each file's length, its giving up, and its
+// clusters' shapes and stored bytes. Free blocks, places and the order of making don't count.
+pub proof fn same_files_save_alike(a: Volume, b: Volume) {
+  require a.header() == b.header()
+  require every name: Text { a.saved_file(name) == b.saved_file(name) }
+
+  claim a.saved().image() == b.saved().image()
+
+  volume_saves_soundly(a)
+  volume_saves_soundly(b)
+  prove every name, _ in a.files { a.saved_file(name) is not none and b.files.has(name) }
+  prove every name, _ in b.files { b.saved_file(name) is not none and a.files.has(name) }
+  same_members_sorted(a.files.keys().sorted(), b.files.keys().sorted(), (x, y) => x < y)
+  prove a.saved().files == b.saved().files
 }

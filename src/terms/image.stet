@@ -2,7 +2,11 @@
 part of image
 
 // The bytes are an intact image, and this is what they spell out.
-pub spec fn Saved.is_in(self, bytes: [u8]) -> Bool { @is_sound() and bytes == @image() }
+pub spec fn Saved.is_in(self, bytes: [u8]) -> Bool {
+  opaque
+
+  @is_sound() and bytes == @image()
+}
 
 pub spec fn Saved.is_sound(self) -> Bool {
   @has_sound_files() and blocks_of(@files) <= @header.block_count

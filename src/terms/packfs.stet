@@ -58,15 +58,12 @@ spec fn ClusterInfo.describes(self, cluster: disk.Cluster) -> Bool {
 }
 
 // These are just the saved files, with the bytes that those spell out.
-spec fn are_restored(
-  files: Map<Text, File>,
-  saved: [file.SavedFile],
-  header: image.Header,
-) -> Bool {
+spec fn are_restored(files: Map<Text, File>, saved: [SavedFile], header: image.Header) -> Bool {
   entries = files.entry_list()
   entries.size == saved.size and every i, entry in entries {
     entry.value.saved(entry.key) == saved[i]
       and entry.value.bytes == saved[i].bytes()
+      and blocks_held(entry.value.clusters) == blocks_saved(saved[i].clusters)
       and entry.value.is_sound(header.geometry)
       and entry.value.is_judged_fairly(header.geometry)
       and entry.value.give_up_after == header.give_up_after
@@ -92,6 +89,7 @@ spec fn Volume.has_files_of(self, saved: image.Saved) -> Bool {
       @files.get(was.name) is some(file)
         and file.saved(was.name) == was
         and file.bytes == was.bytes()
+        and blocks_held(file.clusters) == blocks_saved(was.clusters)
     }
 }
 
@@ -103,4 +101,8 @@ spec fn Volume.is_opened_from(self, saved: image.Saved, block_count: Int) -> Boo
     and @free_blocks() == block_count - image.blocks_of(saved.files)
     and @pack_count() == 0
     and @unpack_count() == 0
+}
+
+spec fn Volume.saved_file(self, name: Str) -> SavedFile? {
+  if @files.get(name) is some(found) { found.saved(name) } else { none }
 }
