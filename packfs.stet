@@ -144,11 +144,6 @@ pub fn Volume.remove(edit self, name: Str) fails Problem {
 
   file = @files.swap_remove(name) else fail :missing(name)
   file.discard(edit @store.disk)
-  prove every _, other in @files { @store.disk.holds_all(other.clusters) } by {
-    prove every cluster in other.clusters {
-      (old self).store.disk.holds_beside((old @files)[name].clusters, cluster)
-    }
-  }
 }
 
 // Writes the bytes at `offset`, and lengthens the file if they go past its end. Any gap before them

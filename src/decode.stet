@@ -170,7 +170,6 @@ fn read_small(edit input: Cursor) -> Small {
     if (old input.rest).starts_with(number_bytes(n, 4)) { succeeds and result == n }
   }
 
-  proof if input.rest.size >= 4 { narrow_is_loaded(input.rest, 0) }
   Small.of(input.le32()) else fail Damaged {}
 }
 

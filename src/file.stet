@@ -175,7 +175,6 @@ fn File.draft_all(self, edit store: Store, offset: Size, bytes: [u8]) -> (List<D
   var drafts = List<Draft>(), is_given_up = @is_given_up
   for index in first..first + count {
     invariant drafts.size == index - first
-    invariant store.is_ready()
     invariant is_given_up == plan.tally_before(index).is_given_up
     invariant 0 <= room and room == all_room - plan.tally_before(index).block_count
     invariant store.packer.attempt_count
@@ -545,7 +544,6 @@ fn cut_in_place(edit disk: Disk, edit cluster: Cluster, kept: [u8]) {
 
   var packed = List.filled(cluster.shape.block_count * disk.geometry.block_size, u8(0))
   disk.load(cluster, 0, edit packed)
-  prove coder.shares_start(packed, cluster.contents.stored, cluster.contents.stored.size)
   proof coder.start_is_spelled_too(packed, cluster.contents.bytes, kept.size)
   stored_size = coder.cut(edit packed, kept) catch _ {
     panic("a packed cluster holds what the coder wrote")

@@ -25,7 +25,7 @@ pub fn encode(header: Header, files: Map<Text, File>, disk: Disk) -> List<u8> {
 
   var out = List<u8>()
   out.extend(signature)
-  put_wide(edit out, 0)  // The image's size, which `seal` fills in.
+  out.put_le64(0)  // The image's size, which `seal` fills in.
   put_header(edit out, header)
   put_files(edit out, files, disk)
   seal(edit out)
@@ -39,16 +39,16 @@ fn seal(edit out: List<u8>) {
 
   out.store_le64(signature.size, u64(out.size + checksum_size))
   proof wide_is_loaded(out, signature.size)
-  put_narrow(edit out, crc.crc32(0, out))
+  out.put_le32(crc.crc32(0, out))
 }
 
 fn put_header(edit out: List<u8>, header: Header) {
   claim out == old out + header_bytes(header)
 
-  put_narrow(edit out, u32(header.geometry.block_size))
-  put_narrow(edit out, u32(header.geometry.cluster_blocks))
-  put_wide(edit out, u64(header.block_count))
-  put_wide(edit out, u64(header.give_up_after))
+  out.put_le32(u32(header.geometry.block_size))
+  out.put_le32(u32(header.geometry.cluster_blocks))
+  out.put_le64(u64(header.block_count))
+  out.put_le64(u64(header.give_up_after))
 }
 
 fn put_files(edit out: List<u8>, files: Map<Text, File>, disk: Disk) {
@@ -56,7 +56,7 @@ fn put_files(edit out: List<u8>, files: Map<Text, File>, disk: Disk) {
 
   claim out == old out + files_bytes(saved_files(files))
 
-  put_wide(edit out, u64(files.size))
+  out.put_le64(u64(files.size))
   for i, name in files.keys().sorted() {
     invariant out
       == old out + number_bytes(files.size, 8) + saved_files(files)[..i].flat_map(file_bytes)
@@ -70,9 +70,9 @@ fn put_file(edit out: List<u8>, name: Str, file: File, disk: Disk) {
 
   claim out == old out + file_bytes(file.saved(name))
 
-  put_wide(edit out, u64(name.size))
+  out.put_le64(u64(name.size))
   out.extend(name)
-  put_wide(edit out, u64(file.size))
+  out.put_le64(u64(file.size))
   out.push(u8(file.is_given_up))
   put_clusters(edit out, file.clusters, disk)
 }
@@ -84,7 +84,7 @@ fn put_clusters(edit out: List<u8>, clusters: [Cluster], disk: Disk) {
 
   claim out == old out + clusters_bytes(saved)
 
-  put_wide(edit out, u64(clusters.size))
+  out.put_le64(u64(clusters.size))
   for i, cluster in clusters {
     invariant out == old out + number_bytes(clusters.size, 8) + saved[..i].flat_map(cluster_bytes)
 
@@ -97,25 +97,11 @@ fn put_cluster(edit out: List<u8>, cluster: Cluster, disk: Disk) {
 
   claim out == old out + cluster_bytes(saved_cluster(cluster))
 
-  put_narrow(edit out, u32(cluster.shape.size))
-  put_narrow(edit out, u32(cluster.shape.stored_size))
-  put_narrow(edit out, u32(cluster.shape.block_count))
+  out.put_le32(u32(cluster.shape.size))
+  out.put_le32(u32(cluster.shape.stored_size))
+  out.put_le32(u32(cluster.shape.block_count))
   out.push(u8(cluster.shape.is_packed))
   start = out.size
   out.grow_by(cluster.shape.stored_size, 0)
   disk.load(cluster, 0, edit out[start..])
-}
-
-fn put_narrow(edit out: List<u8>, n: u32) {
-  claim out == old out + number_bytes(n, 4)
-
-  out.put_le32(n)
-  proof narrow_is_loaded(out, old out.size)
-}
-
-fn put_wide(edit out: List<u8>, n: u64) {
-  claim out == old out + number_bytes(n, 8)
-
-  out.put_le64(n)
-  proof wide_is_loaded(out, old out.size)
 }

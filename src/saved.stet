@@ -35,13 +35,10 @@ fn SavedFile.has_row_of_failures(self, count: FailureLimit, cluster_size: Size) 
 
   var failures = 0
   for at, cluster in @clusters {
-    invariant failures <= at and failures < count
     invariant every i in at - failures..at { has_failed(@clusters[i].shape, cluster_size) }
     invariant failures == at or not has_failed(@clusters[at - failures - 1].shape, cluster_size)
-    invariant every last in 0..at { not @has_row_up_to(last, count, cluster_size) }
 
     failures = if has_failed(cluster.shape, cluster_size) { failures + 1 } else { 0 }
-    prove (failures == count) == @has_row_up_to(at, count, cluster_size)
     if failures == count { return true }
   }
 

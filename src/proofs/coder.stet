@@ -58,8 +58,6 @@ pub proof fn packing_is_well_formed(packed: [u8], text: [u8]) {
 
   claim is_well_formed(packed, text.size) and text_of(packed, text.size) == text
 
-  prove shares_start(packed, packed, packed.size)
-
   well_formed_is_packing(packed, text.size)
   spellings_agree(packed, 0, text_of(packed, text.size), text, 0)
 }

@@ -15,12 +15,7 @@ pub proof fn changed_byte_is_caught(image: [u8], changed: [u8], at: Size, byte: 
   claim not (decode(image) succeeds and decode(changed) succeeds)
 
   end = image.size - checksum_size
-  if at < end {
-    prove changed[..end] == image[..end].with_item_at(at, byte)
-    crc.crc32_shows_change(0, image[..end], at, byte)
-  } else if end >= 0 {
-    prove changed[..end] == image[..end]
-  }
+  if at < end { crc.crc32_shows_change(0, image[..end], at, byte) }
 }
 
 // Beyond names and stored bytes, an image has at most 100 bytes, 32 a file and 16 a cluster.
@@ -57,16 +52,10 @@ proof fn narrow_is_loaded(bytes: [u8], at: Int) {
   require 0 <= at, at + 4 <= bytes.size
 
   claim bytes[at..at + 4] == number_bytes(bytes.load_le32(at), 4)
-
-  loads_32(bytes, at)
-  little_endian_same(bytes[at..at + 4], number_bytes(bytes.load_le32(at), 4))
 }
 
 proof fn wide_is_loaded(bytes: [u8], at: Int) {
   require 0 <= at, at + 8 <= bytes.size
 
   claim bytes[at..at + 8] == number_bytes(bytes.load_le64(at), 8)
-
-  loads_64(bytes, at)
-  little_endian_same(bytes[at..at + 8], number_bytes(bytes.load_le64(at), 8))
 }

@@ -25,11 +25,6 @@ proof fn clusters_join_up(clusters: [SavedCluster], cluster_size: Int, size: Int
 proof fn rows_are_saved(file: File, name: Str, cluster_size: Int) {
   claim file.saved(name).has_row_anywhere(file.give_up_after, cluster_size)
     == has_row_anywhere(file.clusters, file.give_up_after, cluster_size)
-
-  prove every last in 0..file.clusters.size {
-    file.saved(name).has_row_up_to(last, file.give_up_after, cluster_size)
-      == file.has_failures_up_to(last, cluster_size)
-  }
 }
 
 pub proof fn file_saves_soundly(file: File, name: Str, disk: Disk) {
@@ -54,7 +49,5 @@ pub proof fn file_saves_soundly(file: File, name: Str, disk: Disk) {
   prove every at in 0..file.size { saved.bytes()[at] == file.bytes[at] } by {
     index = at / cluster_size
     prove appears_at(saved.bytes(), saved.clusters[index].bytes(), index * cluster_size)
-    prove appears_at(file.bytes, file.clusters[index].contents.bytes, index * cluster_size)
-    prove file.clusters[index].contents.bytes[at - index * cluster_size] == file.bytes[at]
   }
 }
