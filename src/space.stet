@@ -185,7 +185,8 @@ fn Space.take_up_to(edit self, wanted: Size, longest: Size) -> Run {
   claim 0 < result.count <= min(wanted, longest) and @has_given(result, old self)
   claim result.count == wanted or @has_no_gap_over(result.count)
 
-  var best: Size = min(wanted, longest)
+  // A lone gap needs no search. An image is laid out in one, and may have very many small clusters.
+  var best: Size = min(if @end_by_start.size == 1 { @free_count } else { wanted }, longest)
   while best < longest and @starts_by_count[best].is_empty() { best += 1 }
   while @starts_by_count[best].is_empty() {
     invariant @starts_by_count[best].size > 0 or @has_no_gap_over(best)
