@@ -168,9 +168,8 @@ test "a file can only be given up on if it has a row of failures" {
   expect_damaged(with_file(0, [], is_given_up: 1))
 }
 
-// Searching the sizes of gap for each cluster took over a minute.
+// Searching the sizes of gap for each cluster would take longer than a test may.
 test "an image of very many clusters, each far smaller than it could be, opens at once" {
-  set_time_limit(20s)
   clusters = List.filled(600_000, packed(65_536, 7, [0x1f, 0, 1, 0, 255, 0xec, 0xff]))
   files: List<ForgedFile> = [ForgedFile { size: 600_000 * 65_536, clusters }]
   forgery = Forgery { block_size: 1, cluster_blocks: 65_536, block_count: 5_000_000, files }
