@@ -1,7 +1,7 @@
 # Notes
 
 ## Open questions about the spec
-None.
+- A cut cluster never takes another block, so one that's cut 1 to 3 bytes into a repeat may have no room to spell those bytes out, and then ends in a short match. That shows that the next few bytes, up to three, went on repeating something that's still in the cluster. Is that "the way that its present bytes are packed"? It's taken to be, since the block count that an image must keep shows the same. Hiding it would let a truncate fail on a full volume.
 
 ## Rules that must always hold
 1. My file reads back exactly as I wrote it, at its true length.

@@ -36,6 +36,37 @@ Calls fail with `:missing`, `:exists` or `:no_space`. By default a cluster is 16
 
 demo/main.stet follows one customer's files. Build it with `stet build demo/main.stet -o tmp/demo`, and run `tmp/demo`.
 
+## Saving and opening
+An image is a string of bytes that holds a volume's files, with their packed clusters still packed.
+
+```stet
+import io
+import shop/packfs { Volume }
+
+fn main() {
+  var volume = Volume.new(256)
+  volume.create("notes")
+  volume.append("notes", "Ready on Monday. ".repeat(10_000))
+  io.save("handset.img", volume.save())
+
+  // After a restart, or on another handset.
+  image = io.read("handset.img")
+  Console.print("{packfs.inspect(image).needed_blocks} blocks needed")  // 3 blocks needed
+  var opened = Volume.open(image, 64)
+  Console.print(opened.read("notes", 0, 16).utf8_lossy())  // Ready on Monday.
+}
+```
+
+| Call | What it does |
+|-|-|
+| `save()` | Return the volume's image, even if the volume is full. |
+| `Volume.open(image, block_count)` | Make a volume of any size that holds the files, laid out from block 0 in the order of their names. |
+| `packfs.inspect(image)` | Check an image, and give its `geometry`, the `block_count` that its volume had and its files' `needed_blocks`. |
+
+Both of the last two fail with `:damaged`, and opening an intact image may fail with `:too_few_blocks(needed)`. An image sets the size of its blocks, up to 64 KiB, and can say that its volume had any number of them. So if you don't trust one, inspect it and then choose a block count that you can hold. [FORMAT.md](FORMAT.md) gives the format.
+
+An image holds nothing that was removed, overwritten, cut off or refused. Only a file's giving up, and the way that its present bytes are packed, can show its past. In particular, a cluster that would need more blocks once it's cut keeps its blocks and its earlier packing, which shows that the cut fell in or just after a repeat of earlier bytes.
+
 ## Speed
 bench/main.stet, which builds the same way, puts 512 MiB of each kind of made-up file on a 1 GiB volume. On one Xeon core:
 
@@ -44,6 +75,8 @@ bench/main.stet, which builds the same way, puts 512 MiB of each kind of made-up
 | Text | 50% | 0.5 GB/s | 2.4 GB/s | 23 µs | 180 µs |
 | Database | 25% | 1.3 GB/s | 5.8 GB/s | 7 µs | 60 µs |
 | Photographs | 100% | 1.4 GB/s | 9.8 GB/s | 1 µs | 1 µs |
+
+An image of all three has 848 MiB, and takes 1 s to save, 0.4 s to inspect and 1 s to open.
 
 Each write packs the clusters that it touches at once, so that it can say whether they fit. Gather tiny writes into larger ones, or choose smaller clusters. A gap is stored like any other zeros, so a write far past the end takes time and blocks for all of it. Truncating a file that's given up on looks back from its end for a row of failures, which takes about 20 µs for each GiB that it passes, with the default clusters.
 
@@ -67,20 +100,31 @@ These hold on a volume of any size and geometry, after any series of calls.
 - That ends just when a write sets a sample's last byte and the sample packs, or `truncate` shortens the file and leaves no such row anywhere in it. A write goes through its clusters in order, and may give up and resume several times.
 - `read` and `read_into` unpack only clusters that have some of the bytes asked for, no more often than there are such clusters, and pack nothing. `read_all` packs nothing either, and unpacks no more often than its file has clusters.
 - A write or an append unpacks at most two clusters, however long it is, and `truncate` at most one.
-- `pack_count` and `unpack_count` count every call of the coder that a read or a change makes.
+- `pack_count` and `unpack_count` count every packing and unpacking that a read or a change makes. Rewriting the last step of a cut cluster is neither.
+
+**Images**
+- Every volume's image opens on any number of blocks that holds its files. The names, the bytes, the givings up, each cluster's packing and blocks, the geometry and `give_up_after` are all as they were, and both counts start at zero. On fewer blocks it fails, and says how many are needed. `inspect` gives the same number.
+- An image is made of just the volume's settings and its files' names, lengths, givings up and clusters, in the order of the names. A raw cluster gives exactly its present bytes. A packed one gives steps that spell exactly those, with no step after them and no count larger than it has to be. So a removed file, a refused write or a read leaves the image as it was, byte for byte.
+- Beyond those bytes and the names, it has at most 16 bytes a cluster, 32 a file and 100 more. Saving and opening neither pack nor unpack.
+- Any bytes at all are either refused, or give a volume whose files have just what the bytes spell out, and of which everything in this section holds from then on. Bytes that break a rule of the format are `:damaged`, however many blocks are asked for.
+- An image is refused if it's cut short, has bytes added at its end, or has any one byte changed. It's also refused whenever its CRC-32 is wrong.
 
 **No panics**
 - `create`, `remove`, `write`, `append`, `truncate` and the three reads always finish, and don't panic unless a count of calls or a file's length passes 2^56. Running out of memory isn't covered.
-- The coder never panics and always finishes, even on damaged input.
+- `save`, `inspect` and `Volume.open` always finish, and don't panic on any bytes, apart from that limit and a volume too large to hold.
+- The coder never panics and always finishes, even when it unpacks or checks damaged input.
 
-The claims are in packfs.stet, their terms in src/terms/ and src/plan.stet, and proved.stet has three about calls in a row. They speak of a file's `contents`, which only proofs keep. `stet prove --list-claims` marks many of them "weak", but bodies that do nothing are refused by the proof.
+The claims are in packfs.stet, their terms in src/terms/ and src/plan.stet, and proved.stet has six about calls in a row. Those on damage and an image's size are in src/proofs/image.stet. They speak of a file's `contents`, which only proofs keep. `stet prove --list-claims` marks many of them "weak", but bodies that do nothing are refused by the proof.
 
 ## What's only tested
 - **That anything gets smaller.** The proofs take a cluster's packed size from the coder's own search, so one that found no matches would pass them. Tests check how much text and databases shrink, alone and beside noise.
 - Where a cluster goes: that it grows in place if it can, takes the shortest gap (those of a whole cluster or more count as equal), and is split only if it must be.
+- That an opened volume's files lie in order from block 0, with no gaps and none split, and that opening takes no time or memory for a size that's merely claimed.
+- Which steps a packed cluster has in an image, out of all those that would spell it: the ones that packing its present bytes gives, or for a cut cluster a last step that's chosen without the bytes that were cut off.
+- That the format in the proofs is the one in FORMAT.md, and that a kept image of version 1 still opens.
 - That a write doesn't build a copy of a long gap in memory.
 - That the cache saves work, that `names` is sorted, and that a failure names the right file.
 
-Random histories also compare a volume with a plain file that decides for itself what to pack, with clusters of up to 64 KiB, and with files that are given up on and resume many times. It shares only the coder, which is compared with a decoder that goes a byte at a time.
+Random histories also compare a volume with a plain file that decides for itself what to pack, with clusters of up to 64 KiB, and with files that are given up on and resume many times. Some of them save after every call and carry on with the opened volume, and some start from a forged image. The plain file shares only the coder, which is compared with a decoder that goes a byte at a time.
 
 A caller's numbers are checked at run time: a negative offset, an impossible geometry or a volume too large to hold panics.

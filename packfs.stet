@@ -7,6 +7,10 @@
 //     volume.create("notes")
 //     volume.write("notes", 0, "Ready on Monday")
 //     day = volume.read("notes", 9, 6)
+//
+// A volume can be saved as an image, and opened again on any number of blocks that holds its files.
+//
+//     opened = Volume.open(volume.save(), 64)
 
 pub module
 
@@ -85,7 +89,7 @@ pub type Volume {
       and @store.disk.geometry == old @store.disk.geometry
   }
 
-  // The two counters count every call of the coder.
+  // The two counters count every packing and unpacking.
   claim every pub method {
     coder.pack.calls.size == @pack_count() - (old self).pack_count()
   }
