@@ -405,6 +405,9 @@ pub fn Volume.save(self) -> List<u8> {
     and @has_files_of(@saved())
     and image.blocks_of(@saved().files) == @block_count - @free_blocks()
 
+  claim coder.pack never called
+  claim coder.unpack never called
+
   proof volume_saves_soundly(self)
   image.encode(@header(), @files, @store.disk)
 }
