@@ -1,7 +1,7 @@
 # Notes
 
 ## Open questions about the spec
-- A cut cluster never takes another block, so one that's cut 1 to 3 bytes into a repeat may have no room to spell those bytes out, and then ends in a short match. That shows that the next few bytes, up to three, went on repeating something that's still in the cluster. Is that "the way that its present bytes are packed"? It's taken to be, since the block count that an image must keep shows the same. Hiding it would let a truncate fail on a full volume.
+- A squeeze can pack part of a file's only row of failures, and the file stays given up on. Version 1 of the image calls such a file damaged, and can't be changed. So a volume that has one is saved as version 2, which earlier releases refuse, and every other volume is saved as version 1, byte for byte as before. Does an earlier release have to open those images too? It's taken that it doesn't. It could only if a squeeze or a save ended the giving up, or a squeeze left that row raw.
 
 ## Rules that must always hold
 1. My file reads back exactly as I wrote it, at its true length.
@@ -10,17 +10,21 @@
 4. A small read unpacks only the clusters that it touches.
 5. Once several of my file's clusters in a row have failed to pack, it's given up on. Failures with packed clusters between them never add up to that.
 6. No block belongs to two clusters, and no block is lost: removing my files gives all their space back.
-7. While my file is given up on, effort goes only to its packed clusters, and to a sample whose last byte I write.
+7. While my file is given up on, effort goes only to its packed clusters, to a sample whose last byte I write, and to a squeeze that I ask for.
 8. Once such a sample packs, what I write after it is tried again, until the file is given up on anew.
 9. What I save opens again with every file exactly as it was, in as many blocks.
 10. An image holds nothing that I have removed, overwritten or cut off.
 11. Whatever bytes I open, I get a refusal or a sound volume.
+12. Squeezing never changes a byte of any file, or its length.
+13. Squeezing never needs a free block, and frees just as many as it says.
 
 ## Other rules
 - A failure is a cluster that's full and raw, whether it was tried or skipped. A file is given up on when a write leaves a cluster that it touches as the last of `give_up_after` failures side by side, however long ago the others were written. A refused write counts for nothing.
 - Counting from 1, every eighth cluster is a sample, whatever the geometry and `give_up_after` are. In a given-up file, a raw or new one is tried just when a write sets the last byte of the whole cluster. A gap's zeros count as set, and so does a byte that's written again with the same value.
 - Such a sample ends the giving up if it packs, even if it was packed before. A write goes through its clusters in order, and may give up and resume several times.
-- A cluster that was skipped stays raw until it next changes.
+- A cluster that was skipped stays raw until it next changes, or its file is squeezed.
+- A squeeze tries each of its file's raw clusters that's longer than a block, once, even one that has been tried before. It packs those that save a block, and leaves every other cluster as it is, where it is.
+- A squeeze neither starts nor ends a giving up, even if a sample packs or no row of failures is left. A cluster that it packs is no longer a failure for later writes and truncates.
 - Any other packed cluster of a given-up file is still packed again when it changes, and that doesn't end the giving up. That includes a sample whose last byte isn't written.
 - If a cluster is a single block then nothing is ever tried or packed, and every full cluster is a failure.
 - A truncate that shortens a given-up file ends the giving up, unless `give_up_after` failures are still side by side somewhere in it. The cluster that it cuts is stored by how the file stood before the call. A truncate never starts a giving up, and one that shortens nothing changes nothing.
@@ -31,11 +35,12 @@
 - Only a file's giving up, and the way that its present bytes are packed, may show its past in an image. Where blocks lie, the order in which files were made, reads and the counts of work make no difference to it.
 - If a packed cluster would need more blocks once a truncate has cut it, it keeps its blocks and its earlier steps, and its last step is written again from the bytes that are left. That isn't counted as packing.
 - Asking an image checks it just as opening does, so one that can be asked opens on the blocks that it needs.
-- An image is damaged if its files need more blocks than its volume had, if its names are out of order, or if a file is given up on without `give_up_after` failures side by side.
-- An image of version 1 must open in every later release.
+- An image is damaged if its files need more blocks than its volume had, if its names are out of order, if a file is given up on with fewer than `give_up_after` full clusters, or if its version isn't the one that its files call for. That's 2 if a file is given up on without `give_up_after` failures side by side, and otherwise 1.
+- An image of version 1 or 2 must open in every later release.
 
 The owner has decided these:
 - A file with fewer than `give_up_after` full clusters is never given up on.
 - Freed blocks needn't be wiped in memory, so long as no call returns what they held.
 - Names and cluster maps take no blocks.
 - Opening an image on a volume too large to hold is the caller's mistake.
+- A cluster that's cut 1 to 3 bytes into a repeat may end in a short match. That counts as the way that its present bytes are packed.
