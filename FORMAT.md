@@ -1,11 +1,13 @@
-# The format of an image, version 1
-Every number is unsigned and little-endian, and nothing is padded. An image of this version has to open in every later release, so a change to anything here needs a new version. tests/kept_image.tests holds one.
+# The format of an image, versions 1 and 2
+Every number is unsigned and little-endian, and nothing is padded. An image of either version has to open in every later release, so a change to anything here needs a new version. tests/kept_image.tests holds one of each.
+
+The two have the same layout. In version 1, a file that's given up on has a row of failures: `give_up_after` of its clusters side by side are full and raw. A squeeze can pack that row and leave the file given up on, which only version 2 can say. It's used for nothing else, so that earlier releases can open every other image.
 
 ## An image
 | Bytes | Field | Rule |
 |-:|-|-|
 | 6 | The letters `packfs` | |
-| 2 | The version | 1 |
+| 2 | The version | 2 if any file is given up on without a row of failures, or else 1 |
 | 8 | The size of the whole image | Exact |
 | 4 | The size of a block, in bytes | At least 1 |
 | 4 | The size of a cluster, in blocks | At least 1, and a cluster has at most 65,536 bytes |
@@ -21,7 +23,7 @@ Every number is unsigned and little-endian, and nothing is padded. An image of t
 | 8 | The size of its name | |
 | | Its name | UTF-8 |
 | 8 | Its length in bytes | |
-| 1 | 1 if it's given up on, or else 0 | 1 only if `give_up_after` of its clusters side by side are full and raw |
+| 1 | 1 if it's given up on, or else 0 | 1 only if at least `give_up_after` of its clusters are full |
 | 8 | The number of its clusters | Just enough for its length |
 | | Its clusters, in order | |
 

@@ -73,8 +73,11 @@ pub type Volume {
 
   claim every _, file in @files { file.give_up_after == @give_up_after }
 
-  // A file that's given up on has a row of failures, so an image that has none is forged.
-  claim every _, file in @files { file.is_judged_fairly(@store.disk.geometry) }
+  // A file with fewer than `give_up_after` full clusters is never given up on.
+  claim every _, file in @files { file.is_judged_on_enough(@store.disk.geometry) }
+
+  // No call leaves a file given up on without a row of failures, unless it was so already.
+  claim every pub method { @keeps_rows_of(old self) }
 
   // The cache is never stale, and the buffers can hold a cluster.
   claim @store.is_ready()

@@ -18,21 +18,21 @@ pub fn decode(image: [u8]) -> (Saved, Size) fails Damaged {
   }
 
   saved = parse(unseal(image)) catch _ { fail Damaged {} }
-  if not saved.has_valid_files() { fail Damaged {} }
+  if not saved.has_valid_files() or image[version_at] != saved.needed_version() { fail Damaged {} }
   needed = saved.count_blocks() else fail Damaged {}
   (saved, needed)
 }
 
-// Checks an image's signature, size and checksum, and returns the rest of it.
+// Checks an image's size, its checksum, and its signature but for the version. Returns its body.
 fn unseal(image: [u8]) -> [u8] fails Damaged {
-  claim if succeeds { image == sealed(result) }
-  claim if image.size >= 20 and image == sealed(image[16..image.size - 4]) { succeeds }
+  claim if succeeds { image.size >= 20 and image == sealed(image[6], result) }
+  claim if image.size >= 20 and image == sealed(image[6], image[16..image.size - 4]) { succeeds }
 
   end = image.size - checksum_size
-  if end < body_start or not image.starts_with(signature) { fail Damaged {} }
-  proof wide_is_loaded(image, signature.size)
+  if end < body_start or not image.starts_with(signature(image[version_at])) { fail Damaged {} }
+  proof wide_is_loaded(image, size_at)
   proof narrow_is_loaded(image, end)
-  if image.load_le64(signature.size) != u64(image.size) { fail Damaged {} }
+  if image.load_le64(size_at) != u64(image.size) { fail Damaged {} }
   if image.load_le32(end) != crc.crc32(0, image[..end]) { fail Damaged {} }
   image[body_start..end]
 }
@@ -191,6 +191,14 @@ fn Saved.has_valid_files(self) -> Bool {
   }
 
   @files.all(file => file.is_valid(@header.geometry, @header.give_up_after))
+}
+
+fn Saved.needed_version(self) -> u8 {
+  claim result == @version()
+
+  cluster_size = @header.geometry.cluster_size()
+  has_lost_row = @files.any(file => file.has_lost_its_row(@header.give_up_after, cluster_size))
+  if has_lost_row { 2 } else { 1 }
 }
 
 // Counts the blocks that the files take, or returns none if their volume didn't have that many.

@@ -463,6 +463,11 @@ pub fn File.truncate(edit self, edit store: Store, size: Size) {
   @is_given_up = @is_given_up and has_row_of_failures(@clusters, @give_up_after, cluster_size)
 }
 
+// Whether the file is given up on without a row of failures, as it can be after a squeeze.
+pub fn File.has_lost_its_row(self, cluster_size: Size) -> Bool {
+  @is_given_up and not has_row_of_failures(@clusters, @give_up_after, cluster_size)
+}
+
 // Whether `count` clusters side by side have all failed to pack. It looks from the end, which is
 // where a file that has been given up on usually has them.
 fn has_row_of_failures(clusters: [Cluster], count: FailureLimit, cluster_size: Size) -> Bool {

@@ -10,10 +10,13 @@ part decode, terms/image, proofs/image
 // What an image keeps of a volume, apart from its files.
 pub data Header { geometry: Geometry, block_count: Size, give_up_after: FailureLimit }
 
-// The format's name and its version.
-const signature: [u8; 8] = ['p', 'a', 'c', 'k', 'f', 's', 1, 0]
+// The format's name and its version. That's 2 just if a file is given up on without a row of
+// failures, which version 1 rules out, so that earlier releases can open every other image.
+fn signature(version: u8) -> [u8; 8] { ['p', 'a', 'c', 'k', 'f', 's', version, 0] }
 
 // An image is its signature, its size, its body and a checksum.
+const version_at = 6
+const size_at = 8
 const body_start = 16
 const checksum_size = 4
 
@@ -23,8 +26,10 @@ pub fn encode(header: Header, files: Map<Text, File>, disk: Disk) -> List<u8> {
   claim never panics
   claim result == saved_from(header, files).image()
 
+  cluster_size = header.geometry.cluster_size()
+  has_lost_row = files.any((_, file) => file.has_lost_its_row(cluster_size))
   var out = List<u8>()
-  out.extend(signature)
+  out.extend(signature(if has_lost_row { 2 } else { 1 }))
   out.put_le64(0)  // The image's size, which `seal` fills in.
   put_header(edit out, header)
   put_files(edit out, files, disk)
@@ -33,12 +38,12 @@ pub fn encode(header: Header, files: Map<Text, File>, disk: Disk) -> List<u8> {
 }
 
 fn seal(edit out: List<u8>) {
-  proved require out.size >= body_start and out.starts_with(signature)
+  proved require out.size >= body_start and out.starts_with(signature(out[version_at]))
 
-  claim out == sealed((old out)[body_start..])
+  claim out == sealed((old out)[version_at], (old out)[body_start..])
 
-  out.store_le64(signature.size, u64(out.size + checksum_size))
-  proof wide_is_loaded(out, signature.size)
+  out.store_le64(size_at, u64(out.size + checksum_size))
+  proof wide_is_loaded(out, size_at)
   out.put_le32(crc.crc32(0, out))
 }
 

@@ -17,7 +17,12 @@ pub fn SavedFile.is_valid(self, geometry: Geometry, give_up_after: FailureLimit)
     if cluster.shape.size != size or not cluster.is_valid(geometry) { return false }
   }
 
-  not @is_given_up or @has_row_of_failures(give_up_after, cluster_size)
+  not @is_given_up or @size / cluster_size >= give_up_after
+}
+
+// Whether the file is given up on without a row of failures, as it can be after a squeeze.
+pub fn SavedFile.has_lost_its_row(self, give_up_after: FailureLimit, cluster_size: Size) -> Bool {
+  @is_given_up and not @has_row_of_failures(give_up_after, cluster_size)
 }
 
 fn SavedCluster.is_valid(self, geometry: Geometry) -> Bool {
@@ -52,10 +57,7 @@ pub fn File.restore(saved: SavedFile, edit disk: Disk, give_up_after: FailureLim
 
   claim never panics except [to_size]
   claim result.is_on(disk) and result.give_up_after == give_up_after
-  claim result.is_judged_fairly(disk.geometry) by {
-    rows_are_saved(result, saved.name, disk.geometry.cluster_size())
-  }
-
+  claim result.is_judged_on_enough(disk.geometry)
   claim result.saved(saved.name) == saved and result.bytes == saved.bytes()
   claim disk.spares_others(result.clusters, old disk, [])
   claim blocks_held(result.clusters) == blocks_saved(saved.clusters)

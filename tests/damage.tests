@@ -65,8 +65,13 @@ fn packed(size: u32, block_count: u32, stored: [u8]) -> ForgedCluster {
   ForgedCluster { size, block_count, is_packed: 1, stored }
 }
 
-fn with_file(size: u64, clusters: [ForgedCluster], is_given_up: u8 = 0) -> List<u8> {
-  Forgery { files: [ForgedFile { size, clusters, is_given_up }] }.image()
+fn with_file(
+  size: u64,
+  clusters: [ForgedCluster],
+  is_given_up: u8 = 0,
+  version: u16 = 1,
+) -> List<u8> {
+  Forgery { version, files: [ForgedFile { size, clusters, is_given_up }] }.image()
 }
 
 fn with_names(names: [List<u8>]) -> List<u8> {
@@ -159,13 +164,28 @@ test "packed bytes must give just their cluster, and copy only from inside it" {
   expect_damaged(with_packed([0x1f, 'z', 0, 0, 10]))  // A copy of itself.
 }
 
-test "a file can only be given up on if it has a row of failures" {
+test "in version 1, a file can only be given up on if it has a row of failures" {
   (failure, success) = (raw(64, 4), packed(64, 1, [0x1f, 'z', 1, 0, 44]))
   expect inspect(with_file(192, [failure, failure, success], is_given_up: 1)).needed_blocks == 9
   expect_damaged(with_file(192, [failure, failure, success], is_given_up: 2))
   expect_damaged(with_file(192, [failure, success, failure], is_given_up: 1))
   expect_damaged(with_file(127, [failure, raw(63, 4)], is_given_up: 1))
   expect_damaged(with_file(0, [], is_given_up: 1))
+}
+
+test "in version 2 it needs no row, but it still needs enough full clusters" {
+  (failure, success) = (raw(64, 4), packed(64, 1, [0x1f, 'z', 1, 0, 44]))
+  expect inspect(with_file(192, [failure, success, failure], 1, version: 2)).needed_blocks == 9
+  expect inspect(with_file(128, [success, success], 1, version: 2)).needed_blocks == 2
+  expect_damaged(with_file(127, [success, raw(63, 4)], 1, version: 2))
+  expect_damaged(with_file(0, [], 1, version: 2))
+}
+
+test "an image has just the version that its files call for" {
+  (failure, success) = (raw(64, 4), packed(64, 1, [0x1f, 'z', 1, 0, 44]))
+  expect_damaged(with_file(128, [failure, failure], 1, version: 2))
+  expect_damaged(with_file(128, [failure, success], 0, version: 2))
+  expect_damaged(with_file(128, [failure, success], 1, version: each(0, 1, 3, 258)))
 }
 
 // Searching the sizes of gap for each cluster would take longer than a test may.

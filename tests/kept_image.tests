@@ -44,3 +44,25 @@ test "an image of version 1 still opens" {
 test "saving it again gives the same bytes, while 1 is the version that's written" {
   expect Volume.open(kept_image(), 40).save() == kept_image()
 }
+
+// This one must always open too. Both of its files are given up on, and one has no row of failures.
+const version_2 = """
+  7061636b66730200d90000000000000008000000020000000a0000000000000002000000000000000200000000000000
+  0300000000000000726f7720000000000000000102000000000000001000000010000000020000000030313233343536
+  373839616263646566100000001000000002000000003031323334353637383961626364656608000000000000007371
+  7565657a6564200000000000000001020000000000000010000000100000000200000000303132333435363738396162
+  63646566100000000400000001000000011b7a010016da5228
+  """
+
+test "an image of version 2 still opens, and is saved again as it was" {
+  image = codec.from_hex(version_2.lines().join("")) else panic("it's hex")
+  geometry = Geometry { block_size: 8, cluster_blocks: 2 }
+  expect inspect(image) == ImageInfo { geometry, block_count: 10, needed_blocks: 7 }
+
+  var volume = Volume.open(image, 10)
+  expect volume.names() == ["row", "squeezed"]
+  expect volume.has_given_up_on("row") and volume.has_given_up_on("squeezed")
+  expect volume.read_all("row") == "0123456789abcdef".repeat(2).bytes
+  expect volume.read_all("squeezed") == "0123456789abcdefzzzzzzzzzzzzzzzz".bytes
+  expect volume.save() == image
+}

@@ -28,7 +28,7 @@ proof fn rows_are_saved(file: File, name: Str, cluster_size: Int) {
 }
 
 pub proof fn file_saves_soundly(file: File, name: Str, disk: Disk) {
-  require file.is_on(disk), file.is_judged_fairly(disk.geometry)
+  require file.is_on(disk), file.is_judged_on_enough(disk.geometry)
 
   claim file.saved(name).is_sound(disk.geometry, file.give_up_after)
   claim blocks_saved(file.saved(name).clusters) == blocks_held(file.clusters)
@@ -36,7 +36,6 @@ pub proof fn file_saves_soundly(file: File, name: Str, disk: Disk) {
 
   cluster_size = disk.geometry.cluster_size()
   saved = file.saved(name)
-  rows_are_saved(file, name, cluster_size)
   prove every i, cluster in file.clusters {
     saved.clusters[i].is_sound(disk.geometry.block_size) and saved.clusters[i].is_in(cluster)
   } by {

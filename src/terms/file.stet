@@ -134,6 +134,11 @@ pub spec fn File.is_judged_fairly(self, geometry: Geometry) -> Bool {
   not @is_given_up or has_row_anywhere(@clusters, @give_up_after, cluster_size)
 }
 
+// The file isn't given up on, or it has enough full clusters to have had a row of failures.
+pub spec fn File.is_judged_on_enough(self, geometry: Geometry) -> Bool {
+  not @is_given_up or @size / (geometry.block_size * geometry.cluster_blocks) >= @give_up_after
+}
+
 // Enough neighbors to give up for, ending with cluster `last`, are all full and raw.
 spec fn File.has_failures_up_to(self, last: Int, cluster_size: Int) -> Bool {
   has_row_up_to(@clusters, last, @give_up_after, cluster_size)

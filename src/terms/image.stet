@@ -30,10 +30,19 @@ pub spec fn saved_files(files: Map<Text, File>) -> [SavedFile] {
   files.keys().sorted().map(name => files[name].saved(name))
 }
 
-pub spec fn Saved.image(self) -> [u8] { sealed(@body()) }
+pub spec fn Saved.image(self) -> [u8] { sealed(@version(), @body()) }
 
-spec fn sealed(body: [u8]) -> [u8] {
-  start = signature[..] + number_bytes(16 + body.size + 4, 8) + body
+pub spec fn Saved.version(self) -> u8 {
+  cluster_size = @header.geometry.block_size * @header.geometry.cluster_blocks
+  fits_version_1 = every file in @files {
+    not file.is_given_up or file.has_row_anywhere(@header.give_up_after, cluster_size)
+  }
+
+  if fits_version_1 { 1 } else { 2 }
+}
+
+spec fn sealed(version: u8, body: [u8]) -> [u8] {
+  start = signature(version)[..] + number_bytes(16 + body.size + 4, 8) + body
   start + number_bytes(crc.crc32_of(0, start), 4)
 }
 

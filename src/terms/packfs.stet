@@ -28,6 +28,15 @@ spec fn Volume.obeys_plan(
   }
 }
 
+// Each file that's given up on has a row of failures, unless it already lacked one `before`.
+spec fn Volume.keeps_rows_of(self, before: Volume) -> Bool {
+  geometry = @store.disk.geometry
+  every name, file in @files {
+    file.is_judged_fairly(geometry)
+      or (before.files.get(name) is some(was) and not was.is_judged_fairly(geometry))
+  }
+}
+
 // Every other file is as it was, and none has come or gone.
 spec fn Volume.differs_only_in(self, name: Str, before: Volume) -> Bool {
   every other: Text {
@@ -65,7 +74,7 @@ spec fn are_restored(files: Map<Text, File>, saved: [SavedFile], header: image.H
       and entry.value.bytes == saved[i].bytes()
       and blocks_held(entry.value.clusters) == blocks_saved(saved[i].clusters)
       and entry.value.is_sound(header.geometry)
-      and entry.value.is_judged_fairly(header.geometry)
+      and entry.value.is_judged_on_enough(header.geometry)
       and entry.value.give_up_after == header.give_up_after
   }
 }

@@ -15,14 +15,14 @@ spec fn SavedCluster.is_sound(self, block_size: Int) -> Bool {
 pub spec fn SavedFile.is_sound(self, geometry: Geometry, give_up_after: Int) -> Bool {
   cluster_size = geometry.block_size * geometry.cluster_blocks
   @clusters.size == @size.ceil_div(cluster_size)
-    and (not @is_given_up or @has_row_anywhere(give_up_after, cluster_size))
+    and (not @is_given_up or @size / cluster_size >= give_up_after)
     and every i, cluster in @clusters {
       cluster.shape.size == min(cluster_size, @size - i * cluster_size)
         and cluster.is_sound(geometry.block_size)
     }
 }
 
-spec fn SavedFile.has_row_anywhere(self, count: Int, cluster_size: Int) -> Bool {
+pub spec fn SavedFile.has_row_anywhere(self, count: Int, cluster_size: Int) -> Bool {
   any last in 0..@clusters.size { @has_row_up_to(last, count, cluster_size) }
 }
 
