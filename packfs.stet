@@ -19,7 +19,7 @@ import ./src/limit { to_size }
 import ./src/disk { Disk }
 import ./src/file {
   File, SavedFile, Store, blocks_held, blocks_saved, clusters_touched, count_blocks, fits,
-  overwritten,
+  overwritten, squeeze_tries,
 }
 import ./src/image
 import ./src/reader
@@ -76,8 +76,8 @@ pub type Volume {
   // A file with fewer than `give_up_after` full clusters is never given up on.
   claim every _, file in @files { file.is_judged_on_enough(@store.disk.geometry) }
 
-  // No call leaves a file given up on without a row of failures, unless it was so already.
-  claim every pub method { @keeps_rows_of(old self) }
+  // Only a squeeze can take a file's last row of failures away and leave it given up on.
+  claim every pub method except [squeeze] { @keeps_rows_of(old self) }
 
   // The cache is never stale, and the buffers can hold a cluster.
   claim @store.is_ready()
@@ -262,6 +262,39 @@ pub fn Volume.truncate(edit self, name: Str, size: Size) fails Problem {
   edit file = @files.get(name) else fail :missing(name)
   file.truncate(edit @store, size)
   proof others_are_spared(old self, name, file, @store.disk)
+}
+
+// Tries to pack each of the file's raw clusters, and returns how many blocks that frees. This works
+// even on a full volume. It skips none in a file that's given up on, and doesn't end the giving up.
+pub fn Volume.squeeze(edit self, name: Str) -> Size fails Problem {
+  claim never panics except [to_size]
+  claim terminates
+  claim if (old self).contents(name) is some(before) {
+    succeeds and @contents(name) == before and @differs_only_in(name, old self)
+  } else {
+    fails :missing(_) and @is_unchanged_from(old self) and @pack_count() == (old self).pack_count()
+  }
+
+  // The file gives up just the blocks that it says, and they're all free.
+  claim if succeeds and (old @files).get(name) is some(before) {
+    blocks_held(@files[name].clusters) == blocks_held(before.clusters) - result
+      and @free_blocks() == (old self).free_blocks() + result
+  }
+
+  claim if (old @files).get(name) is some(before) {
+    @files[name].is_squeezed_from(before, @store.disk.geometry)
+      and @pack_count() - (old self).pack_count()
+        == squeeze_tries(before.clusters, @store.disk.geometry)
+  }
+
+  claim @is_given_up(name) == (old self).is_given_up(name)
+  claim @unpack_count() == (old self).unpack_count()
+
+  free_before = @free_blocks()
+  edit file = @files.get(name) else fail :missing(name)
+  file.squeeze(edit @store)
+  proof others_are_spared(old self, name, file, @store.disk)
+  @free_blocks() - free_before
 }
 
 // Reads from `offset` into the start of `buffer`, and returns how many bytes it read. That's fewer

@@ -559,6 +559,19 @@ fn cut_in_place(edit disk: Disk, edit cluster: Cluster, kept: [u8]) {
   disk.store(edit cluster, shape, packed, 0, proof_only(Contents { bytes: kept, stored: packed }))
 }
 
+// Packs each raw cluster that saves a block. This never needs a free block.
+pub fn File.squeeze(edit self, edit store: Store) {
+  proved require @is_on(store.disk) and store.is_ready()
+
+  for index in 0..@clusters.size {
+    shape = @clusters[index].shape
+    if shape.is_packed { continue }
+    no_change = Change { size: shape.size, offset: 0, bytes: [] }
+    draft = @draft(edit store, index, no_change, skips_raw: false)
+    if draft.shape.is_packed { draft.store(edit store.disk, edit @clusters[index]) }
+  }
+}
+
 pub fn File.discard(take self, edit disk: Disk) {
   proved require disk.holds_all(@clusters)
 

@@ -216,6 +216,31 @@ pub spec fn File.is_cut_from(self, before: File, geometry: Geometry) -> Bool {
   }
 }
 
+// Each raw cluster that saves a block is packed as a write would pack it. The rest haven't changed.
+pub spec fn File.is_squeezed_from(self, before: File, geometry: Geometry) -> Bool {
+  @clusters.size == before.clusters.size
+    and every i, cluster in @clusters { is_squeezed(cluster, before.clusters[i], geometry) }
+}
+
+spec fn is_squeezed(cluster: Cluster, was: Cluster, geometry: Geometry) -> Bool {
+  block_count = blocks_needed(was.contents.bytes, true, geometry)
+  if is_tried_by_squeeze(was, geometry) and block_count < was.shape.block_count {
+    cluster.shape.is_packed
+      and cluster.shape.block_count == block_count
+      and cluster.contents.bytes == was.contents.bytes
+  } else {
+    identical(cluster, was)
+  }
+}
+
+spec fn is_tried_by_squeeze(cluster: Cluster, geometry: Geometry) -> Bool {
+  not cluster.shape.is_packed and cluster.shape.size > geometry.block_size
+}
+
+pub spec fn squeeze_tries(clusters: [Cluster], geometry: Geometry) -> Int {
+  clusters.count(cluster => is_tried_by_squeeze(cluster, geometry))
+}
+
 // No block is in both files.
 pub spec fn File.is_apart_from(self, other: File) -> Bool {
   every a in @clusters {
