@@ -44,6 +44,23 @@ fn World.truncate(edit self, name: Str, size: Size) {
   expect @volume.pack_count() == before + tries
 }
 
+fn World.squeeze(edit self, name: Str) {
+  before = copy @volume
+  tries = @model[name].squeeze(@rules)
+  expect @volume.squeeze(name) == before.used_blocks(name) - @model[name].used_blocks()
+  expect @volume.pack_count() == before.pack_count() + tries
+  expect @volume.unpack_count() == before.unpack_count()
+
+  // Only a cluster that's newly packed may move.
+  for other in names {
+    clusters = @volume.clusters(other)
+    for index, was in before.clusters(other) {
+      is_newly_packed = other == name and clusters[index].is_packed and not was.is_packed
+      expect is_newly_packed or clusters[index] == was
+    }
+  }
+}
+
 // With no offset, this appends.
 fn World.write(edit self, name: Str, offset: Size?, bytes: [u8]) {
   var trial = @model[name]
@@ -125,7 +142,7 @@ fn World.step(edit self, edit rng: random.Rng, span: Size) {
   size = @model[name].bytes.size
   offset = rng.below(size + @rules.cluster_size * span / 2)
   count = rng.below(if rng.chance(0.5) { @rules.block_size } else { span * @rules.cluster_size })
-  match rng.below(20) {
+  match rng.below(21) {
     0 => {
       @remove(name)
       @create(name)
@@ -135,6 +152,7 @@ fn World.step(edit self, edit rng: random.Rng, span: Size) {
     6..=8 => @read(name, offset, count, u8(rng.below(256)))
     9 => @write(name, size, some_bytes(count, edit rng))
     10..=11 => @write(name, none, some_bytes(count, edit rng))
+    12 => @squeeze(name)
     else => @write(name, offset, some_bytes(count, edit rng))
   }
 }
@@ -206,7 +224,12 @@ test "it agrees when clusters are as long as they can be" {
   set_time_limit(120s)
   geometry = each(Geometry {}, Geometry { block_size: 64, cluster_blocks: 1024 })
   world = World.new(geometry, 6 * geometry.cluster_blocks, 2)
-  expect run(world, 1, 200).refusal_count > 5
+  expect run(world, 1, 250).refusal_count > 5
+}
+
+// Whether a file is given up on without a row of failures.
+fn World.has_lost_a_row(self) -> Bool {
+  @model.any((_, file) => file.is_given_up and not file.has_row(@rules))
 }
 
 // The image that the plain files should have, whatever their past, if they can tell.
@@ -214,6 +237,7 @@ fn World.plain_image(self) -> List<u8>? {
   files = names.filter_map(name => @model[name].saved(@rules, name))
   if files.size < names.size { return none }
   Forgery {
+    version: if @has_lost_a_row() { 2 } else { 1 },
     block_size: u32(@rules.block_size),
     cluster_blocks: u32(@rules.cluster_size / @rules.block_size),
     block_count: u64(@volume.block_count),
@@ -286,6 +310,21 @@ test "images agree when a file is cut again and again, often where it packs wors
   }
 
   expect worse_count > 20
+}
+
+test "images agree when files are squeezed again and again, and often lose their rows" {
+  (give_up_after, span) = each((1, 3), (2, 4), (3, 6))
+  var world = World.new(Geometry { block_size: 8, cluster_blocks: 3 }, 80, give_up_after)
+  var rng = random.new(1), lost_count = 0
+  for _ in 0..5000 {
+    world.step(edit rng, span)
+    world.squeeze(names[rng.below(names.size)])
+    world = world.reopened()
+    world.check()
+    if world.has_lost_a_row() { lost_count += 1 }
+  }
+
+  expect lost_count > 50
 }
 
 // Takes a volume's files as they are, so that later calls can be compared.

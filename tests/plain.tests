@@ -53,12 +53,30 @@ pub fn PlainFile.truncate(edit self, rules: Rules, size: Size) -> Size {
   @bytes.truncate(size)
   @clusters.truncate(size.ceil_div(rules.cluster_size))
   tries = if size % rules.cluster_size == 0 { 0 } else { @store_cut_cluster(rules) }
-  var has_row = false
+  if not @has_row(rules) { @is_given_up = false }
+  tries
+}
+
+pub fn PlainFile.has_row(self, rules: Rules) -> Bool {
   for index in 0..@clusters.size {
-    if @ends_a_row(rules, index) { has_row = true }
+    if @ends_a_row(rules, index) { return true }
   }
 
-  if not has_row { @is_given_up = false }
+  false
+}
+
+// Returns how many clusters were worth trying to pack.
+pub fn PlainFile.squeeze(edit self, rules: Rules) -> Size {
+  var tries = 0
+  for index, bytes in @bytes.chunks(rules.cluster_size).list() {
+    if @clusters[index].is_packed or bytes.size <= rules.block_size { continue }
+    tries += 1
+    block_count = packed(bytes).size.ceil_div(rules.block_size)
+    if block_count < @clusters[index].block_count {
+      @clusters[index] = PlainCluster { size: bytes.size, block_count, is_packed: true }
+    }
+  }
+
   tries
 }
 
