@@ -68,10 +68,30 @@ fn time_image(volume: Volume) {
   }
 }
 
+// The first eight clusters and every sample are photographs, so all of the text is skipped.
+fn time_squeeze() {
+  cluster_size = 16 * 4096
+  var volume = Volume.new(file_size / 4096), bytes = samples.text(file_size)
+  for index in 0..file_size / cluster_size {
+    if index < 8 or index % 8 == 7 {
+      start = index * cluster_size
+      bytes[start..start + cluster_size].copy_from(samples.photo(cluster_size, u64(index)))
+    }
+  }
+
+  volume.create("archive")
+  volume.append("archive", bytes)
+  Console.print("an archive of skipped text, on a full volume")
+  time_calls("squeeze", 1, file_size, _ => { _ = volume.squeeze("archive") })
+  if volume.read_all("archive") != bytes { panic("the archive didn't read back exactly") }
+  Console.print("  freed {volume.free_blocks() * 100 / volume.block_count}%, and read back exactly")
+}
+
 fn main() {
   var volume = Volume.new((1 << 30) / 4096)
   time_file(edit volume, "text", samples.text(file_size))
   time_file(edit volume, "database", samples.database(file_size))
   time_file(edit volume, "photographs", samples.photo(file_size))
   time_image(volume)
+  time_squeeze()
 }
