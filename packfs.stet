@@ -151,6 +151,7 @@ pub fn Volume.remove(edit self, name: Str) fails Problem {
 
   file = @files.swap_remove(name) else fail :missing(name)
   file.discard(edit @store.disk)
+  proof others_are_spared(old self, name, File.new(@give_up_after), @store.disk)
 }
 
 // Writes the bytes at `offset`, and lengthens the file if they go past its end. Any gap before them

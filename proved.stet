@@ -37,6 +37,28 @@ pub fn shows_no_old_bytes(edit volume: Volume, name: Str, gap: Size, byte: u8) -
   volume.read(name, 0, gap).all(found => found == 0)
 }
 
+// A squeeze succeeds however full the volume is, and harms no file's bytes or giving up.
+pub fn squeeze_harms_nothing(edit volume: Volume, squeezed: Str, name: Str) -> Bool {
+  claim succeeds and result
+
+  if not volume.names().has(squeezed) { return true }
+  bytes = volume.read_all(name) catch _ { return true }
+  was_given_up = volume.has_given_up_on(name)
+  free_before = volume.free_blocks()
+  freed = volume.squeeze(squeezed)
+  volume.free_blocks() == free_before + freed
+    and volume.read_all(name) == bytes
+    and volume.has_given_up_on(name) == was_given_up
+}
+
+// One squeeze wins back all that a squeeze can.
+pub fn squeezes_once(edit volume: Volume, name: Str) -> Bool {
+  claim succeeds and result
+
+  _ = volume.squeeze(name) catch _ { return true }
+  volume.squeeze(name) == 0
+}
+
 // What's saved opens on any volume that has room, with each file as it was, in as many blocks.
 pub fn opens_again(edit volume: Volume, block_count: Size, name: Str) -> Bool {
   claim succeeds and result

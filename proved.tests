@@ -19,3 +19,18 @@ test "the laws of images hold on a small volume" (first: List<u8>, second: List<
   expect leaves_no_trace(edit volume, Write { name: "b", offset: 0, bytes: second })
   expect opens_again(edit volume, each(6, 12, 99), each("a", "b"))
 }
+
+test "the laws of squeezing hold on a small volume" (first: List<u8>, gap: u8) {
+  var volume = Volume.new(64, packfs.Geometry { block_size: 8, cluster_blocks: 4 }, 1)
+  volume.create("a")
+  volume.create("b")
+  expect reads_back(edit volume, "a", 0, first, Write { name: "b", offset: 0, bytes: first })
+  expect reads_back(edit volume, "a", first.size + gap, "z", Write {
+    name: "b",
+    offset: 0,
+    bytes: [],
+  })
+
+  expect squeeze_harms_nothing(edit volume, "a", each("a", "b"))
+  expect squeezes_once(edit volume, "b")
+}

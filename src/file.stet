@@ -97,6 +97,7 @@ pub fn File.write(edit self, edit store: Store, offset: Size, bytes: [u8]) fails
   claim if (old self).has_raw_room(offset, bytes.size, old store.disk) { succeeds }
   claim if succeeds { @is_given_up == @stood_given_up_at(plan.end, plan) }
   claim if (old self).is_judged_fairly(plan.geometry) { @is_judged_fairly(plan.geometry) }
+  claim if (old self).is_judged_on_enough(plan.geometry) { @is_judged_on_enough(plan.geometry) }
   claim if succeeds { @missed_no_saving(plan) }
   claim if succeeds { plan.total().pack_count <= @tries_allowed(plan.end, plan) }
 
@@ -130,6 +131,7 @@ pub fn File.write(edit self, edit store: Store, offset: Size, bytes: [u8]) fails
   proof stays_sound(old self, self, offset, bytes, store.disk.geometry)
   proof plan_judges_by_clusters(self, plan, plan.end)
   proof plan_keeps_a_row(self, plan)
+  proof row_is_enough(self, plan.geometry)
   proof plan_misses_no_saving(self, plan)
   proof plan_wastes_no_try(self, plan, plan.end)
 }
@@ -276,9 +278,10 @@ fn File.draft(self, edit store: Store, index: Size, change: Change, skips_raw: B
   claim store.packer.attempt_count == old store.packer.attempt_count + Int(is_tried)
   claim never panics except [to_size]
   claim store.has_counted_since(old store)
-  claim store.reader.unpack_count
+  claim old store.reader.unpack_count
+    <= store.reader.unpack_count
     <= old store.reader.unpack_count
-      + Int(index < @clusters.size and change.bytes.size < change.size)
+      + Int(cluster_at(@clusters, index).shape.is_packed and change.bytes.size < change.size)
   claim result.can_replace(cluster_at(@clusters, index), store.disk.geometry.block_size)
   claim is_thrifty(result.shape, store.disk.geometry.block_size)
     and result.shape.size == change.size
@@ -444,6 +447,10 @@ pub fn File.truncate(edit self, edit store: Store, size: Size) {
   claim @give_up_after == old @give_up_after
   claim store.disk.free_blocks() >= (old store).disk.free_blocks()
   claim @is_judged_after_cut(old self, store.disk.geometry)
+  claim if (old self).is_judged_on_enough(store.disk.geometry) {
+    @is_judged_on_enough(store.disk.geometry)
+  }
+
   claim @size == min(old @size, size) and @bytes == (old @bytes)[..@size]
   claim @is_on(store.disk) and store.is_ready()
   claim store.disk.spares_others(@clusters, old store.disk, old @clusters)
@@ -461,6 +468,7 @@ pub fn File.truncate(edit self, edit store: Store, size: Size) {
   @size = size
   @bytes = proof_only(@bytes[..size])
   @is_given_up = @is_given_up and has_row_of_failures(@clusters, @give_up_after, cluster_size)
+  proof row_is_enough(self, store.disk.geometry)
 }
 
 // Whether the file is given up on without a row of failures, as it can be after a squeeze.
@@ -563,7 +571,38 @@ fn cut_in_place(edit disk: Disk, edit cluster: Cluster, kept: [u8]) {
 pub fn File.squeeze(edit self, edit store: Store) {
   proved require @is_on(store.disk) and store.is_ready()
 
+  claim never panics except [to_size]
+  claim store.has_counted_since(old store)
+  claim store.packer.attempt_count
+    == old store.packer.attempt_count + squeeze_tries(old @clusters, store.disk.geometry)
+  claim store.reader.unpack_count == old store.reader.unpack_count
+  claim @is_squeezed_from(old self, store.disk.geometry)
+  claim identical(self, File { ..old self, clusters: @clusters })
+  claim @is_on(store.disk) and store.is_ready()
+  claim store.disk.spares_others(@clusters, old store.disk, old @clusters)
+  claim store.disk.free_blocks() >= (old store).disk.free_blocks()
+  claim store.disk.free_blocks() + blocks_held(@clusters)
+    == (old store).disk.free_blocks() + blocks_held(old @clusters)
+
   for index in 0..@clusters.size {
+    invariant @clusters.size == old @clusters.size
+    invariant store.reader.unpack_count == old store.reader.unpack_count
+    invariant @is_on(store.disk) and store.is_ready()
+    invariant store.disk.spares_others(@clusters, old store.disk, old @clusters)
+    invariant store.disk.free_blocks() + blocks_held(@clusters)
+      == (old store).disk.free_blocks() + blocks_held(old @clusters)
+    invariant store.packer.attempt_count
+      == old store.packer.attempt_count
+        + squeeze_tries((old @clusters)[..index], store.disk.geometry)
+    invariant every i, cluster in @clusters {
+      was = (old @clusters)[i]
+      if i < index {
+        is_squeezed(cluster, was, store.disk.geometry)
+      } else {
+        identical(cluster, was)
+      }
+    }
+
     shape = @clusters[index].shape
     if shape.is_packed { continue }
     no_change = Change { size: shape.size, offset: 0, bytes: [] }

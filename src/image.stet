@@ -22,19 +22,35 @@ const checksum_size = 4
 
 pub fn encode(header: Header, files: Map<Text, File>, disk: Disk) -> List<u8> {
   proved require every _, file in files { disk.holds_all(file.clusters) }
+  proved require every _, file in files { file.give_up_after == header.give_up_after }
 
   claim never panics
   claim result == saved_from(header, files).image()
 
-  cluster_size = header.geometry.cluster_size()
-  has_lost_row = files.any((_, file) => file.has_lost_its_row(cluster_size))
   var out = List<u8>()
-  out.extend(signature(if has_lost_row { 2 } else { 1 }))
+  out.extend(signature(version_for(header, files)))
   out.put_le64(0)  // The image's size, which `seal` fills in.
   put_header(edit out, header)
   put_files(edit out, files, disk)
   seal(edit out)
   out
+}
+
+fn version_for(header: Header, files: Map<Text, File>) -> u8 {
+  proved require every _, file in files { file.give_up_after == header.give_up_after }
+
+  claim result == saved_from(header, files).version()
+
+  cluster_size = header.geometry.cluster_size()
+  prove every name, each in files {
+    each.has_lost_its_row(cluster_size)
+      == (each.is_given_up
+        and not each.saved(name).has_row_anywhere(header.give_up_after, cluster_size))
+  } by {
+    file.rows_are_saved(each, name, cluster_size)
+  }
+
+  if files.any((_, file) => file.has_lost_its_row(cluster_size)) { 2 } else { 1 }
 }
 
 fn seal(edit out: List<u8>) {

@@ -126,6 +126,13 @@ proof fn plan_keeps_a_row(file: File, plan: Plan) {
   }
 }
 
+// A file that has a row of failures has at least that many full clusters.
+proof fn row_is_enough(file: File, geometry: Geometry) {
+  require file.is_sound(geometry)
+
+  claim if file.is_judged_fairly(geometry) { file.is_judged_on_enough(geometry) }
+}
+
 proof fn plan_misses_no_saving(file: File, plan: Plan) {
   require file.is_outcome_of(plan)
 

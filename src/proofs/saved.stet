@@ -22,7 +22,7 @@ proof fn clusters_join_up(clusters: [SavedCluster], cluster_size: Int, size: Int
 }
 
 // A file and its saved form have the same rows of failures.
-proof fn rows_are_saved(file: File, name: Str, cluster_size: Int) {
+pub proof fn rows_are_saved(file: File, name: Str, cluster_size: Int) {
   claim file.saved(name).has_row_anywhere(file.give_up_after, cluster_size)
     == has_row_anywhere(file.clusters, file.give_up_after, cluster_size)
 }
