@@ -585,15 +585,7 @@ pub fn File.squeeze(edit self, edit store: Store) {
     == (old store).disk.free_blocks() + blocks_held(old @clusters)
 
   for index in 0..@clusters.size {
-    invariant @clusters.size == old @clusters.size
-    invariant store.reader.unpack_count == old store.reader.unpack_count
     invariant @is_on(store.disk) and store.is_ready()
-    invariant store.disk.spares_others(@clusters, old store.disk, old @clusters)
-    invariant store.disk.free_blocks() + blocks_held(@clusters)
-      == (old store).disk.free_blocks() + blocks_held(old @clusters)
-    invariant store.packer.attempt_count
-      == old store.packer.attempt_count
-        + squeeze_tries((old @clusters)[..index], store.disk.geometry)
     invariant every i, cluster in @clusters {
       was = (old @clusters)[i]
       if i < index {

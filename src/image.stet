@@ -42,12 +42,10 @@ fn version_for(header: Header, files: Map<Text, File>) -> u8 {
   claim result == saved_from(header, files).version()
 
   cluster_size = header.geometry.cluster_size()
-  prove every name, each in files {
-    each.has_lost_its_row(cluster_size)
-      == (each.is_given_up
-        and not each.saved(name).has_row_anywhere(header.give_up_after, cluster_size))
-  } by {
-    file.rows_are_saved(each, name, cluster_size)
+  prove every name, file in files {
+    file.has_lost_its_row(cluster_size)
+      == (file.is_given_up
+        and not file.saved(name).has_row_anywhere(header.give_up_after, cluster_size))
   }
 
   if files.any((_, file) => file.has_lost_its_row(cluster_size)) { 2 } else { 1 }

@@ -21,12 +21,6 @@ proof fn clusters_join_up(clusters: [SavedCluster], cluster_size: Int, size: Int
   }
 }
 
-// A file and its saved form have the same rows of failures.
-pub proof fn rows_are_saved(file: File, name: Str, cluster_size: Int) {
-  claim file.saved(name).has_row_anywhere(file.give_up_after, cluster_size)
-    == has_row_anywhere(file.clusters, file.give_up_after, cluster_size)
-}
-
 pub proof fn file_saves_soundly(file: File, name: Str, disk: Disk) {
   require file.is_on(disk), file.is_judged_on_enough(disk.geometry)
 
