@@ -5,7 +5,7 @@ Each file is divided into clusters of a fixed size. A cluster is packed by the p
 
 Such a file gets a second chance. Every eighth cluster (8, 16, 24 and so on) is a sample, which is still tried whenever a write sets its last byte. If it packs, the file is no longer given up on. Truncating the file ends that too, unless a row of failures is left in it.
 
-Sampling is a guess: up to seven clusters after a photograph stay raw, and a stretch of text that falls between two samples is missed. Clusters that were skipped stay raw until they next change.
+Sampling is a guess: up to seven clusters after a photograph stay raw, and a stretch of text that falls between two samples is missed. Clusters that were skipped stay raw until they next change, or you squeeze their file.
 
 ## Using it
 Add it to your program with `stet add PATH/TO/THIS/FOLDER shop/packfs`.
@@ -29,12 +29,31 @@ fn main() {
 | `write(name, offset, bytes)`, `append(name, bytes)` | Write all of the bytes, or none if they don't fit. A gap past the end reads as zeros. |
 | `read(name, offset, count)`, `read_into(name, offset, edit buffer)`, `read_all(name)` | Read, stopping at the end of the file. |
 | `truncate(name, size)` | Shorten a file, even on a full volume. |
+| `squeeze(name)` | Try to pack each of a file's raw clusters, even on a full volume, and return how many blocks that frees. |
 | `size(name)`, `used_blocks(name)`, `clusters(name)`, `has_given_up_on(name)` | Show how a file is stored. |
 | `block_count`, `free_blocks()`, `pack_count()`, `unpack_count()` | Show the volume's space, and the work that it has done. |
 
 Calls fail with `:missing`, `:exists` or `:no_space`. By default a cluster is 16 blocks of 4 KiB, and a file is given up on after 8 failures. To change that, write `Volume.new(256, packfs.Geometry { block_size: 512, cluster_blocks: 8 }, give_up_after: 3)`. A cluster can have up to 64 KiB.
 
 demo/main.stet follows one customer's files. Build it with `stet build demo/main.stet -o tmp/demo`, and run `tmp/demo`.
+
+## Squeezing a file
+When a handset is full or idle, you can spend the effort that was skipped.
+
+```stet
+import random
+import shop/packfs { Volume }
+
+fn main() {
+  var volume = Volume.new(176), rng = random.new(1)
+  volume.create("archive")
+  volume.append("archive", rng.bytes(8 * 65_536))  // A photograph, so the file is given up on.
+  volume.append("archive", "a".repeat(3 * 65_536))  // This is skipped, and fills the volume.
+  Console.print("{volume.squeeze("archive")} blocks freed")  // 45 blocks freed
+}
+```
+
+Each raw cluster that's longer than a block is tried once, and packed if that saves a block. Nothing remembers the ones that failed, so another squeeze tries them again. A file that's given up on stays so, and its later writes are still skipped.
 
 ## Saving and opening
 An image is a string of bytes that holds a volume's files, with their packed clusters still packed.
@@ -65,6 +84,8 @@ fn main() {
 
 Both of the last two fail with `:damaged`, and opening an intact image may fail with `:too_few_blocks(needed)`. An image sets the size of its blocks, up to 64 KiB, and can say that its volume had any number of them. So if you don't trust one, inspect it and then choose a block count that you can hold. [FORMAT.md](FORMAT.md) gives the format.
 
+If a squeeze has left a file given up on with no row of failures, its volume is saved as version 2 of the format, which releases from before `squeeze` refuse as damaged. Every other volume is saved as version 1.
+
 An image holds nothing that was removed, overwritten, cut off or refused. Only a file's giving up, and the way that its present bytes are packed, can show its past. In particular, a cluster that would need more blocks once it's cut keeps its blocks and its earlier packing, which shows that the cut fell in or just after a repeat of earlier bytes.
 
 ## Speed
@@ -76,7 +97,7 @@ bench/main.stet, which builds the same way, puts 512 MiB of each kind of made-up
 | Database | 25% | 1.3 GB/s | 5.8 GB/s | 7 µs | 60 µs |
 | Photographs | 100% | 1.4 GB/s | 9.8 GB/s | 1 µs | 1 µs |
 
-An image of all three has 848 MiB, and takes 1 s to save, 0.4 s to inspect and 1 s to open.
+An image of all three has 848 MiB, and takes 1 s to save, 0.4 s to inspect and 1 s to open. A squeeze goes through skipped text at 0.4 GB/s, and holds one cluster at a time.
 
 Each write packs the clusters that it touches at once, so that it can say whether they fit. Gather tiny writes into larger ones, or choose smaller clusters. A gap is stored like any other zeros, so a write far past the end takes time and blocks for all of it. Truncating a file that's given up on looks back from its end for a row of failures, which takes about 20 µs for each GiB that it passes, with the default clusters.
 
@@ -86,45 +107,49 @@ These hold on a volume of any size and geometry, after any series of calls.
 **Your bytes**
 - `read`, `read_into` and `read_all` return exactly the file's bytes, through the coder, split clusters and the cache. They change no file, and `read_into` leaves the rest of its buffer alone. `size` is the true length.
 - A `write` or an `append` that succeeds changes just the bytes that it was given, and fills any gap with zeros. `truncate` keeps just the start of the file, and needs no free block. None of them changes another file, and nor do `create` and `remove`.
+- `squeeze` changes no file's bytes or length, and leaves every other file just as it was.
 - A write that fails leaves every file and every block as it was, including whether the file is given up on.
 
 **Space**
 - Every packed cluster takes at least one block fewer than it would raw.
 - No block is in two clusters, or is both free and in a cluster. The free blocks and the files' blocks add up to the volume's, and removing a file frees all of its own.
 - A write to a file that exists is refused just when the clusters that it changes would need more than their own blocks and the free ones. In particular, it's never refused while there's a whole cluster's worth of free blocks for each of them.
+- `squeeze` fails only for a missing file, and then changes nothing. It needs no free block, and the file loses and the volume gains just as many blocks as it returns.
 
 **Effort**
 - A write packs a cluster just when that's tried and saves a block. It's tried if the cluster is longer than a block, and it's packed already, or it's a sample whose last byte the write sets (a gap's zeros count), or the file isn't given up on when the write comes to it.
 - A cluster that `truncate` cuts is packed by the same rule, going by how the file stood before the call. It doesn't count as a sample, and never takes more blocks than it had. The clusters before it are left alone.
 - A file is given up on just when a write leaves a cluster that it touches as the last of `give_up_after` full raw clusters side by side.
 - That ends just when a write sets a sample's last byte and the sample packs, or `truncate` shortens the file and leaves no such row anywhere in it. A write goes through its clusters in order, and may give up and resume several times.
+- `squeeze` makes one try for each raw cluster that's longer than a block, and unpacks nothing. Each that saves a block is packed in as many as a write would give it, and every other cluster stays as it is, where it is. A second squeeze straight after it frees nothing.
+- `squeeze` neither starts nor ends a giving up. No other call can take a file's last row of failures away and leave it given up on, and a file with fewer than `give_up_after` full clusters is never given up on.
 - `read` and `read_into` unpack only clusters that have some of the bytes asked for, no more often than there are such clusters, and pack nothing. `read_all` packs nothing either, and unpacks no more often than its file has clusters.
 - A write or an append unpacks at most two clusters, however long it is, and `truncate` at most one.
 - `pack_count` and `unpack_count` count every packing and unpacking that a read or a change makes. Rewriting the last step of a cut cluster is neither.
 
 **Images**
-- Every volume's image opens on any number of blocks that holds its files. The names, the bytes, the givings up, each cluster's packing and blocks, the geometry and `give_up_after` are all as they were, and both counts start at zero. On fewer blocks it fails, and says how many are needed. `inspect` gives the same number.
+- Every volume's image opens on any number of blocks that holds its files. The names, the bytes, the givings up, each cluster's packing and blocks, the geometry and `give_up_after` are all as they were, and both counts start at zero. On fewer blocks it fails, and says how many are needed. `inspect` gives the same number. The image is of version 2 just when a file is given up on without a row of failures.
 - An image is made of just the volume's settings and its files' names, lengths, givings up and clusters, in the order of the names. A raw cluster gives exactly its present bytes. A packed one gives steps that spell exactly those, with no step after them and no count larger than it has to be. So a removed file, a refused write or a read leaves the image as it was, byte for byte.
 - Beyond those bytes and the names, it has at most 16 bytes a cluster, 32 a file and 100 more. Saving and opening neither pack nor unpack.
 - Any bytes at all are either refused, or give a volume whose files have just what the bytes spell out, and of which everything in this section holds from then on. Bytes that break a rule of the format are `:damaged`, however many blocks are asked for.
 - An image is refused if it's cut short, has bytes added at its end, or has any one byte changed. It's also refused whenever its CRC-32 is wrong.
 
 **No panics**
-- `create`, `remove`, `write`, `append`, `truncate` and the three reads always finish, and don't panic unless a count of calls or a file's length passes 2^56. Running out of memory isn't covered.
+- `create`, `remove`, `write`, `append`, `truncate`, `squeeze` and the three reads always finish, and don't panic unless a count of calls or a file's length passes 2^56. Running out of memory isn't covered.
 - `save`, `inspect` and `Volume.open` always finish, and don't panic on any bytes, apart from that limit and a volume too large to hold.
 - The coder never panics and always finishes, even when it unpacks or checks damaged input.
 
-The claims are in packfs.stet, their terms in src/terms/ and src/plan.stet, and proved.stet has six about calls in a row. Those on damage and an image's size are in src/proofs/image.stet. They speak of a file's `contents`, which only proofs keep. `stet prove --list-claims` marks many of them "weak", but bodies that do nothing are refused by the proof.
+The claims are in packfs.stet, their terms in src/terms/ and src/plan.stet, and proved.stet has eight about calls in a row. Those on damage and an image's size are in src/proofs/image.stet. They speak of a file's `contents`, which only proofs keep. `stet prove --list-claims` marks many of them "weak", but bodies that do nothing are refused by the proof.
 
 ## What's only tested
 - **That anything gets smaller.** The proofs take a cluster's packed size from the coder's own search, so one that found no matches would pass them. Tests check how much text and databases shrink, alone and beside noise.
 - Where a cluster goes: that it grows in place if it can, takes the shortest gap (those of a whole cluster or more count as equal), and is split only if it must be.
 - That an opened volume's files lie in order from block 0, with no gaps and none split, and that opening takes no time or memory for a size that's merely claimed.
 - Which steps a packed cluster has in an image, out of all those that would spell it: the ones that packing its present bytes gives, or for a cut cluster a last step that's chosen without the bytes that were cut off.
-- That the format in the proofs is the one in FORMAT.md, and that a kept image of version 1 still opens.
+- That the format in the proofs is the one in FORMAT.md, and that a kept image of each version still opens.
 - That a write doesn't build a copy of a long gap in memory.
 - That the cache saves work, that `names` is sorted, and that a failure names the right file.
 
-Random histories also compare a volume with a plain file that decides for itself what to pack, with clusters of up to 64 KiB, and with files that are given up on and resume many times. Some of them save after every call and carry on with the opened volume, and some start from a forged image. The plain file shares only the coder, which is compared with a decoder that goes a byte at a time.
+Random histories also compare a volume with a plain file that decides for itself what to pack, with clusters of up to 64 KiB, and with files that are given up on and resume many times, or are squeezed. Some of them save after every call and carry on with the opened volume, and some start from a forged image. The plain file shares only the coder, which is compared with a decoder that goes a byte at a time.
 
 A caller's numbers are checked at run time: a negative offset, an impossible geometry or a volume too large to hold panics.
