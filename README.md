@@ -102,7 +102,9 @@ An image of all three has 848 MiB, and takes 1 s to save, 0.4 s to inspect and 1
 Each write packs the clusters that it touches at once, so that it can say whether they fit. Gather tiny writes into larger ones, or choose smaller clusters. A gap is stored like any other zeros, so a write far past the end takes time and blocks for all of it. Truncating a file that's given up on looks back from its end for a row of failures, which takes about 20 µs for each GiB that it passes, with the default clusters.
 
 ## What's proved
-These hold on a volume of any size and geometry, after any series of calls.
+These hold on a volume of any size and geometry, after any series of calls. Wherever they say that a cluster saves or needs blocks, that goes by the size that this package's coder gives it. How well the coder packs is only tested.
+
+A failure is a cluster that's full and raw, whether it was tried or skipped. A row of failures is `give_up_after` of them side by side.
 
 **Your bytes**
 - `read`, `read_into` and `read_all` return exactly the file's bytes, through the coder, split clusters and the cache. They change no file, and `read_into` leaves the rest of its buffer alone. `size` is the true length.
@@ -113,43 +115,45 @@ These hold on a volume of any size and geometry, after any series of calls.
 **Space**
 - Every packed cluster takes at least one block fewer than it would raw.
 - No block is in two clusters, or is both free and in a cluster. The free blocks and the files' blocks add up to the volume's, and removing a file frees all of its own.
-- A write to a file that exists is refused just when the clusters that it changes would need more than their own blocks and the free ones. In particular, it's never refused while there's a whole cluster's worth of free blocks for each of them.
+- A write to a file that exists is refused just when the clusters that it touches, with those of any gap, would need more than their own blocks and the free ones. It's never refused while there's a whole cluster's worth of free blocks for each of them.
+- A skipped cluster needs its raw size, so a write to a given-up file can be refused though it would fit packed. On a full volume, even writing the same bytes again can be refused, if a truncate has cut their cluster.
 - `squeeze` fails only for a missing file, and then changes nothing. It needs no free block, and the file loses and the volume gains just as many blocks as it returns.
 
 **Effort**
-- A write packs a cluster just when that's tried and saves a block. It's tried if the cluster is longer than a block, and it's packed already, or it's a sample whose last byte the write sets (a gap's zeros count), or the file isn't given up on when the write comes to it.
+- A write packs a cluster just when it tries it and that saves a block. It tries each one that it touches and that's longer than a block, unless the file is given up on by then. In that case it tries only those that are packed already, and samples whose last byte it sets (a gap's zeros count).
 - A cluster that `truncate` cuts is packed by the same rule, going by how the file stood before the call. It doesn't count as a sample, and never takes more blocks than it had. The clusters before it are left alone.
-- A file is given up on just when a write leaves a cluster that it touches as the last of `give_up_after` full raw clusters side by side.
-- That ends just when a write sets a sample's last byte and the sample packs, or `truncate` shortens the file and leaves no such row anywhere in it. A write goes through its clusters in order, and may give up and resume several times.
+- A file becomes given up on just when a write leaves a cluster that it touches as the last of a row of failures. So a row that's written a cluster at a time, from its end to its start, doesn't do it.
+- The giving up ends just when a write sets a sample's last byte and the sample packs, or `truncate` shortens the file and leaves no row of failures anywhere in it. A write goes through its clusters in order, and may give up and resume several times.
 - `squeeze` makes one try for each raw cluster that's longer than a block, and unpacks nothing. Each that saves a block is packed in as many as a write would give it, and every other cluster stays as it is, where it is. A second squeeze straight after it frees nothing.
 - `squeeze` neither starts nor ends a giving up. No other call can take a file's last row of failures away and leave it given up on, and a file with fewer than `give_up_after` full clusters is never given up on.
-- `read` and `read_into` unpack only clusters that have some of the bytes asked for, no more often than there are such clusters, and pack nothing. `read_all` packs nothing either, and unpacks no more often than its file has clusters.
+- `read` and `read_into` unpack only clusters that have some of the bytes asked for, no more often than there are such clusters. `read_all` unpacks no more often than its file has clusters. No read packs anything.
 - A write or an append unpacks at most two clusters, however long it is, and `truncate` at most one.
 - `pack_count` and `unpack_count` count every packing and unpacking that a read or a change makes. Rewriting the last step of a cut cluster is neither.
 
 **Images**
-- Every volume's image opens on any number of blocks that holds its files. The names, the bytes, the givings up, each cluster's packing and blocks, the geometry and `give_up_after` are all as they were, and both counts start at zero. On fewer blocks it fails, and says how many are needed. `inspect` gives the same number. The image is of version 2 just when a file is given up on without a row of failures.
-- An image is made of just the volume's settings and its files' names, lengths, givings up and clusters, in the order of the names. A raw cluster gives exactly its present bytes. A packed one gives steps that spell exactly those, with no step after them and no count larger than it has to be. So a removed file, a refused write or a read leaves the image as it was, byte for byte.
-- Beyond those bytes and the names, it has at most 16 bytes a cluster, 32 a file and 100 more. Saving and opening neither pack nor unpack.
+- Every volume's image opens on any number of blocks that holds its files. The names, the bytes, the givings up, each cluster's packing and blocks, the geometry and `give_up_after` are all as they were, and both counts start at zero. On fewer blocks it fails, and says how many are needed. `inspect` gives the same number.
+- An image is of version 2 just when a file is given up on without a row of failures.
+- An image is made of just the volume's settings and its files' names, lengths, givings up and clusters, in the order of the names. So a read or a refused write makes no difference to it, and a removed file leaves no trace.
+- In an image, a raw cluster is exactly its present bytes. A packed one unpacks to exactly those, with nothing left over. The same bytes can be packed in several ways, and it's only tested that the choice shows no more of the past than "Saving and opening" says.
+- Beyond its clusters' bytes and the names, an image has at most 16 bytes a cluster, 32 a file and 100 more. Saving and opening neither pack nor unpack.
 - Any bytes at all are either refused, or give a volume whose files have just what the bytes spell out, and of which everything in this section holds from then on. Bytes that break a rule of the format are `:damaged`, however many blocks are asked for.
 - An image is refused if it's cut short, has bytes added at its end, or has any one byte changed. It's also refused whenever its CRC-32 is wrong.
 
 **No panics**
 - `create`, `remove`, `write`, `append`, `truncate`, `squeeze` and the three reads always finish, and don't panic unless a count of calls or a file's length passes 2^56. Running out of memory isn't covered.
-- `save`, `inspect` and `Volume.open` always finish, and don't panic on any bytes, apart from that limit and a volume too large to hold.
+- `save`, `inspect` and `Volume.open` always finish, and don't panic on any bytes, apart from that limit. Making the empty blocks, in `Volume.open` as in `Volume.new`, is only tested not to panic.
 - The coder never panics and always finishes, even when it unpacks or checks damaged input.
+- A caller's own mistakes do panic: a negative offset, an impossible geometry, or a volume too large to hold.
 
-The claims are in packfs.stet, their terms in src/terms/ and src/plan.stet, and proved.stet has eight about calls in a row. Those on damage and an image's size are in src/proofs/image.stet. They speak of a file's `contents`, which only proofs keep. `stet prove --list-claims` marks many of them "weak", but bodies that do nothing are refused by the proof.
+The claims are in packfs.stet, their terms in src/terms/ and src/plan.stet, and proved.stet has eight about calls in a row. Those on damage and an image's size are in src/proofs/image.stet. A file's bytes appear in the claims as its `contents`, which only proofs keep. `stet prove --list-claims` marks many claims "weak", as if a call that did nothing would meet them, but the proof does refuse such a call.
 
 ## What's only tested
-- **That anything gets smaller.** The proofs take a cluster's packed size from the coder's own search, so one that found no matches would pass them. Tests check how much text and databases shrink, alone and beside noise.
+- **That anything gets smaller.** A coder that found no repeats would pass the proofs. Tests check how much text and databases shrink, alone and beside noise. The coder does miss some repeats, such as a thumbnail that's stored twice in the middle of other noise.
 - Where a cluster goes: that it grows in place if it can, takes the shortest gap (those of a whole cluster or more count as equal), and is split only if it must be.
 - That an opened volume's files lie in order from block 0, with no gaps and none split, and that opening takes no time or memory for a size that's merely claimed.
 - Which steps a packed cluster has in an image, out of all those that would spell it: the ones that packing its present bytes gives, or for a cut cluster a last step that's chosen without the bytes that were cut off.
 - That the format in the proofs is the one in FORMAT.md, and that a kept image of each version still opens.
 - That a write doesn't build a copy of a long gap in memory.
-- That the cache saves work, that `names` is sorted, and that a failure names the right file.
+- That the cache saves work, that `names` is sorted, and that a call that fails names the right file.
 
 Random histories also compare a volume with a plain file that decides for itself what to pack, with clusters of up to 64 KiB, and with files that are given up on and resume many times, or are squeezed. Some of them save after every call and carry on with the opened volume, and some start from a forged image. The plain file shares only the coder, which is compared with a decoder that goes a byte at a time.
-
-A caller's numbers are checked at run time: a negative offset, an impossible geometry or a volume too large to hold panics.
