@@ -7,8 +7,7 @@ import ./limit { to_size }
 import ./disk { Cluster, Contents, Disk, Geometry, Shape, Small }
 import ./packer { Packer, is_thrifty, raw_shape }
 import ./plan {
-  Plan, blocks_after_cut, blocks_needed, giving_up_lasts, row_is_counted, tally_grows,
-  tally_is_bounded,
+  Plan, blocks_needed, giving_up_lasts, is_cut_down, row_is_counted, tally_grows, tally_is_bounded,
 }
 import ./reader { Reader }
 import ./spans { is_patched }
@@ -513,12 +512,7 @@ fn File.shorten(edit self, edit store: Store, index: Size, size: Small) {
     <= store.packer.attempt_count - old store.packer.attempt_count
     <= Int((old @clusters)[index].shape.is_packed or not @is_given_up)
   claim store.reader.unpack_count <= old store.reader.unpack_count + 1
-  claim @clusters[index].shape.block_count == blocks_after_cut(
-    (old @clusters)[index],
-    @clusters[index].contents.bytes,
-    @is_given_up,
-    store.disk.geometry,
-  )
+  claim is_cut_down(@clusters[index], (old @clusters)[index], @is_given_up, store.disk.geometry)
   claim @clusters.size == old @clusters.size
   claim store.disk.free_blocks() >= (old store).disk.free_blocks()
   claim every i, cluster in @clusters { i == index or identical(cluster, (old @clusters)[i]) }

@@ -12,15 +12,20 @@ pub spec fn blocks_needed(bytes: [u8], is_tried: Bool, geometry: Geometry) -> In
   min(coder.packed_size(bytes).ceil_div(geometry.block_size), raw_count)
 }
 
-// A cluster that's cut down to these bytes is stored as a write would store it, but never grows.
-pub spec fn blocks_after_cut(
+// A cluster that's cut is stored as a write would store it, but never grows. Either way, it has
+// just the blocks that its stored bytes need.
+pub spec fn is_cut_down(
+  cluster: Cluster,
   was: Cluster,
-  bytes: [u8],
   is_given_up: Bool,
   geometry: Geometry,
-) -> Int {
+) -> Bool {
+  bytes = cluster.contents.bytes
   is_tried = bytes.size > geometry.block_size and (was.shape.is_packed or not is_given_up)
-  min(blocks_needed(bytes, is_tried, geometry), was.shape.block_count)
+  afresh = blocks_needed(bytes, is_tried, geometry)
+  cluster.shape.block_count == cluster.contents.stored.size.ceil_div(geometry.block_size)
+    and cluster.shape.block_count <= was.shape.block_count
+    and (cluster.shape.block_count == afresh or afresh > was.shape.block_count)
 }
 
 // A write to one file.

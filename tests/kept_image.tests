@@ -66,3 +66,21 @@ test "an image of version 2 still opens, and is saved again as it was" {
   expect volume.read_all("squeezed") == "0123456789abcdefzzzzzzzzzzzzzzzz".bytes
   expect volume.save() == image
 }
+
+// Earlier releases left a cut cluster all of its blocks. This one stores 15 bytes in 16 of them.
+const with_spare_block = """
+  7061636b667301006c000000000000000100000040000000140000000000000008000000000000000100000000000000
+  03000000000000006375741100000000000000000100000000000000110000000f0000001000000001c1303132333435
+  3637383961620c008b0ff42b
+  """
+
+test "an image with a spare block opens in as many as it had, until that cluster is cut again" {
+  image = codec.from_hex(with_spare_block.lines().join("")) else panic("it's hex")
+  expect inspect(image).needed_blocks == 16 and Volume.open(image, 15) fails :too_few_blocks(16)
+
+  var volume = Volume.open(image, 20)
+  expect volume.used_blocks("cut") == 16 and volume.read_all("cut") == "0123456789ab01234".bytes
+  expect volume.squeeze("cut") == 0 and volume.save() == image
+  volume.truncate("cut", 14)
+  expect volume.used_blocks("cut") == 14 and volume.read_all("cut") == "0123456789ab01".bytes
+}

@@ -1,6 +1,7 @@
 // Runs random calls on a small volume that's often full, and compares it with plain files.
 import random
 import ../packfs { Geometry, Run, Volume, inspect }
+import ../src/image { decode }
 import ./forge { Forgery, sealed }
 import ./plain { PlainCluster, PlainFile, Rules }
 
@@ -39,9 +40,17 @@ fn World.remove(edit self, name: Str) {
 
 fn World.truncate(edit self, name: Str, size: Size) {
   before = @volume.pack_count()
+  tries = @model[name].truncate(@rules, size, @stored_bytes(name, size / @rules.cluster_size))
   @volume.truncate(name, size)
-  tries = @model[name].truncate(@rules, size)
   expect @volume.pack_count() == before + tries
+}
+
+// What a cluster has in its blocks, or nothing if it's past the end of the file.
+fn World.stored_bytes(self, name: Str, index: Size) -> List<u8> {
+  image = @volume.save()
+  (saved, _) = decode(image)
+  file = saved.files.first_where(found => found.name == name) else panic("the file is saved")
+  if file.clusters.get(index) is some(cluster) { cluster.stored.list() } else { [] }
 }
 
 fn World.squeeze(edit self, name: Str) {
@@ -310,6 +319,25 @@ test "images agree when a file is cut again and again, often where it packs wors
   }
 
   expect worse_count > 20
+}
+
+test "it agrees when a file is cut anywhere, with bytes that often pack worse once they're cut" (
+  block_size: BlockSize,
+  seed: u64,
+) {
+  var world = World.new(Geometry { block_size, cluster_blocks: 1000 / block_size }, 2000, 2)
+  var rng = random.new(seed), bytes = rng.bytes(1 + rng.below(300))
+  for _ in 0..=rng.below(3) {
+    start = rng.below(bytes.size)
+    bytes += concat([bytes[start..].first_items(4 + rng.below(30)), rng.bytes(rng.below(3))])
+  }
+
+  world.write("a", none, bytes)
+  for size in max(bytes.size - 60, 1)..bytes.size {
+    var cut = copy world
+    cut.truncate("a", size)
+    cut.reopened().check()
+  }
 }
 
 test "images agree when files are squeezed again and again, and often lose their rows" {

@@ -47,12 +47,13 @@ fn PlainFile.ends_a_row(self, rules: Rules, index: Size) -> Bool {
   failures == rules.give_up_after
 }
 
-// Returns how many clusters were worth trying to pack.
-pub fn PlainFile.truncate(edit self, rules: Rules, size: Size) -> Size {
+// Returns how many clusters were worth trying to pack. `stored` is what the cluster that's cut had
+// in its blocks, which a forged image can choose.
+pub fn PlainFile.truncate(edit self, rules: Rules, size: Size, stored: [u8]) -> Size {
   if size >= @bytes.size { return 0 }
   @bytes.truncate(size)
   @clusters.truncate(size.ceil_div(rules.cluster_size))
-  tries = if size % rules.cluster_size == 0 { 0 } else { @store_cut_cluster(rules) }
+  tries = if size % rules.cluster_size == 0 { 0 } else { @store_cut_cluster(rules, stored) }
   if not @has_row(rules) { @is_given_up = false }
   tries
 }
@@ -81,12 +82,47 @@ pub fn PlainFile.squeeze(edit self, rules: Rules) -> Size {
 }
 
 // The cluster that's cut never takes more blocks than it had. Returns 1 if it's tried.
-fn PlainFile.store_cut_cluster(edit self, rules: Rules) -> Size {
+fn PlainFile.store_cut_cluster(edit self, rules: Rules, stored: [u8]) -> Size {
   last = @clusters.size - 1
   (after, was_tried) = @stored_afresh(rules, last, is_sampled: false)
-  @clusters[last].size = after.size
-  if after.block_count <= @clusters[last].block_count { @clusters[last] = after }
+  @clusters[last] = if after.block_count <= @clusters[last].block_count {
+    after
+  } else {
+    block_count = least_size_when_cut(stored, after.size).ceil_div(rules.block_size)
+    PlainCluster { size: after.size, block_count, is_packed: true }
+  }
+
   Int(was_tried)
+}
+
+// How short packed bytes can be made if they need give only `size` bytes, and all but the last of
+// the steps that are left stay as they are. This goes by FORMAT.md.
+fn least_size_when_cut(stored: [u8], size: Int) -> Int {
+  var at = 0, done = 0
+  loop {
+    start = at
+    at += 1
+    literals = take_count(Int(stored[start]) / 16, stored, edit at)
+    with_no_match = start + 1 + count_width(size - done) + size - done
+    done += literals
+    if done >= size { return with_no_match }
+    at += literals + 2
+    with_match = at + count_width(size - done - 4)
+    done += 4 + take_count(Int(stored[start]) % 16, stored, edit at)
+    if done >= size { return min(with_no_match, with_match) }
+  }
+}
+
+fn take_count(bits: Int, stored: [u8], edit at: Int) -> Int {
+  if bits < 15 { return bits }
+  at += 1
+  if stored[at - 1] < 255 { return 15 + Int(stored[at - 1]) }
+  at += 2
+  15 + Int(stored.load_le16(at - 2))
+}
+
+fn count_width(count: Int) -> Int {
+  if count < 15 { 0 } else if count < 15 + 255 { 1 } else { 3 }
 }
 
 // How a cluster is stored now that its bytes have changed, and whether packing is tried.

@@ -210,8 +210,7 @@ pub spec fn File.is_cut_from(self, before: File, geometry: Geometry) -> Bool {
     if cluster.shape.size == was.shape.size {
       identical(cluster, was)
     } else {
-      cluster.shape.block_count
-        == blocks_after_cut(was, cluster.contents.bytes, before.is_given_up, geometry)
+      is_cut_down(cluster, was, before.is_given_up, geometry)
     }
   }
 }
