@@ -36,7 +36,7 @@ The two have the same layout. In version 1, a file that's given up on has a row 
 | 1 | 1 if it's packed, or else 0 | |
 | | The stored bytes | |
 
-So beyond names and stored bytes, an image has 52 bytes, 25 for each file and 13 for each cluster. A packed cluster that a truncate has cut may take more blocks than its stored bytes need.
+So beyond names and stored bytes, an image has 52 bytes, 25 for each file and 13 for each cluster. A packed cluster may take more blocks than its stored bytes need, as earlier releases left some that a truncate had cut.
 
 ## Packed bytes
 These are a series of steps. Each gives some literal bytes, and then a match, which repeats earlier bytes of the cluster.

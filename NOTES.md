@@ -17,6 +17,7 @@
 11. Whatever bytes I open, I get a refusal or a sound volume.
 12. Squeezing never changes a byte of any file, or its length.
 13. Squeezing never needs a free block, and frees just as many as it says.
+14. A truncate leaves no spare block in the cluster that it cuts.
 
 ## Other rules
 - A failure is a cluster that's full and raw, whether it was tried or skipped. A file is given up on when a write leaves a cluster that it touches as the last of `give_up_after` failures side by side, however long ago the others were written. A refused write counts for nothing.
@@ -33,7 +34,8 @@
 - Every cluster takes at least one block, even if it's all zeros. An empty file takes none.
 - A name is any text, compared exactly. There are no folders.
 - Only a file's giving up, and the way that its present bytes are packed, may show its past in an image. Where blocks lie, the order in which files were made, reads and the counts of work make no difference to it.
-- If a packed cluster would need more blocks once a truncate has cut it, it keeps its blocks and its earlier steps, and its last step is written again from the bytes that are left. That isn't counted as packing.
+- If a packed cluster would need more blocks once a truncate has cut it, it keeps its earlier steps, and its last step is written again from the bytes that are left, in as few blocks as it can be. That isn't counted as packing.
+- A cluster that has spare blocks in an image keeps them until it's next written or cut. A squeeze doesn't free them.
 - Asking an image checks it just as opening does, so one that can be asked opens on the blocks that it needs.
 - An image is damaged if its files need more blocks than its volume had, if its names are out of order, if a file is given up on with fewer than `give_up_after` full clusters, or if its version isn't the one that its files call for. That's 2 if a file is given up on without `give_up_after` failures side by side, and otherwise 1.
 - An image of version 1 or 2 must open in every later release.

@@ -86,7 +86,7 @@ Both of the last two fail with `:damaged`, and opening an intact image may fail 
 
 If a squeeze has left a file given up on with no row of failures, its volume is saved as version 2 of the format, which releases from before `squeeze` refuse as damaged. Every other volume is saved as version 1.
 
-An image holds nothing that was removed, overwritten, cut off or refused. Only a file's giving up, and the way that its present bytes are packed, can show its past. In particular, a cluster that would need more blocks once it's cut keeps its blocks and its earlier packing, which shows that the cut fell in or just after a repeat of earlier bytes.
+An image holds nothing that was removed, overwritten, cut off or refused. Only a file's giving up, and the way that its present bytes are packed, can show its past. In particular, a cluster that would need more blocks once it's cut keeps its earlier packing, in just the blocks that this needs. That shows that the cut fell in or just after a repeat of earlier bytes, or that an earlier release packed it.
 
 ## Speed
 bench/main.stet, which builds the same way, puts 512 MiB of each kind of made-up file on a 1 GiB volume. On one Xeon core:
@@ -121,7 +121,7 @@ A failure is a cluster that's full and raw, whether it was tried or skipped. A r
 
 **Effort**
 - A write packs a cluster just when it tries it and that saves a block. It tries each one that it touches and that's longer than a block, unless the file is given up on by then. In that case it tries only those that are packed already, and samples whose last byte it sets (a gap's zeros count).
-- A cluster that `truncate` cuts is packed by the same rule, going by how the file stood before the call. It doesn't count as a sample, and never takes more blocks than it had. The clusters before it are left alone.
+- A cluster that `truncate` cuts is packed by the same rule, going by how the file stood before the call. It doesn't count as a sample, and never takes more blocks than it had. It's left with just the blocks that its stored bytes need, and the rest are free at once. The clusters before it are left alone.
 - A file becomes given up on just when a write leaves a cluster that it touches as the last of a row of failures. So a row that's written a cluster at a time, from its end to its start, doesn't do it.
 - The giving up ends just when a write sets a sample's last byte and the sample packs, or `truncate` shortens the file and leaves no row of failures anywhere in it. A write goes through its clusters in order, and may give up and resume several times.
 - `squeeze` makes one try for each raw cluster that's longer than a block, and unpacks nothing. Each that saves a block is packed in as many as a write would give it, and every other cluster stays as it is, where it is. A second squeeze straight after it frees nothing.
@@ -151,7 +151,7 @@ The claims are in packfs.stet, their terms in src/terms/ and src/plan.stet, and 
 - **That anything gets smaller.** A coder that found no repeats would pass the proofs. Tests check how much text and databases shrink, alone and beside noise. The coder does miss some repeats, such as a thumbnail that's stored twice in the middle of other noise.
 - Where a cluster goes: that it grows in place if it can, takes the shortest gap (those of a whole cluster or more count as equal), and is split only if it must be.
 - That an opened volume's files lie in order from block 0, with no gaps and none split, and that opening takes no time or memory for a size that's merely claimed.
-- Which steps a packed cluster has in an image, out of all those that would spell it: the ones that packing its present bytes gives, or for a cut cluster a last step that's chosen without the bytes that were cut off.
+- Which steps a packed cluster has in an image, out of all those that would spell it: the ones that packing its present bytes gives, or for a cut cluster a last step that's chosen without the bytes that were cut off, and takes the fewest blocks.
 - That the format in the proofs is the one in FORMAT.md, and that a kept image of each version still opens.
 - That a write doesn't build a copy of a long gap in memory.
 - That the cache saves work, that `names` is sorted, and that a call that fails names the right file.

@@ -134,10 +134,11 @@ test "damaged input is read as the plain version reads it" (at: u16, byte: u8) {
 }
 
 // Packs the input, and cuts that down to its first `size` bytes, with `spare` more bytes of room.
+// All of that is one block.
 fn cut_down(input: [u8], size: Size, spare: Size = 0) -> List<u8> {
   var bytes = packed(input)
   bytes.grow_by(spare, 0xee)
-  new_size = cut(edit bytes, input[..size])
+  new_size = cut(edit bytes, input[..size], block_size: bytes.size)
   bytes.truncate(new_size)
   bytes
 }
@@ -151,6 +152,12 @@ test "cutting, worked by hand" {
 
   // Three more literals wouldn't fit where the distance was.
   expect cut_down("abcabcabcabc", 6) == [0x30, 'a', 'b', 'c', 3, 0]
+}
+
+test "a cut match is spelled out only if that takes no more blocks" {
+  (block_size, size) = each((8, 8), (7, 6), (4, 8), (3, 6), (1, 6))
+  var bytes = packed("abcabcabcabc, and more")
+  expect cut(edit bytes, "abcabca", block_size) == size
 }
 
 test "a match that's cut doesn't point to the bytes that were cut off" {

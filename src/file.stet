@@ -5,7 +5,7 @@
 import ./coder
 import ./limit { to_size }
 import ./disk { Cluster, Contents, Disk, Geometry, Shape, Small }
-import ./packer { Packer, is_thrifty, raw_shape }
+import ./packer { Packer, is_thrifty, packed_shape, raw_shape }
 import ./plan {
   Plan, blocks_needed, giving_up_lasts, is_cut_down, row_is_counted, tally_grows, tally_is_bounded,
 }
@@ -541,23 +541,24 @@ fn File.shorten(edit self, edit store: Store, index: Size, size: Small) {
   }
 }
 
-// Cuts a packed cluster down to the bytes that it starts with, in the blocks that it has.
+// Cuts a packed cluster down to the bytes that it starts with, and frees the blocks that it no
+// longer needs.
 fn cut_in_place(edit disk: Disk, edit cluster: Cluster, kept: [u8]) {
   proved require disk.holds(cluster) and cluster.shape.is_packed
   proved require 0 < kept.size <= cluster.shape.size and kept == cluster.contents.bytes[..kept.size]
 
   claim cluster.contents.bytes == kept
-    and cluster.shape.block_count == old cluster.shape.block_count
+    and cluster.shape.block_count <= old cluster.shape.block_count
 
   var packed = List.filled(cluster.shape.block_count * disk.geometry.block_size, u8(0))
   disk.load(cluster, 0, edit packed)
   proof coder.start_is_spelled_too(packed, cluster.contents.bytes, kept.size)
-  stored_size = coder.cut(edit packed, kept) catch _ {
+  stored_size = coder.cut(edit packed, kept, disk.geometry.block_size) catch _ {
     panic("a packed cluster holds what the coder wrote")
   }
 
   packed.truncate(stored_size)
-  shape = Shape { ..cluster.shape, size: kept.size, stored_size }
+  shape = packed_shape(disk.geometry, kept.size, stored_size)
   disk.store(edit cluster, shape, packed, 0, proof_only(Contents { bytes: kept, stored: packed }))
 }
 

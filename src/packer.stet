@@ -39,9 +39,11 @@ pub fn Packer.pack(edit self, geometry: Geometry, bytes: [u8]) -> (Shape, List<u
   @attempt_count = to_size(@attempt_count + 1)
   room = (blocks_for(geometry, bytes.size) - 1) * geometry.block_size
   size = try coder.pack(bytes, edit @output[..room])
-  block_count = blocks_for(geometry, size)
-  shape = Shape { size: bytes.size, stored_size: size, block_count, is_packed: true }
-  (shape, @output[..size].list())
+  (packed_shape(geometry, bytes.size, size), @output[..size].list())
+}
+
+pub fn packed_shape(geometry: Geometry, size: Small, stored_size: Small) -> Shape {
+  Shape { size, stored_size, block_count: blocks_for(geometry, stored_size), is_packed: true }
 }
 
 pub fn raw_shape(geometry: Geometry, size: Small) -> Shape {

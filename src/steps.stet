@@ -10,7 +10,9 @@ inline fn read_step(packed: [u8], start: Size, wanted: Size) -> Outline fails Da
 
   claim succeeds == (end <= packed.size)
   claim if succeeds {
-    result.end == end and result.literal_count == step.literal_count
+    result.end == end
+      and result.literal_count == step.literal_count
+      and result.match_at == step.match_at
   }
 
   claim if succeeds { (result.match_count == 0) == (step.match_size == min_match) }
@@ -23,18 +25,19 @@ inline fn read_step(packed: [u8], start: Size, wanted: Size) -> Outline fails Da
   literal_count = read_count(counts / 16, packed, edit at)
   if at + literal_count > packed.size { fail Damaged {} }
   at += literal_count
+  match_at = at
   if literal_count >= wanted {
-    return Outline { literal_count, distance: 0, match_count: counts % 16, end: at }
+    return Outline { literal_count, match_at, distance: 0, match_count: counts % 16, end: at }
   }
 
   distance = Int(packed.le16(at) else fail Damaged {})
   at += 2
   match_count = read_count(counts % 16, packed, edit at)
-  Outline { literal_count, distance, match_count, end: at }
+  Outline { literal_count, match_at, distance, match_count, end: at }
 }
 
 // A step without its literals. Its match has `min_match` bytes more than `match_count`.
-data Outline { literal_count: Size, distance: Size, match_count: Size, end: Size }
+data Outline { literal_count: Size, match_at: Size, distance: Size, match_count: Size, end: Size }
 
 // Whether the packed bytes give exactly `size` bytes by the format, with nothing left over.
 pub fn is_valid(packed: [u8], size: Size) -> Bool {
@@ -60,9 +63,10 @@ pub fn is_valid(packed: [u8], size: Size) -> Bool {
 }
 
 // Cuts down the packed form of a longer text so that it describes only `kept`, which is how that
-// text starts. It returns the new packed size, and never needs more room than `packed` has.
-pub fn cut(edit packed: [u8], kept: [u8]) -> Size fails Damaged {
-  require 0 < kept.size <= max_input_size
+// text starts. It returns the new packed size, and never needs more room than `packed` has. The
+// last step is all literals, unless a match would take fewer blocks.
+pub fn cut(edit packed: [u8], kept: [u8], block_size: Size) -> Size fails Damaged {
+  require 0 < kept.size <= max_input_size, 0 < block_size <= max_input_size
   proved require spells(packed, kept)
 
   claim never panics
@@ -84,7 +88,8 @@ pub fn cut(edit packed: [u8], kept: [u8]) -> Size fails Damaged {
     middle = done + step.literal_count
     end = middle + step.match_count + min_match
     if end >= kept.size {
-      return put_last_step(kept, done, edit packed, at)
+      room = min((step.match_at + 2).round_up(block_size), packed.size)
+      return put_last_step(kept, done, edit packed[..room], at)
         else put_last_match(kept, done, middle, edit packed, at)
         else fail Damaged {}
     }
