@@ -37,6 +37,14 @@ Calls fail with `:missing`, `:exists` or `:no_space`. By default a cluster is 16
 
 demo/main.stet follows one customer's files. Build it with `stet build demo/main.stet -o tmp/demo`, and run `tmp/demo`.
 
+## What can be missed
+The coder passes quickly over noise, and looks at about one place in 16. That finds a stretch of 5,000 bytes or more that's twice in a cluster of noise, such as a thumbnail, at least 99 times in 100, whatever its length and place. It can still miss:
+- A shorter stretch. One of 1,000 bytes is missed about 2 times in 100, and one of 500 about 15 times.
+- A stretch among bytes that neither repeat nor are random, or with so much else between its copies that the search has forgotten the first.
+- Any repeat whose copies are in different clusters, since each is packed by itself.
+
+The same bytes always pack the same way, so a squeeze doesn't find what a try has missed. It does find what an earlier release missed, if that left the cluster raw.
+
 ## Squeezing a file
 When a handset is full or idle, you can spend the effort that was skipped.
 
@@ -148,7 +156,7 @@ A failure is a cluster that's full and raw, whether it was tried or skipped. A r
 The claims are in packfs.stet, their terms in src/terms/ and src/plan.stet, and proved.stet has eight about calls in a row. Those on damage and an image's size are in src/proofs/image.stet. A file's bytes appear in the claims as its `contents`, which only proofs keep. `stet prove --list-claims` marks many claims "weak", as if a call that did nothing would meet them, but the proof does refuse such a call.
 
 ## What's only tested
-- **That anything gets smaller.** A coder that found no repeats would pass the proofs. Tests check how much text and databases shrink, alone and beside noise. The coder does miss some repeats, such as a thumbnail that's stored twice in the middle of other noise.
+- **That anything gets smaller.** A coder that found no repeats would pass the proofs. Tests check how much text and databases shrink, alone and beside noise. They also check that a stretch of 5,000 bytes or more that's twice in a cluster of noise is found at least 99 times in 100. "What can be missed" has the rest.
 - Where a cluster goes: that it grows in place if it can, takes the shortest gap (those of a whole cluster or more count as equal), and is split only if it must be.
 - That an opened volume's files lie in order from block 0, with no gaps and none split, and that opening takes no time or memory for a size that's merely claimed.
 - Which steps a packed cluster has in an image, out of all those that would spell it: the ones that packing its present bytes gives, or for a cut cluster a last step that's chosen without the bytes that were cut off, and takes the fewest blocks.

@@ -24,9 +24,10 @@ const wide_count = 255
 const hash_bits = 13
 
 // The search lengthens its stride for each 64 bytes without a match, so it passes over noise
-// quickly. But it has to look often enough to notice when the noise ends.
+// quickly. But it has to look often enough to notice when the noise ends, so there its strides
+// average about 16 bytes.
 const bytes_per_stride = 64
-const max_stride = 16
+const noise_stride = 16
 
 // Whether the packed bytes, read by the format above, begin with this text.
 pub spec fn spells(packed: [u8], text: [u8]) -> Bool { spells_from(packed, 0, text, 0) }
@@ -123,7 +124,7 @@ inline fn next_match(input: [u8], done: Size, edit last_seen: Positions) -> Matc
     earlier = Int(replace(edit last_seen[hash(word)], u16(at)))
     if earlier >= at or input.load_le32(earlier) != u32.wrap(word) {
       // Most misses come soon after a match, and the test keeps this sum off their path.
-      if at - done >= bytes_per_stride { at += min((at - done) / bytes_per_stride, max_stride - 1) }
+      if at - done >= bytes_per_stride { at += bytes_skipped(at - done, word) }
       at += 1
       continue
     }
@@ -137,6 +138,14 @@ inline fn next_match(input: [u8], done: Size, edit last_seen: Positions) -> Matc
   }
 
   none
+}
+
+// How many bytes the search passes over after this word, when it has gone `since` without a match.
+// A repeat is found only if the search stops at the same byte of both copies. So in noise the
+// bytes choose the stride: once it has stopped at one such byte, it stops at all the same ones.
+inline fn bytes_skipped(since: Size, word: u64) -> Size {
+  if since < bytes_per_stride * (noise_stride - 1) { return since / bytes_per_stride }
+  Int(word % (2 * noise_stride))
 }
 
 // Hashes a word's low five bytes, which finds longer matches than four would.
