@@ -180,3 +180,50 @@ test "truncating doesn't try a sample" {
     expect file.truncate(size) == Status { blocks: 256, is_given_up: true, tries: 9 }
   }
 }
+
+// A photograph of this many clusters, and then just enough letters for the file to have resumed.
+fn resumed_after(cluster_count: Size) -> Handset {
+  var file = Handset.new(Volume.new(1000))
+  expect not file.append(noise(cluster_count * cluster) + letters(8 * cluster)).is_given_up
+  file
+}
+
+test "a small edit to an old photograph is tried, and doesn't give its file up again" {
+  var file = resumed_after(8)
+  expect file.status() == Status { blocks: 241, is_given_up: false, tries: 9 }
+  expect file.write(7 * cluster, [file.bytes[7 * cluster]])
+    == Status { blocks: 241, is_given_up: false, tries: 10 }
+  expect file.append(letters(7 * cluster)).blocks == 248
+}
+
+test "text that takes an old photograph's place a page at a time is packed" {
+  var file = resumed_after(16)
+  expect file.status().blocks == 369
+  for offset in 8 * cluster..15 * cluster by block {
+    expect not file.write(offset, letters(block)).is_given_up
+  }
+
+  expect file.status().blocks == 264
+}
+
+test "writing all of an old photograph's cluster again does give its file up" {
+  var file = resumed_after(8)
+  expect file.write(7 * cluster, noise(8 * cluster)[7 * cluster..]).is_given_up
+  expect file.append(letters(7 * cluster)).blocks == 353
+}
+
+test "so does a small append that makes the last failure of a row" {
+  var file = Handset.new(Volume.new(1000))
+  for piece in noise(8 * cluster).chunks(block) {
+    expect not file.status().is_given_up
+    _ = file.append(piece)
+  }
+
+  expect file.status().is_given_up
+}
+
+test "a failure that's partly written still counts in a row that ends at a later cluster" {
+  var file = resumed_after(8)
+  expect not file.write(7 * cluster - 1, noise(cluster)).is_given_up
+  expect file.write(7 * cluster - 1, noise(cluster + 1)).is_given_up
+}
