@@ -184,6 +184,12 @@ pub fn Volume.write(edit self, name: Str, offset: Size, bytes: [u8]) fails Probl
     @is_given_up(name) == @files[name].stood_given_up_at(plan.end, plan)
   }
 
+  // Changing part of a cluster that had already failed never gives the file up.
+  claim if (old @files).get(name) is some(before)
+      and before.is_small_edit_of_failures(offset, bytes.size, @store.disk.geometry) {
+    before.is_given_up or not @is_given_up(name)
+  }
+
   // No effort is wasted on a file that's given up on, and no space on one that has resumed.
   claim if succeeds and (old @files).get(name) is some(before) {
     plan = before.plan_for(offset, bytes, @store.disk.geometry)

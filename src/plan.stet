@@ -94,6 +94,13 @@ spec fn Plan.had_failed(self, index: Int) -> Bool {
     and not cluster.shape.is_packed
 }
 
+// The cluster was a failure before the write, which sets only some of its bytes. No giving up
+// starts there.
+pub spec fn Plan.edits_failure(self, index: Int) -> Bool {
+  cluster_size = @geometry.block_size * @geometry.cluster_blocks
+  @had_failed(index) and (@set_from > index * cluster_size or @set_to < (index + 1) * cluster_size)
+}
+
 // The cluster is full and raw once the write has passed it.
 pub spec fn Plan.has_failed(self, index: Int) -> Bool { @tally_before(index + 1).failures > 0 }
 
@@ -112,8 +119,9 @@ pub spec fn Plan.add(self, tally: Tally, index: Int) -> Tally {
   has_failed = bytes.size == cluster_size and block_count >= @geometry.cluster_blocks
   failures = if has_failed { tally.failures + 1 } else { 0 }
   resumes = @ends_sample(index) and block_count < @geometry.cluster_blocks
+  gives_up = failures >= @give_up_after and not @edits_failure(index)
   Tally {
-    is_given_up: (tally.is_given_up and not resumes) or failures >= @give_up_after,
+    is_given_up: (tally.is_given_up and not resumes) or gives_up,
     failures,
     block_count: tally.block_count + block_count,
     pack_count: tally.pack_count + Int(is_tried),

@@ -30,11 +30,13 @@ pub fn PlainFile.write(edit self, rules: Rules, offset: Size, bytes: [u8]) -> Si
 
     last_byte = (index + 1) * rules.cluster_size - 1
     is_sampled = index % 8 == 7 and changed_from <= last_byte < offset + bytes.size
+    is_all_set = changed_from <= index * rules.cluster_size and last_byte < offset + bytes.size
+    had_failed = @clusters[index].size == rules.cluster_size and not @clusters[index].is_packed
     (after, was_tried) = @stored_afresh(rules, index, is_sampled)
     tries += Int(was_tried)
     @clusters[index] = after
     if is_sampled and after.is_packed { @is_given_up = false }
-    if @ends_a_row(rules, index) { @is_given_up = true }
+    if @ends_a_row(rules, index) and (is_all_set or not had_failed) { @is_given_up = true }
   }
 
   tries

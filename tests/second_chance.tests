@@ -58,7 +58,9 @@ test "a sample that packs ends the giving up, and a row of failures starts it an
   expect file.append(noise(10 * cluster)) == Status { blocks: 160, is_given_up: true, tries: 8 }
   expect file.append(letters(14 * cluster)) == Status { blocks: 249, is_given_up: false, tries: 17 }
   expect file.layout() == "...............ppppppppp"
-  expect file.write(9 * cluster, "x") == Status { blocks: 249, is_given_up: true, tries: 18 }
+  expect file.write(9 * cluster, "x") == Status { blocks: 249, is_given_up: false, tries: 18 }
+  expect file.write(9 * cluster, noise(cluster))
+    == Status { blocks: 249, is_given_up: true, tries: 19 }
 }
 
 test "a sample is tried just when its last byte is written, even with the value that it had" {

@@ -86,7 +86,7 @@ proof fn plan_judges_one_cluster(file: File, plan: Plan, index: Int) {
 
   claim plan.tally_before(index + 1).is_given_up
     == ((plan.tally_before(index).is_given_up and not file.packed_sample(index, plan))
-      or file.has_failures_up_to(index, cluster_size))
+      or (file.has_failures_up_to(index, cluster_size) and not plan.edits_failure(index)))
 
   row_is_counted(plan, index + 1, plan.give_up_after)
   prove every i in 0..index + 1 {

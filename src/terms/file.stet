@@ -82,13 +82,31 @@ pub spec fn File.has_raw_room(self, offset: Int, count: Int, disk: Disk) -> Bool
 
 // Whether the file stood given up on as a write came to cluster `index`, going just by the clusters
 // that the write left. It did if no sample had packed since a row of failures ended, or since the
-// start of a write that found it given up on.
+// start of a write that found it given up on. A row doesn't count if the write only edited its
+// last.
 pub spec fn File.stood_given_up_at(self, index: Int, plan: Plan) -> Bool {
   cluster_size = plan.geometry.block_size * plan.geometry.cluster_blocks
   (plan.is_given_up and @packed_no_sample(plan.first, index, plan))
     or any last in plan.first..index {
-      @has_failures_up_to(last, cluster_size) and @packed_no_sample(last + 1, index, plan)
+      @has_failures_up_to(last, cluster_size)
+        and not plan.edits_failure(last)
+        and @packed_no_sample(last + 1, index, plan)
     }
+}
+
+// The `count` bytes from `offset` on are all in clusters that are full and raw, and don't cover any
+// of them.
+pub spec fn File.is_small_edit_of_failures(
+  self,
+  offset: Int,
+  count: Int,
+  geometry: Geometry,
+) -> Bool {
+  cluster_size = geometry.block_size * geometry.cluster_blocks
+  offset + count <= @size and every i, cluster in @clusters {
+    covered = min(offset + count, (i + 1) * cluster_size) - max(offset, i * cluster_size)
+    covered <= 0 or (covered < cluster.shape.size == cluster_size and not cluster.shape.is_packed)
+  }
 }
 
 // The cluster is a sample whose last byte the write set, and it's packed.
