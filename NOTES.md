@@ -8,7 +8,7 @@
 2. A cluster is only stored packed if that saves at least one whole block.
 3. If my write doesn't fit, it fails, and every file is as it was, given up on or not. If the blocks that it would take are free, it's never refused.
 4. A small read unpacks only the clusters that it touches.
-5. Once several of my file's clusters in a row have failed to pack, it's given up on. Failures with packed clusters between them never add up to that.
+5. My file is given up on once a write makes a cluster fail, or sets every byte of one that had, and leaves it as the last of several failures in a row. So a row that's written backwards needn't do it. Failures with packed clusters between them never add up to that.
 6. No block belongs to two clusters, and no block is lost: removing my files gives all their space back.
 7. While my file is given up on, effort goes only to its packed clusters, to a sample whose last byte I write, and to a squeeze that I ask for.
 8. Once such a sample packs, what I write after it is tried again, until the file is given up on anew.
@@ -18,9 +18,11 @@
 12. Squeezing never changes a byte of any file, or its length.
 13. Squeezing never needs a free block, and frees just as many as it says.
 14. A truncate leaves no spare block in the cluster that it cuts.
+15. Changing part of a cluster that had already failed never gives my file up.
 
 ## Other rules
 - A failure is a cluster that's full and raw, whether it was tried or skipped. A file is given up on when a write leaves a cluster that it touches as the last of `give_up_after` failures side by side, however long ago the others were written. A refused write counts for nothing.
+- No giving up starts at a cluster that was a failure before the write, if the write sets only some of its bytes. That cluster is tried like any other, and still counts in a row that ends at a later one.
 - Counting from 1, every eighth cluster is a sample, whatever the geometry and `give_up_after` are. In a given-up file, a raw or new one is tried just when a write sets the last byte of the whole cluster. A gap's zeros count as set, and so does a byte that's written again with the same value.
 - Such a sample ends the giving up if it packs, even if it was packed before. A write goes through its clusters in order, and may give up and resume several times.
 - A cluster that was skipped stays raw until it next changes, or its file is squeezed.

@@ -3,7 +3,7 @@ A Stet package that keeps files on a simulated volume in memory, and compresses 
 
 Each file is divided into clusters of a fixed size. A cluster is packed by the package's own LZ77 coder if that saves at least one whole block, and is otherwise stored raw. A cluster that outgrows its place moves, and is split if no gap is long enough, so every free block can be used. Once several of a file's clusters in a row have failed to pack, as a photograph's do, the file is given up on, and its later ones are stored raw without trying.
 
-Such a file gets a second chance. Every eighth cluster (8, 16, 24 and so on) is a sample, which is still tried whenever a write sets its last byte. If it packs, the file is no longer given up on. Truncating the file ends that too, unless a row of failures is left in it.
+Such a file gets a second chance. Every eighth cluster (8, 16, 24 and so on) is a sample, which is still tried whenever a write sets its last byte. If it packs, the file is no longer given up on. Truncating the file ends that too, unless a row of failures is left in it. A small edit to an old photograph doesn't give the file up again.
 
 Sampling is a guess: up to seven clusters after a photograph stay raw, and a stretch of text that falls between two samples is missed. Clusters that were skipped stay raw until they next change, or you squeeze their file.
 
@@ -130,7 +130,7 @@ A failure is a cluster that's full and raw, whether it was tried or skipped. A r
 **Effort**
 - A write packs a cluster just when it tries it and that saves a block. It tries each one that it touches and that's longer than a block, unless the file is given up on by then. In that case it tries only those that are packed already, and samples whose last byte it sets (a gap's zeros count).
 - A cluster that `truncate` cuts is packed by the same rule, going by how the file stood before the call. It doesn't count as a sample, and never takes more blocks than it had. It's left with just the blocks that its stored bytes need, and the rest are free at once. The clusters before it are left alone.
-- A file becomes given up on just when a write leaves a cluster that it touches as the last of a row of failures. So a row that's written a cluster at a time, from its end to its start, doesn't do it.
+- A file becomes given up on just when a write leaves a cluster that it touches as the last of a row of failures, and either sets all of that cluster's bytes or newly makes it a failure. So a write that only changes parts of failures never does it, and nor does a row that's written a cluster at a time, from its end to its start.
 - The giving up ends just when a write sets a sample's last byte and the sample packs, or `truncate` shortens the file and leaves no row of failures anywhere in it. A write goes through its clusters in order, and may give up and resume several times.
 - `squeeze` makes one try for each raw cluster that's longer than a block, and unpacks nothing. Each that saves a block is packed in as many as a write would give it, and every other cluster stays as it is, where it is. A second squeeze straight after it frees nothing.
 - `squeeze` neither starts nor ends a giving up. No other call can take a file's last row of failures away and leave it given up on, and a file with fewer than `give_up_after` full clusters is never given up on.

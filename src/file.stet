@@ -200,7 +200,7 @@ fn File.draft_all(self, edit store: Store, offset: Size, bytes: [u8]) -> (List<D
     proof drafts_fail_as_planned(drafts, plan)
     if is_sampled and draft.shape.is_packed {
       is_given_up = false
-    } else if not is_given_up {
+    } else if not is_given_up and not change.edits_failure(@shape_at(index), cluster_size) {
       is_given_up = end_in_failures(@clusters[..first], drafts, @give_up_after, cluster_size)
     }
   }
@@ -215,6 +215,12 @@ const sample_interval = 8
 // tried just once, however many appends fill it.
 fn Change.ends_sample(self, index: Size, cluster_size: Size) -> Bool {
   (index + 1) % sample_interval == 0 and @offset + @bytes.size == cluster_size
+}
+
+// Whether the change sets only part of a cluster that had already failed. Most of that is old news,
+// so no giving up starts there.
+fn Change.edits_failure(self, before: Shape, cluster_size: Size) -> Bool {
+  has_failed(before, cluster_size) and @bytes.size < cluster_size
 }
 
 // Whether the last `count` of the clusters and the drafts that follow them have all failed to pack.
