@@ -1,9 +1,10 @@
 // Times long files through the built package. Each job is compared with a like one that has no
 // reason to be slow, so the speed of the machine doesn't matter.
-import packfs { Geometry, Volume }
+import packfs { FailureLimit, Geometry, Volume }
+import random
 import ../demo/samples
 
-// Looking through a row again for each cluster takes 20 to 100 times as long.
+// These files are long enough that looking through one again for each cluster takes more than this.
 const allowed_ratio = 5
 
 fn check(holds: Bool, what: Str) {
@@ -18,12 +19,12 @@ fn time<E>(volume: Volume, job: fn(edit Volume) fails E) -> Duration fails E {
   Clock.monotonic() - start
 }
 
-// Whether a job takes about as long on one volume as on another. A busy machine can slow any one
-// run, so it gets three chances.
-fn keeps_pace<E>(title: Str, volume: Volume, usual: Volume, job: fn(edit Volume) fails E) -> Bool
+// Whether a job takes about as long as its like. A busy machine can slow any one run, so it gets
+// three chances.
+fn keeps_pace<E>(title: Str, job: fn() -> Duration fails E, like: fn() -> Duration fails E) -> Bool
     fails E {
   for _ in 0..3 {
-    (taken, expected) = (time(volume, job), time(usual, job))
+    (taken, expected) = (job(), like())
     Console.print("{title}: {taken.ms()} ms, against {expected.ms()} ms")
     if taken <= expected * allowed_ratio { return true }
   }
@@ -33,7 +34,7 @@ fn keeps_pace<E>(title: Str, volume: Volume, usual: Volume, job: fn(edit Volume)
 
 const tiny_cluster = 128
 
-fn tiny_volume(give_up_after: packfs.FailureLimit) -> Volume {
+fn tiny_volume(give_up_after: FailureLimit) -> Volume {
   var volume = Volume.new(800_000, Geometry { block_size: 64, cluster_blocks: 2 }, give_up_after)
   volume.create("f")
   volume
@@ -49,16 +50,57 @@ fn broken_rows(period: Size, row_count: Size) -> List<u8> {
   bytes
 }
 
-fn one_append_keeps_pace() -> Bool {
+fn time_one_append(give_up_after: FailureLimit) -> Duration {
   bytes = broken_rows(50_000, 8)
-  keeps_pace("one append", tiny_volume(50_000), tiny_volume(1 << 40), (edit volume) => {
+  time(tiny_volume(give_up_after), (edit volume) => {
     volume.append("f", bytes)
     check(volume.pack_count() == 400_000 and volume.used_blocks("f") == 799_992, "its blocks")
     check(not volume.has_given_up_on("f") and volume.read_all("f") == bytes, "its bytes")
   })
 }
 
+type Order = appended | appended_with_header | overwritten | overwritten_backwards
+
+// Writes 120,000 clusters in pieces of drawn sizes, with rows that fall just short of `period`.
+fn time_pieces(order: Order, period: Size, give_up_after: FailureLimit) -> Duration {
+  bytes = concat([[0; tiny_cluster], broken_rows(period, 120_000 / period)])
+  var start = tiny_volume(give_up_after), rng = random.new(1), pieces = List<(Size, Size)>()
+  var at: Size = 0
+  while at < bytes.size {
+    end = min(at + 1 + rng.below(3 * tiny_cluster), bytes.size)
+    pieces.push((at, end))
+    at = end
+  }
+
+  if order is :overwritten | :overwritten_backwards { start.append("f", bytes) }
+  if order is :overwritten_backwards { pieces.reverse() }
+  time(start, (edit volume) => {
+    for (from, to) in pieces {
+      volume.write("f", from, bytes[from..to])
+      if order is :appended_with_header { volume.write("f", 0, [0]) }
+    }
+
+    check(not volume.has_given_up_on("f") and volume.read_all("f") == bytes, "its bytes")
+  })
+}
+
 fn main() -> u8 {
-  results = [one_append_keeps_pace()]
+  var results: List<Bool> = [
+    keeps_pace("one append", () => time_one_append(50_000), () => time_one_append(1 << 40)),
+  ]
+
+  // Long rows cost no more than short ones, whether or not the limit is within their reach.
+  for order in Order.all {
+    for limit in [30_000, 1 << 40] {
+      results.push(
+        keeps_pace(
+          "{order}, giving up after {limit}",
+          () => time_pieces(order, 30_000, limit),
+          () => time_pieces(order, 8, 8),
+        )
+      )
+    }
+  }
+
   if results.has(false) { 1 } else { 0 }
 }
