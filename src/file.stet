@@ -12,7 +12,7 @@ import ./plan {
 import ./reader { Reader }
 import ./spans { is_patched }
 
-part saved, terms/file, terms/saved, proofs/file, proofs/saved
+part rows, saved, terms/file, terms/saved, proofs/file, proofs/saved
 
 // What a volume's files share.
 pub data Store { disk: Disk, packer: Packer, reader: Reader }
@@ -35,6 +35,9 @@ pub type File {
   // until a sample packs or a truncation leaves no such row.
   pub readonly give_up_after: FailureLimit,
   pub readonly is_given_up: Bool = false,
+
+  // Some clusters that are all failures. This only saves time, and isn't kept in an image.
+  known_failures: Stretch = Stretch {},
 
   // The file's bytes, which only proofs keep.
   pub readonly bytes: ProofOnly<List<u8>> = proof_only([]),
@@ -95,6 +98,10 @@ pub fn File.write(edit self, edit store: Store, offset: Size, bytes: [u8]) fails
   claim if succeeds { @bytes == overwritten(old @bytes, offset, bytes) }
   claim if (old self).has_raw_room(offset, bytes.size, old store.disk) { succeeds }
   claim if succeeds { @is_given_up == @stood_given_up_at(plan.end, plan) }
+  claim if (old self).is_small_edit_of_failures(offset, bytes.size, plan.geometry) {
+    old @is_given_up or not @is_given_up
+  }
+
   claim if (old self).is_judged_fairly(plan.geometry) { @is_judged_fairly(plan.geometry) }
   claim if (old self).is_judged_on_enough(plan.geometry) { @is_judged_on_enough(plan.geometry) }
   claim if succeeds { @missed_no_saving(plan) }
@@ -119,7 +126,7 @@ pub fn File.write(edit self, edit store: Store, offset: Size, bytes: [u8]) fails
   proof tally_is_bounded(plan, plan.end)
   if bytes.is_empty() { return }
   first = min(offset, @size) / store.disk.geometry.cluster_size()
-  (drafts, is_given_up) = @draft_all(edit store, offset, bytes)
+  (drafts, is_given_up, known_failures) = @draft_all(edit store, offset, bytes)
 
   // The drafts are for just the clusters that the plan found room for.
   prove plan.first == first and plan.end == first + drafts.size
@@ -127,17 +134,24 @@ pub fn File.write(edit self, edit store: Store, offset: Size, bytes: [u8]) fails
   store_drafts(edit store.disk, edit @clusters, first, drafts)
   @bytes = proof_only(plan.bytes)
   @is_given_up = is_given_up
+  @known_failures = known_failures
   proof stays_sound(old self, self, offset, bytes, store.disk.geometry)
   proof plan_judges_by_clusters(self, plan, plan.end)
+  proof small_edit_only_edits(old self, offset, bytes, plan.geometry)
   proof plan_keeps_a_row(self, plan)
   proof row_is_enough(self, plan.geometry)
   proof plan_misses_no_saving(self, plan)
   proof plan_wastes_no_try(self, plan, plan.end)
 }
 
-// Drafts each cluster that a write changes, and says whether the file is then given up on.
-fn File.draft_all(self, edit store: Store, offset: Size, bytes: [u8]) -> (List<Draft>, Bool)
-    fails NoSpace {
+// Drafts each cluster that a write changes. It also says whether the file is then given up on, and
+// which of its failures are then known.
+fn File.draft_all(
+  self,
+  edit store: Store,
+  offset: Size,
+  bytes: [u8],
+) -> (List<Draft>, Bool, Stretch) fails NoSpace {
   spec plan = @plan_for(offset, bytes, (old store).disk.geometry)
 
   proved require @is_on(store.disk) and store.is_ready() and bytes.size > 0
@@ -153,6 +167,12 @@ fn File.draft_all(self, edit store: Store, offset: Size, bytes: [u8]) -> (List<D
       and are_planned(result.0, plan)
       and blocks_drafted(result.0) == plan.total().block_count
       and result.1 == plan.total().is_given_up
+      and result.2.has_failed_in(
+        @clusters,
+        plan.first,
+        result.0,
+        store.disk.geometry.cluster_size(),
+      )
       and store.packer.attempt_count == old store.packer.attempt_count + plan.total().pack_count
   }
 
@@ -173,7 +193,7 @@ fn File.draft_all(self, edit store: Store, offset: Size, bytes: [u8]) -> (List<D
 
   // Each cluster needs a block, so this refuses a huge gap before any time is spent on it.
   if count > room { fail NoSpace {} }
-  var drafts = List<Draft>(), is_given_up = @is_given_up
+  var drafts = List<Draft>(), is_given_up = @is_given_up, known = @known_failures
   for index in first..first + count {
     invariant drafts.size == index - first
     invariant is_given_up == plan.tally_before(index).is_given_up
@@ -183,6 +203,7 @@ fn File.draft_all(self, edit store: Store, offset: Size, bytes: [u8]) -> (List<D
     invariant store.reader.unpack_count - old store.reader.unpack_count
       <= if index == first { 0 } else if index < first + count { 1 } else { 2 }
     invariant are_planned(drafts, plan)
+    invariant known.has_failed_in(@clusters, first, drafts, cluster_size)
 
     start = index * cluster_size
     change = @change_within(start, min(start + cluster_size, new_size), offset, bytes)
@@ -196,16 +217,21 @@ fn File.draft_all(self, edit store: Store, offset: Size, bytes: [u8]) -> (List<D
     proof tally_grows(plan, index + 1, first + count)
     room -= draft.shape.block_count
     if room < 0 { fail NoSpace {} }
+    shape = draft.shape
     drafts.push(draft)
     proof drafts_fail_as_planned(drafts, plan)
-    if is_sampled and draft.shape.is_packed {
+    prove is_sampled == plan.ends_sample(index)
+    prove change.edits_failure(@shape_at(index), cluster_size) == plan.edits_failure(index)
+    if shape.is_packed and index >= known.start { known = known.before(index) }
+    if is_sampled and shape.is_packed {
       is_given_up = false
     } else if not is_given_up and not change.edits_failure(@shape_at(index), cluster_size) {
-      is_given_up = end_in_failures(@clusters[..first], drafts, @give_up_after, cluster_size)
+      is_given_up =
+        end_in_failures(@clusters[..first], drafts, @give_up_after, cluster_size, edit known)
     }
   }
 
-  (drafts, is_given_up)
+  (drafts, is_given_up, known)
 }
 
 // Counting from 1, every eighth cluster is a sample, which gives its file a second chance.
@@ -221,29 +247,6 @@ fn Change.ends_sample(self, index: Size, cluster_size: Size) -> Bool {
 // so no giving up starts there.
 fn Change.edits_failure(self, before: Shape, cluster_size: Size) -> Bool {
   has_failed(before, cluster_size) and @bytes.size < cluster_size
-}
-
-// Whether the last `count` of the clusters and the drafts that follow them have all failed to pack.
-fn end_in_failures(
-  clusters: [Cluster],
-  drafts: [Draft],
-  count: FailureLimit,
-  cluster_size: Size,
-) -> Bool {
-  claim never panics
-  claim result == are_last_failures(clusters, drafts, count, cluster_size)
-
-  start = clusters.size + drafts.size - count
-  start >= 0
-    and drafts[max(start - clusters.size, 0)..].all(draft => has_failed(draft.shape, cluster_size))
-    and clusters[min(start, clusters.size)..].all(
-      cluster => has_failed(cluster.shape, cluster_size)
-    )
-}
-
-// A short cluster says little, so only a full one counts as a failure.
-fn has_failed(shape: Shape, cluster_size: Size) -> Bool {
-  shape.size == cluster_size and not shape.is_packed
 }
 
 // The clusters in a gap all borrow these, so that their drafts needn't each have a copy.
@@ -472,6 +475,7 @@ pub fn File.truncate(edit self, edit store: Store, size: Size) {
 
   @size = size
   @bytes = proof_only(@bytes[..size])
+  @known_failures = @known_failures.before(size / cluster_size)
   @is_given_up = @is_given_up and has_row_of_failures(@clusters, @give_up_after, cluster_size)
   proof row_is_enough(self, store.disk.geometry)
 }
@@ -578,13 +582,14 @@ pub fn File.squeeze(edit self, edit store: Store) {
     == old store.packer.attempt_count + squeeze_tries(old @clusters, store.disk.geometry)
   claim store.reader.unpack_count == old store.reader.unpack_count
   claim @is_squeezed_from(old self, store.disk.geometry)
-  claim identical(self, File { ..old self, clusters: @clusters })
+  claim identical(self, File { ..old self, clusters: @clusters, known_failures: Stretch {} })
   claim @is_on(store.disk) and store.is_ready()
   claim store.disk.spares_others(@clusters, old store.disk, old @clusters)
   claim store.disk.free_blocks() >= (old store).disk.free_blocks()
   claim store.disk.free_blocks() + blocks_held(@clusters)
     == (old store).disk.free_blocks() + blocks_held(old @clusters)
 
+  @known_failures = Stretch {}
   for index in 0..@clusters.size {
     invariant @is_on(store.disk) and store.is_ready()
     invariant every i, cluster in @clusters {

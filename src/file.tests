@@ -3,7 +3,7 @@ import ../demo/samples
 
 // How many bytes a write holds in its drafts before it stores any of them.
 fn File.bytes_drafted(self, edit store: Store, offset: Size, bytes: [u8]) -> Int {
-  (drafts, _) = @draft_all(edit store, offset, bytes)
+  (drafts, _, _) = @draft_all(edit store, offset, bytes)
   drafts.sum(draft => Int(draft.payload?.size else 0))
 }
 

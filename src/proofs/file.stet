@@ -8,6 +8,7 @@ proof fn stays_sound(before: File, after: File, offset: Size, bytes: [u8], geome
   require before.is_sound(geometry), bytes.size > 0
   require after.bytes == plan.bytes, after.size == plan.bytes.size
   require after.clusters.size == max(before.clusters.size, plan.end)
+  require after.known_failures.has_failed_in(after.clusters, 0, [], geometry.cluster_size())
   require every i, cluster in after.clusters {
     if plan.first <= i < plan.end {
       is_part_of(after.bytes, i, cluster.shape, cluster.contents, geometry)
@@ -94,6 +95,17 @@ proof fn plan_judges_one_cluster(file: File, plan: Plan, index: Int) {
     plan.has_failed(i) == (shape.size == cluster_size and not shape.is_packed)
   } by {
     if i >= plan.first { shape_fails_as_planned(file.clusters[i].shape, plan, i) }
+  }
+}
+
+// The plan sees a small edit of failures as just that, at each cluster that it touches.
+proof fn small_edit_only_edits(file: File, offset: Size, bytes: [u8], geometry: Geometry) {
+  spec plan = file.plan_for(offset, bytes, geometry)
+
+  require file.is_sound(geometry), bytes.size > 0
+
+  claim if file.is_small_edit_of_failures(offset, bytes.size, geometry) {
+    every i in plan.first..plan.end { plan.edits_failure(i) }
   }
 }
 

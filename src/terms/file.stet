@@ -11,11 +11,13 @@ spec fn Store.has_counted_since(self, before: Store) -> Bool {
     and coder.unpack.calls.size == @reader.unpack_count - before.reader.unpack_count
 }
 
-// The clusters hold exactly the file's bytes, and each one that's packed saves a block.
+// The clusters hold exactly the file's bytes, each one that's packed saves a block, and those that
+// are known as failures still are.
 pub spec fn File.is_sound(self, geometry: Geometry) -> Bool {
   cluster_size = geometry.block_size * geometry.cluster_blocks
   @bytes.size == @size
     and @clusters.size == @size.ceil_div(cluster_size)
+    and @known_failures.has_failed_in(@clusters, 0, [], cluster_size)
     and every i, cluster in @clusters {
       is_part_of(@bytes, i, cluster.shape, cluster.contents, geometry)
     }
@@ -338,8 +340,38 @@ spec fn are_last_failures(
   cluster_size: Int,
 ) -> Bool {
   end = clusters.size + drafts.size
-  count <= end and every i in end - count..end {
+  count <= end and are_failures(clusters, drafts, end - count, end, cluster_size)
+}
+
+// Of the clusters and the drafts that follow them, those from `start` up to `end` are full and raw.
+spec fn are_failures(
+  clusters: [Cluster],
+  drafts: [Draft],
+  start: Int,
+  end: Int,
+  cluster_size: Int,
+) -> Bool {
+  0 <= start and end <= clusters.size + drafts.size and every i in start..end {
     shape = if i < clusters.size { clusters[i].shape } else { drafts[i - clusters.size].shape }
+    shape.size == cluster_size and not shape.is_packed
+  }
+}
+
+// The stretch's clusters are all full and raw, once the drafts have replaced those from `first` on.
+spec fn Stretch.has_failed_in(
+  self,
+  clusters: [Cluster],
+  first: Int,
+  drafts: [Draft],
+  cluster_size: Int,
+) -> Bool {
+  every i in @start..@end {
+    shape = if first <= i < first + drafts.size {
+      drafts[i - first].shape
+    } else {
+      cluster_at(clusters, i).shape
+    }
+
     shape.size == cluster_size and not shape.is_packed
   }
 }

@@ -1,0 +1,57 @@
+// Finds rows of failures. A file remembers the last failures that it looked at, so that a series of
+// writes doesn't look at the same ones again and again.
+part of file
+
+// The clusters from `start` up to `end`.
+data Stretch { start: Size = 0, end: Size = 0 }
+
+// The part of the stretch that's before this cluster.
+fn Stretch.before(self, index: Size) -> Stretch {
+  Stretch { start: min(@start, index), end: min(@end, index) }
+}
+
+// A short cluster says little, so only a full one counts as a failure.
+fn has_failed(shape: Shape, cluster_size: Size) -> Bool {
+  shape.size == cluster_size and not shape.is_packed
+}
+
+// Whether the last `count` of the clusters and the drafts that follow them have all failed to pack.
+// It passes over the `known` failures in one step, and leaves there any that it finds.
+fn end_in_failures(
+  clusters: [Cluster],
+  drafts: [Draft],
+  count: FailureLimit,
+  cluster_size: Size,
+  edit known: Stretch,
+) -> Bool {
+  spec total = clusters.size + drafts.size
+
+  proved require total <= 1 << 56
+  proved require are_failures(clusters, drafts, known.start, min(known.end, total), cluster_size)
+
+  claim never panics
+  claim result == are_last_failures(clusters, drafts, count, cluster_size)
+  claim known == old known
+    or (known.end == total and are_failures(clusters, drafts, known.start, total, cluster_size))
+
+  end = clusters.size + drafts.size
+  if end < count { return false }
+  var start = end
+  while end - start < count {
+    decreases start
+    invariant 0 <= start <= end and are_failures(clusters, drafts, start, end, cluster_size)
+
+    last = start - 1
+    shape = if last < clusters.size {
+      clusters[last].shape
+    } else {
+      drafts[last - clusters.size].shape
+    }
+
+    if not has_failed(shape, cluster_size) { break }
+    start = if known.start <= last < known.end { known.start } else { last }
+  }
+
+  if start < end { known = Stretch { start, end } }
+  end - start >= count
+}
