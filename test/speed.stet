@@ -7,6 +7,9 @@ import ../demo/samples
 // These files are long enough that looking through one again for each cluster takes more than this.
 const allowed_ratio = 5
 
+// A job can lose this long to other programs, so one that's quicker can't set the pace.
+const least_time = 30ms
+
 fn check(holds: Bool, what: Str) {
   if not holds { panic("wrong answer: {what}") }
 }
@@ -26,7 +29,7 @@ fn keeps_pace<E>(title: Str, job: fn() -> Duration fails E, like: fn() -> Durati
   for _ in 0..3 {
     (taken, expected) = (job(), like())
     Console.print("{title}: {taken.ms()} ms, against {expected.ms()} ms")
-    if taken <= expected * allowed_ratio { return true }
+    if taken <= max(expected, least_time) * allowed_ratio { return true }
   }
 
   false
@@ -84,9 +87,29 @@ fn time_pieces(order: Order, period: Size, give_up_after: FailureLimit) -> Durat
   })
 }
 
+// Cuts off 100,000 clusters one at a time, from a file whose only failures are its first 8.
+fn time_truncates(give_up_after: FailureLimit) -> Duration {
+  var start = Volume.new(101_000, Geometry { block_size: 512, cluster_blocks: 8 }, give_up_after)
+  noise = samples.photo(8 * 4096)
+  start.create("f")
+  start.write("f", 100_000 * 4096 - 1, [0])
+  start.write("f", 0, noise)
+  time(start, (edit volume) => {
+    for count in reverse 8..100_000 {
+      volume.truncate("f", count * 4096)
+      check(volume.has_given_up_on("f") == (give_up_after == 8), "its giving up")
+    }
+
+    check(volume.used_blocks("f") == 64 and volume.read_all("f") == noise, "what's left")
+    volume.truncate("f", noise.size - 1)
+    check(not volume.has_given_up_on("f"), "the end of its giving up")
+  })
+}
+
 fn main() -> u8 {
   var results: List<Bool> = [
     keeps_pace("one append", () => time_one_append(50_000), () => time_one_append(1 << 40)),
+    keeps_pace("truncates", () => time_truncates(8), () => time_truncates(1 << 40)),
   ]
 
   // Long rows cost no more than short ones, whether or not the limit is within their reach.
