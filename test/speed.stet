@@ -11,7 +11,9 @@ const allowed_ratio = 5
 const least_time = 30ms
 
 fn check(holds: Bool, what: Str) {
-  if not holds { panic("wrong answer: {what}") }
+  if holds { return }
+  Console.print("wrong answer: {what}")
+  panic("a job went wrong")
 }
 
 // Runs a job on a copy of the volume.
@@ -106,6 +108,31 @@ fn time_truncates(give_up_after: FailureLimit) -> Duration {
   })
 }
 
+// What happens to a given-up file before it's shortened, or between the steps.
+type History = plain | reopened | squeezed | row_rewritten | header_rewritten
+
+// Cuts drawn sizes off 100,000 clusters. They're zeros, apart from a row of failures at a drawn
+// place in the first quarter, and `tail_count` more at the end.
+fn time_shortening(history: History, tail_count: Size, give_up_after: FailureLimit) -> Duration {
+  var start = tiny_volume(give_up_after), rng = random.new(u64(Int(history)))
+  row = samples.photo(10_000 * tiny_cluster)
+  row_at = rng.below(15_000) * tiny_cluster
+  start.write("f", (100_000 - tail_count) * tiny_cluster - 1, [0])
+  start.write("f", row_at, row)
+  start.append("f", samples.photo(tail_count * tiny_cluster))
+  if history is :reopened { start = Volume.open(start.save(), start.block_count) }
+  if history is :squeezed { _ = start.squeeze("f") }
+  time(start, (edit volume) => {
+    while volume.size("f") > row_at + row.size + 4 * tiny_cluster {
+      volume.truncate("f", volume.size("f") - 2 - rng.below(3 * tiny_cluster))
+      if history is :row_rewritten { volume.write("f", row_at, row[..tiny_cluster]) }
+      if history is :header_rewritten { volume.write("f", 0, [0]) }
+    }
+
+    check(volume.has_given_up_on("f") == (give_up_after <= 10_000), "its giving up")
+  })
+}
+
 fn main() -> u8 {
   var results: List<Bool> = [
     keeps_pace("one append", () => time_one_append(50_000), () => time_one_append(1 << 40)),
@@ -120,6 +147,19 @@ fn main() -> u8 {
           "{order}, giving up after {limit}",
           () => time_pieces(order, 30_000, limit),
           () => time_pieces(order, 8, 8),
+        )
+      )
+    }
+  }
+
+  // Shortening a file costs no more for being given up on, wherever its rows are and however long.
+  for history in History.all {
+    for (tail_count, limit) in [(0, 8), (50_000, 10_000)] {
+      results.push(
+        keeps_pace(
+          "shortened ({history}), giving up after {limit}",
+          () => time_shortening(history, tail_count, limit),
+          () => time_shortening(history, tail_count, 1 << 40),
         )
       )
     }
