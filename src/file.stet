@@ -476,38 +476,9 @@ pub fn File.truncate(edit self, edit store: Store, size: Size) {
   @size = size
   @bytes = proof_only(@bytes[..size])
   @known_failures = @known_failures.before(size / cluster_size)
-  @is_given_up = @is_given_up and has_row_of_failures(@clusters, @give_up_after, cluster_size)
+  @is_given_up = @is_given_up
+    and has_row_of_failures(@clusters, @give_up_after, cluster_size, edit @known_failures)
   proof row_is_enough(self, store.disk.geometry)
-}
-
-// Whether the file is given up on without a row of failures, as it can be after a squeeze.
-pub fn File.has_lost_its_row(self, cluster_size: Size) -> Bool {
-  @is_given_up and not has_row_of_failures(@clusters, @give_up_after, cluster_size)
-}
-
-// Whether `count` clusters side by side have all failed to pack. It looks from the end, which is
-// where a file that has been given up on usually has them.
-fn has_row_of_failures(clusters: [Cluster], count: FailureLimit, cluster_size: Size) -> Bool {
-  claim never panics
-  claim result == has_row_anywhere(clusters, count, cluster_size)
-
-  var failures = 0
-  for at, cluster in reverse clusters {
-    invariant every i in at..at + failures { has_failed(clusters[i].shape, cluster_size) }
-    invariant if clusters.get(at + failures) is some(next) {
-      not has_failed(next.shape, cluster_size)
-    }
-
-    invariant every last in at + count - 1..clusters.size {
-      not has_row_up_to(clusters, last, count, cluster_size)
-    }
-
-    failures = if has_failed(cluster.shape, cluster_size) { failures + 1 } else { 0 }
-    prove (failures == count) == has_row_up_to(clusters, at + count - 1, count, cluster_size)
-    if failures == count { return true }
-  }
-
-  false
 }
 
 fn File.shorten(edit self, edit store: Store, index: Size, size: Small) {

@@ -1,5 +1,5 @@
 // Finds rows of failures. A file remembers the last failures that it looked at, so that a series of
-// writes doesn't look at the same ones again and again.
+// writes or truncates doesn't look at the same ones again and again.
 part of file
 
 // The clusters from `start` up to `end`.
@@ -54,4 +54,45 @@ fn end_in_failures(
 
   if start < end { known = Stretch { start, end } }
   end - start >= count
+}
+
+// Whether the file is given up on without a row of failures, as it can be after a squeeze.
+pub fn File.has_lost_its_row(self, cluster_size: Size) -> Bool {
+  proved require cluster_size > 0
+
+  var known = Stretch {}
+  @is_given_up and not has_row_of_failures(@clusters, @give_up_after, cluster_size, edit known)
+}
+
+// Whether `count` clusters side by side have all failed to pack. Unless those are `known`, it looks
+// from the end, which is where a file that has been given up on usually has them.
+fn has_row_of_failures(
+  clusters: [Cluster],
+  count: FailureLimit,
+  cluster_size: Size,
+  edit known: Stretch,
+) -> Bool {
+  proved require cluster_size > 0 and known.has_failed_in(clusters, 0, [], cluster_size)
+
+  claim never panics
+  claim result == has_row_anywhere(clusters, count, cluster_size)
+  claim known.has_failed_in(clusters, 0, [], cluster_size)
+
+  if known.end - known.start >= count {
+    prove has_row_up_to(clusters, known.end - 1, count, cluster_size)
+    return true
+  }
+
+  for last in reverse 0..clusters.size {
+    invariant known.has_failed_in(clusters, 0, [], cluster_size)
+    invariant every later in last..clusters.size {
+      not has_row_up_to(clusters, later, count, cluster_size)
+    }
+
+    is_found = end_in_failures(clusters[..last + 1], [], count, cluster_size, edit known)
+    prove is_found == has_row_up_to(clusters, last, count, cluster_size)
+    if is_found { return true }
+  }
+
+  false
 }
