@@ -47,10 +47,12 @@ fn time_file(edit volume: Volume, name: Str, take bytes: List<u8>) {
     _ = volume.read_into(name, rng.below(file_size - small_size), edit buffer[..small_size])
   })
 
-  time_calls("write 4 KiB anywhere", small_call_count, small_size, _ => {
+  // The same bytes each time would soon be repeats, and a photograph would pack and resume.
+  time_calls("write 4 KiB anywhere", small_call_count, small_size, i => {
     offset = rng.below(file_size - small_size)
-    volume.write(name, offset, buffer[..small_size])
-    bytes[offset..offset + small_size].copy_from(buffer[..small_size])
+    page = buffer.chunk(i % (large_size / small_size), small_size)
+    volume.write(name, offset, page)
+    bytes[offset..offset + small_size].copy_from(page)
   })
 
   if volume.read_all(name) != bytes { panic("{name} didn't read back exactly") }
