@@ -1,7 +1,7 @@
 # Notes
 
 ## Open questions about the spec
-- A squeeze can pack part of a file's only row of failures, and the file stays given up on. Version 1 of the image calls such a file damaged, and can't be changed. So a volume that has one is saved as version 2, which earlier releases refuse, and every other volume is saved as version 1, byte for byte as before. Does an earlier release have to open those images too? It's taken that it doesn't. It could only if a squeeze or a save ended the giving up, or a squeeze left that row raw.
+None.
 
 ## Rules that must always hold
 1. My file reads back exactly as I wrote it, at its true length.
@@ -19,6 +19,7 @@
 13. Squeezing never needs a free block, and frees just as many as it says.
 14. A truncate leaves no spare block in the cluster that it cuts.
 15. Changing part of a cluster that had already failed never gives my file up.
+16. Every image that I've saved still opens as it did, and the format doesn't change.
 
 ## Other rules
 - A failure is a cluster that's full and raw, whether it was tried or skipped. A file is given up on when a write leaves a cluster that it touches as the last of `give_up_after` failures side by side, however long ago the others were written. A refused write counts for nothing.
@@ -40,7 +41,6 @@
 - A cluster that has spare blocks in an image keeps them until it's next written or cut. A squeeze doesn't free them.
 - Asking an image checks it just as opening does, so one that can be asked opens on the blocks that it needs.
 - An image is damaged if its files need more blocks than its volume had, if its names are out of order, if a file is given up on with fewer than `give_up_after` full clusters, or if its version isn't the one that its files call for. That's 2 if a file is given up on without `give_up_after` failures side by side, and otherwise 1.
-- An image of version 1 or 2 must open in every later release.
 
 The owner has decided these:
 - A file with fewer than `give_up_after` full clusters is never given up on.
@@ -48,3 +48,8 @@ The owner has decided these:
 - Names and cluster maps take no blocks.
 - Opening an image on a volume too large to hold is the caller's mistake.
 - A cluster that's cut 1 to 3 bytes into a repeat may end in a short match. That counts as the way that its present bytes are packed.
+- An earlier release needn't open an image of version 2.
+- A write to a given-up file may be refused though it would fit packed.
+- On a full volume, writing the same bytes into a cut cluster may be refused.
+- A row of failures that's written backwards needn't start a giving up.
+- Keeping one unpacked cluster is enough.
