@@ -94,7 +94,7 @@ Both of the last two fail with `:damaged`, and opening an intact image may fail 
 
 If a squeeze has left a file given up on with no row of failures, its volume is saved as version 2 of the format, which releases from before `squeeze` refuse as damaged. Every other volume is saved as version 1.
 
-An image holds nothing that was removed, overwritten, cut off or refused. Only a file's giving up, and the way that its present bytes are packed, can show its past. In particular, a cluster that would need more blocks once it's cut keeps its earlier packing, in just the blocks that this needs. That shows that the cut fell in or just after a repeat of earlier bytes, or that an earlier release packed it.
+An image holds nothing that was removed, overwritten, cut off or refused. Only a file's giving up, and the way that its present bytes are packed, can show its past. In particular, a cluster that would need more blocks once it's cut keeps its earlier packing, in just the blocks that this needs. That shows that the cut fell in or just after a repeat of earlier bytes, or that an earlier release packed it. A cluster that an earlier release cut may have spare blocks, and keeps them until it next changes.
 
 ## Speed
 bench/main.stet, which builds the same way, puts 512 MiB of each kind of made-up file on a 1 GiB volume. On one Xeon core:
@@ -107,7 +107,11 @@ bench/main.stet, which builds the same way, puts 512 MiB of each kind of made-up
 
 An image of all three has 848 MiB, and takes 1 s to save, 0.4 s to inspect and 1 s to open. A squeeze goes through skipped text at 0.4 GB/s, and holds one cluster at a time.
 
-Each write packs the clusters that it touches at once, so that it can say whether they fit. Gather tiny writes into larger ones, or choose smaller clusters. A gap is stored like any other zeros, so a write far past the end takes time and blocks for all of it. Truncating a file that's given up on looks back from its end for a row of failures, which takes about 20 µs for each GiB that it passes, with the default clusters.
+Each write packs the clusters that it touches at once, so that it can say whether they fit. Gather tiny writes into larger ones, or choose smaller clusters. A gap is stored like any other zeros, so a write far past the end takes time and blocks for all of it. In a file that has resumed, each small edit to an old photograph tries its cluster, which takes about 25 µs.
+
+A file remembers the last failures that it looked at. So writing it in order, forwards or backwards, takes about as long whatever `give_up_after` is, and shortening it in many steps takes about as long whether or not it's given up on. Two things still look through a file:
+- A truncate of a given-up file that doesn't know of a row of failures, as when it has just been cut off. That looks back from the end, and takes about 20 µs for each GiB that it passes, with the default clusters.
+- A write that could start a giving up, away from the failures that are remembered. That looks back through at most `give_up_after` clusters, which takes up to about 150 µs if that's 50,000.
 
 ## What's proved
 These hold on a volume of any size and geometry, after any series of calls. Wherever they say that a cluster saves or needs blocks, that goes by the size that this package's coder gives it. How well the coder packs is only tested.
@@ -159,9 +163,10 @@ The claims are in packfs.stet, their terms in src/terms/ and src/plan.stet, and 
 - **That anything gets smaller.** A coder that found no repeats would pass the proofs. Tests check how much text and databases shrink, alone and beside noise. They also check that a stretch of 5,000 bytes or more that's twice in a cluster of noise is found at least 99 times in 100. "What can be missed" has the rest.
 - Where a cluster goes: that it grows in place if it can, takes the shortest gap (those of a whole cluster or more count as equal), and is split only if it must be.
 - That an opened volume's files lie in order from block 0, with no gaps and none split, and that opening takes no time or memory for a size that's merely claimed.
-- Which steps a packed cluster has in an image, out of all those that would spell it: the ones that packing its present bytes gives, or for a cut cluster a last step that's chosen without the bytes that were cut off, and takes the fewest blocks.
+- Which steps a packed cluster has in an image, out of all those that would spell it: the ones that packing its present bytes gave, in the release that stored them, or for a cut cluster a last step that's chosen without the bytes that were cut off, and takes the fewest blocks.
 - That the format in the proofs is the one in FORMAT.md, and that a kept image of each version still opens.
+- How long writes and truncates take on a long file, which test/speed.stet times. That remembering failures changes no answer is proved.
 - That a write doesn't build a copy of a long gap in memory.
 - That the cache saves work, that `names` is sorted, and that a call that fails names the right file.
 
-Random histories also compare a volume with a plain file that decides for itself what to pack, with clusters of up to 64 KiB, and with files that are given up on and resume many times, or are squeezed. Some of them save after every call and carry on with the opened volume, and some start from a forged image. The plain file shares only the coder, which is compared with a decoder that goes a byte at a time.
+Random histories also compare a volume with a plain file that decides for itself what to pack, with clusters of up to 64 KiB, and with files that are given up on and resume many times, or are squeezed. Some of them save after every call and carry on with the opened volume, and some start from a forged image. The plain file shares only the coder, which is compared with a decoder that goes a byte at a time. For a truncate, it's also shown the stored bytes of the cluster that's cut.
