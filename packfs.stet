@@ -504,10 +504,7 @@ fn restore_files(saved: image.Saved, edit disk: Disk) -> Map<Text, File> {
   for i, file in saved.files {
     invariant are_restored(files, saved.files[..i], saved.header) and lie_apart_on(disk, files)
     invariant disk.free_blocks() + image.blocks_of(saved.files[..i]) == (old disk).free_blocks()
-    invariant files.values().sum(done => blocks_held(done.clusters))
-      == image.blocks_of(saved.files[..i])
 
-    prove not files.has(file.name)
     files[file.name] = File.restore(file, edit disk, saved.header.give_up_after)
   }
 

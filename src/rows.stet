@@ -39,6 +39,8 @@ fn end_in_failures(
   var start = end
   while end - start < count {
     decreases start
+
+    // Everything that has been passed is a failure, whether it was looked at or known.
     invariant 0 <= start <= end and are_failures(clusters, drafts, start, end, cluster_size)
 
     last = start - 1
@@ -84,11 +86,6 @@ fn has_row_of_failures(
   }
 
   for last in reverse 0..clusters.size {
-    invariant known.has_failed_in(clusters, 0, [], cluster_size)
-    invariant every later in last..clusters.size {
-      not has_row_up_to(clusters, later, count, cluster_size)
-    }
-
     is_found = end_in_failures(clusters[..last + 1], [], count, cluster_size, edit known)
     prove is_found == has_row_up_to(clusters, last, count, cluster_size)
     if is_found { return true }

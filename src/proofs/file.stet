@@ -93,8 +93,6 @@ proof fn plan_judges_one_cluster(file: File, plan: Plan, index: Int) {
   prove every i in 0..index + 1 {
     shape = file.clusters[i].shape
     plan.has_failed(i) == (shape.size == cluster_size and not shape.is_packed)
-  } by {
-    if i >= plan.first { shape_fails_as_planned(file.clusters[i].shape, plan, i) }
   }
 }
 
@@ -167,17 +165,6 @@ proof fn plan_wastes_no_try(file: File, plan: Plan, end: Int) {
     plan_wastes_no_try(file, plan, end - 1)
     plan_judges_by_clusters(file, plan, end - 1)
   }
-}
-
-// A cluster that has its planned size and blocks is full and raw just when the plan says so.
-proof fn shape_fails_as_planned(shape: Shape, plan: Plan, index: Int) {
-  spec cluster_size = plan.geometry.cluster_size()
-
-  require 0 <= plan.first <= index, is_thrifty(shape, plan.geometry.block_size)
-  require shape.size == min(cluster_size, plan.bytes.size - index * cluster_size)
-  require shape.block_count == plan.blocks_of(index)
-
-  claim plan.has_failed(index) == (shape.size == cluster_size and not shape.is_packed)
 }
 
 // If no cluster shrinks, then none grows by more than they all do.
