@@ -1,17 +1,5 @@
 import ./demo/samples
-
-const block = 4096
-const cluster = 16 * block
-
-// Returns a volume that has these bytes in a file named "f".
-fn volume_with(bytes: [u8], block_count: Size = 256) -> Volume {
-  var volume = Volume.new(block_count)
-  volume.create("f")
-  volume.append("f", bytes)
-  volume
-}
-
-fn zeros(size: Size) -> List<u8> { List.filled(size, u8(0)) }
+import ./tests/helpers { block, cluster, noise, small, volume_with, zeros }
 
 fn Volume.block_counts(self) -> List<Size> { @clusters("f").map(info => info.block_count) }
 
@@ -56,7 +44,7 @@ test "free blocks can all be used, even if no two of them are neighbors" {
   }
 
   for i in 0..40 by 2 { volume.remove("{i}") }
-  bytes = samples.photo(cluster) + samples.database(cluster)
+  bytes = noise(cluster) + samples.database(cluster)
   volume.append("f", bytes)
   expect volume.free_blocks() == 0 and volume.read_all("f") == bytes
   for i in 1..40 by 2 { expect volume.read_all("{i}") == "{i}".bytes }
@@ -94,14 +82,14 @@ test "a small read unpacks only the clusters that it touches" {
 test "an overwrite grows and moves a cluster, and another shrinks it, without disturbing the rest" {
   var volume = volume_with(zeros(3 * cluster))
   before = volume.clusters("f")
-  noise = samples.photo(10_000)
-  volume.write("f", cluster + 100, noise)
+  patch = noise(10_000)
+  volume.write("f", cluster + 100, patch)
   after = volume.clusters("f")
   expect before[1].runs == [Run { start: 1, count: 1 }]
   expect after[1].runs == [Run { start: 3, count: 3 }]
   expect after[0] == before[0] and after[2] == before[2]
   expect volume.unpack_count() == 1 and volume.pack_count() == 4
-  expect volume.read_all("f") == concat([zeros(cluster + 100), noise, zeros(2 * cluster - 10_100)])
+  expect volume.read_all("f") == concat([zeros(cluster + 100), patch, zeros(2 * cluster - 10_100)])
 
   volume.write("f", cluster + 100, zeros(10_000))
   expect volume.used_blocks("f") == 3 and volume.read_all("f") == zeros(3 * cluster)
@@ -110,21 +98,21 @@ test "an overwrite grows and moves a cluster, and another shrinks it, without di
 test "an overwrite that no longer fits leaves the old bytes, even in the clusters that did fit" {
   var volume = volume_with(zeros(2 * cluster), 31)
   before = volume.clusters("f")
-  expect volume.write("f", 0, samples.photo(2 * cluster)) fails :no_space("f")
+  expect volume.write("f", 0, noise(2 * cluster)) fails :no_space("f")
   expect volume.read_all("f") == zeros(2 * cluster)
   expect volume.clusters("f") == before and volume.free_blocks() == 29
 }
 
 test "on a full volume, a cluster can grow into the blocks that a later one gives up" {
-  var volume = volume_with(zeros(cluster) + samples.photo(cluster), 17)
+  var volume = volume_with(zeros(cluster) + noise(cluster), 17)
   expect volume.free_blocks() == 0
-  swapped = samples.photo(cluster) + zeros(cluster)
+  swapped = noise(cluster) + zeros(cluster)
   volume.write("f", 0, swapped)
   expect volume.block_counts() == [16, 1] and volume.read_all("f") == swapped
 }
 
 test "a gap reads as zeros, and not as the last customer's bytes" {
-  var volume = volume_with(samples.photo(cluster), 16)
+  var volume = volume_with(noise(cluster), 16)
   volume.remove("f")
   volume.create("f")
   volume.append("f", "a")
@@ -141,9 +129,9 @@ test "an empty write changes nothing, and one far past the end is refused at onc
 }
 
 test "after eight failures in a row, a file's later clusters are skipped, and other files' aren't" {
-  var volume = volume_with(samples.photo(7 * cluster))
+  var volume = volume_with(noise(7 * cluster))
   expect not volume.has_given_up_on("f")
-  volume.append("f", samples.photo(cluster) + zeros(2 * cluster))
+  volume.append("f", noise(cluster) + zeros(2 * cluster))
   expect volume.has_given_up_on("f") and volume.pack_count() == 8
   expect volume.used_blocks("f") == 160
 
@@ -171,28 +159,28 @@ fn impatient_volume(block_count: Size = 256) -> Volume {
 
 test "a cluster that packs wipes out the failures before it" {
   var volume = impatient_volume()
-  volume.append("f", (samples.photo(cluster) + zeros(cluster)).repeat(3))
+  volume.append("f", (noise(cluster) + zeros(cluster)).repeat(3))
   expect volume.block_counts() == [16, 1, 16, 1, 16, 1]
 }
 
 test "a cluster counts as one failure, however many writes fill it or change it" {
   var volume = impatient_volume()
-  for piece in samples.photo(cluster).chunks(5000) { volume.append("f", piece) }
+  for piece in noise(cluster).chunks(5000) { volume.append("f", piece) }
   for offset in 0..5 { volume.write("f", offset, "x") }
   expect not volume.has_given_up_on("f")
-  for piece in samples.photo(cluster).chunks(5000) { volume.append("f", piece) }
+  for piece in noise(cluster).chunks(5000) { volume.append("f", piece) }
   expect volume.has_given_up_on("f")
 }
 
 test "a refused write isn't held against the file" {
   var volume = impatient_volume(40)
-  expect volume.append("f", samples.photo(3 * cluster)) fails :no_space("f")
+  expect volume.append("f", noise(3 * cluster)) fails :no_space("f")
   expect not volume.has_given_up_on("f")
 }
 
 test "a packed cluster stays packed after the volume has given up on its file" {
   var volume = impatient_volume(33)
-  volume.append("f", zeros(cluster) + samples.photo(2 * cluster))
+  volume.append("f", zeros(cluster) + noise(2 * cluster))
   volume.write("f", cluster - 1, "ab")
   expect volume.block_counts() == [1, 16, 16] and volume.has_given_up_on("f")
   expect volume.read("f", cluster - 1, 2) == "ab".bytes
@@ -200,11 +188,11 @@ test "a packed cluster stays packed after the volume has given up on its file" {
 
 test "a gap in a skipped cluster's last block reads as zeros" {
   var volume = impatient_volume(64)
-  volume.append("f", samples.photo(4 * cluster))
+  volume.append("f", noise(4 * cluster))
   volume.remove("f")
   volume.create("f")
   size = 3 * cluster - 20
-  volume.append("f", samples.photo(size))
+  volume.append("f", noise(size))
   gap = each(1, 19, 20, 21)
   volume.write("f", size + gap, "z")
   expect volume.read("f", size, 100) == concat([zeros(gap), "z"])
@@ -224,7 +212,7 @@ test "truncating frees blocks, and the bytes that were cut off never come back" 
 
 test "a full volume can truncate a file even where the shorter one packs worse" {
   bytes = "0123456789ab".repeat(5)
-  var volume = Volume.new(1, Geometry { block_size: 16, cluster_blocks: 4 })
+  var volume = Volume.new(1, small)
   volume.create("f")
   expect volume.append("f", bytes[..17]) fails :no_space("f")
   volume.append("f", bytes)
@@ -234,7 +222,7 @@ test "a full volume can truncate a file even where the shorter one packs worse" 
 
 test "a file gets a fresh start when it's emptied" {
   var volume = impatient_volume()
-  volume.append("f", samples.photo(2 * cluster))
+  volume.append("f", noise(2 * cluster))
   expect volume.has_given_up_on("f")
   volume.truncate("f", 0)
   volume.append("f", zeros(cluster))
@@ -243,11 +231,11 @@ test "a file gets a fresh start when it's emptied" {
 
 test "a raw cluster that's cut short and filled again is still one failure" {
   var volume = impatient_volume()
-  volume.append("f", samples.photo(cluster))
+  volume.append("f", noise(cluster))
   volume.truncate("f", cluster - 1)
   volume.append("f", "x")
   expect not volume.has_given_up_on("f")
-  volume.append("f", samples.photo(cluster))
+  volume.append("f", noise(cluster))
   expect volume.has_given_up_on("f")
 }
 
@@ -255,7 +243,7 @@ test "a video is given up on even if its header is rewritten after each cluster"
   var volume = volume_with(samples.database(cluster))
   for count in 1..=12 {
     before = volume.pack_count()
-    volume.append("f", samples.photo(cluster))
+    volume.append("f", noise(cluster))
     expect volume.pack_count() - before == Int(count <= 8)
     volume.write("f", 0, [u8(count)])
   }
@@ -264,7 +252,7 @@ test "a video is given up on even if its header is rewritten after each cluster"
 test "a database isn't given up on for a few photographs that lie far apart" {
   var volume = impatient_volume()
   volume.append("f", samples.database(8 * cluster))
-  for index in [1, 5] { volume.write("f", index * cluster, samples.photo(cluster)) }
+  for index in [1, 5] { volume.write("f", index * cluster, noise(cluster)) }
   volume.append("f", samples.database(cluster))
   expect volume.block_counts() == [4, 16, 4, 4, 4, 16, 4, 4, 4]
 }

@@ -1,9 +1,10 @@
-// An image of version 1, like those that customers have. It must always open, so never write it
-// afresh. It has raw and packed clusters, each width of count, and each way for packed bytes to
-// end.
+// Images like those that customers have. They must always open, so never write them afresh.
 import codec
 import ../packfs { Geometry, ImageInfo, Volume, inspect }
 
+fn image_from(hex: Str) -> List<u8> { codec.from_hex(hex.lines().join("")) else panic("it's hex") }
+
+// This has raw and packed clusters, each width of count, and each way for packed bytes to end.
 const version_1 = """
   7061636b667301007a020000000000001000000014000000280000000000000001000000000000000400000000000000
   000000000000000000000000000000000000000000000000000300000000000000637574240000000000000000010000
@@ -21,15 +22,12 @@ const version_1 = """
   00c0c3c6c9cc4760a6dd
   """
 
-fn kept_image() -> List<u8> {
-  codec.from_hex(version_1.lines().join("")) else panic("it's hex")
-}
-
 test "an image of version 1 still opens" {
+  image = image_from(version_1)
   geometry = Geometry { block_size: 16, cluster_blocks: 20 }
-  expect inspect(kept_image()) == ImageInfo { geometry, block_count: 40, needed_blocks: 27 }
+  expect inspect(image) == ImageInfo { geometry, block_count: 40, needed_blocks: 27 }
 
-  var volume = Volume.open(kept_image(), 27)
+  var volume = Volume.open(image, 27)
   names = volume.names()
   expect names == ["", "cut", "notes", "é/\n"]
   expect names.map(name => Int(volume.used_blocks(name))) == [0, 2, 4, 21]
@@ -41,11 +39,12 @@ test "an image of version 1 still opens" {
     == List.filled_by(325, i => u8.wrap(if i < 256 { i } else { 3 * i }))
 }
 
-test "saving it again gives the same bytes, while 1 is the version that's written" {
-  expect Volume.open(kept_image(), 40).save() == kept_image()
+test "an image of version 1 is saved again as it was" {
+  image = image_from(version_1)
+  expect Volume.open(image, 40).save() == image
 }
 
-// This one must always open too. Both of its files are given up on, and one has no row of failures.
+// Both of this one's files are given up on, and one has no row of failures.
 const version_2 = """
   7061636b66730200d90000000000000008000000020000000a0000000000000002000000000000000200000000000000
   0300000000000000726f7720000000000000000102000000000000001000000010000000020000000030313233343536
@@ -55,7 +54,7 @@ const version_2 = """
   """
 
 test "an image of version 2 still opens, and is saved again as it was" {
-  image = codec.from_hex(version_2.lines().join("")) else panic("it's hex")
+  image = image_from(version_2)
   geometry = Geometry { block_size: 8, cluster_blocks: 2 }
   expect inspect(image) == ImageInfo { geometry, block_count: 10, needed_blocks: 7 }
 
@@ -75,7 +74,7 @@ const with_spare_block = """
   """
 
 test "an image with a spare block opens in as many as it had, until that cluster is cut again" {
-  image = codec.from_hex(with_spare_block.lines().join("")) else panic("it's hex")
+  image = image_from(with_spare_block)
   expect inspect(image).needed_blocks == 16 and Volume.open(image, 15) fails :too_few_blocks(16)
 
   var volume = Volume.open(image, 20)

@@ -1,14 +1,6 @@
 // Volumes that are saved and opened again.
-import ../demo/samples
 import ../packfs { Geometry, Run, Volume, inspect }
-
-const cluster = 16 * 4096
-const small = Geometry { block_size: 16, cluster_blocks: 4 }
-
-fn give(edit volume: Volume, name: Str, bytes: [u8]) {
-  volume.create(name)
-  volume.append(name, bytes)
-}
+import ./helpers { cluster, give, letters, noise, small }
 
 test "a volume opens on just the blocks that its files need, and no fewer" {
   var volume = Volume.new(16_384)
@@ -42,17 +34,16 @@ test "the largest and smallest settings are kept" {
   (block_size, cluster_blocks) = each((1, 1), (1, 65_536), (65_536, 1))
   geometry = Geometry { block_size, cluster_blocks }
   var volume = Volume.new(65_536 / block_size, geometry, each(1, Int.max_value()))
-  give(edit volume, "f", samples.photo(geometry.cluster_size()))
+  give(edit volume, "f", noise(geometry.cluster_size()))
   image = volume.save()
   expect inspect(image).geometry == geometry
   expect Volume.open(image, volume.block_count).save() == image
 }
 
 test "a file stays given up on, or resumed, and its skipped clusters stay raw" {
-  letters = "a".repeat(cluster)
   var volume = Volume.new(500)
-  give(edit volume, "p", samples.photo(10 * cluster))
-  give(edit volume, "q", concat([samples.photo(10 * cluster, 2), letters.repeat(14)]))
+  give(edit volume, "p", noise(10 * cluster))
+  give(edit volume, "q", concat([noise(10 * cluster, 2), letters(14 * cluster)]))
 
   var opened = Volume.open(volume.save(), 1000)
   expect opened.used_blocks("p") == 160 and opened.has_given_up_on("p")
@@ -61,7 +52,7 @@ test "a file stays given up on, or resumed, and its skipped clusters stay raw" {
   expect opened.free_blocks() == 591
   for name in ["p", "q"] {
     expect opened.read_all(name) == volume.read_all(name)
-    opened.append(name, letters)
+    opened.append(name, letters(cluster))
   }
 
   expect opened.used_blocks("p") == 176 and opened.used_blocks("q") == 250
@@ -74,12 +65,10 @@ fn runs_of(volume: Volume, name: Str) -> List<Run> {
 
 test "files are laid out afresh in the order of their names, and none is split" {
   var volume = Volume.new(6, small)
-  for seed, name in ["f", "e", "d", "c", "b", "a"] {
-    give(edit volume, name, samples.photo(16, u64(seed)))
-  }
+  for seed, name in ["f", "e", "d", "c", "b", "a"] { give(edit volume, name, noise(16, u64(seed))) }
 
   for name in ["f", "d", "b"] { volume.remove(name) }
-  give(edit volume, "b", samples.photo(48, 9))
+  give(edit volume, "b", noise(48, 9))
   image = volume.save()
 
   var opened = Volume.open(image, 6)
@@ -87,7 +76,7 @@ test "files are laid out afresh in the order of their names, and none is split" 
   expect runs_of(opened, "b") == [Run { start: 1, count: 3 }]
   expect runs_of(opened, "c") == [Run { start: 4, count: 1 }]
   expect runs_of(opened, "e") == [Run { start: 5, count: 1 }]
-  expect opened.read_all("b") == samples.photo(48, 9) and opened.save() == image
+  expect opened.read_all("b") == noise(48, 9) and opened.save() == image
   expect volume.free_blocks() == 0 and runs_of(volume, "b").size == 3
 }
 

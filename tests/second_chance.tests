@@ -1,14 +1,6 @@
 // How a file that has been given up on comes to be tried again. Clusters are counted from 1 here.
-import ../demo/samples
 import ../packfs { Geometry, Volume }
-
-const block = 4096
-const cluster = 16 * block
-
-fn noise(size: Size) -> List<u8> { samples.photo(size) }
-
-// A cluster of these packs into one block.
-fn letters(size: Size) -> List<u8> { List.filled(size, u8('a')) }
+import ./helpers { block, cluster, letters, noise }
 
 // A volume with one file, which is read back after every change.
 type Handset { volume: Volume, bytes: List<u8> = [] }

@@ -1,19 +1,6 @@
 // Squeezing a file, to win back the space of its skipped clusters.
-import ../demo/samples
-import ../packfs { Geometry, Volume }
-
-const block = 4096
-const cluster = 16 * block
-
-fn noise(size: Size) -> List<u8> { samples.photo(size) }
-
-// A cluster of these packs into one block.
-fn letters(size: Size) -> List<u8> { List.filled(size, u8('a')) }
-
-fn give(edit volume: Volume, name: Str, bytes: [u8]) {
-  volume.create(name)
-  volume.append(name, bytes)
-}
+import ../packfs { Volume }
+import ./helpers { cluster, give, letters, noise, small }
 
 data Outcome { freed: Size, tries: Size, blocks: Size, is_given_up: Bool }
 
@@ -106,7 +93,7 @@ test "a file with no raw clusters takes no work, and a missing one isn't made" {
 }
 
 test "a split cluster is squeezed on a full volume" {
-  var volume = Volume.new(12, Geometry { block_size: 16, cluster_blocks: 4 }, give_up_after: 1)
+  var volume = Volume.new(12, small, give_up_after: 1)
   give(edit volume, "f", noise(64))
   for i in 0..8 { give(edit volume, "{i}", "{i}") }
   for i in 0..8 by 2 { volume.remove("{i}") }
