@@ -1,7 +1,6 @@
+// Making, writing and reading files. Each other subject has its own file in tests/.
 import ./demo/samples
-import ./tests/helpers { block, cluster, noise, small, volume_with, zeros }
-
-fn Volume.block_counts(self) -> List<Size> { @clusters("f").map(info => info.block_count) }
+import ./tests/helpers { block, block_counts, cluster, noise, volume_with, zeros }
 
 test "files are created, listed and removed" {
   var volume = volume_with("hello", 4)
@@ -108,7 +107,7 @@ test "on a full volume, a cluster can grow into the blocks that a later one give
   expect volume.free_blocks() == 0
   swapped = noise(cluster) + zeros(cluster)
   volume.write("f", 0, swapped)
-  expect volume.block_counts() == [16, 1] and volume.read_all("f") == swapped
+  expect block_counts(volume) == [16, 1] and volume.read_all("f") == swapped
 }
 
 test "a gap reads as zeros, and not as the last customer's bytes" {
@@ -126,133 +125,4 @@ test "an empty write changes nothing, and one far past the end is refused at onc
   volume.write("f", 1 << 56, "")
   expect volume.write("f", 1 << 56, "x") fails :no_space("f")
   expect volume.read_all("f") == "hello".bytes and volume.pack_count() == 0
-}
-
-test "after eight failures in a row, a file's later clusters are skipped, and other files' aren't" {
-  var volume = volume_with(noise(7 * cluster))
-  expect not volume.has_given_up_on("f")
-  volume.append("f", noise(cluster) + zeros(2 * cluster))
-  expect volume.has_given_up_on("f") and volume.pack_count() == 8
-  expect volume.used_blocks("f") == 160
-
-  volume.create("g")
-  volume.append("g", zeros(cluster))
-  expect volume.used_blocks("g") == 1
-}
-
-test "messages that each begin with a photograph still pack" {
-  var volume = volume_with("", 512)
-  for seed in 0..32 {
-    volume.append("f", samples.photo(12 * block, u64(seed)) + samples.text(4 * block, u64(seed)))
-  }
-
-  expect not volume.has_given_up_on("f")
-  expect volume.clusters("f").all(info => info.is_packed)
-}
-
-// Returns an empty file "f" on a volume that gives up after two failures.
-fn impatient_volume(block_count: Size = 256) -> Volume {
-  var volume = Volume.new(block_count, give_up_after: 2)
-  volume.create("f")
-  volume
-}
-
-test "a cluster that packs wipes out the failures before it" {
-  var volume = impatient_volume()
-  volume.append("f", (noise(cluster) + zeros(cluster)).repeat(3))
-  expect volume.block_counts() == [16, 1, 16, 1, 16, 1]
-}
-
-test "a cluster counts as one failure, however many writes fill it or change it" {
-  var volume = impatient_volume()
-  for piece in noise(cluster).chunks(5000) { volume.append("f", piece) }
-  for offset in 0..5 { volume.write("f", offset, "x") }
-  expect not volume.has_given_up_on("f")
-  for piece in noise(cluster).chunks(5000) { volume.append("f", piece) }
-  expect volume.has_given_up_on("f")
-}
-
-test "a refused write isn't held against the file" {
-  var volume = impatient_volume(40)
-  expect volume.append("f", noise(3 * cluster)) fails :no_space("f")
-  expect not volume.has_given_up_on("f")
-}
-
-test "a packed cluster stays packed after the volume has given up on its file" {
-  var volume = impatient_volume(33)
-  volume.append("f", zeros(cluster) + noise(2 * cluster))
-  volume.write("f", cluster - 1, "ab")
-  expect volume.block_counts() == [1, 16, 16] and volume.has_given_up_on("f")
-  expect volume.read("f", cluster - 1, 2) == "ab".bytes
-}
-
-test "a gap in a skipped cluster's last block reads as zeros" {
-  var volume = impatient_volume(64)
-  volume.append("f", noise(4 * cluster))
-  volume.remove("f")
-  volume.create("f")
-  size = 3 * cluster - 20
-  volume.append("f", noise(size))
-  gap = each(1, 19, 20, 21)
-  volume.write("f", size + gap, "z")
-  expect volume.read("f", size, 100) == concat([zeros(gap), "z"])
-}
-
-test "truncating frees blocks, and the bytes that were cut off never come back" {
-  size = each(0, 1, block + 1, cluster, cluster + 9, 2 * cluster)
-  for bytes in [samples.text(2 * cluster), samples.photo(2 * cluster)] {
-    var volume = volume_with(bytes)
-    volume.truncate("f", 3 * cluster)
-    volume.truncate("f", size)
-    expect volume.free_blocks() == volume_with(bytes[..size]).free_blocks()
-    volume.write("f", size + 50, "z")
-    expect volume.read_all("f") == concat([bytes[..size], zeros(50), "z"])
-  }
-}
-
-test "a full volume can truncate a file even where the shorter one packs worse" {
-  bytes = "0123456789ab".repeat(5)
-  var volume = Volume.new(1, small)
-  volume.create("f")
-  expect volume.append("f", bytes[..17]) fails :no_space("f")
-  volume.append("f", bytes)
-  volume.truncate("f", 17)
-  expect volume.read_all("f") == bytes[..17].bytes
-}
-
-test "a file gets a fresh start when it's emptied" {
-  var volume = impatient_volume()
-  volume.append("f", noise(2 * cluster))
-  expect volume.has_given_up_on("f")
-  volume.truncate("f", 0)
-  volume.append("f", zeros(cluster))
-  expect volume.block_counts() == [1]
-}
-
-test "a raw cluster that's cut short and filled again is still one failure" {
-  var volume = impatient_volume()
-  volume.append("f", noise(cluster))
-  volume.truncate("f", cluster - 1)
-  volume.append("f", "x")
-  expect not volume.has_given_up_on("f")
-  volume.append("f", noise(cluster))
-  expect volume.has_given_up_on("f")
-}
-
-test "a video is given up on even if its header is rewritten after each cluster" {
-  var volume = volume_with(samples.database(cluster))
-  for count in 1..=12 {
-    before = volume.pack_count()
-    volume.append("f", noise(cluster))
-    expect volume.pack_count() - before == Int(count <= 8)
-    volume.write("f", 0, [u8(count)])
-  }
-}
-
-test "a database isn't given up on for a few photographs that lie far apart" {
-  var volume = impatient_volume()
-  volume.append("f", samples.database(8 * cluster))
-  for index in [1, 5] { volume.write("f", index * cluster, noise(cluster)) }
-  volume.append("f", samples.database(cluster))
-  expect volume.block_counts() == [4, 16, 4, 4, 4, 16, 4, 4, 4]
 }

@@ -27,3 +27,15 @@ pub fn volume_with(bytes: [u8], block_count: Size = 256) -> Volume {
   give(edit volume, "f", bytes)
   volume
 }
+
+// Returns an empty file "f" on a volume that gives up after two failures.
+pub fn impatient_volume(block_count: Size = 256) -> Volume {
+  var volume = Volume.new(block_count, give_up_after: 2)
+  volume.create("f")
+  volume
+}
+
+// How many blocks each cluster of "f" takes.
+pub fn block_counts(volume: Volume) -> List<Size> {
+  volume.clusters("f").map(info => info.block_count)
+}

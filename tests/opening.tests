@@ -79,11 +79,3 @@ test "files are laid out afresh in the order of their names, and none is split" 
   expect opened.read_all("b") == noise(48, 9) and opened.save() == image
   expect volume.free_blocks() == 0 and runs_of(volume, "b").size == 3
 }
-
-test "a cluster that was cut opens in its one block, though packing it afresh would take two" {
-  var volume = Volume.new(1, small)
-  give(edit volume, "f", "0123456789ab".repeat(5))
-  volume.truncate("f", 17)
-  var opened = Volume.open(volume.save(), 1)
-  expect opened.clusters("f")[0].is_packed and opened.read_all("f") == "0123456789ab01234".bytes
-}

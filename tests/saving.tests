@@ -1,5 +1,5 @@
 // What an image holds, and what it mustn't.
-import ../packfs { Geometry, Volume }
+import ../packfs { Volume }
 import ./forge { ForgedCluster, ForgedFile, Forgery }
 import ./helpers { cluster, give, letters, noise, small }
 
@@ -49,34 +49,4 @@ test "reads and refused writes make no difference to an image, and saving is no 
   expect volume.read("log", 9, 1) == "a".bytes
   expect volume.write("log", 0, noise(9000)) fails :no_space("log")
   expect volume.save() == before
-}
-
-// The image of a full volume with one file, which is cut where packing it afresh wouldn't fit.
-fn image_after_cut(bytes: [u8], size: Size, geometry: Geometry) -> List<u8> {
-  var volume = Volume.new(1, geometry)
-  volume.create("f")
-  expect volume.append("f", bytes[..size]) fails :no_space("f")
-  volume.append("f", bytes)
-  volume.truncate("f", size)
-  expect volume.read_all("f") == bytes[..size]
-  volume.save()
-}
-
-test "packed bytes don't say how long a match was before it was cut" {
-  expect image_after_cut("0123456789ab".repeat(5), 17, small)
-    == image_after_cut("0123456789ab".repeat(4), 17, small)
-}
-
-test "nor which bytes it went on to copy, even with no room to spell out the ones that are left" {
-  start = "------------the PIN=1111aaaa, or PIN=2222bbbb; so:"
-  geometry = Geometry { block_size: 44, cluster_blocks: 2 }  // Both texts pack into just 44 bytes.
-  size = start.size + each(3, 4)
-  expect image_after_cut(start + "PIN=1111aaaa", size, geometry)
-    == image_after_cut(start + "PIN=2222bbbb; so", size, geometry)
-}
-
-test "nor what came after it" {
-  geometry = Geometry { block_size: 20, cluster_blocks: 4 }
-  start = "0123456789abcd".repeat(2)
-  expect image_after_cut(start + "42", 21, geometry) == image_after_cut(start, 21, geometry)
 }
