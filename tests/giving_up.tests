@@ -80,6 +80,18 @@ test "a database isn't given up on for a few photographs that lie far apart" {
   expect block_counts(volume) == [4, 16, 4, 4, 4, 16, 4, 4, 4]
 }
 
+test "a row that's written forwards gives its file up, and one that's written backwards doesn't" {
+  is_forwards = each(false, true)
+  var file = Handset.new(Volume.new(1000))
+  _ = file.append(zeros(16 * cluster))
+  for step in 0..16 {
+    index = if is_forwards { step } else { 15 - step }
+    _ = file.write(index * cluster, noise(cluster, u64(step)))
+  }
+
+  expect file.status() == Status { blocks: 256, is_given_up: is_forwards, tries: 32 }
+}
+
 // A photograph of this many clusters, and then just enough letters for the file to have resumed.
 fn resumed_after(cluster_count: Size) -> Handset {
   var file = Handset.new(Volume.new(1000))
@@ -273,4 +285,15 @@ test "truncating doesn't give up on a file that has resumed, though its photogra
   var file = Handset.new()
   _ = file.append(noise(10 * cluster) + letters(6 * cluster))
   expect file.truncate(10 * cluster) == Status { blocks: 160, is_given_up: false, tries: 9 }
+}
+
+test "a file that's opened from an image is given up on, and cut free, like any other" {
+  var file = resumed_after(8)
+  file.volume = Volume.open(file.volume.save(), 1000)
+  eighth = copy file.bytes[7 * cluster..8 * cluster]
+  expect file.write(7 * cluster, eighth[..1])
+    == Status { blocks: 241, is_given_up: false, tries: 1 }
+  expect file.write(7 * cluster, eighth) == Status { blocks: 241, is_given_up: true, tries: 2 }
+  expect file.truncate(524_288) == Status { blocks: 128, is_given_up: true, tries: 2 }
+  expect not file.truncate(524_287).is_given_up
 }

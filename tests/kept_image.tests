@@ -1,6 +1,7 @@
 // Images like those that customers have. They must always open, so never write them afresh.
 import codec
 import ../packfs { Geometry, ImageInfo, Volume, inspect }
+import ./helpers { letters }
 
 fn image_from(hex: Str) -> List<u8> { codec.from_hex(hex.lines().join("")) else panic("it's hex") }
 
@@ -82,4 +83,12 @@ test "an image with a spare block opens in as many as it had, until that cluster
   expect volume.squeeze("cut") == 0 and volume.save() == image
   volume.truncate("cut", 14)
   expect volume.used_blocks("cut") == 14 and volume.read_all("cut") == "0123456789ab01".bytes
+}
+
+test "a write frees the spare block too, even on a full volume" {
+  var volume = Volume.open(image_from(with_spare_block), 16)
+  expect volume.free_blocks() == 0
+  volume.write("cut", 0, letters(17))
+  expect volume.used_blocks("cut") == 4 and volume.free_blocks() == 12
+  expect volume.read_all("cut") == letters(17)
 }

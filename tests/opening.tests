@@ -1,6 +1,6 @@
 // Volumes that are saved and opened again.
-import ../packfs { Geometry, Run, Volume, inspect }
-import ./helpers { cluster, give, letters, noise, small }
+import ../packfs { Geometry, ImageProblem, Run, Volume, inspect }
+import ./helpers { block, cluster, give, letters, noise, small, volume_with, zeros }
 
 test "a volume opens on just the blocks that its files need, and no fewer" {
   var volume = Volume.new(16_384)
@@ -17,6 +17,11 @@ test "a volume opens on just the blocks that its files need, and no fewer" {
   expect Volume.open(image, 2) fails :too_few_blocks(3)
 }
 
+test "even a file of one byte needs a block" {
+  expect Volume.open(volume_with("x", 1000).save(), 0) fails :too_few_blocks(1)
+  expect "{ImageProblem.too_few_blocks(1)}" == "the image's files need 1 block"
+}
+
 test "a volume with no blocks and no files opens on more" {
   image = Volume.new(0).save()
   opened = Volume.open(image, 10)
@@ -28,6 +33,28 @@ test "any name is kept" {
   var volume = Volume.new(0)
   for name in names { volume.create(name) }
   expect Volume.open(volume.save(), 0).names() == names.sorted()
+}
+
+test "names are compared exactly, and listed in the order of their bytes" {
+  (composed, decomposed) = ("\u{e9}", "e\u{301}")
+  var volume = Volume.new(1000)
+  for name in ["a", "A", "a/b", composed, decomposed] { volume.create(name) }
+  expect volume.names() == ["A", "a", "a/b", decomposed, composed]
+  volume.remove("a")
+  expect Volume.open(volume.save(), 0).names() == ["A", "a/b", decomposed, composed]
+}
+
+test "a small image can hold a long file, whose size is known without unpacking it" {
+  var volume = Volume.new(7000, Geometry { block_size: 1, cluster_blocks: 65_536 })
+  volume.create("f")
+  volume.write("f", 65_535_999, [0])
+  image = volume.save()
+  expect image.size == 20_078 and inspect(image).needed_blocks == 7000
+
+  var opened = Volume.open(image, 7000)
+  expect opened.size("f") == 65_536_000 and opened.unpack_count() == 0
+  expect opened.read("f", 65_535_990, 100) == zeros(10) and opened.unpack_count() == 1
+  expect opened.read_all("f") == zeros(65_536_000)
 }
 
 test "the largest and smallest settings are kept" {

@@ -60,6 +60,20 @@ test "it works on a full volume, and another file can use the blocks at once" {
   expect volume.read_all("p") == noise(8 * cluster) + letters(3 * cluster)
 }
 
+test "later clusters are still skipped, so a write can be refused though it would fit packed" {
+  var volume = Volume.new(176)
+  give(edit volume, "p", noise(8 * cluster) + letters(3 * cluster))
+  expect squeeze(edit volume, "p").freed == 45
+  expect volume.append("p", letters(3 * cluster)) fails :no_space("p")
+  expect volume.used_blocks("p") == 131
+
+  tries = volume.pack_count()
+  volume.append("p", letters(2 * cluster))
+  expect volume.used_blocks("p") == 163 and volume.pack_count() == tries
+  expect squeeze(edit volume, "p").freed == 30
+  expect volume.read_all("p") == noise(8 * cluster) + letters(5 * cluster)
+}
+
 test "a last cluster is tried only if it's longer than a block" {
   var volume = Volume.new(1000)
   give(edit volume, "s", noise(8 * cluster) + letters(4097))

@@ -27,6 +27,15 @@ test "a full volume can truncate a file even where the shorter one packs worse" 
   expect volume.read_all("f") == bytes[..17].bytes
 }
 
+test "writing the same bytes into that cluster packs it afresh, and so needs another block" {
+  var file = Handset.new(Volume.new(1, small))
+  _ = file.append("0123456789ab".repeat(5))
+  _ = file.truncate(17)
+  expect file.write(0, "0") fails :no_space("f")
+  file.volume = Volume.open(file.volume.save(), 2)
+  expect file.write(0, "0").blocks == 2
+}
+
 test "files that are cut down to the same bytes take the same blocks, however much was cut off" {
   seed = u64(4 * each(0..8))
   (a, b) = (noise(1000, seed), noise(1000, seed + 1))
