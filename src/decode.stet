@@ -197,7 +197,9 @@ fn Saved.needed_version(self) -> u8 {
   claim result == @version()
 
   cluster_size = @header.geometry.cluster_size()
-  has_lost_row = @files.any(file => file.has_lost_its_row(@header.give_up_after, cluster_size))
+  has_lost_row = @files.any(
+    file => has_lost_its_row(file.is_given_up, file.clusters, @header.give_up_after, cluster_size)
+  )
   if has_lost_row { 2 } else { 1 }
 }
 

@@ -12,7 +12,7 @@ import ./plan {
 import ./reader { Reader }
 import ./spans { is_patched }
 
-part rows, saved, terms/file, terms/saved, proofs/file, proofs/saved
+part rows, saved, terms/file, terms/rows, terms/saved, proofs/file, proofs/saved
 
 // What a volume's files share.
 pub data Store { disk: Disk, packer: Packer, reader: Reader }
@@ -168,9 +168,7 @@ fn File.draft_all(
       and blocks_drafted(result.0) == plan.total().block_count
       and result.1 == plan.total().is_given_up
       and result.2.has_failed_in(
-        @clusters,
-        plan.first,
-        result.0,
+        shapes_with(@clusters, plan.first, result.0),
         store.disk.geometry.cluster_size(),
       )
       and store.packer.attempt_count == old store.packer.attempt_count + plan.total().pack_count
@@ -203,7 +201,7 @@ fn File.draft_all(
     invariant store.reader.unpack_count - old store.reader.unpack_count
       <= if index == first { 0 } else if index < first + count { 1 } else { 2 }
     invariant are_planned(drafts, plan)
-    invariant known.has_failed_in(@clusters, first, drafts, cluster_size)
+    invariant known.has_failed_in(shapes_with(@clusters, first, drafts), cluster_size)
 
     start = index * cluster_size
     change = @change_within(start, min(start + cluster_size, new_size), offset, bytes)

@@ -3,7 +3,10 @@ import crc
 import cursor { Cursor }
 import ./coder { Damaged }
 import ./disk { Cluster, Disk, Geometry, Shape, Small }
-import ./file { FailureLimit, File, SavedCluster, SavedFile, blocks_saved, saved_cluster }
+import ./file {
+  FailureLimit, File, SavedCluster, SavedFile, blocks_saved, has_lost_its_row, has_row_anywhere,
+  saved_cluster,
+}
 
 part decode, terms/image, proofs/image
 
@@ -43,12 +46,18 @@ fn version_for(header: Header, files: Map<Text, File>) -> u8 {
 
   cluster_size = header.geometry.cluster_size()
   prove every name, file in files {
-    file.has_lost_its_row(cluster_size)
-      == (file.is_given_up
-        and not file.saved(name).has_row_anywhere(header.give_up_after, cluster_size))
+    file.saved(name).shapes() == file.clusters.map(cluster => cluster.shape)
   }
 
-  if files.any((_, file) => file.has_lost_its_row(cluster_size)) { 2 } else { 1 }
+  if files.any(
+    (_, file) => has_lost_its_row(
+      file.is_given_up, file.clusters, header.give_up_after, cluster_size,
+    )
+  ) {
+    2
+  } else {
+    1
+  }
 }
 
 fn seal(edit out: List<u8>) {

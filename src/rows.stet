@@ -1,6 +1,18 @@
-// Finds rows of failures. A file remembers the last failures that it looked at, so that a series of
-// writes or truncates doesn't look at the same ones again and again.
+// Finds rows of failures, in a file or in its image. A failure is a cluster that's full and raw,
+// and a row is `give_up_after` of them side by side. A search remembers the last failures that it
+// looked at, so that a series of writes or truncates doesn't look at the same ones again and again.
 part of file
+
+// A cluster, whether it's on a volume or in an image.
+pub trait Shaped { own_shape(self) -> Shape }
+
+pub Cluster is Shaped {
+  fn own_shape(self) -> Shape { @shape }
+}
+
+pub SavedCluster is Shaped {
+  fn own_shape(self) -> Shape { @shape }
+}
 
 // The clusters from `start` up to `end`.
 data Stretch { start: Size = 0, end: Size = 0 }
@@ -17,22 +29,22 @@ fn has_failed(shape: Shape, cluster_size: Size) -> Bool {
 
 // Whether the last `count` of the clusters and the drafts that follow them have all failed to pack.
 // It passes over the `known` failures in one step, and leaves there any that it finds.
-fn end_in_failures(
-  clusters: [Cluster],
+fn end_in_failures<C: Shaped>(
+  clusters: [C],
   drafts: [Draft],
   count: FailureLimit,
   cluster_size: Size,
   edit known: Stretch,
 ) -> Bool {
-  spec total = clusters.size + drafts.size
+  spec shapes = clusters.map(cluster => cluster.own_shape()) + drafts.map(draft => draft.shape)
 
-  proved require total <= 1 << 56
-  proved require are_failures(clusters, drafts, known.start, min(known.end, total), cluster_size)
+  proved require shapes.size <= 1 << 56
+  proved require are_failures(shapes, known.start, min(known.end, shapes.size), cluster_size)
 
   claim never panics
-  claim result == are_last_failures(clusters, drafts, count, cluster_size)
+  claim result == has_row_before(shapes, shapes.size, count, cluster_size)
   claim known == old known
-    or (known.end == total and are_failures(clusters, drafts, known.start, total, cluster_size))
+    or (known.end == shapes.size and known.has_failed_in(shapes, cluster_size))
 
   end = clusters.size + drafts.size
   if end < count { return false }
@@ -41,11 +53,11 @@ fn end_in_failures(
     decreases start
 
     // Everything that has been passed is a failure, whether it was looked at or known.
-    invariant 0 <= start <= end and are_failures(clusters, drafts, start, end, cluster_size)
+    invariant 0 <= start <= end and are_failures(shapes, start, end, cluster_size)
 
     last = start - 1
     shape = if last < clusters.size {
-      clusters[last].shape
+      clusters[last].own_shape()
     } else {
       drafts[last - clusters.size].shape
     }
@@ -58,38 +70,43 @@ fn end_in_failures(
   end - start >= count
 }
 
-// Whether the file is given up on without a row of failures, as it can be after a squeeze.
-pub fn File.has_lost_its_row(self, cluster_size: Size) -> Bool {
-  proved require cluster_size > 0
-
-  var known = Stretch {}
-  @is_given_up and not has_row_of_failures(@clusters, @give_up_after, cluster_size, edit known)
-}
-
 // Whether `count` clusters side by side have all failed to pack. Unless those are `known`, it looks
 // from the end, which is where a file that has been given up on usually has them.
-fn has_row_of_failures(
-  clusters: [Cluster],
+fn has_row_of_failures<C: Shaped>(
+  clusters: [C],
   count: FailureLimit,
   cluster_size: Size,
   edit known: Stretch,
 ) -> Bool {
-  proved require cluster_size > 0 and known.has_failed_in(clusters, 0, [], cluster_size)
+  spec shapes = clusters.map(cluster => cluster.own_shape())
+
+  proved require known.has_failed_in(shapes, cluster_size)
 
   claim never panics
-  claim result == has_row_anywhere(clusters, count, cluster_size)
-  claim known.has_failed_in(clusters, 0, [], cluster_size)
+  claim result == has_row_anywhere(shapes, count, cluster_size)
+  claim known.has_failed_in(shapes, cluster_size)
 
   if known.end - known.start >= count {
-    prove has_row_up_to(clusters, known.end - 1, count, cluster_size)
+    prove has_row_before(shapes, known.end, count, cluster_size)
     return true
   }
 
   for last in reverse 0..clusters.size {
     is_found = end_in_failures(clusters[..last + 1], [], count, cluster_size, edit known)
-    prove is_found == has_row_up_to(clusters, last, count, cluster_size)
+    prove is_found == has_row_before(shapes, last + 1, count, cluster_size)
     if is_found { return true }
   }
 
   false
+}
+
+// Whether a file is given up on without a row of failures, as it can be after a squeeze.
+pub fn has_lost_its_row<C: Shaped>(
+  is_given_up: Bool,
+  clusters: [C],
+  count: FailureLimit,
+  cluster_size: Size,
+) -> Bool {
+  var known = Stretch {}
+  is_given_up and not has_row_of_failures(clusters, count, cluster_size, edit known)
 }

@@ -20,11 +20,6 @@ pub fn SavedFile.is_valid(self, geometry: Geometry, give_up_after: FailureLimit)
   not @is_given_up or @size / cluster_size >= give_up_after
 }
 
-// Whether the file is given up on without a row of failures, as it can be after a squeeze.
-pub fn SavedFile.has_lost_its_row(self, give_up_after: FailureLimit, cluster_size: Size) -> Bool {
-  @is_given_up and not @has_row_of_failures(give_up_after, cluster_size)
-}
-
 fn SavedCluster.is_valid(self, geometry: Geometry) -> Bool {
   claim result == @is_sound(geometry.block_size)
 
@@ -33,21 +28,6 @@ fn SavedCluster.is_valid(self, geometry: Geometry) -> Bool {
   @shape.block_count < raw.block_count
     and @stored.size <= @shape.block_count * geometry.block_size
     and coder.is_valid(@stored, @shape.size)
-}
-
-fn SavedFile.has_row_of_failures(self, count: FailureLimit, cluster_size: Size) -> Bool {
-  claim result == @has_row_anywhere(count, cluster_size)
-
-  var failures = 0
-  for at, cluster in @clusters {
-    invariant every i in at - failures..at { has_failed(@clusters[i].shape, cluster_size) }
-    invariant failures == at or not has_failed(@clusters[at - failures - 1].shape, cluster_size)
-
-    failures = if has_failed(cluster.shape, cluster_size) { failures + 1 } else { 0 }
-    if failures == count { return true }
-  }
-
-  false
 }
 
 // Makes a file from a valid saved one. Its clusters are stored in order, just as they were saved.

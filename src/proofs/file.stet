@@ -8,7 +8,7 @@ proof fn stays_sound(before: File, after: File, offset: Size, bytes: [u8], geome
   require before.is_sound(geometry), bytes.size > 0
   require after.bytes == plan.bytes, after.size == plan.bytes.size
   require after.clusters.size == max(before.clusters.size, plan.end)
-  require after.known_failures.has_failed_in(after.clusters, 0, [], geometry.cluster_size())
+  require after.known_failures.has_failed_in(shapes_of(after.clusters), geometry.cluster_size())
   require every i, cluster in after.clusters {
     if plan.first <= i < plan.end {
       is_part_of(after.bytes, i, cluster.shape, cluster.contents, geometry)
@@ -53,17 +53,15 @@ proof fn change_gives_its_part(
 proof fn drafts_fail_as_planned(drafts: [Draft], plan: Plan) {
   spec end = plan.first + drafts.size
   spec cluster_size = plan.geometry.cluster_size()
+  spec shapes = shapes_with(plan.clusters, plan.first, drafts)
 
   require are_planned(drafts, plan), 0 <= plan.first <= plan.clusters.size, plan.give_up_after > 0
 
-  claim are_last_failures(plan.clusters[..plan.first], drafts, plan.give_up_after, cluster_size)
+  claim has_row_before(shapes, end, plan.give_up_after, cluster_size)
     == (plan.tally_before(end).failures >= plan.give_up_after)
 
   row_is_counted(plan, end, plan.give_up_after)
-  prove every i in 0..end {
-    shape = if i < plan.first { plan.clusters[i].shape } else { drafts[i - plan.first].shape }
-    plan.has_failed(i) == (shape.size == cluster_size and not shape.is_packed)
-  }
+  prove every i in 0..end { plan.has_failed(i) == is_failure(shapes[i], cluster_size) }
 }
 
 // The plan stands given up at `end` just if the clusters of a file that follows it say so.
@@ -87,12 +85,12 @@ proof fn plan_judges_one_cluster(file: File, plan: Plan, index: Int) {
 
   claim plan.tally_before(index + 1).is_given_up
     == ((plan.tally_before(index).is_given_up and not file.packed_sample(index, plan))
-      or (file.has_failures_up_to(index, cluster_size) and not plan.edits_failure(index)))
+      or (has_row_before(shapes_of(file.clusters), index + 1, plan.give_up_after, cluster_size)
+        and not plan.edits_failure(index)))
 
   row_is_counted(plan, index + 1, plan.give_up_after)
   prove every i in 0..index + 1 {
-    shape = file.clusters[i].shape
-    plan.has_failed(i) == (shape.size == cluster_size and not shape.is_packed)
+    plan.has_failed(i) == is_failure(file.clusters[i].shape, cluster_size)
   }
 }
 
@@ -116,7 +114,7 @@ proof fn plan_keeps_a_row(file: File, plan: Plan) {
   require every i, was in plan.clusters { was.shape.size <= file.clusters[i].shape.size }
 
   claim if not plan.is_given_up
-      or has_row_anywhere(plan.clusters, plan.give_up_after, cluster_size) {
+      or has_row_anywhere(shapes_of(plan.clusters), plan.give_up_after, cluster_size) {
     file.is_judged_fairly(plan.geometry)
   }
 
@@ -128,9 +126,9 @@ proof fn plan_keeps_a_row(file: File, plan: Plan) {
       if plan.first <= i < plan.end { plan_judges_by_clusters(file, plan, i) }
     }
 
-    prove every last in 0..plan.clusters.size {
-      if has_row_up_to(plan.clusters, last, plan.give_up_after, cluster_size) {
-        file.has_failures_up_to(last, cluster_size)
+    prove every end in 1..plan.clusters.size + 1 {
+      if has_row_before(shapes_of(plan.clusters), end, plan.give_up_after, cluster_size) {
+        has_row_before(shapes_of(file.clusters), end, plan.give_up_after, cluster_size)
       }
     }
   }

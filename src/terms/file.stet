@@ -17,7 +17,7 @@ pub spec fn File.is_sound(self, geometry: Geometry) -> Bool {
   cluster_size = geometry.block_size * geometry.cluster_blocks
   @bytes.size == @size
     and @clusters.size == @size.ceil_div(cluster_size)
-    and @known_failures.has_failed_in(@clusters, 0, [], cluster_size)
+    and @known_failures.has_failed_in(shapes_of(@clusters), cluster_size)
     and every i, cluster in @clusters {
       is_part_of(@bytes, i, cluster.shape, cluster.contents, geometry)
     }
@@ -90,14 +90,13 @@ pub spec fn File.stood_given_up_at(self, index: Int, plan: Plan) -> Bool {
   cluster_size = plan.geometry.block_size * plan.geometry.cluster_blocks
   (plan.is_given_up and @packed_no_sample(plan.first, index, plan))
     or any last in plan.first..index {
-      @has_failures_up_to(last, cluster_size)
+      has_row_before(shapes_of(@clusters), last + 1, @give_up_after, cluster_size)
         and not plan.edits_failure(last)
         and @packed_no_sample(last + 1, index, plan)
     }
 }
 
-// The `count` bytes from `offset` on are all in clusters that are full and raw, and don't cover any
-// of them.
+// The `count` bytes from `offset` on are all in failures, and don't cover any of them.
 pub spec fn File.is_small_edit_of_failures(
   self,
   offset: Int,
@@ -107,7 +106,7 @@ pub spec fn File.is_small_edit_of_failures(
   cluster_size = geometry.block_size * geometry.cluster_blocks
   offset + count <= @size and every i, cluster in @clusters {
     covered = min(offset + count, (i + 1) * cluster_size) - max(offset, i * cluster_size)
-    covered <= 0 or (covered < cluster.shape.size == cluster_size and not cluster.shape.is_packed)
+    covered <= 0 or (covered < cluster_size and is_failure(cluster.shape, cluster_size))
   }
 }
 
@@ -144,37 +143,19 @@ pub spec fn File.missed_no_saving(self, plan: Plan) -> Bool {
 // failures is left.
 pub spec fn File.is_judged_after_cut(self, before: File, geometry: Geometry) -> Bool {
   cluster_size = geometry.block_size * geometry.cluster_blocks
-  has_row = has_row_anywhere(@clusters, @give_up_after, cluster_size)
+  has_row = has_row_anywhere(shapes_of(@clusters), @give_up_after, cluster_size)
   @is_given_up == (before.is_given_up and (@size == before.size or has_row))
 }
 
 // The file isn't given up on, or it still has a row of failures.
 pub spec fn File.is_judged_fairly(self, geometry: Geometry) -> Bool {
   cluster_size = geometry.block_size * geometry.cluster_blocks
-  not @is_given_up or has_row_anywhere(@clusters, @give_up_after, cluster_size)
+  not @is_given_up or has_row_anywhere(shapes_of(@clusters), @give_up_after, cluster_size)
 }
 
 // The file isn't given up on, or it has enough full clusters to have had a row of failures.
 pub spec fn File.is_judged_on_enough(self, geometry: Geometry) -> Bool {
   not @is_given_up or @size / (geometry.block_size * geometry.cluster_blocks) >= @give_up_after
-}
-
-// Enough neighbors to give up for, ending with cluster `last`, are all full and raw.
-spec fn File.has_failures_up_to(self, last: Int, cluster_size: Int) -> Bool {
-  has_row_up_to(@clusters, last, @give_up_after, cluster_size)
-}
-
-spec fn has_row_up_to(clusters: [Cluster], last: Int, count: Int, cluster_size: Int) -> Bool {
-  start = last + 1 - count
-  0 <= start and last < clusters.size and every i in start..last + 1 {
-    clusters[i].shape.size == cluster_size and not clusters[i].shape.is_packed
-  }
-}
-
-spec fn has_row_anywhere(clusters: [Cluster], count: Int, cluster_size: Int) -> Bool {
-  opaque
-
-  any last in 0..clusters.size { has_row_up_to(clusters, last, count, cluster_size) }
 }
 
 // The plan for a write of some bytes.
@@ -329,50 +310,6 @@ spec fn are_planned(drafts: [Draft], plan: Plan) -> Bool {
     is_part_of(plan.bytes, index, draft.shape, draft.contents, plan.geometry)
       and draft.shape.block_count == plan.blocks_of(index)
       and draft.can_replace(cluster_at(plan.clusters, index), plan.geometry.block_size)
-  }
-}
-
-// The last `count` of the clusters and the drafts that follow them are all full and raw.
-spec fn are_last_failures(
-  clusters: [Cluster],
-  drafts: [Draft],
-  count: Int,
-  cluster_size: Int,
-) -> Bool {
-  end = clusters.size + drafts.size
-  count <= end and are_failures(clusters, drafts, end - count, end, cluster_size)
-}
-
-// Of the clusters and the drafts that follow them, those from `start` up to `end` are full and raw.
-spec fn are_failures(
-  clusters: [Cluster],
-  drafts: [Draft],
-  start: Int,
-  end: Int,
-  cluster_size: Int,
-) -> Bool {
-  0 <= start and end <= clusters.size + drafts.size and every i in start..end {
-    shape = if i < clusters.size { clusters[i].shape } else { drafts[i - clusters.size].shape }
-    shape.size == cluster_size and not shape.is_packed
-  }
-}
-
-// The stretch's clusters are all full and raw, once the drafts have replaced those from `first` on.
-spec fn Stretch.has_failed_in(
-  self,
-  clusters: [Cluster],
-  first: Int,
-  drafts: [Draft],
-  cluster_size: Int,
-) -> Bool {
-  every i in @start..@end {
-    shape = if first <= i < first + drafts.size {
-      drafts[i - first].shape
-    } else {
-      cluster_at(clusters, i).shape
-    }
-
-    shape.size == cluster_size and not shape.is_packed
   }
 }
 

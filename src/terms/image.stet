@@ -35,7 +35,7 @@ pub spec fn Saved.image(self) -> [u8] { sealed(@version(), @body()) }
 pub spec fn Saved.version(self) -> u8 {
   cluster_size = @header.geometry.block_size * @header.geometry.cluster_blocks
   fits_version_1 = every file in @files {
-    not file.is_given_up or file.has_row_anywhere(@header.give_up_after, cluster_size)
+    not file.is_given_up or has_row_anywhere(file.shapes(), @header.give_up_after, cluster_size)
   }
 
   if fits_version_1 { 1 } else { 2 }

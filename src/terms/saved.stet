@@ -22,17 +22,6 @@ pub spec fn SavedFile.is_sound(self, geometry: Geometry, give_up_after: Int) -> 
     }
 }
 
-pub spec fn SavedFile.has_row_anywhere(self, count: Int, cluster_size: Int) -> Bool {
-  any last in 0..@clusters.size { @has_row_up_to(last, count, cluster_size) }
-}
-
-spec fn SavedFile.has_row_up_to(self, last: Int, count: Int, cluster_size: Int) -> Bool {
-  start = last + 1 - count
-  0 <= start and last < @clusters.size and every i in start..last + 1 {
-    @clusters[i].shape.size == cluster_size and not @clusters[i].shape.is_packed
-  }
-}
-
 pub spec fn blocks_saved(clusters: [SavedCluster]) -> Int {
   clusters.sum(cluster => cluster.shape.block_count)
 }
