@@ -474,8 +474,8 @@ pub fn File.truncate(edit self, edit store: Store, size: Size) {
   @size = size
   @bytes = proof_only(@bytes[..size])
   @known_failures = @known_failures.before(size / cluster_size)
-  @is_given_up = @is_given_up
-    and has_row_of_failures(@clusters, @give_up_after, cluster_size, edit @known_failures)
+  @is_given_up =
+    @is_given_up and find_row(@clusters, @give_up_after, cluster_size, edit @known_failures)
   proof row_is_enough(self, store.disk.geometry)
 }
 

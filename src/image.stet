@@ -4,8 +4,8 @@ import cursor { Cursor }
 import ./coder { Damaged }
 import ./disk { Cluster, Disk, Geometry, Shape, Small }
 import ./file {
-  FailureLimit, File, SavedCluster, SavedFile, blocks_saved, has_lost_its_row, has_row_anywhere,
-  saved_cluster,
+  FailureLimit, File, SavedCluster, SavedFile, blocks_saved, Shaped, has_row_of_failures,
+  has_row_anywhere, saved_cluster,
 }
 
 part decode, terms/image, proofs/image
@@ -13,8 +13,7 @@ part decode, terms/image, proofs/image
 // What an image keeps of a volume, apart from its files.
 pub data Header { geometry: Geometry, block_count: Size, give_up_after: FailureLimit }
 
-// The format's name and its version. That's 2 just if a file is given up on without a row of
-// failures, which version 1 rules out, so that earlier releases can open every other image.
+// The format's name and its version.
 fn signature(version: u8) -> [u8; 8] { ['p', 'a', 'c', 'k', 'f', 's', version, 0] }
 
 // An image is its signature, its size, its body and a checksum.
@@ -23,15 +22,23 @@ const size_at = 8
 const body_start = 16
 const checksum_size = 4
 
+// The version of an image, from the clusters of each of its files that's given up on. It's 2 only
+// if one has no row of failures, so that earlier releases can open every other image.
+fn version_for<C: Shaped>(header: Header, given_up: [[C]]) -> u8 {
+  cluster_size = header.geometry.cluster_size()
+  has_rows =
+    given_up.all(clusters => has_row_of_failures(clusters, header.give_up_after, cluster_size))
+  if has_rows { 1 } else { 2 }
+}
+
 pub fn encode(header: Header, files: Map<Text, File>, disk: Disk) -> List<u8> {
   proved require every _, file in files { disk.holds_all(file.clusters) }
-  proved require every _, file in files { file.give_up_after == header.give_up_after }
 
   claim never panics
   claim result == saved_from(header, files).image()
 
   var out = List<u8>()
-  out.extend(signature(version_for(header, files)))
+  out.extend(signature(version_to_save(header, files)))
   out.put_le64(0)  // The image's size, which `seal` fills in.
   put_header(edit out, header)
   put_files(edit out, files, disk)
@@ -39,25 +46,20 @@ pub fn encode(header: Header, files: Map<Text, File>, disk: Disk) -> List<u8> {
   out
 }
 
-fn version_for(header: Header, files: Map<Text, File>) -> u8 {
-  proved require every _, file in files { file.give_up_after == header.give_up_after }
-
+fn version_to_save(header: Header, files: Map<Text, File>) -> u8 {
   claim result == saved_from(header, files).version()
 
-  cluster_size = header.geometry.cluster_size()
   prove every name, file in files {
     file.saved(name).shapes() == file.clusters.map(cluster => cluster.shape)
   }
 
-  if files.any(
-    (_, file) => has_lost_its_row(
-      file.is_given_up, file.clusters, header.give_up_after, cluster_size,
-    )
-  ) {
-    2
-  } else {
-    1
+  given_up = files.filter_map((_, file) => if file.is_given_up { file.clusters[..] } else { none })
+  prove every _, file in files { not file.is_given_up or given_up.has(file.clusters) }
+  prove every clusters in given_up {
+    any _, file in files { file.is_given_up and identical(file.clusters[..], clusters) }
   }
+
+  version_for(header, given_up)
 }
 
 fn seal(edit out: List<u8>) {

@@ -72,7 +72,7 @@ fn end_in_failures<C: Shaped>(
 
 // Whether `count` clusters side by side have all failed to pack. Unless those are `known`, it looks
 // from the end, which is where a file that has been given up on usually has them.
-fn has_row_of_failures<C: Shaped>(
+fn find_row<C: Shaped>(
   clusters: [C],
   count: FailureLimit,
   cluster_size: Size,
@@ -100,13 +100,12 @@ fn has_row_of_failures<C: Shaped>(
   false
 }
 
-// Whether a file is given up on without a row of failures, as it can be after a squeeze.
-pub fn has_lost_its_row<C: Shaped>(
-  is_given_up: Bool,
+// The same search, for a caller that has nowhere to remember failures.
+pub fn has_row_of_failures<C: Shaped>(
   clusters: [C],
   count: FailureLimit,
   cluster_size: Size,
 ) -> Bool {
   var known = Stretch {}
-  is_given_up and not has_row_of_failures(clusters, count, cluster_size, edit known)
+  find_row(clusters, count, cluster_size, edit known)
 }
