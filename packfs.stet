@@ -71,7 +71,7 @@ pub type Volume {
     every other_name, other in @files { name == other_name or file.is_apart_from(other) }
   }
 
-  claim every _, file in @files { file.give_up_after == @give_up_after }
+  claim every _, file in @files { file.standing.give_up_after == @give_up_after }
 
   // A file with fewer than `give_up_after` full clusters is never given up on.
   claim every _, file in @files { file.is_judged_on_enough(@store.disk.geometry) }
@@ -187,7 +187,7 @@ pub fn Volume.write(edit self, name: Str, offset: Size, bytes: [u8]) fails Probl
   // Changing part of a cluster that had already failed never gives the file up.
   claim if (old @files).get(name) is some(before)
       and before.is_small_edit_of_failures(offset, bytes.size, @store.disk.geometry) {
-    before.is_given_up or not @is_given_up(name)
+    before.standing.is_given_up or not @is_given_up(name)
   }
 
   // No effort is wasted on a file that's given up on, and no space on one that has resumed.
@@ -414,7 +414,7 @@ pub fn Volume.has_given_up_on(self, name: Str) -> Bool fails Problem {
   claim if @files.has(name) { succeeds } else { fails :missing(_) }
   claim if succeeds { result == @is_given_up(name) }
 
-  @file(name).is_given_up
+  @file(name).standing.is_given_up
 }
 
 // Where and how a cluster is stored. Its size is how many of the file's bytes it holds.

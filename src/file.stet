@@ -12,7 +12,7 @@ import ./plan {
 import ./reader { Reader }
 import ./spans { is_patched }
 
-part rows, saved, terms/file, terms/rows, terms/saved, proofs/file, proofs/saved
+part giving_up, rows, saved, terms/file, terms/rows, terms/saved, proofs/file, proofs/saved
 
 // What a volume's files share.
 pub data Store { disk: Disk, packer: Packer, reader: Reader }
@@ -25,19 +25,10 @@ pub fn Store.new(block_count: Size, geometry: Geometry) -> Store {
   }
 }
 
-pub type FailureLimit = Int where it >= 1
-
 pub type File {
   pub readonly size: Size = 0,
   pub readonly clusters: List<Cluster> = [],
-
-  // The file is given up on once this many of its clusters in a row have failed to pack, and
-  // until a sample packs or a truncation leaves no such row.
-  pub readonly give_up_after: FailureLimit,
-  pub readonly is_given_up: Bool = false,
-
-  // Some clusters that are all failures. This only saves time, and isn't kept in an image.
-  known_failures: Stretch = Stretch {},
+  pub readonly standing: Standing,
 
   // The file's bytes, which only proofs keep.
   pub readonly bytes: ProofOnly<List<u8>> = proof_only([]),
@@ -45,7 +36,9 @@ pub type File {
 
 pub data NoSpace {}
 
-pub fn File.new(give_up_after: FailureLimit) -> File { File { give_up_after } }
+pub fn File.new(give_up_after: FailureLimit) -> File {
+  File { standing: Standing { give_up_after } }
+}
 
 // Fills `out` with the file's bytes from `offset` on.
 pub fn File.read(self, disk: Disk, edit reader: Reader, offset: Size, edit out: [u8]) {
@@ -79,6 +72,9 @@ data Change { size: Small, offset: Small, bytes: [u8] }
 // A cluster that's ready to be stored. It has no payload if storing the change's bytes is enough.
 data Draft { shape: Shape, change: Change, payload: List<u8>?, contents: ProofOnly<Contents> }
 
+// The drafts for a file's clusters from `first` on, and how the file stands once they're stored.
+data DraftedWrite { first: Size, drafts: List<Draft>, standing: Standing }
+
 // Writes the bytes at `offset`. If that's past the end, the gap is filled with zeros.
 pub fn File.write(edit self, edit store: Store, offset: Size, bytes: [u8]) fails NoSpace {
   spec plan = (old self).plan_for(offset, bytes, (old store).disk.geometry)
@@ -97,9 +93,9 @@ pub fn File.write(edit self, edit store: Store, offset: Size, bytes: [u8]) fails
   claim 0 <= store.packer.attempt_count - old store.packer.attempt_count <= plan.total().pack_count
   claim if succeeds { @bytes == overwritten(old @bytes, offset, bytes) }
   claim if (old self).has_raw_room(offset, bytes.size, old store.disk) { succeeds }
-  claim if succeeds { @is_given_up == @stood_given_up_at(plan.end, plan) }
+  claim if succeeds { @standing.is_given_up == @stood_given_up_at(plan.end, plan) }
   claim if (old self).is_small_edit_of_failures(offset, bytes.size, plan.geometry) {
-    old @is_given_up or not @is_given_up
+    old @standing.is_given_up or not @standing.is_given_up
   }
 
   claim if (old self).is_judged_fairly(plan.geometry) { @is_judged_fairly(plan.geometry) }
@@ -125,16 +121,14 @@ pub fn File.write(edit self, edit store: Store, offset: Size, bytes: [u8]) fails
   proof giving_up_lasts(plan, plan.end)
   proof tally_is_bounded(plan, plan.end)
   if bytes.is_empty() { return }
-  first = min(offset, @size) / store.disk.geometry.cluster_size()
-  (drafts, is_given_up, known_failures) = @draft_all(edit store, offset, bytes)
+  DraftedWrite { first, drafts, standing } = @draft_all(edit store, offset, bytes)
 
   // The drafts are for just the clusters that the plan found room for.
   prove plan.first == first and plan.end == first + drafts.size
   @size = to_size(max(@size, offset + bytes.size))
   store_drafts(edit store.disk, edit @clusters, first, drafts)
   @bytes = proof_only(plan.bytes)
-  @is_given_up = is_given_up
-  @known_failures = known_failures
+  @standing = standing
   proof stays_sound(old self, self, offset, bytes, store.disk.geometry)
   proof plan_judges_by_clusters(self, plan, plan.end)
   proof small_edit_only_edits(old self, offset, bytes, plan.geometry)
@@ -144,14 +138,9 @@ pub fn File.write(edit self, edit store: Store, offset: Size, bytes: [u8]) fails
   proof plan_wastes_no_try(self, plan, plan.end)
 }
 
-// Drafts each cluster that a write changes. It also says whether the file is then given up on, and
-// which of its failures are then known.
-fn File.draft_all(
-  self,
-  edit store: Store,
-  offset: Size,
-  bytes: [u8],
-) -> (List<Draft>, Bool, Stretch) fails NoSpace {
+// Drafts each cluster that a write changes, and fails as soon as they're known not to fit.
+fn File.draft_all(self, edit store: Store, offset: Size, bytes: [u8]) -> DraftedWrite
+    fails NoSpace {
   spec plan = @plan_for(offset, bytes, (old store).disk.geometry)
 
   proved require @is_on(store.disk) and store.is_ready() and bytes.size > 0
@@ -163,14 +152,11 @@ fn File.draft_all(
   claim store.reader.unpack_count <= old store.reader.unpack_count + 2
   claim succeeds == fits(plan, store.disk.free_blocks())
   claim if succeeds {
-    result.0.size == plan.end - plan.first
-      and are_planned(result.0, plan)
-      and blocks_drafted(result.0) == plan.total().block_count
-      and result.1 == plan.total().is_given_up
-      and result.2.has_failed_in(
-        shapes_with(@clusters, plan.first, result.0),
-        store.disk.geometry.cluster_size(),
-      )
+    result.first == plan.first
+      and result.drafts.size == plan.end - plan.first
+      and are_planned(result.drafts, plan)
+      and blocks_drafted(result.drafts) == plan.total().block_count
+      and result.standing.is_as_planned(result.drafts, plan)
       and store.packer.attempt_count == old store.packer.attempt_count + plan.total().pack_count
   }
 
@@ -180,7 +166,7 @@ fn File.draft_all(
   new_size = max(@size, offset + bytes.size)
   first = min(offset, @size) / cluster_size
   count = (offset + bytes.size).ceil_div(cluster_size) - first
-  var room = store.disk.free_blocks() + count_blocks(@clusters[first..].first_items(count))
+  var room = @room_for(first, count, store.disk)
 
   spec all_room = room
   prove plan.first == first and plan.end == first + count
@@ -191,60 +177,42 @@ fn File.draft_all(
 
   // Each cluster needs a block, so this refuses a huge gap before any time is spent on it.
   if count > room { fail NoSpace {} }
-  var drafts = List<Draft>(), is_given_up = @is_given_up, known = @known_failures
+  var drafts = List<Draft>(), standing = @standing
   for index in first..first + count {
     invariant drafts.size == index - first
-    invariant is_given_up == plan.tally_before(index).is_given_up
+    invariant are_planned(drafts, plan) and standing.is_as_planned(drafts, plan)
     invariant 0 <= room and room == all_room - plan.tally_before(index).block_count
     invariant store.packer.attempt_count
       == old store.packer.attempt_count + plan.tally_before(index).pack_count
     invariant store.reader.unpack_count - old store.reader.unpack_count
       <= if index == first { 0 } else if index < first + count { 1 } else { 2 }
-    invariant are_planned(drafts, plan)
-    invariant known.has_failed_in(shapes_with(@clusters, first, drafts), cluster_size)
 
     start = index * cluster_size
     change = @change_within(start, min(start + cluster_size, new_size), offset, bytes)
-    is_sampled = change.ends_sample(index, cluster_size)
-    draft = @draft(edit store, index, change, skips_raw: is_given_up and not is_sampled)
+    draft =
+      @draft(edit store, index, change, skips_raw: standing.skips(index, change, cluster_size))
     proof change_gives_its_part(self, offset, bytes, index, change, store.disk.geometry)
     prove draft.contents.bytes == plan.bytes_of(index)
+    prove change.ends_sample(index, cluster_size) == plan.ends_sample(index)
+    prove change.edits_failure(shape_at(@clusters, index), cluster_size)
+      == plan.edits_failure(index)
     spec tally = plan.add(plan.tally_before(index), index)
     prove tally == plan.tally_before(index + 1)
     prove draft.shape.block_count == plan.blocks_of(index)
     proof tally_grows(plan, index + 1, first + count)
     room -= draft.shape.block_count
     if room < 0 { fail NoSpace {} }
-    shape = draft.shape
     drafts.push(draft)
     proof drafts_fail_as_planned(drafts, plan)
-    prove is_sampled == plan.ends_sample(index)
-    prove change.edits_failure(@shape_at(index), cluster_size) == plan.edits_failure(index)
-    if shape.is_packed and index >= known.start { known = known.before(index) }
-    if is_sampled and shape.is_packed {
-      is_given_up = false
-    } else if not is_given_up and not change.edits_failure(@shape_at(index), cluster_size) {
-      is_given_up =
-        end_in_failures(@clusters[..first], drafts, @give_up_after, cluster_size, edit known)
-    }
+    standing.judge_draft(@clusters, first, drafts, cluster_size)
   }
 
-  (drafts, is_given_up, known)
+  DraftedWrite { first, drafts, standing }
 }
 
-// Counting from 1, every eighth cluster is a sample, which gives its file a second chance.
-const sample_interval = 8
-
-// Whether the change sets the last byte of a sample. Waiting for that byte means that a sample is
-// tried just once, however many appends fill it.
-fn Change.ends_sample(self, index: Size, cluster_size: Size) -> Bool {
-  (index + 1) % sample_interval == 0 and @offset + @bytes.size == cluster_size
-}
-
-// Whether the change sets only part of a cluster that had already failed. Most of that is old news,
-// so no giving up starts there.
-fn Change.edits_failure(self, before: Shape, cluster_size: Size) -> Bool {
-  has_failed(before, cluster_size) and @bytes.size < cluster_size
+// The blocks that `count` clusters from `first` on may take, which are their own and the free ones.
+fn File.room_for(self, first: Size, count: Int, disk: Disk) -> Int {
+  disk.free_blocks() + count_blocks(@clusters[first..].first_items(count))
 }
 
 // The clusters in a gap all borrow these, so that their drafts needn't each have a copy.
@@ -266,7 +234,7 @@ fn File.change_within(self, start: Int, end: Int, offset: Size, bytes: [u8]) -> 
 }
 
 // A cluster past the end of the file is empty.
-fn File.shape_at(self, index: Size) -> Shape { @clusters.get(index)?.shape else Shape {} }
+fn shape_at(clusters: [Cluster], index: Size) -> Shape { clusters.get(index)?.shape else Shape {} }
 
 fn File.draft(self, edit store: Store, index: Size, change: Change, skips_raw: Bool) -> Draft {
   spec is_tried = change.size > (old store).disk.geometry.block_size
@@ -278,6 +246,7 @@ fn File.draft(self, edit store: Store, index: Size, change: Change, skips_raw: B
     <= store.disk.geometry.cluster_size()
 
   claim store.is_ready()
+  claim result.change == change
   claim result.contents.bytes == change.applied_to(cluster_at(@clusters, index))
   claim result.shape.block_count
     == blocks_needed(result.contents.bytes, is_tried, store.disk.geometry)
@@ -293,7 +262,7 @@ fn File.draft(self, edit store: Store, index: Size, change: Change, skips_raw: B
     and result.shape.size == change.size
 
   geometry = store.disk.geometry
-  current = @shape_at(index)
+  current = shape_at(@clusters, index)
   raw = raw_shape(geometry, change.size)
   spec new_bytes = change.applied_to(cluster_at(@clusters, index))
   unpacked: ProofOnly<Contents> = proof_only(Contents { bytes: new_bytes, stored: new_bytes })
@@ -450,7 +419,7 @@ pub fn File.truncate(edit self, edit store: Store, size: Size) {
     <= Int(not (old self).skips_from(size, store.disk.geometry))
   claim store.reader.unpack_count <= old store.reader.unpack_count + 1
   claim @is_cut_from(old self, store.disk.geometry)
-  claim @give_up_after == old @give_up_after
+  claim @standing.give_up_after == old @standing.give_up_after
   claim store.disk.free_blocks() >= (old store).disk.free_blocks()
   claim @is_judged_after_cut(old self, store.disk.geometry)
   claim if (old self).is_judged_on_enough(store.disk.geometry) {
@@ -473,9 +442,7 @@ pub fn File.truncate(edit self, edit store: Store, size: Size) {
 
   @size = size
   @bytes = proof_only(@bytes[..size])
-  @known_failures = @known_failures.before(size / cluster_size)
-  @is_given_up =
-    @is_given_up and find_row(@clusters, @give_up_after, cluster_size, edit @known_failures)
+  @standing.judge_cut(@clusters, size, cluster_size)
   proof row_is_enough(self, store.disk.geometry)
 }
 
@@ -489,9 +456,14 @@ fn File.shorten(edit self, edit store: Store, index: Size, size: Small) {
   claim store.has_counted_since(old store)
   claim 0
     <= store.packer.attempt_count - old store.packer.attempt_count
-    <= Int((old @clusters)[index].shape.is_packed or not @is_given_up)
+    <= Int((old @clusters)[index].shape.is_packed or not @standing.is_given_up)
   claim store.reader.unpack_count <= old store.reader.unpack_count + 1
-  claim is_cut_down(@clusters[index], (old @clusters)[index], @is_given_up, store.disk.geometry)
+  claim is_cut_down(
+    @clusters[index],
+    (old @clusters)[index],
+    @standing.is_given_up,
+    store.disk.geometry,
+  )
   claim @clusters.size == old @clusters.size
   claim store.disk.free_blocks() >= (old store).disk.free_blocks()
   claim every i, cluster in @clusters { i == index or identical(cluster, (old @clusters)[i]) }
@@ -509,7 +481,7 @@ fn File.shorten(edit self, edit store: Store, index: Size, size: Small) {
     store.reader.read(store.disk, @clusters[index], 0, edit kept)
   }
 
-  draft = @draft(edit store, index, Change { size, offset: 0, bytes: kept }, @is_given_up)
+  draft = @draft(edit store, index, Change { size, offset: 0, bytes: kept }, @standing.is_given_up)
   edit cluster = @clusters[index]
 
   // Fewer bytes can pack a little worse, if the cut spoils a match.
@@ -551,14 +523,15 @@ pub fn File.squeeze(edit self, edit store: Store) {
     == old store.packer.attempt_count + squeeze_tries(old @clusters, store.disk.geometry)
   claim store.reader.unpack_count == old store.reader.unpack_count
   claim @is_squeezed_from(old self, store.disk.geometry)
-  claim identical(self, File { ..old self, clusters: @clusters, known_failures: Stretch {} })
+  claim identical(self, File { ..old self, clusters: @clusters, standing: @standing })
+  claim @standing == Standing { ..old @standing, known_failures: Stretch {} }
   claim @is_on(store.disk) and store.is_ready()
   claim store.disk.spares_others(@clusters, old store.disk, old @clusters)
   claim store.disk.free_blocks() >= (old store).disk.free_blocks()
   claim store.disk.free_blocks() + blocks_held(@clusters)
     == (old store).disk.free_blocks() + blocks_held(old @clusters)
 
-  @known_failures = Stretch {}
+  @standing.forget_failures()
   for index in 0..@clusters.size {
     invariant @is_on(store.disk) and store.is_ready()
     invariant every i, cluster in @clusters {

@@ -3,14 +3,14 @@ import ../demo/samples
 
 // How many bytes a write holds in its drafts before it stores any of them.
 fn File.bytes_drafted(self, edit store: Store, offset: Size, bytes: [u8]) -> Int {
-  (drafts, _, _) = @draft_all(edit store, offset, bytes)
+  drafts = @draft_all(edit store, offset, bytes).drafts
   drafts.sum(draft => Int(draft.payload?.size else 0))
 }
 
 test "a long gap in a file that has been given up on isn't built in memory" {
   var store = Store.new(512, Geometry { block_size: 16, cluster_blocks: 4 }), file = File.new(1)
   file.write(edit store, 0, samples.photo(64))
-  expect file.is_given_up
+  expect file.standing.is_given_up
   expect file.bytes_drafted(edit store, 7 * 64, "x") <= 64
 
   // The zeros pack from the first sample on, and only the packed bytes are held.
@@ -21,7 +21,7 @@ test "a long gap in a file that has been given up on isn't built in memory" {
 test "nor is one that stays raw all the way, because a cluster is a single block" {
   var store = Store.new(512, Geometry { block_size: 64, cluster_blocks: 1 }), file = File.new(1)
   file.write(edit store, 0, samples.photo(64))
-  expect file.is_given_up
+  expect file.standing.is_given_up
   expect file.bytes_drafted(edit store, 100 * 64, "x") <= 64
 }
 

@@ -53,10 +53,13 @@ fn version_to_save(header: Header, files: Map<Text, File>) -> u8 {
     file.saved(name).shapes() == file.clusters.map(cluster => cluster.shape)
   }
 
-  given_up = files.filter_map((_, file) => if file.is_given_up { file.clusters[..] } else { none })
-  prove every _, file in files { not file.is_given_up or given_up.has(file.clusters) }
+  given_up =
+    files.filter_map((_, file) => if file.standing.is_given_up { file.clusters[..] } else { none })
+  prove every _, file in files { not file.standing.is_given_up or given_up.has(file.clusters) }
   prove every clusters in given_up {
-    any _, file in files { file.is_given_up and identical(file.clusters[..], clusters) }
+    any _, file in files {
+      file.standing.is_given_up and identical(file.clusters[..], clusters)
+    }
   }
 
   version_for(header, given_up)
@@ -103,7 +106,7 @@ fn put_file(edit out: List<u8>, name: Str, file: File, disk: Disk) {
   out.put_le64(u64(name.size))
   out.extend(name)
   out.put_le64(u64(file.size))
-  out.push(u8(file.is_given_up))
+  out.push(u8(file.standing.is_given_up))
   put_clusters(edit out, file.clusters, disk)
 }
 

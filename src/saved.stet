@@ -36,7 +36,7 @@ pub fn File.restore(saved: SavedFile, edit disk: Disk, give_up_after: FailureLim
   proved require blocks_saved(saved.clusters) <= disk.free_blocks()
 
   claim never panics except [to_size]
-  claim result.is_on(disk) and result.give_up_after == give_up_after
+  claim result.is_on(disk) and result.standing.give_up_after == give_up_after
   claim result.is_judged_on_enough(disk.geometry)
   claim result.saved(saved.name) == saved and result.bytes == saved.bytes()
   claim disk.spares_others(result.clusters, old disk, [])
@@ -58,8 +58,7 @@ pub fn File.restore(saved: SavedFile, edit disk: Disk, give_up_after: FailureLim
   File {
     size: saved.size,
     clusters,
-    give_up_after,
-    is_given_up: saved.is_given_up,
+    standing: Standing { give_up_after, is_given_up: saved.is_given_up },
     bytes: proof_only(saved.bytes()),
   }
 }

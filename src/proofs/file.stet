@@ -8,7 +8,7 @@ proof fn stays_sound(before: File, after: File, offset: Size, bytes: [u8], geome
   require before.is_sound(geometry), bytes.size > 0
   require after.bytes == plan.bytes, after.size == plan.bytes.size
   require after.clusters.size == max(before.clusters.size, plan.end)
-  require after.known_failures.has_failed_in(shapes_of(after.clusters), geometry.cluster_size())
+  require after.standing.knows_failures_of(shapes_of(after.clusters), geometry.cluster_size())
   require every i, cluster in after.clusters {
     if plan.first <= i < plan.end {
       is_part_of(after.bytes, i, cluster.shape, cluster.contents, geometry)

@@ -17,7 +17,7 @@ pub spec fn File.is_sound(self, geometry: Geometry) -> Bool {
   cluster_size = geometry.block_size * geometry.cluster_blocks
   @bytes.size == @size
     and @clusters.size == @size.ceil_div(cluster_size)
-    and @known_failures.has_failed_in(shapes_of(@clusters), cluster_size)
+    and @standing.knows_failures_of(shapes_of(@clusters), cluster_size)
     and every i, cluster in @clusters {
       is_part_of(@bytes, i, cluster.shape, cluster.contents, geometry)
     }
@@ -90,7 +90,7 @@ pub spec fn File.stood_given_up_at(self, index: Int, plan: Plan) -> Bool {
   cluster_size = plan.geometry.block_size * plan.geometry.cluster_blocks
   (plan.is_given_up and @packed_no_sample(plan.first, index, plan))
     or any last in plan.first..index {
-      has_row_before(shapes_of(@clusters), last + 1, @give_up_after, cluster_size)
+      has_row_before(shapes_of(@clusters), last + 1, @standing.give_up_after, cluster_size)
         and not plan.edits_failure(last)
         and @packed_no_sample(last + 1, index, plan)
     }
@@ -143,19 +143,21 @@ pub spec fn File.missed_no_saving(self, plan: Plan) -> Bool {
 // failures is left.
 pub spec fn File.is_judged_after_cut(self, before: File, geometry: Geometry) -> Bool {
   cluster_size = geometry.block_size * geometry.cluster_blocks
-  has_row = has_row_anywhere(shapes_of(@clusters), @give_up_after, cluster_size)
-  @is_given_up == (before.is_given_up and (@size == before.size or has_row))
+  has_row = has_row_anywhere(shapes_of(@clusters), @standing.give_up_after, cluster_size)
+  @standing.is_given_up == (before.standing.is_given_up and (@size == before.size or has_row))
 }
 
 // The file isn't given up on, or it still has a row of failures.
 pub spec fn File.is_judged_fairly(self, geometry: Geometry) -> Bool {
   cluster_size = geometry.block_size * geometry.cluster_blocks
-  not @is_given_up or has_row_anywhere(shapes_of(@clusters), @give_up_after, cluster_size)
+  not @standing.is_given_up
+    or has_row_anywhere(shapes_of(@clusters), @standing.give_up_after, cluster_size)
 }
 
 // The file isn't given up on, or it has enough full clusters to have had a row of failures.
 pub spec fn File.is_judged_on_enough(self, geometry: Geometry) -> Bool {
-  not @is_given_up or @size / (geometry.block_size * geometry.cluster_blocks) >= @give_up_after
+  not @standing.is_given_up
+    or @size / (geometry.block_size * geometry.cluster_blocks) >= @standing.give_up_after
 }
 
 // The plan for a write of some bytes.
@@ -164,9 +166,9 @@ pub spec fn File.plan_for(self, offset: Int, bytes: [u8], geometry: Geometry) ->
   first = min(offset, @size) / cluster_size
   Plan {
     geometry,
-    give_up_after: @give_up_after,
+    give_up_after: @standing.give_up_after,
     clusters: @clusters,
-    is_given_up: @is_given_up,
+    is_given_up: @standing.is_given_up,
     bytes: overwritten(@bytes, offset, bytes),
     first,
     end: if bytes.is_empty() { first } else { (offset + bytes.size).ceil_div(cluster_size) },
@@ -184,8 +186,8 @@ pub spec fn fits(plan: Plan, free_blocks: Int) -> Bool {
 
 // The file is stored as the plan says, and its other clusters haven't changed.
 pub spec fn File.follows(self, plan: Plan) -> Bool {
-  @is_given_up == plan.total().is_given_up
-    and @give_up_after == plan.give_up_after
+  @standing.is_given_up == plan.total().is_given_up
+    and @standing.give_up_after == plan.give_up_after
     and every i, cluster in @clusters {
       if plan.first <= i < plan.end {
         cluster.shape.block_count == plan.blocks_of(i)
@@ -211,7 +213,7 @@ pub spec fn File.is_cut_from(self, before: File, geometry: Geometry) -> Bool {
     if cluster.shape.size == was.shape.size {
       identical(cluster, was)
     } else {
-      is_cut_down(cluster, was, before.is_given_up, geometry)
+      is_cut_down(cluster, was, before.standing.is_given_up, geometry)
     }
   }
 }
@@ -255,7 +257,8 @@ pub spec fn blocks_held(clusters: [Cluster]) -> Int {
 // The file has been given up on, and none of its clusters from `offset` on is packed.
 pub spec fn File.skips_from(self, offset: Int, geometry: Geometry) -> Bool {
   first = min(offset, @size) / (geometry.block_size * geometry.cluster_blocks)
-  @is_given_up and every i, cluster in @clusters { i < first or not cluster.shape.is_packed }
+  @standing.is_given_up
+    and every i, cluster in @clusters { i < first or not cluster.shape.is_packed }
 }
 
 // The cluster is one of the file's, and has some of the `count` bytes from `offset` on.
@@ -311,6 +314,19 @@ spec fn are_planned(drafts: [Draft], plan: Plan) -> Bool {
       and draft.shape.block_count == plan.blocks_of(index)
       and draft.can_replace(cluster_at(plan.clusters, index), plan.geometry.block_size)
   }
+}
+
+// The clusters that are remembered as failures really are.
+spec fn Standing.knows_failures_of(self, shapes: [Shape], cluster_size: Int) -> Bool {
+  @known_failures.has_failed_in(shapes, cluster_size)
+}
+
+// This is how the plan has the file stand once the write has made these drafts.
+spec fn Standing.is_as_planned(self, drafts: [Draft], plan: Plan) -> Bool {
+  cluster_size = plan.geometry.block_size * plan.geometry.cluster_blocks
+  @give_up_after == plan.give_up_after
+    and @is_given_up == plan.tally_before(plan.first + drafts.size).is_given_up
+    and @knows_failures_of(shapes_with(plan.clusters, plan.first, drafts), cluster_size)
 }
 
 spec fn cluster_at(clusters: [Cluster], index: Int) -> Cluster {

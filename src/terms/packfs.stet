@@ -2,7 +2,7 @@
 part of packfs
 
 spec fn Volume.is_given_up(self, name: Str) -> Bool {
-  @files.get(name) is some(file) and file.is_given_up
+  @files.get(name) is some(file) and file.standing.is_given_up
 }
 
 // How a write has to end. It's refused just when it doesn't fit, and otherwise src/plan.stet says
@@ -75,7 +75,7 @@ spec fn are_restored(files: Map<Text, File>, saved: [SavedFile], header: image.H
       and blocks_held(entry.value.clusters) == blocks_saved(saved[i].clusters)
       and entry.value.is_sound(header.geometry)
       and entry.value.is_judged_on_enough(header.geometry)
-      and entry.value.give_up_after == header.give_up_after
+      and entry.value.standing.give_up_after == header.give_up_after
   }
 }
 

@@ -39,7 +39,12 @@ pub spec fn saved_cluster(cluster: Cluster) -> SavedCluster {
 }
 
 pub spec fn File.saved(self, name: Str) -> SavedFile {
-  SavedFile { name, size: @size, is_given_up: @is_given_up, clusters: @clusters.map(saved_cluster) }
+  SavedFile {
+    name,
+    size: @size,
+    is_given_up: @standing.is_given_up,
+    clusters: @clusters.map(saved_cluster),
+  }
 }
 
 spec fn SavedCluster.is_in(self, cluster: Cluster) -> Bool {
