@@ -69,6 +69,9 @@ pub fn File.read(self, disk: Disk, edit reader: Reader, offset: Size, edit out: 
 // What a write does to one cluster: it gets this size, with these bytes at this offset.
 data Change { size: Small, offset: Small, bytes: [u8] }
 
+// A change that sets no bytes, and so keeps the first `size` that the cluster has.
+fn Change.keep(size: Small) -> Change { Change { size, offset: 0, bytes: [] } }
+
 // A cluster that's ready to be stored. It has no payload if storing the change's bytes is enough.
 data Draft { shape: Shape, change: Change, payload: List<u8>?, contents: ProofOnly<Contents> }
 
@@ -236,6 +239,8 @@ fn File.change_within(self, start: Int, end: Int, offset: Size, bytes: [u8]) -> 
 // A cluster past the end of the file is empty.
 fn shape_at(clusters: [Cluster], index: Size) -> Shape { clusters.get(index)?.shape else Shape {} }
 
+// Works out how a cluster will be stored after a change, reading any bytes that the change doesn't
+// set. With `skips_raw`, a raw or new cluster isn't tried.
 fn File.draft(self, edit store: Store, index: Size, change: Change, skips_raw: Bool) -> Draft {
   spec is_tried = change.size > (old store).disk.geometry.block_size
     and (cluster_at(@clusters, index).shape.is_packed or not skips_raw)
@@ -446,6 +451,7 @@ pub fn File.truncate(edit self, edit store: Store, size: Size) {
   proof row_is_enough(self, store.disk.geometry)
 }
 
+// Cuts a cluster down to its first `size` bytes, in no more blocks than it has.
 fn File.shorten(edit self, edit store: Store, index: Size, size: Small) {
   proved require store.disk.holds_all(@clusters) and store.is_ready()
   proved require index < @clusters.size and 0 < size <= @clusters[index].shape.size
@@ -474,14 +480,17 @@ fn File.shorten(edit self, edit store: Store, index: Size, size: Small) {
   claim @clusters[index].contents.bytes == (old @clusters)[index].contents.bytes[..size]
   claim store.disk.spares_others(@clusters, old store.disk, old @clusters)
 
-  // A packed cluster is unpacked here, so that once is enough for both ways of storing it.
-  var kept = List<u8>()
-  if @clusters[index].shape.is_packed {
-    kept.grow_to(size, 0)
-    store.reader.read(store.disk, @clusters[index], 0, edit kept)
+  // A raw cluster can't grow by being cut, so its draft always fits.
+  if not @clusters[index].shape.is_packed {
+    draft = @draft(edit store, index, Change.keep(size), skips_raw: @standing.is_given_up)
+    return draft.store(edit store.disk, edit @clusters[index])
   }
 
-  draft = @draft(edit store, index, Change { size, offset: 0, bytes: kept }, @standing.is_given_up)
+  // A packed one is unpacked here and not by its draft, so that once is enough for both ways of
+  // storing it.
+  var kept = List.filled(size, u8(0))
+  store.reader.read(store.disk, @clusters[index], 0, edit kept)
+  draft = @draft(edit store, index, Change { size, offset: 0, bytes: kept }, skips_raw: false)
   edit cluster = @clusters[index]
 
   // Fewer bytes can pack a little worse, if the cut spoils a match.
@@ -545,8 +554,9 @@ pub fn File.squeeze(edit self, edit store: Store) {
 
     shape = @clusters[index].shape
     if shape.is_packed { continue }
-    no_change = Change { size: shape.size, offset: 0, bytes: [] }
-    draft = @draft(edit store, index, no_change, skips_raw: false)
+
+    // Drafting a cluster's own bytes packs it just as a write would, and stores nothing yet.
+    draft = @draft(edit store, index, Change.keep(shape.size), skips_raw: false)
     if draft.shape.is_packed { draft.store(edit store.disk, edit @clusters[index]) }
   }
 }

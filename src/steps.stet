@@ -88,7 +88,7 @@ pub fn cut(edit packed: [u8], kept: [u8], block_size: Size) -> Size fails Damage
     middle = done + step.literal_count
     end = middle + step.match_count + min_match
     if end >= kept.size {
-      room = min((step.match_at + 2).round_up(block_size), packed.size)
+      room = min(step.least_room_with_match(block_size), packed.size)
       return put_last_step(kept, done, edit packed[..room], at)
         else put_last_match(kept, done, middle, edit packed, at)
         else fail Damaged {}
@@ -97,6 +97,15 @@ pub fn cut(edit packed: [u8], kept: [u8], block_size: Size) -> Size fails Damage
     at = step.end
     done = end
   }
+}
+
+// Where the blocks end that the step would need if it kept its match, which takes at least the two
+// bytes of a distance. Literals that fit in this room take the fewest blocks, and otherwise a match
+// does.
+fn Outline.least_room_with_match(self, block_size: Size) -> Int {
+  require block_size > 0
+
+  (@match_at + 2).round_up(block_size)
 }
 
 // Writes the literals from `done` to `middle`, and the rest of the text as a match. That copies
