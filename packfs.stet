@@ -74,7 +74,7 @@ pub type Volume {
   claim every _, file in @files { file.standing.give_up_after == @give_up_after }
 
   // A file with fewer than `give_up_after` full clusters is never given up on.
-  claim every _, file in @files { file.is_judged_on_enough(@store.disk.geometry) }
+  claim every _, file in @files { file.is_long_enough_if_given_up(@store.disk.geometry) }
 
   // Only a squeeze can take a file's last row of failures away and leave it given up on.
   claim every pub method except [squeeze] { @keeps_rows_of(old self) }
@@ -157,6 +157,7 @@ pub fn Volume.remove(edit self, name: Str) fails Problem {
 // Writes the bytes at `offset`, and lengthens the file if they go past its end. Any gap before them
 // reads as zeros. If the result wouldn't fit on the volume, none of it is written.
 pub fn Volume.write(edit self, name: Str, offset: Size, bytes: [u8]) fails Problem {
+  // The promise: all of the bytes are written, or nothing changes.
   claim never panics except [to_size]
   claim terminates
   claim if fails { @is_unchanged_from(old self) }
@@ -170,15 +171,18 @@ pub fn Volume.write(edit self, name: Str, offset: Size, bytes: [u8]) fails Probl
     @contents(name) == overwritten(before, offset, bytes) and @differs_only_in(name, old self)
   }
 
-  claim @obeys_plan(old self, name, offset, bytes, succeeds)
   claim @unpack_count() <= (old self).unpack_count() + 2
 
-  // Whatever the plan says, a write isn't refused while it would fit raw, and a file is judged by
-  // the clusters that it has.
+  // The plan, in src/plan.stet, says whether it fits, how it's stored and what's tried.
+  claim @obeys_plan(old self, name, offset, bytes, succeeds)
+
+  // The rest overlap the plan on purpose. The code and the plan could share a mistake, so each of
+  // these rules out one harm in other words. First, a write isn't refused while it would fit raw.
   claim if (old @files).get(name) is some(before) {
     succeeds or not before.has_raw_room(offset, bytes.size, old @store.disk)
   }
 
+  // A file is judged by the clusters that it has.
   claim if succeeds and (old @files).get(name) is some(before) {
     plan = before.plan_for(offset, bytes, @store.disk.geometry)
     @is_given_up(name) == @files[name].stood_given_up_at(plan.end, plan)
@@ -197,10 +201,8 @@ pub fn Volume.write(edit self, name: Str, offset: Size, bytes: [u8]) fails Probl
       and @files[name].missed_no_saving(plan)
   }
 
-  claim if succeeds and bytes.size > 0 {
-    @files[name].size == max((old @files)[name].size, offset + bytes.size)
-  }
-
+  // A write that only reaches skipped clusters tries none. Unlike the claim above, this one covers
+  // a write that's refused.
   claim if (old @files).get(name) is some(before)
       and before.skips_from(offset, @store.disk.geometry)
       and before.plan_for(offset, bytes, @store.disk.geometry).ends_no_sample() {
@@ -345,9 +347,6 @@ pub fn Volume.read(edit self, name: Str, offset: Size, count: Size) -> List<u8> 
   claim if @files.has(name) { succeeds } else { fails :missing(_) }
   claim @is_unchanged_from(old self)
   claim if @contents(name) is some(bytes) { succeeds and result == part_of(bytes, offset, count) }
-  claim if succeeds {
-    result.size == min(count, max(@files[name].size - offset, 0))
-  }
 
   claim @unpack_count() - (old self).unpack_count()
     <= if succeeds { clusters_touched(offset, result.size, @store.disk.geometry) } else { 0 }

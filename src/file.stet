@@ -7,7 +7,7 @@ import ./limit { to_size }
 import ./disk { Cluster, Contents, Disk, Geometry, Shape, Small }
 import ./packer { Packer, is_thrifty, packed_shape, raw_shape }
 import ./plan {
-  Plan, blocks_needed, giving_up_lasts, is_cut_down, row_is_counted, tally_grows, tally_is_bounded,
+  Plan, blocks_needed, giving_up_lasts, row_is_counted, tally_grows, tally_is_bounded,
 }
 import ./reader { Reader }
 import ./spans { is_patched }
@@ -84,41 +84,45 @@ pub fn File.write(edit self, edit store: Store, offset: Size, bytes: [u8]) fails
 
   proved require @is_on(store.disk) and store.is_ready() and blocks_held(@clusters) <= 1 << 56
 
+  // The promise: all of the bytes are written, or nothing changes.
   claim never panics except [to_size]
-  claim store.has_counted_since(old store)
+  claim if succeeds { @bytes == overwritten(old @bytes, offset, bytes) }
+  claim if fails {
+    identical(self, old self) and identical(store.disk, old store.disk)
+  }
+
   claim store.reader.unpack_count <= old store.reader.unpack_count + 2
+
+  // The plan says whether it fits, how it's stored and what's tried.
   claim succeeds == fits(plan, (old store).disk.free_blocks())
   claim if succeeds { @follows(plan) }
+  claim 0 <= store.packer.attempt_count - old store.packer.attempt_count <= plan.total().pack_count
   claim if succeeds {
     store.packer.attempt_count == old store.packer.attempt_count + plan.total().pack_count
   }
 
-  claim 0 <= store.packer.attempt_count - old store.packer.attempt_count <= plan.total().pack_count
-  claim if succeeds { @bytes == overwritten(old @bytes, offset, bytes) }
+  // These overlap the plan on purpose, to check it. `Volume.write` says what each rules out.
   claim if (old self).has_raw_room(offset, bytes.size, old store.disk) { succeeds }
   claim if succeeds { @standing.is_given_up == @stood_given_up_at(plan.end, plan) }
   claim if (old self).is_small_edit_of_failures(offset, bytes.size, plan.geometry) {
     old @standing.is_given_up or not @standing.is_given_up
   }
 
-  claim if (old self).is_judged_fairly(plan.geometry) { @is_judged_fairly(plan.geometry) }
-  claim if (old self).is_judged_on_enough(plan.geometry) { @is_judged_on_enough(plan.geometry) }
-  claim if succeeds { @missed_no_saving(plan) }
   claim if succeeds { plan.total().pack_count <= @tries_allowed(plan.end, plan) }
-
-  claim @is_on(store.disk) and store.is_ready()
-  claim store.disk.spares_others(@clusters, old store.disk, old @clusters)
-  claim if fails {
-    identical(self, old self) and identical(store.disk, old store.disk)
-  }
-
-  claim if succeeds and bytes.size > 0 { @size == max(old @size, offset + bytes.size) }
-
-  claim store.disk.free_blocks() + blocks_held(@clusters)
-    == (old store).disk.free_blocks() + blocks_held(old @clusters)
-
+  claim if succeeds { @missed_no_saving(plan) }
   claim if (old self).skips_from(offset, store.disk.geometry) and plan.ends_no_sample() {
     store.packer.attempt_count == old store.packer.attempt_count
+  }
+
+  // The rest keep the claims on the type `Volume` true.
+  claim @is_on(store.disk) and store.is_ready()
+  claim store.has_counted_since(old store)
+  claim store.disk.spares_others(@clusters, old store.disk, old @clusters)
+  claim store.disk.free_blocks() + blocks_held(@clusters)
+    == (old store).disk.free_blocks() + blocks_held(old @clusters)
+  claim if (old self).has_row_if_given_up(plan.geometry) { @has_row_if_given_up(plan.geometry) }
+  claim if (old self).is_long_enough_if_given_up(plan.geometry) {
+    @is_long_enough_if_given_up(plan.geometry)
   }
 
   proof giving_up_lasts(plan, plan.end)
@@ -427,8 +431,8 @@ pub fn File.truncate(edit self, edit store: Store, size: Size) {
   claim @standing.give_up_after == old @standing.give_up_after
   claim store.disk.free_blocks() >= (old store).disk.free_blocks()
   claim @is_judged_after_cut(old self, store.disk.geometry)
-  claim if (old self).is_judged_on_enough(store.disk.geometry) {
-    @is_judged_on_enough(store.disk.geometry)
+  claim if (old self).is_long_enough_if_given_up(store.disk.geometry) {
+    @is_long_enough_if_given_up(store.disk.geometry)
   }
 
   claim @size == min(old @size, size) and @bytes == (old @bytes)[..@size]

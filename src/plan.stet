@@ -12,22 +12,6 @@ pub spec fn blocks_needed(bytes: [u8], is_tried: Bool, geometry: Geometry) -> In
   min(coder.packed_size(bytes).ceil_div(geometry.block_size), raw_count)
 }
 
-// A cluster that's cut is stored as a write would store it, but never grows. Either way, it has
-// just the blocks that its stored bytes need.
-pub spec fn is_cut_down(
-  cluster: Cluster,
-  was: Cluster,
-  is_given_up: Bool,
-  geometry: Geometry,
-) -> Bool {
-  bytes = cluster.contents.bytes
-  is_tried = bytes.size > geometry.block_size and (was.shape.is_packed or not is_given_up)
-  afresh = blocks_needed(bytes, is_tried, geometry)
-  cluster.shape.block_count == cluster.contents.stored.size.ceil_div(geometry.block_size)
-    and cluster.shape.block_count <= was.shape.block_count
-    and (cluster.shape.block_count == afresh or afresh > was.shape.block_count)
-}
-
 // A write to one file.
 pub spec data Plan {
   geometry: Geometry,
@@ -87,7 +71,8 @@ pub spec fn Plan.was_packed(self, index: Int) -> Bool {
   @clusters.get(index) is some(cluster) and cluster.shape.is_packed
 }
 
-// The cluster was full and raw before the write.
+// The cluster was full and raw before the write. This doesn't use the terms' `is_failure`, since
+// those check the plan.
 spec fn Plan.had_failed(self, index: Int) -> Bool {
   @clusters.get(index) is some(cluster)
     and cluster.shape.size == @geometry.block_size * @geometry.cluster_blocks

@@ -37,7 +37,7 @@ pub fn File.restore(saved: SavedFile, edit disk: Disk, give_up_after: FailureLim
 
   claim never panics except [to_size]
   claim result.is_on(disk) and result.standing.give_up_after == give_up_after
-  claim result.is_judged_on_enough(disk.geometry)
+  claim result.is_long_enough_if_given_up(disk.geometry)
   claim result.saved(saved.name) == saved and result.bytes == saved.bytes()
   claim disk.spares_others(result.clusters, old disk, [])
   claim blocks_held(result.clusters) == blocks_saved(saved.clusters)

@@ -115,7 +115,7 @@ proof fn plan_keeps_a_row(file: File, plan: Plan) {
 
   claim if not plan.is_given_up
       or has_row_anywhere(shapes_of(plan.clusters), plan.give_up_after, cluster_size) {
-    file.is_judged_fairly(plan.geometry)
+    file.has_row_if_given_up(plan.geometry)
   }
 
   plan_judges_by_clusters(file, plan, plan.end)
@@ -138,7 +138,7 @@ proof fn plan_keeps_a_row(file: File, plan: Plan) {
 proof fn row_is_enough(file: File, geometry: Geometry) {
   require file.is_sound(geometry)
 
-  claim if file.is_judged_fairly(geometry) { file.is_judged_on_enough(geometry) }
+  claim if file.has_row_if_given_up(geometry) { file.is_long_enough_if_given_up(geometry) }
 }
 
 proof fn plan_misses_no_saving(file: File, plan: Plan) {

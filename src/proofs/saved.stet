@@ -22,7 +22,7 @@ proof fn clusters_join_up(clusters: [SavedCluster], cluster_size: Int, size: Int
 }
 
 pub proof fn file_saves_soundly(file: File, name: Str, disk: Disk) {
-  require file.is_on(disk), file.is_judged_on_enough(disk.geometry)
+  require file.is_on(disk), file.is_long_enough_if_given_up(disk.geometry)
 
   claim file.saved(name).is_sound(disk.geometry, file.standing.give_up_after)
   claim blocks_saved(file.saved(name).clusters) == blocks_held(file.clusters)

@@ -147,15 +147,16 @@ pub spec fn File.is_judged_after_cut(self, before: File, geometry: Geometry) -> 
   @standing.is_given_up == (before.standing.is_given_up and (@size == before.size or has_row))
 }
 
-// The file isn't given up on, or it still has a row of failures.
-pub spec fn File.is_judged_fairly(self, geometry: Geometry) -> Bool {
+// The file isn't given up on, or it still has a row of failures. A squeeze may rightly make this
+// false.
+pub spec fn File.has_row_if_given_up(self, geometry: Geometry) -> Bool {
   cluster_size = geometry.block_size * geometry.cluster_blocks
   not @standing.is_given_up
     or has_row_anywhere(shapes_of(@clusters), @standing.give_up_after, cluster_size)
 }
 
 // The file isn't given up on, or it has enough full clusters to have had a row of failures.
-pub spec fn File.is_judged_on_enough(self, geometry: Geometry) -> Bool {
+pub spec fn File.is_long_enough_if_given_up(self, geometry: Geometry) -> Bool {
   not @standing.is_given_up
     or @size / (geometry.block_size * geometry.cluster_blocks) >= @standing.give_up_after
 }
@@ -216,6 +217,17 @@ pub spec fn File.is_cut_from(self, before: File, geometry: Geometry) -> Bool {
       is_cut_down(cluster, was, before.standing.is_given_up, geometry)
     }
   }
+}
+
+// A cluster that's cut is stored as a write would store it, but never grows. Either way, it has
+// just the blocks that its stored bytes need.
+spec fn is_cut_down(cluster: Cluster, was: Cluster, is_given_up: Bool, geometry: Geometry) -> Bool {
+  bytes = cluster.contents.bytes
+  is_tried = bytes.size > geometry.block_size and (was.shape.is_packed or not is_given_up)
+  afresh = blocks_needed(bytes, is_tried, geometry)
+  cluster.shape.block_count == cluster.contents.stored.size.ceil_div(geometry.block_size)
+    and cluster.shape.block_count <= was.shape.block_count
+    and (cluster.shape.block_count == afresh or afresh > was.shape.block_count)
 }
 
 // Each raw cluster that saves a block is packed as a write would pack it. The rest haven't changed.

@@ -32,8 +32,8 @@ spec fn Volume.obeys_plan(
 spec fn Volume.keeps_rows_of(self, before: Volume) -> Bool {
   geometry = @store.disk.geometry
   every name, file in @files {
-    file.is_judged_fairly(geometry)
-      or (before.files.get(name) is some(was) and not was.is_judged_fairly(geometry))
+    file.has_row_if_given_up(geometry)
+      or (before.files.get(name) is some(was) and not was.has_row_if_given_up(geometry))
   }
 }
 
@@ -74,7 +74,7 @@ spec fn are_restored(files: Map<Text, File>, saved: [SavedFile], header: image.H
       and entry.value.bytes == saved[i].bytes()
       and blocks_held(entry.value.clusters) == blocks_saved(saved[i].clusters)
       and entry.value.is_sound(header.geometry)
-      and entry.value.is_judged_on_enough(header.geometry)
+      and entry.value.is_long_enough_if_given_up(header.geometry)
       and entry.value.standing.give_up_after == header.give_up_after
   }
 }
