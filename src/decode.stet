@@ -18,7 +18,7 @@ pub fn decode(image: [u8]) -> (Saved, Size) fails Damaged {
   }
 
   saved = parse(unseal(image)) catch _ { fail Damaged {} }
-  if not saved.has_valid_files() or not saved.has_version(image[version_at]) { fail Damaged {} }
+  if not saved.has_valid_files() or image[version_at] != saved.needed_version() { fail Damaged {} }
   needed = saved.count_blocks() else fail Damaged {}
   (saved, needed)
 }
@@ -193,11 +193,15 @@ fn Saved.has_valid_files(self) -> Bool {
   @files.all(file => file.is_valid(@header.geometry, @header.give_up_after))
 }
 
-fn Saved.has_version(self, version: u8) -> Bool {
-  claim result == (version == @version())
+fn Saved.needed_version(self) -> u8 {
+  claim result == @version()
 
-  given_up = @files.filter_map(file => if file.is_given_up { file.clusters[..] } else { none })
-  version == version_for(@header, given_up)
+  var version = first_version
+  for file in @files {
+    version = version_with(version, @header, file.is_given_up, file.clusters)
+  }
+
+  version
 }
 
 // Counts the blocks that the files take, or returns none if their volume didn't have that many.

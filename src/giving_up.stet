@@ -25,7 +25,7 @@ fn Standing.skips(self, index: Size, change: Change, cluster_size: Size) -> Bool
 
 // Judges the file once a write has drafted one more cluster, which is the last of `drafts`. Those
 // will replace the file's `clusters` from `first` on.
-fn Standing.judge_draft(
+inline fn Standing.judge_draft(
   edit self,
   clusters: [Cluster],
   first: Size,

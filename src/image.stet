@@ -22,13 +22,14 @@ const size_at = 8
 const body_start = 16
 const checksum_size = 4
 
-// The version of an image, from the clusters of each of its files that's given up on. It's 2 only
-// if one has no row of failures, so that earlier releases can open every other image.
-fn version_for<C: Shaped>(header: Header, given_up: [[C]]) -> u8 {
-  cluster_size = header.geometry.cluster_size()
-  has_rows =
-    given_up.all(clusters => has_row_of_failures(clusters, header.give_up_after, cluster_size))
-  if has_rows { 1 } else { 2 }
+const first_version: u8 = 1
+
+// Returns the version that an image needs once it has this file too. Only a file that's given up on
+// without a row of failures calls for 2, so that earlier releases can open every other image.
+fn version_with<C: Shaped>(version: u8, header: Header, is_given_up: Bool, clusters: [C]) -> u8 {
+  if not is_given_up { return version }
+  has_row = has_row_of_failures(clusters, header.give_up_after, header.geometry.cluster_size())
+  if has_row { version } else { 2 }
 }
 
 pub fn encode(header: Header, files: Map<Text, File>, disk: Disk) -> List<u8> {
@@ -53,16 +54,12 @@ fn version_to_save(header: Header, files: Map<Text, File>) -> u8 {
     file.saved(name).shapes() == file.clusters.map(cluster => cluster.shape)
   }
 
-  given_up =
-    files.filter_map((_, file) => if file.standing.is_given_up { file.clusters[..] } else { none })
-  prove every _, file in files { not file.standing.is_given_up or given_up.has(file.clusters) }
-  prove every clusters in given_up {
-    any _, file in files {
-      file.standing.is_given_up and identical(file.clusters[..], clusters)
-    }
+  var version = first_version
+  for _, file in files {
+    version = version_with(version, header, file.standing.is_given_up, file.clusters)
   }
 
-  version_for(header, given_up)
+  version
 }
 
 fn seal(edit out: List<u8>) {

@@ -29,7 +29,7 @@ fn has_failed(shape: Shape, cluster_size: Size) -> Bool {
 
 // Whether the last `count` of the clusters and the drafts that follow them have all failed to pack.
 // It passes over the `known` failures in one step, and leaves there any that it finds.
-fn end_in_failures<C: Shaped>(
+inline fn end_in_failures<C: Shaped>(
   clusters: [C],
   drafts: [Draft],
   count: FailureLimit,
@@ -91,10 +91,24 @@ fn find_row<C: Shaped>(
     return true
   }
 
-  for last in reverse 0..clusters.size {
-    is_found = end_in_failures(clusters[..last + 1], [], count, cluster_size, edit known)
-    prove is_found == has_row_before(shapes, last + 1, count, cluster_size)
+  var end = clusters.size
+  while end >= count {
+    decreases end
+    invariant end <= clusters.size and known.has_failed_in(shapes, cluster_size)
+    invariant every later in end + 1..shapes.size + 1 {
+      not has_row_before(shapes, later, count, cluster_size)
+    }
+
+    // A row that ends at any of the last `count` clusters has the first of them in it.
+    if not has_failed(clusters[end - count].own_shape(), cluster_size) {
+      end -= count
+      continue
+    }
+
+    is_found = end_in_failures(clusters[..end], [], count, cluster_size, edit known)
+    prove is_found == has_row_before(shapes, end, count, cluster_size)
     if is_found { return true }
+    end -= 1
   }
 
   false
