@@ -219,6 +219,8 @@ fn File.draft_all(self, edit store: Store, offset: Size, bytes: [u8]) -> Drafted
 
 // The blocks that `count` clusters from `first` on may take, which are their own and the free ones.
 fn File.room_for(self, first: Size, count: Int, disk: Disk) -> Int {
+  proved require blocks_held(@clusters) <= 1 << 56
+
   disk.free_blocks() + count_blocks(@clusters[first..].first_items(count))
 }
 

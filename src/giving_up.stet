@@ -41,6 +41,14 @@ inline fn Standing.judge_draft(
 
   claim never panics
   claim @knows_failures_of(shapes, cluster_size)
+  claim @is_given_up
+    == if old @is_given_up {
+      not (drafts[last].shape.is_packed
+        and drafts[last].change.ends_sample(first + last, cluster_size))
+    } else {
+      has_row_before(shapes, first + drafts.size, @give_up_after, cluster_size)
+        and not drafts[last].change.edits_failure(shape_at(clusters, first + last), cluster_size)
+    }
 
   index = first + drafts.size - 1
   draft = drafts[drafts.size - 1]
@@ -62,6 +70,15 @@ inline fn Standing.judge_draft(
 
 // Judges a file that a truncate has shortened to these clusters, of `size` bytes in all.
 fn Standing.judge_cut(edit self, clusters: [Cluster], size: Size, cluster_size: Size) {
+  spec shapes = shapes_of(clusters)
+
+  proved require cluster_size > 0
+  proved require @known_failures.before(size / cluster_size).has_failed_in(shapes, cluster_size)
+
+  claim @knows_failures_of(shapes, cluster_size)
+  claim @is_given_up
+    == (old @is_given_up and has_row_anywhere(shapes, @give_up_after, cluster_size))
+
   // Only a cluster that's still full can be a failure.
   @known_failures = @known_failures.before(size / cluster_size)
   @is_given_up =

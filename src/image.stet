@@ -56,6 +56,17 @@ fn version_to_save(header: Header, files: Map<Text, File>) -> u8 {
 
   var version = first_version
   for _, file in files {
+    invariant version == 1 or version == 2
+    invariant (version == 1) == every name, done in files {
+      _rest.has(name)
+        or not done.standing.is_given_up
+        or has_row_anywhere(
+          done.saved(name).shapes(),
+          header.give_up_after,
+          header.geometry.cluster_size(),
+        )
+    }
+
     version = version_with(version, header, file.standing.is_given_up, file.clusters)
   }
 

@@ -8,6 +8,18 @@ pub spec fn SavedFile.shapes(self) -> [Shape] { @clusters.map(cluster => cluster
 
 // The shapes once the drafts have replaced the clusters from `first` on.
 spec fn shapes_with(clusters: [Cluster], first: Int, drafts: [Draft]) -> [Shape] {
+  opaque
+
+  claim result.size == max(clusters.size, first + drafts.size)
+  claim every i, shape in result {
+    shape
+      == if first <= i < first + drafts.size {
+        drafts[i - first].shape
+      } else {
+        cluster_at(clusters, i).shape
+      }
+  }
+
   range_list(0, max(clusters.size, first + drafts.size))
     .map(i => drafts.get(i - first)?.shape else cluster_at(clusters, i).shape)
 }
