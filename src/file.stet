@@ -132,10 +132,19 @@ pub fn File.write(edit self, edit store: Store, offset: Size, bytes: [u8]) fails
 
   // The drafts are for just the clusters that the plan found room for.
   prove plan.first == first and plan.end == first + drafts.size
+
+  // So they can be stored. Without these steps, the prover's search is at its limit.
+  prove store.disk.holds_all(@clusters) and first <= @clusters.size
+  prove blocks_drafted(drafts)
+    <= store.disk.free_blocks()
+      + blocks_held(@clusters[first..min(first + drafts.size, @clusters.size)])
   @size = to_size(max(@size, offset + bytes.size))
   store_drafts(edit store.disk, edit @clusters, first, drafts)
   @bytes = proof_only(plan.bytes)
   @standing = standing
+
+  // The standing was judged on just the shapes that are now stored.
+  prove shapes_of(@clusters) == shapes_with(old @clusters, first, drafts)
   proof stays_sound(old self, self, offset, bytes, store.disk.geometry)
   proof plan_judges_by_clusters(self, plan, plan.end)
   proof small_edit_only_edits(old self, offset, bytes, plan.geometry)
@@ -188,6 +197,7 @@ fn File.draft_all(self, edit store: Store, offset: Size, bytes: [u8]) -> Drafted
   for index in first..first + count {
     invariant drafts.size == index - first
     invariant are_planned(drafts, plan) and standing.is_as_planned(drafts, plan)
+    invariant blocks_drafted(drafts) == plan.tally_before(index).block_count
     invariant 0 <= room and room == all_room - plan.tally_before(index).block_count
     invariant store.packer.attempt_count
       == old store.packer.attempt_count + plan.tally_before(index).pack_count
@@ -198,6 +208,10 @@ fn File.draft_all(self, edit store: Store, offset: Size, bytes: [u8]) -> Drafted
     change = @change_within(start, min(start + cluster_size, new_size), offset, bytes)
     draft =
       @draft(edit store, index, change, skips_raw: standing.skips(index, change, cluster_size))
+    prove change.bytes.size == change.size
+      or index == first
+      or index == first + count - 1
+      or not cluster_at(@clusters, index).shape.is_packed
     proof change_gives_its_part(self, offset, bytes, index, change, store.disk.geometry)
     prove draft.contents.bytes == plan.bytes_of(index)
     prove change.ends_sample(index, cluster_size) == plan.ends_sample(index)
@@ -207,9 +221,11 @@ fn File.draft_all(self, edit store: Store, offset: Size, bytes: [u8]) -> Drafted
     prove tally == plan.tally_before(index + 1)
     prove draft.shape.block_count == plan.blocks_of(index)
     proof tally_grows(plan, index + 1, first + count)
+    prove is_part_of(plan.bytes, index, draft.shape, draft.contents, plan.geometry)
     room -= draft.shape.block_count
     if room < 0 { fail NoSpace {} }
     drafts.push(draft)
+    prove are_planned(drafts, plan)
     proof drafts_fail_as_planned(drafts, plan)
     standing.judge_draft(@clusters, first, drafts, cluster_size)
   }
