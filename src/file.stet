@@ -133,11 +133,8 @@ pub fn File.write(edit self, edit store: Store, offset: Size, bytes: [u8]) fails
   // The drafts are for just the clusters that the plan found room for.
   prove plan.first == first and plan.end == first + drafts.size
 
-  // So they can be stored. Without these steps, the prover's search is at its limit.
+  // So they can be stored. Without this step, the prover's search is at its limit.
   prove store.disk.holds_all(@clusters) and first <= @clusters.size
-  prove blocks_drafted(drafts)
-    <= store.disk.free_blocks()
-      + blocks_held(@clusters[first..min(first + drafts.size, @clusters.size)])
   @size = to_size(max(@size, offset + bytes.size))
   store_drafts(edit store.disk, edit @clusters, first, drafts)
   @bytes = proof_only(plan.bytes)

@@ -86,10 +86,7 @@ fn find_row<C: Shaped>(
   claim result == has_row_anywhere(shapes, count, cluster_size)
   claim known.has_failed_in(shapes, cluster_size)
 
-  if known.end - known.start >= count {
-    prove has_row_before(shapes, known.end, count, cluster_size)
-    return true
-  }
+  if known.end - known.start >= count { return true }
 
   var end = clusters.size
   while end >= count {
