@@ -1,5 +1,5 @@
-// A plain version of a file, written from the rules in SPEC.md and NOTES.md. It decides for itself
-// what's packed, and shares nothing with a volume but the coder.
+// A plain version of a file, written from the rules in SPEC.md, README.md and NOTES.md. It decides
+// for itself what's packed, and shares nothing with a volume but the coder.
 import ../src/coder
 import ./forge { ForgedCluster, ForgedFile }
 
