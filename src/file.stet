@@ -205,6 +205,8 @@ fn File.draft_all(self, edit store: Store, offset: Size, bytes: [u8]) -> Drafted
     change = @change_within(start, min(start + cluster_size, new_size), offset, bytes)
     draft =
       @draft(edit store, index, change, skips_raw: standing.skips(index, change, cluster_size))
+
+    // Only the clusters at the two ends are unpacked, and the draft is the one in the plan.
     prove change.bytes.size == change.size
       or index == first
       or index == first + count - 1
@@ -219,6 +221,7 @@ fn File.draft_all(self, edit store: Store, offset: Size, bytes: [u8]) -> Drafted
     prove draft.shape.block_count == plan.blocks_of(index)
     proof tally_grows(plan, index + 1, first + count)
     prove is_part_of(plan.bytes, index, draft.shape, draft.contents, plan.geometry)
+
     room -= draft.shape.block_count
     if room < 0 { fail NoSpace {} }
     drafts.push(draft)
@@ -231,9 +234,7 @@ fn File.draft_all(self, edit store: Store, offset: Size, bytes: [u8]) -> Drafted
 }
 
 // The blocks that `count` clusters from `first` on may take, which are their own and the free ones.
-fn File.room_for(self, first: Size, count: Int, disk: Disk) -> Int {
-  proved require blocks_held(@clusters) <= 1 << 56
-
+inline fn File.room_for(self, first: Size, count: Int, disk: Disk) -> Int {
   disk.free_blocks() + count_blocks(@clusters[first..].first_items(count))
 }
 
@@ -466,7 +467,7 @@ pub fn File.truncate(edit self, edit store: Store, size: Size) {
 
   @size = size
   @bytes = proof_only(@bytes[..size])
-  @standing.judge_cut(@clusters, size, cluster_size)
+  @standing.judge_cut(@clusters, size / cluster_size, cluster_size)
   proof row_is_enough(self, store.disk.geometry)
 }
 

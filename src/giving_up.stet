@@ -1,4 +1,4 @@
-// When a file is given up on, and when it's tried again. Every such rule is here.
+// When a file is given up on, and when that ends. Every such rule is here.
 //
 // - A write starts a giving up where it completes a row of failures, and ends one where a sample
 //   packs.
@@ -68,19 +68,18 @@ inline fn Standing.judge_draft(
   }
 }
 
-// Judges a file that a truncate has shortened to these clusters, of `size` bytes in all.
-fn Standing.judge_cut(edit self, clusters: [Cluster], size: Size, cluster_size: Size) {
+// Judges a file that a truncate has shortened to these clusters, of which `full_count` are full.
+fn Standing.judge_cut(edit self, clusters: [Cluster], full_count: Size, cluster_size: Size) {
   spec shapes = shapes_of(clusters)
 
-  proved require cluster_size > 0
-  proved require @known_failures.before(size / cluster_size).has_failed_in(shapes, cluster_size)
+  proved require @known_failures.before(full_count).has_failed_in(shapes, cluster_size)
 
   claim @knows_failures_of(shapes, cluster_size)
   claim @is_given_up
     == (old @is_given_up and has_row_anywhere(shapes, @give_up_after, cluster_size))
 
   // Only a cluster that's still full can be a failure.
-  @known_failures = @known_failures.before(size / cluster_size)
+  @known_failures = @known_failures.before(full_count)
   @is_given_up =
     @is_given_up and find_row(clusters, @give_up_after, cluster_size, edit @known_failures)
 }

@@ -4,8 +4,8 @@ import cursor { Cursor }
 import ./coder { Damaged }
 import ./disk { Cluster, Disk, Geometry, Shape, Small }
 import ./file {
-  FailureLimit, File, SavedCluster, SavedFile, blocks_saved, Shaped, has_row_of_failures,
-  has_row_anywhere, saved_cluster,
+  FailureLimit, File, SavedCluster, SavedFile, Shaped, blocks_saved, has_row_anywhere,
+  has_row_of_failures, saved_cluster,
 }
 
 part decode, terms/image, proofs/image
